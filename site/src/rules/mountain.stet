@@ -1,0 +1,159 @@
+// A mountain that's partly or wholly built. One that breaks the rules of stacking can't be made.
+import ./grid { Point, Pose, origin }
+import ./layer { Landmark, Layer, layer_thickness, yard_radius }
+import ./outline { Outline }
+
+// `support` is the index of the layer beneath, and `level` counts all the layers beneath.
+pub data Place { support: Int, level: Int, pose: Pose }
+
+// The first layer is the valley floor, which is fixed to the table.
+pub const valley = 0
+pub const valley_place = Place { support: valley, level: 0, pose: Pose { at: origin, turn: 0 } }
+
+// The height of the layer's upper face.
+pub fn Place.top(self) -> Int { (@level + 1) * layer_thickness }
+
+pub type Mountain {
+  pub readonly layers: Frozen<List<Layer>>,
+  pub readonly places: List<Place?>,  // It's none for a layer that's still loose.
+}
+  // Each layer has one entry, so none can be lost or used twice.
+  claim @places.size == @layers.size and @places.size > 0
+  claim @places[valley] == valley_place
+  claim every index in 1..@places.size { is_sound(@layers, @places, index) }
+
+// Whether this layer is loose, or else rests on the one beneath and is clear of those beside it.
+fn is_sound(layers: [Layer], places: [Place?], index: Int) -> Bool {
+  place = places[index] else return true
+  if not 0 <= place.support < places.size { return false }
+  beneath = places[place.support] else return false
+  outline = layers[index].outline.posed(place.pose)
+
+  place.level == beneath.level + 1
+    and rests_on(outline, layers[place.support], beneath.pose)
+    and not has_collision(layers, places, index, outline, place.level)
+}
+
+pub fn rests_on(outline: Outline, support: Layer, pose: Pose) -> Bool {
+  support.buildings.all(building => outline.clears(pose.apply(building.at), yard_radius))
+    and outline.lies_within(support.outline.posed(pose))
+}
+
+fn has_collision(
+  layers: [Layer],
+  places: [Place?],
+  index: Int,
+  outline: Outline,
+  level: Int,
+) -> Bool {
+  for other, entry in places {
+    place = entry else continue
+    if other == index or place.level != level { continue }
+    if not outline.lies_apart_from(layers[other].outline.posed(place.pose)) { return true }
+  }
+
+  false
+}
+
+// The valley floor, with every other layer loose.
+pub fn Mountain.new(take layers: List<Layer>) -> Mountain {
+  require layers.size > 0
+
+  var places: List<Place?> = List.filled(layers.size, none)
+  places[valley] = valley_place
+  Mountain { layers: Frozen.of(layers), places }
+}
+
+// The same layers in other places, or none if they can't stand like that. Every move and every
+// saved game comes through here.
+pub fn Mountain.arranged(self, take places: List<Place?>) -> Mountain? {
+  claim if result is some(built) { built.places == places and built.layers == @layers }
+  claim (result is not none)
+    == (places.size == @layers.size
+      and places[valley] == valley_place
+      and every index in 1..places.size { is_sound(@layers, places, index) })
+
+  if places.size != @layers.size or places[valley] != valley_place { return none }
+  for index in 1..places.size {
+    if not is_sound(@layers, places, index) { return none }
+  }
+
+  Mountain { layers: @layers, places }
+}
+
+// No layer floats, and no corner of one hangs over thin air.
+pub proof fn nothing_overhangs(mountain: Mountain, index: Int, place: Place) {
+  require 1 <= index < mountain.places.size and mountain.places[index] == place
+  claim mountain.places[place.support] is some(beneath)
+    and place.top() - layer_thickness == beneath.top()
+    and every edge in mountain.layers[index].outline.posed(place.pose).edges {
+      mountain.layers[place.support].outline.posed(beneath.pose).surrounds(edge.from)
+    }
+}
+
+pub fn Mountain.loose_count(self) -> Int { @places.count(place => place is none) }
+
+// Whether `rider` is this layer, or is somewhere in the pile on top of it.
+pub fn Mountain.carries(self, index: Int, rider: Int) -> Bool {
+  var layer = rider
+  while layer != index {
+    if layer == valley { return false }
+    layer = @places[layer]?.support else return false
+  }
+
+  true
+}
+
+// The place of the highest layer. Layers are listed from large to small, and the smaller takes a
+// tie.
+fn Mountain.summit(self) -> Place {
+  var highest = valley_place
+  for entry in @places {
+    if entry is some(place) and place.level >= highest.level { highest = place }
+  }
+
+  highest
+}
+
+// A point in the air over the model.
+pub data Tip { at: Point, height: Int }
+
+// Returns none if the landmark is on a loose layer, or isn't in this model.
+pub fn Mountain.tip(self, landmark: Landmark) -> Tip? {
+  if landmark == :cloud {
+    summit = @summit()
+    return Tip { at: summit.pose.at, height: summit.top() + landmark.height }
+  }
+
+  for index, layer in @layers {
+    building = layer.buildings.first_where(it => it.landmark == landmark) else continue
+    place = try @places[index]
+    return Tip { at: place.pose.apply(building.at), height: place.top() + landmark.height }
+  }
+
+  none
+}
+
+// A layer as it lies on the model.
+pub data Slab { layer: Int, outline: Outline, top: Int }
+
+pub fn Mountain.slabs(self) -> List<Slab> {
+  claim every index, entry in @places {
+    if entry is some(place) { result.has(@slab(index, place)) }
+  }
+
+  claim every slab in result {
+    @places[slab.layer] is some(place) and slab == @slab(slab.layer, place)
+  }
+
+  var slabs = List<Slab>()
+  for index, entry in @places {
+    if entry is some(place) { slabs.push(@slab(index, place)) }
+  }
+
+  slabs
+}
+
+fn Mountain.slab(self, index: Int, place: Place) -> Slab {
+  Slab { layer: index, outline: @layers[index].outline.posed(place.pose), top: place.top() }
+}
