@@ -1,0 +1,84 @@
+// What can be seen from where. Only the mountain itself gets in the way, and buildings don't.
+//
+// Since nothing overhangs, each layer is solid all the way down. So a line that passes through one
+// has to cross its edge somewhere below its top, and the edges are all that need testing.
+import ./grid { Point, side }
+import ./layer { Landmark }
+import ./mountain { Mountain, Tip }
+import ./outline { Segment }
+
+// The edge cuts the sight line into two parts, whose lengths are in this ratio.
+fn cut_by(edge: Segment, from: Tip, to: Tip) -> (Int, Int) {
+  (side(edge.from, edge.to, from.at).abs(), side(edge.from, edge.to, to.at).abs())
+}
+
+// A line that just grazes the top of the edge gets by.
+fn is_blocked_by(edge: Segment, top: Int, from: Tip, to: Tip) -> Bool {
+  // An edge never hides two things that are above it, and always hides two that it stands between.
+  claim if min(from.height, to.height) >= top { not result }
+  claim if max(from.height, to.height) < top {
+    result == edge.meets(Segment { from: from.at, to: to.at })
+  }
+
+  if not edge.meets(Segment { from: from.at, to: to.at }) { return false }
+  (before, after) = cut_by(edge, from, to)
+  (from.height - top) * after + (to.height - top) * before < 0
+}
+
+// Within this limit nothing overflows. A real model is about a thousand units wide.
+const reach = 100_000
+
+spec fn is_in_reach(point: Point, height: Int) -> Bool {
+  -reach <= point.x <= reach and -reach <= point.y <= reach and 0 <= height <= reach
+}
+
+// If you can see me, I can see you.
+pub proof fn sight_is_mutual(edge: Segment, top: Int, from: Tip, to: Tip) {
+  require is_in_reach(edge.from, top) and is_in_reach(edge.to, top)
+  require is_in_reach(from.at, from.height) and is_in_reach(to.at, to.height)
+  claim is_blocked_by(edge, top, from, to) == is_blocked_by(edge, top, to, from)
+}
+
+pub data SightLine {
+  from: Tip,
+  to: Tip,
+  crossings: List<F64>,  // How far along it passes through each edge, from 0 to 1.
+}
+
+pub fn SightLine.is_clear(self) -> Bool { @crossings.is_empty() }
+
+spec fn lets_by(edges: [Segment], top: Int, from: Tip, to: Tip) -> Bool {
+  every edge in edges { not is_blocked_by(edge, top, from, to) }
+}
+
+// Returns none while either landmark is on a loose layer.
+pub fn sight_line(mountain: Mountain, viewer: Landmark, target: Landmark) -> SightLine? {
+  claim (result is none) == (mountain.tip(viewer) is none or mountain.tip(target) is none)
+  claim if result is some(line) {
+    mountain.tip(viewer) == line.from
+      and mountain.tip(target) == line.to
+      and line.is_clear() == every slab in mountain.slabs() {
+        lets_by(slab.outline.edges, slab.top, line.from, line.to)
+      }
+  }
+
+  (from, to) = (try mountain.tip(viewer), try mountain.tip(target))
+  var crossings = List<F64>()
+  slabs = mountain.slabs()
+  for done, slab in slabs {
+    invariant crossings.is_empty()
+      == every earlier in slabs[..done] { lets_by(earlier.outline.edges, earlier.top, from, to) }
+
+    spec was_clear = crossings.is_empty()
+    for passed, edge in slab.outline.edges {
+      invariant crossings.is_empty()
+        == (was_clear and lets_by(slab.outline.edges[..passed], slab.top, from, to))
+
+      if not is_blocked_by(edge, slab.top, from, to) { continue }
+      (before, after) = cut_by(edge, from, to)
+      crossings.push(F64(before) / F64(before + after))
+    }
+  }
+
+  SightLine { from, to, crossings }
+}
