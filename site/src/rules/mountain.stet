@@ -23,7 +23,7 @@ pub type Mountain {
   claim every index in 1..@places.size { is_sound(@layers, @places, index) }
 
 // Whether this layer is loose, or else rests on the one beneath and is clear of those beside it.
-fn is_sound(layers: [Layer], places: [Place?], index: Int) -> Bool {
+pub fn is_sound(layers: [Layer], places: [Place?], index: Int) -> Bool {
   place = places[index] else return true
   if not 0 <= place.support < places.size { return false }
   beneath = places[place.support] else return false
@@ -34,7 +34,7 @@ fn is_sound(layers: [Layer], places: [Place?], index: Int) -> Bool {
     and not has_collision(layers, places, index, outline, place.level)
 }
 
-pub fn rests_on(outline: Outline, support: Layer, pose: Pose) -> Bool {
+fn rests_on(outline: Outline, support: Layer, pose: Pose) -> Bool {
   support.buildings.all(building => outline.clears(pose.apply(building.at), yard_radius))
     and outline.lies_within(support.outline.posed(pose))
 }

@@ -1,0 +1,149 @@
+// The things that a player can do. Each only proposes places, and `Mountain.arranged` decides.
+// They return the mountain as it would be afterward, or none if the move can't be made.
+import ./grid { Point, Pose, Turn, squared_distance }
+import ./mountain { Mountain, Place, is_sound }
+import ./outline { Outline }
+import ./vector { Vector }
+
+// A layer's pivot always sits on a peg, and pegs are this far apart.
+pub const peg_spacing = 40
+
+// A layer may slide this far to make room for a turn.
+const longest_shuffle = 160.0
+
+// This is more than any distance on the model, so it ranks one preference above nearness.
+const priority = 10_000.0
+
+// Moves a layer, along with everything that's piled on it.
+pub fn moved(mountain: Mountain, index: Int, to: Place) -> Mountain? {
+  var places = copy mountain.places
+  if mountain.places[index] is some(from) {
+    for rider, entry in mountain.places {
+      place = entry else continue
+      if not mountain.carries(index, rider) { continue }
+      level = place.level + to.level - from.level
+      places[rider] = Place {
+        support: place.support,
+        level,
+        pose: place.pose.carried(from.pose, to.pose),
+      }
+    }
+  }
+
+  places[index] = to
+
+  // Most of the places that a search tries fail here, which is quicker than checking every layer.
+  if not is_sound(mountain.layers, places, index) { return none }
+  mountain.arranged(places)
+}
+
+// Takes a layer off, along with everything that's piled on it.
+pub fn taken_off(mountain: Mountain, index: Int) -> Mountain? {
+  mountain.arranged(List.filled_by(mountain.places.size, other => {
+    if mountain.carries(index, other) { none } else { mountain.places[other] }
+  }))
+}
+
+// Moves a layer to the cheapest place where it fits. `cost` gives none to rule a place out.
+pub fn cheapest(mountain: Mountain, index: Int, cost: fn(Place) -> F64?) -> Mountain? {
+  var candidates = List<(F64, Place)>()
+  for slab in mountain.slabs() {
+    beneath = mountain.places[slab.layer] else continue
+    if mountain.carries(index, slab.layer) { continue }
+    for at in pegs_inside(slab.outline) {
+      for turn in 0..6 {
+        place = Place { support: slab.layer, level: beneath.level + 1, pose: Pose { at, turn } }
+        if cost(place) is some(price) { candidates.push((price, place)) }
+      }
+    }
+  }
+
+  candidates.sort_with((a, b) => a.0 < b.0)
+  for candidate in candidates {
+    if moved(mountain, index, candidate.1) is some(after) { return after }
+  }
+
+  none
+}
+
+pub fn pegs_inside(outline: Outline) -> List<Point> {
+  columns = outline.edges.map(edge => edge.from.x.floor_div(peg_spacing))
+  rows = outline.edges.map(edge => edge.from.y.floor_div(peg_spacing))
+  var pegs = List<Point>()
+  for row in (rows.min() else 0)..=(rows.max() else 0) {
+    for column in (columns.min() else 0)..=(columns.max() else 0) {
+      peg = Point(column * peg_spacing, row * peg_spacing)
+      if outline.surrounds(peg) { pegs.push(peg) }
+    }
+  }
+
+  pegs
+}
+
+fn distance(a: Place, b: Place) -> F64 { F64(squared_distance(a.pose.at, b.pose.at)).sqrt() }
+
+// The sixths between two turns, by the shorter way round.
+pub fn turns_between(a: Turn, b: Turn) -> Int { min((a - b).floor_mod(6), (b - a).floor_mod(6)) }
+
+// Sets a loose layer as high as it will go, near the middle of what's there.
+pub fn stacked(mountain: Mountain, index: Int) -> Mountain? {
+  cheapest(mountain, index, place => {
+    distance(place, try mountain.places[place.support]) - priority * F64(place.level)
+  })
+}
+
+// Turns a layer to the next angle at which it fits. `way` is 1 for counterclockwise, or else -1.
+pub fn turned(mountain: Mountain, index: Int, way: Int) -> Mountain? {
+  from = try mountain.places[index]
+  for sixths in 1..6 {
+    turn = (from.pose.turn + way * sixths).floor_mod(6)
+    if turned_to(mountain, index, turn) is some(after) { return after }
+  }
+
+  none
+}
+
+pub fn turned_to(mountain: Mountain, index: Int, turn: Turn) -> Mountain? {
+  from = try mountain.places[index]
+  cheapest(mountain, index, place => {
+    if place.support != from.support or place.pose.turn != turn { return none }
+    if distance(place, from) > longest_shuffle { none } else { distance(place, from) }
+  })
+}
+
+// Slides a layer to the next free peg that's roughly in this direction, whose length is 1.
+pub fn slid(mountain: Mountain, index: Int, direction: Vector) -> Mountain? {
+  from = try mountain.places[index]
+  cheapest(mountain, index, place => {
+    if place.support != from.support or place.pose.turn != from.pose.turn { return none }
+    step = Vector.from_grid(place.pose.at.minus(from.pose.at))
+    ahead = step.x * direction.x + step.y * direction.y
+    aside = (step.x * direction.y - step.y * direction.x).abs()
+    if ahead > aside { ahead + aside } else { none }
+  })
+}
+
+// Moves a layer to the next support that has room. Doing it again goes round them all.
+pub fn hopped(mountain: Mountain, index: Int) -> Mountain? {
+  from = try mountain.places[index]
+  cheapest(mountain, index, place => {
+    if place.support == from.support { return none }
+    rank = (place.support - from.support).floor_mod(mountain.places.size)
+    twist = turns_between(place.pose.turn, from.pose.turn) * peg_spacing
+    priority * F64(rank) + distance(place, from) + F64(twist)
+  })
+}
+
+// Puts the first misplaced layer where `answer` has it, clearing the later ones if they're in the
+// way. An answer lists each layer after its support.
+pub fn hinted(mountain: Mountain, answer: [Place]) -> (Int, Mountain)? {
+  for index, place in answer {
+    if mountain.places[index] == place { continue }
+    if moved(mountain, index, place) is some(after) { return (index, after) }
+    start: List<Place?> =
+      List.filled_by(answer.size, i => if i <= index { some(answer[i]) } else { none })
+    return (index, try mountain.arranged(start))
+  }
+
+  none
+}
