@@ -1,0 +1,52 @@
+import ./grid { origin, side }
+import ./layer { Layer }
+import ./mountain { Mountain }
+import ./moves
+import ./postcard { is_won }
+
+test "every mountain can be won, by putting each layer on a peg that a player can reach" {
+  puzzle = puzzles[each(0..puzzles.size)]
+  var mountain = Mountain(puzzle.layers)
+  for index in 1..puzzle.layers.size {
+    expect not is_won(mountain, puzzle.postcards)
+    after = moves.cheapest(mountain, index, place => if place == puzzle.answer[index] {
+      some(0.0)
+    } else {
+      none
+    })
+
+    mountain = after else panic("the answer doesn't stand")
+  }
+
+  expect is_won(mountain, puzzle.postcards)
+}
+
+test "piling the layers up in the middle uses them all, but never wins" {
+  puzzle = puzzles[each(0..puzzles.size)]
+  var mountain = Mountain(puzzle.layers)
+  for index in 1..puzzle.layers.size {
+    mountain = moves.stacked(mountain, index) else panic("there's no room")
+  }
+
+  expect not is_won(mountain, puzzle.postcards)
+
+  // From there, one hint for each layer is enough.
+  for _ in 1..puzzle.layers.size {
+    if moves.hinted(mountain, puzzle.answer) is some(hint) { mountain = hint.1 }
+  }
+
+  expect is_won(mountain, puzzle.postcards)
+}
+
+fn area(layer: Layer) -> Int {
+  layer.outline.edges.sum(edge => side(origin, edge.from, edge.to))
+}
+
+test "layers go from large to small, and each landmark stands on just one" {
+  puzzle = puzzles[each(0..puzzles.size)]
+  expect puzzle.layers.map(area).reversed() == puzzle.layers.map(area).sorted()
+  expect puzzle.lookouts().size == puzzle.layers.sum(layer => layer.buildings.size)
+  for layer in puzzle.layers {
+    expect layer.buildings.all(it => layer.outline.surrounds(it.at))
+  }
+}

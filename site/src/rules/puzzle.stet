@@ -1,0 +1,32 @@
+// A box of layers, with the postcards that were sent from that mountain.
+import ./grid { Point }
+import ./layer { Building, Landmark, Layer }
+import ./mountain { Place }
+import ./outline { Outline }
+import ./postcard { Postcard, Sighting }
+
+pub data Puzzle {
+  title: Text,
+  layers: List<Layer>,  // From large to small, starting with the valley floor.
+  postcards: List<Postcard>,
+  answer: List<Place>,  // One way to win, which is only used for hints.
+}
+
+pub fn Puzzle.sightings(self) -> List<Sighting> {
+  @postcards.flat_map(postcard => postcard.sightings())
+}
+
+// The landmarks that someone could look out from, which is all but the cloud.
+pub fn Puzzle.lookouts(self) -> List<Landmark> {
+  Landmark.all.filter(landmark => {
+    @layers.any(layer => layer.buildings.any(it => it.landmark == landmark))
+  })
+}
+
+pub fn cut(name: Str, radii: [Int], take buildings: List<Building>) -> Layer {
+  Layer { name, outline: Outline.smooth(radii), buildings }
+}
+
+pub fn building(landmark: Landmark, x: Int, y: Int) -> Building {
+  Building { landmark, at: Point(x, y) }
+}
