@@ -1,0 +1,54 @@
+// How the model is laid onto the canvas. There's no perspective, so a layer keeps its size as it's
+// dragged about.
+import math { pi }
+import ../rules/layer { Layer, layer_thickness }
+import ../rules/vector { Vector }
+
+// These are angles above the horizon.
+pub const side_pitch = 0.64
+pub const overhead_pitch = pi / 2.0
+
+const plinth_margin = 46.0
+
+// `middle` is the pixel at the middle of the plinth, and `scale` is in pixels to a unit.
+pub data Camera { yaw: F64, pitch: F64, middle: Vector, scale: F64 }
+
+pub fn reach_of(layer: Layer) -> F64 {
+  var reach = 0.0
+  for edge in layer.outline.edges { reach = max(reach, Vector.from_grid(edge.from).length()) }
+  reach
+}
+
+pub fn plinth_radius(layers: [Layer]) -> F64 { reach_of(layers[0]) + plinth_margin }
+
+// Leaves room for the tallest stack, so that the picture holds still while it's built.
+pub fn Camera.framing(layers: [Layer], size: Vector, yaw: F64, pitch: F64) -> Camera {
+  radius = plinth_radius(layers)
+  rim = radius * pitch.sin()
+  peak = F64((layers.size + 2) * layer_thickness) * pitch.cos()
+  (above, below) = (max(rim + 150.0 * pitch.cos(), 0.45 * rim + peak), rim + 40.0)
+  scale = 0.94 * min(size.x / (2.0 * radius), size.y / (above + below))
+  middle = Vector(size.x / 2.0, (size.y + (above - below) * scale) / 2.0)
+  Camera { yaw, pitch, middle, scale }
+}
+
+pub fn Camera.project(self, ground: Vector, height: F64) -> Vector {
+  turned = ground.rotated(@yaw)
+  @middle + Vector(turned.x, -turned.y * @pitch.sin() - height * @pitch.cos()) * @scale
+}
+
+// The point of the model that's drawn at this pixel, if it's at this height.
+pub fn Camera.ground_at(self, pixel: Vector, height: F64) -> Vector {
+  flat = (pixel - @middle) / @scale
+  Vector(flat.x, -(flat.y + height * @pitch.cos()) / @pitch.sin()).rotated(-@yaw)
+}
+
+// It's larger for what's farther back.
+pub fn Camera.depth(self, ground: Vector) -> F64 { ground.rotated(@yaw).y }
+
+test "the pointer finds the point that was drawn under it" (x: i16, y: i16, height: u8, yaw: i8) {
+  camera = Camera { yaw: F64(yaw), pitch: side_pitch, middle: Vector(400.0, 300.0), scale: 0.6 }
+  ground = Vector(F64(x), F64(y))
+  found = camera.ground_at(camera.project(ground, F64(height)), F64(height))
+  expect (found - ground).length() < 0.001
+}

@@ -1,0 +1,34 @@
+// The small pictures on the page's buttons.
+import browser
+import ../rules/layer { Layer, layer_thickness }
+import ../rules/mountain { valley_place }
+import ../rules/vector { Vector }
+import ./brush
+import ./camera { Camera, reach_of, side_pitch }
+import ./figures
+import ./piece { Piece }
+import ./slabs
+import ./tint
+
+const layer_size = Vector(104.0, 64.0)
+
+pub fn draw_layer(canvas: HTMLCanvasElement, layers: [Layer], index: Int) {
+  pen = brush.fresh_pen(canvas, layer_size) else return
+  (layer, color) = (layers[index], tint.of_layer(index, layers.size))
+
+  // Small layers are enlarged, but not so much that they look as big as the others.
+  scale = 50.0 / (0.7 * reach_of(layer) + 0.3 * reach_of(layers[1]) + 50.0)
+  camera = Camera { yaw: 0.0, pitch: side_pitch, middle: Vector(52.0, 39.0), scale }
+  piece = Piece(index, valley_place)
+  for wall in slabs.facing_walls(camera, layer, piece, color) { wall.draw(pen, camera) }
+  slabs.draw_face(pen, camera, layer, piece, color)
+  for building in layer.buildings {
+    foot = camera.project(piece.ground(building.at), piece.top)
+    figures.draw(
+      pen,
+      building.landmark,
+      foot - Vector(0.0, F64(building.landmark.height) * 0.18),
+      0.18,
+    )
+  }
+}

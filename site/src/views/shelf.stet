@@ -1,0 +1,33 @@
+// A button for each layer that can be moved.
+import browser
+import ../drawing/miniatures
+import ../game
+
+pub view Shelf() {
+  <section class="shelf" aria-label="Layers" key={game.number}>
+    <h2>"Layers"</h2>
+    for index in 1..game.puzzle.layers.size { <Slice index={index}/> }
+  </section>
+}
+
+view Slice(index: Int) {
+  layer = game.puzzle.layers.get(index) else return
+  place = game.mountain.places[index]
+
+  <button
+    class="plain slice"
+    class.placed={place is not none}
+    aria-label={layer.name}
+    aria-pressed={game.selected == index}
+    on.click={game.choose(index)}
+  >
+    <canvas
+      aria-hidden="true"
+      on.mount={miniatures.draw_layer(element, game.puzzle.layers, index)}
+    ></canvas>
+    <strong>{layer.name}</strong>
+    <small>
+      if place is some(resting) { "on {game.puzzle.layers[resting.support].name}" } else { "loose" }
+    </small>
+  </button>
+}
