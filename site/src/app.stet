@@ -1,11 +1,13 @@
 // A puzzle in which contour layers are stacked until hikers' postcards come true.
 import ./views/shelf { Shelf }
+import ./views/stage { Stage }
 
 view Page() {
   <div class="desk light">
     <header><h1>"A Mountain in Slices"</h1></header>
     <main>
       <Shelf/>
+      <div class="scenery"><Stage/></div>
     </main>
   </div>
 }

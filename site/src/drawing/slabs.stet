@@ -85,3 +85,10 @@ pub fn patch(pen: Pen, camera: Camera, center: Vector, radius: F64, color: Str) 
   across = radius * camera.scale
   brush.oval(pen, center, across, across * camera.pitch.sin(), color)
 }
+
+pub fn draw_highlight(pen: Pen, camera: Camera, layer: Layer, piece: Piece) {
+  brush.path(pen, rim(camera, layer, piece, piece.top))
+  pen.close_path()
+  brush.edge(pen, brush.paper, 6.0)
+  brush.edge(pen, brush.ink, 2.0)
+}

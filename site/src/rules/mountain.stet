@@ -118,12 +118,14 @@ fn Mountain.summit(self) -> Place {
 // A point in the air over the model.
 pub data Tip { at: Point, height: Int }
 
+pub fn Mountain.cloud(self) -> Tip {
+  summit = @summit()
+  Tip { at: summit.pose.at, height: summit.top() + Landmark.cloud.height }
+}
+
 // Returns none if the landmark is on a loose layer, or isn't in this model.
 pub fn Mountain.tip(self, landmark: Landmark) -> Tip? {
-  if landmark == :cloud {
-    summit = @summit()
-    return Tip { at: summit.pose.at, height: summit.top() + landmark.height }
-  }
+  if landmark == :cloud { return @cloud() }
 
   for index, layer in @layers {
     building = layer.buildings.first_where(it => it.landmark == landmark) else continue

@@ -1,0 +1,75 @@
+// Everything that the main picture shows, as one plain value. The picture is animated by easing the
+// scene that's shown toward the one that the game calls for.
+import ../rules/layer { Landmark, Layer, layer_thickness }
+import ../rules/mountain { Tip, valley }
+import ../rules/vector { Vector }
+import ./camera { Camera, side_pitch }
+import ./piece { Piece, wrapped }
+
+// A point in the air over the model.
+pub data Spot { ground: Vector, height: F64 }
+
+pub fn Spot.new(tip: Tip) -> Spot {
+  Spot { ground: Vector.from_grid(tip.at), height: F64(tip.height) }
+}
+
+pub fn Spot.toward(self, other: Spot, share: F64) -> Spot {
+  Spot { ground: @ground.toward(other.ground, share), height: mix(@height, other.height, share) }
+}
+
+fn mix(from: F64, to: F64, share: F64) -> F64 { from + (to - from) * share }
+
+pub data Scene {
+  size: Vector,
+  camera: Camera,
+  layers: Frozen<List<Layer>>,
+  pieces: List<Piece>,
+  cloud: Spot,
+  selected: Int?,
+}
+
+pub fn Scene.pixel(self, spot: Spot) -> Vector { @camera.project(spot.ground, spot.height) }
+
+pub fn Scene.piece(self, layer: Int) -> Piece? {
+  @pieces.first_where(piece => piece.layer == layer)
+}
+
+pub fn Scene.tip(self, landmark: Landmark) -> Spot? {
+  if landmark == :cloud { return @cloud }
+  for piece in @pieces {
+    building =
+      @layers[piece.layer].buildings.first_where(it => it.landmark == landmark) else continue
+    return Spot { ground: piece.ground(building.at), height: piece.top + F64(landmark.height) }
+  }
+
+  none
+}
+
+// This scene, with whatever moves in it only `share` of the way from where it was `before`.
+pub fn Scene.eased_from(self, before: Scene, share: F64) -> Scene {
+  yaw = mix(before.camera.yaw, @camera.yaw, share)
+  pitch = mix(before.camera.pitch, @camera.pitch, share)
+  pieces = @pieces.map(piece => {
+    // A layer that's new drops in from above.
+    from = before.piece(piece.layer) else Piece { ..piece, top: piece.top + F64(layer_thickness) }
+    Piece {
+      ..piece,
+      at: from.at.toward(piece.at, share),
+      angle: from.angle + wrapped(piece.angle - from.angle) * share,
+      top: mix(from.top, piece.top, share),
+    }
+  })
+
+  camera = Camera.framing(@layers, @size, yaw, pitch)
+  Scene { ..self, camera, pieces, cloud: before.cloud.toward(@cloud, share) }
+}
+
+pub fn Scene.figure_scale(self) -> F64 { @camera.scale * side_pitch.cos() }
+
+// Where a landmark's picture hangs from. From the side that's its tip. From overhead the picture
+// is a symbol on a map, and is centered on the place.
+pub fn Scene.figure_origin(self, landmark: Landmark, tip: Spot) -> Vector {
+  if landmark == :cloud { return @pixel(tip) }
+  lost_height = F64(landmark.height) * (@figure_scale() - @camera.scale * @camera.pitch.cos())
+  @pixel(tip) - Vector(0.0, lost_height / 2.0)
+}

@@ -1,0 +1,24 @@
+// How the player is looking at the model. None of this changes the mountain.
+import math { tau }
+import ./drawing/camera { Camera, overhead_pitch, side_pitch }
+import ./game
+import ./rules/vector { Vector }
+
+pub var size = Vector(800.0, 600.0)
+pub var is_overhead = false
+var yaw = 0.0
+
+pub live framing = Camera.framing(
+  game.mountain.layers,
+  @size,
+  @yaw,
+  if @is_overhead { overhead_pitch } else { side_pitch },
+)
+
+pub fn resize(width: F64, height: F64) { @size = Vector(max(width, 1.0), max(height, 1.0)) }
+
+pub fn spin(angle: F64) { @yaw += angle }
+
+pub fn walk_round() { spin(tau / 8.0) }
+
+pub fn toggle_overhead() { @is_overhead = not @is_overhead }
