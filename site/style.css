@@ -12,7 +12,7 @@
   --disagrees: #c2332a;
 }
 
-body { background: #f1e9d8; color: var(--ink) }
+body, .desk { background: #f1e9d8; color: var(--ink) }
 
 .desk { display: grid; grid-template: auto minmax(0, 1fr) / minmax(0, 1fr); height: 100dvh; min-height: 36rem }
 .desk > header { display: flex; flex-wrap: wrap; align-items: center; gap: 0.5rem 1.25rem; padding: 0.7rem 1rem }

@@ -1,4 +1,6 @@
 // A puzzle in which contour layers are stacked until hikers' postcards come true.
+import widgets/tooltips
+import ./views/postcards { Postcards }
 import ./views/shelf { Shelf }
 import ./views/stage { Stage }
 
@@ -8,6 +10,8 @@ view Page() {
     <main>
       <Shelf/>
       <div class="scenery"><Stage/></div>
+      <Postcards/>
     </main>
+    <tooltips.Tooltips/>
   </div>
 }

@@ -2,11 +2,16 @@
 import math { tau }
 import ./drawing/camera { Camera, overhead_pitch, side_pitch }
 import ./game
+import ./rules/layer { Landmark }
 import ./rules/vector { Vector }
 
 pub var size = Vector(800.0, 600.0)
 pub var is_overhead = false
 var yaw = 0.0
+var spotlit: Landmark? = none
+
+// While the pointer is on a postcard, only that one's lines are drawn.
+pub live sightings = game.puzzle.sightings().filter(it => @spotlit is none or @spotlit == it.viewer)
 
 pub live framing = Camera.framing(
   game.mountain.layers,
@@ -22,3 +27,5 @@ pub fn spin(angle: F64) { @yaw += angle }
 pub fn walk_round() { spin(tau / 8.0) }
 
 pub fn toggle_overhead() { @is_overhead = not @is_overhead }
+
+pub fn spotlight(viewer: Landmark?) { @spotlit = viewer }

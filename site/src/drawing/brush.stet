@@ -7,6 +7,7 @@ pub type Pen = CanvasRenderingContext2D
 
 pub const ink = "#33302e"
 pub const paper = "#fffaf0"
+pub const accent = "#3558b8"
 
 // Wipes a canvas, and gives a pen that draws sharply on it in CSS pixels.
 pub fn fresh_pen(canvas: HTMLCanvasElement, size: Vector) -> Pen? {

@@ -5,7 +5,7 @@ import ../rules/layer { Layer, layer_thickness }
 import ../rules/vector { Vector }
 
 // These are angles above the horizon.
-pub const side_pitch = 0.64
+pub const side_pitch = 0.54
 pub const overhead_pitch = pi / 2.0
 
 const plinth_margin = 46.0

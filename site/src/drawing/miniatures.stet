@@ -1,6 +1,6 @@
 // The small pictures on the page's buttons.
 import browser
-import ../rules/layer { Layer, layer_thickness }
+import ../rules/layer { Landmark, Layer, layer_thickness }
 import ../rules/mountain { valley_place }
 import ../rules/vector { Vector }
 import ./brush
@@ -11,6 +11,7 @@ import ./slabs
 import ./tint
 
 const layer_size = Vector(104.0, 64.0)
+const stamp_size = Vector(44.0, 52.0)
 
 pub fn draw_layer(canvas: HTMLCanvasElement, layers: [Layer], index: Int) {
   pen = brush.fresh_pen(canvas, layer_size) else return
@@ -31,4 +32,11 @@ pub fn draw_layer(canvas: HTMLCanvasElement, layers: [Layer], index: Int) {
       0.18,
     )
   }
+}
+
+pub fn draw_stamp(canvas: HTMLCanvasElement, landmark: Landmark) {
+  pen = brush.fresh_pen(canvas, stamp_size) else return
+  brush.oval(pen, Vector(22.0, 56.0), 38.0, 17.0, "#7ea874")
+  scale = min(0.52, 40.0 / F64(landmark.height))
+  figures.draw(pen, landmark, Vector(22.0, 44.0 - F64(landmark.height) * scale), scale)
 }

@@ -12,10 +12,11 @@ import ./camera { plinth_radius, side_pitch }
 import ./figures
 import ./scene { Scene, Spot }
 import ./slabs { Wall }
+import ./threads { Strand }
 import ./tint
 
 // A storey is the part of a building from `rise` above its foot.
-type Part = wall(Wall) | storey(landmark: Landmark, rise: Int)
+type Part = wall(Wall) | strand(Strand) | storey(landmark: Landmark, rise: Int)
 
 pub fn draw(canvas: HTMLCanvasElement, scene: Scene) {
   pen = brush.fresh_pen(canvas, scene.size) else return
@@ -28,6 +29,15 @@ pub fn draw(canvas: HTMLCanvasElement, scene: Scene) {
   pen.global_alpha = if scene.camera.pitch > side_pitch + 0.1 { 1.0 } else { 0.3 }
   for landmark in Landmark.all { draw_landmark(pen, scene, landmark) }
   pen.global_alpha = 1
+  draw_cloud(pen, scene)
+  for thread in scene.threads { threads.draw_trace(pen, scene, thread) }
+}
+
+// As on a real model, the cloud is held up by a pin.
+fn draw_cloud(pen: Pen, scene: Scene) {
+  foot = scene.camera.project(scene.cloud.ground, scene.cloud.height - F64(Landmark.cloud.height))
+  slabs.patch(pen, scene.camera, foot, 42.0, "rgb(50 70 110 / 0.16)")
+  brush.line(pen, [foot, scene.pixel(scene.cloud)], "#6f8ba3", 1.5)
   draw_landmark(pen, scene, :cloud)
 }
 
@@ -42,6 +52,7 @@ fn draw_level(pen: Pen, scene: Scene, level: Int) {
   for (_, part) in parts {
     match part {
       :wall(wall) => wall.draw(pen, scene.camera)
+      :strand(strand) => strand.draw(pen, scene)
       :storey(landmark, rise) => draw_storey(pen, scene, landmark, rise)
     }
   }
@@ -71,6 +82,12 @@ fn parts_in(scene: Scene, level: Int) -> List<(F64, Part)> {
       if not 0 <= rise < building.landmark.height { continue }
       parts.push((camera.depth(piece.ground(building.at)), :storey(building.landmark, rise)))
     }
+  }
+
+  for strand in scene.threads.flat_map(thread => threads.strands(scene, thread)) {
+    height = max(strand.from.height, strand.to.height)
+    if (height / F64(layer_thickness)).floor() != F64(level) { continue }
+    parts.push((camera.depth(strand.from.ground), :strand(strand)))
   }
 
   parts

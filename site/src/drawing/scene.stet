@@ -1,7 +1,9 @@
 // Everything that the main picture shows, as one plain value. The picture is animated by easing the
 // scene that's shown toward the one that the game calls for.
 import ../rules/layer { Landmark, Layer, layer_thickness }
-import ../rules/mountain { Tip, valley }
+import ../rules/mountain { Mountain, Tip }
+import ../rules/postcard { Sighting }
+import ../rules/sight { SightLine, sight_line }
 import ../rules/vector { Vector }
 import ./camera { Camera, side_pitch }
 import ./piece { Piece, wrapped }
@@ -19,12 +21,22 @@ pub fn Spot.toward(self, other: Spot, share: F64) -> Spot {
 
 fn mix(from: F64, to: F64, share: F64) -> F64 { from + (to - from) * share }
 
+// The sight line that a sentence on a postcard is about.
+pub data Thread { viewer: Landmark, target: Landmark, line: SightLine, agrees: Bool }
+
+pub fn thread_for(sighting: Sighting, mountain: Mountain) -> Thread? {
+  (viewer, target) = (sighting.viewer, sighting.target)
+  line = try sight_line(mountain, viewer, target)
+  Thread { viewer, target, line, agrees: sighting.verdict(mountain) == :agrees }
+}
+
 pub data Scene {
   size: Vector,
   camera: Camera,
   layers: Frozen<List<Layer>>,
   pieces: List<Piece>,
   cloud: Spot,
+  threads: List<Thread>,
   selected: Int?,
 }
 

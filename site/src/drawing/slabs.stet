@@ -90,5 +90,5 @@ pub fn draw_highlight(pen: Pen, camera: Camera, layer: Layer, piece: Piece) {
   brush.path(pen, rim(camera, layer, piece, piece.top))
   pen.close_path()
   brush.edge(pen, brush.paper, 6.0)
-  brush.edge(pen, brush.ink, 2.0)
+  brush.edge(pen, brush.accent, 2.5)
 }

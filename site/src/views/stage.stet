@@ -3,7 +3,7 @@ import browser
 import icons { Icon }
 import ../drawing/model
 import ../drawing/piece { pieces_of }
-import ../drawing/scene { Scene, Spot }
+import ../drawing/scene { Scene, Spot, thread_for }
 import ../game
 import ../viewpoint
 
@@ -17,6 +17,7 @@ live wanted = Scene {
   layers: game.mountain.layers,
   pieces: pieces_of(game.mountain),
   cloud: Spot(game.mountain.cloud()),
+  threads: viewpoint.sightings.filter_map(sighting => thread_for(sighting, game.mountain)),
   selected: game.selected,
 }
 

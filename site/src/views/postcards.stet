@@ -1,0 +1,66 @@
+// The hikers' postcards, each marked with how far the model bears it out.
+import browser
+import icons { Icon }
+import ../drawing/miniatures
+import ../game
+import ../rules/postcard { Postcard, Sighting, Verdict }
+import ../viewpoint
+
+pub view Postcards() {
+  live cards = game.puzzle.postcards
+  live true_count = @cards.count(card => card.is_true(game.mountain))
+
+  <section class="post" aria-label="Postcards" key={game.number}>
+    <h2 aria-live="polite">"Postcards: {@true_count} of {@cards.size} true"</h2>
+    for index, card in @cards key index { <Card card={card}/> }
+    <ul class="legend">
+      <li class="agrees">"Green lines agree with a postcard."</li>
+      <li class="disagrees">"Red lines don't, yet."</li>
+      <li class="blocked">"Past a ×, rock is in the way."</li>
+    </ul>
+  </section>
+}
+
+view Card(card: Postcard) {
+  <article
+    class="postcard"
+    class.true={card.is_true(game.mountain)}
+    on.pointerenter={viewpoint.spotlight(card.viewer)}
+    on.pointerleave={viewpoint.spotlight(none)}
+  >
+    <p>"{card.message} " <span class="sender">"— {card.sender}"</span></p>
+    <div class="stamp">
+      <canvas aria-hidden="true" on.mount={miniatures.draw_stamp(element, card.viewer)}></canvas>
+    </div>
+    <ul>
+      for index, sighting in card.sightings() key index { <Sentence sighting={sighting}/> }
+    </ul>
+  </article>
+}
+
+table wording(verdict: Verdict) -> Str {
+  :agrees    => "True"
+  :disagrees => "Not true"
+  :waiting   => "Waiting for a loose layer"
+}
+
+view Sentence(sighting: Sighting) {
+  live verdict = sighting.verdict(game.mountain)
+
+  <li class="sighting {@verdict.name}">
+    <span class="mark" role="img" aria-label={wording(@verdict)} data-tip={wording(@verdict)}>
+      match @verdict {
+        :agrees => <Icon name={icons.check}/>
+        :disagrees => <Icon name={icons.equal_not}/>
+        :waiting => <Icon name={icons.ellipsis}/>
+      }
+    </span>
+    <span>
+      "The {sighting.viewer.label} "
+      <b>
+        if sighting.is_seen { "can" } else { "cannot" }
+      </b>
+      " see the {sighting.target.label}."
+    </span>
+  </li>
+}
