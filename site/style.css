@@ -16,6 +16,7 @@ body, .desk { background: #f1e9d8; color: var(--ink) }
 
 .desk { display: grid; grid-template: auto minmax(0, 1fr) / minmax(0, 1fr); height: 100dvh; min-height: 36rem }
 .desk > header { display: flex; flex-wrap: wrap; align-items: center; gap: 0.5rem 1.25rem; padding: 0.7rem 1rem }
+.commands { display: flex; gap: 0.1rem; margin-inline-start: auto }
 .desk h1 { margin: 0; font: 700 1.6rem/1.1 var(--font-heading) }
 
 .desk > main {

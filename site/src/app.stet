@@ -1,12 +1,14 @@
 // A puzzle in which contour layers are stacked until hikers' postcards come true.
 import widgets/tooltips
+import ./keys
+import ./views/header { Header }
 import ./views/postcards { Postcards }
 import ./views/shelf { Shelf }
 import ./views/stage { Stage }
 
 view Page() {
-  <div class="desk light">
-    <header><h1>"A Mountain in Slices"</h1></header>
+  <div class="desk light" on.keydown={keys.press(event)}>
+    <Header/>
     <main>
       <Shelf/>
       <div class="scenery"><Stage/></div>

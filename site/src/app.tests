@@ -1,4 +1,4 @@
-import test_tabs { css, open_tab }
+import test_tabs { BrowserTab, css, open_tab }
 
 with test_tabs
 
@@ -21,4 +21,44 @@ test "a postcard is judged afresh as each layer goes on" {
   expect tab.count(css(".sighting.waiting")) == 0
   expect tab.texts(css(".sighting.disagrees")) == ["The red hut cannot see the blue hut."]
   expect tab.is_visible("Postcards: 0 of 1 true")
+}
+
+fn supports(tab: BrowserTab) -> List<Text> { tab.texts(css(".slice small")) }
+
+test "a big layer is refused while a small one is in its way" {
+  tab = open_tab("/")
+  tab.click("Summit")
+  tab.click("Meadow")
+  expect tab.is_visible("There's no room for that. Move a smaller layer, or take it off.")
+  expect supports(tab) == ["loose", "on Valley floor"]
+  expect tab.is_disabled("Turn left")
+}
+
+test "taking a layer off takes its pile, and Undo and Redo retrace that" {
+  tab = open_tab("/")
+  expect tab.is_disabled("Undo") and tab.is_disabled("Start over")
+  tab.click("Meadow")
+  expect tab.is_visible("1 layer still to stack.")
+  tab.click("Summit")
+  tab.click("Meadow")
+  tab.click("Hop")
+  expect tab.is_visible("No other layer has room for it.")
+  tab.click("Take off")
+  expect supports(tab) == ["loose", "loose"] and tab.is_disabled("Take off")
+  tab.press("ctrl+z")
+  expect supports(tab) == ["on Valley floor", "on Meadow"]
+  tab.click("Undo")
+  expect supports(tab) == ["on Valley floor", "loose"]
+  tab.click("Redo")
+  tab.click("Start over")
+  expect supports(tab) == ["loose", "loose"] and tab.is_disabled("Redo")
+}
+
+test "the arrow keys slide a layer to the edge, and no farther" {
+  tab = open_tab("/")
+  tab.press_in("Meadow", "enter")
+  tab.press("right")
+  expect tab.is_visible("1 layer still to stack.")
+  for _ in 0..12 { tab.press("right") }
+  expect tab.is_visible("It can't slide any farther that way.")
 }

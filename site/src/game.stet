@@ -1,16 +1,93 @@
 // The state of play, and the commands that change it.
+import extra/undo
 import ./rules/atlas { puzzles }
 import ./rules/mountain { Mountain }
 import ./rules/moves
+import ./rules/postcard
+import ./rules/vector { Vector }
 
 pub var number = 0
 pub var mountain = Mountain(puzzles[0].layers)
-pub var selected: Int? = none
+
+// Why the last command did nothing, or what a hint did.
+pub var notice: Text? = none
+
+var chosen: Int? = none
+var history = undo.History<Mountain>.new()
 
 pub live puzzle = puzzles[@number]
+pub live is_won = postcard.is_won(@mountain, @puzzle.postcards)
+pub live is_bare = @mountain.loose_count() == @mountain.places.size - 1
+pub live can_undo = @history.can_undo()
+pub live can_redo = @history.can_redo()
+
+// A loose layer is never selected, however it came to be loose.
+pub live selected: Int? = if @chosen is some(index) and @mountain.places[index] is not none {
+  index
+} else {
+  none
+}
+
+// Makes a move, or says why it can't be made.
+pub fn play(after: Mountain?, refusal: Str = "") {
+  next = after else {
+    @notice = refusal
+    return
+  }
+
+  @notice = none
+  if next.places == @mountain.places { return }
+  @history.record(@mountain)
+  @mountain = next
+}
 
 // Selects a layer, and stacks it first if it's loose.
 pub fn choose(index: Int) {
-  if @mountain.places[index] is none { @mountain = moves.stacked(@mountain, index) else return }
-  @selected = index
+  @chosen = index
+  @notice = none
+  if @mountain.places[index] is not none { return }
+  play(
+    moves.stacked(@mountain, index),
+    refusal: "There's no room for that. Move a smaller layer, or take it off.",
+  )
+}
+
+pub fn turn(way: Int) {
+  index = @selected else return
+  play(moves.turned(@mountain, index, way), refusal: "There's no room to turn it here.")
+}
+
+pub fn slide(direction: Vector) {
+  index = @selected else return
+  play(moves.slid(@mountain, index, direction), refusal: "It can't slide any farther that way.")
+}
+
+pub fn hop() {
+  index = @selected else return
+  play(moves.hopped(@mountain, index), refusal: "No other layer has room for it.")
+}
+
+pub fn take_off() {
+  index = @selected else return
+  play(moves.taken_off(@mountain, index))
+}
+
+pub fn start_over() { play(Mountain(@puzzle.layers)) }
+
+pub fn hint() {
+  if @is_won { return }
+  (index, after) = moves.hinted(@mountain, @puzzle.answer) else return
+  play(after)
+  @chosen = index
+  @notice = "The {@puzzle.layers[index].name} is now where the old survey has it."
+}
+
+pub fn step_back() {
+  @history.undo(edit @mountain)
+  @notice = none
+}
+
+pub fn step_forward() {
+  @history.redo(edit @mountain)
+  @notice = none
 }

@@ -6,6 +6,7 @@ import ../drawing/piece { pieces_of }
 import ../drawing/scene { Scene, Spot, thread_for }
 import ../game
 import ../viewpoint
+import ./tools { Tools }
 
 // In milliseconds. A movement covers most of its way in `glide`, and is over after `settle`.
 const glide = 55.0
@@ -60,5 +61,6 @@ pub view Stage() {
         <Icon name={icons.map}/>"From above"
       </button>
     </div>
+    <Tools/>
   </section>
 }

@@ -1,0 +1,40 @@
+// The title, and the commands that are about the whole game.
+import icons { Icon }
+import ../game
+
+pub view Header() {
+  <header>
+    <h1>"A Mountain in Slices"</h1>
+    <div class="commands">
+      <button
+        class="ghost icon"
+        aria-label="Undo"
+        data-tip="Undo"
+        disabled={not game.can_undo}
+        on.click={game.step_back()}
+      >
+        <Icon name={icons.undo_2}/>
+      </button>
+      <button
+        class="ghost icon"
+        aria-label="Redo"
+        data-tip="Redo"
+        disabled={not game.can_redo}
+        on.click={game.step_forward()}
+      >
+        <Icon name={icons.redo_2}/>
+      </button>
+      <button class="ghost" disabled={game.is_bare} on.click={game.start_over()}>
+        "Start over"
+      </button>
+      <button
+        class="ghost"
+        data-tip="Put one layer in a place that works"
+        disabled={game.is_won}
+        on.click={game.hint()}
+      >
+        <Icon name={icons.lightbulb}/>"Hint"
+      </button>
+    </div>
+  </header>
+}
