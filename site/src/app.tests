@@ -1,4 +1,5 @@
 import test_tabs { BrowserTab, css, open_tab }
+import ./player { supports }
 
 with test_tabs
 
@@ -22,8 +23,6 @@ test "a postcard is judged afresh as each layer goes on" {
   expect tab.texts(css(".sighting.disagrees")) == ["The red hut cannot see the blue hut."]
   expect tab.is_visible("Postcards: 0 of 1 true")
 }
-
-fn supports(tab: BrowserTab) -> List<Text> { tab.texts(css(".slice small")) }
 
 test "a big layer is refused while a small one is in its way" {
   tab = open_tab("/")

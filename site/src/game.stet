@@ -41,10 +41,14 @@ pub fn play(after: Mountain?, refusal: Str = "") {
   @mountain = next
 }
 
-// Selects a layer, and stacks it first if it's loose.
-pub fn choose(index: Int) {
+pub fn select(index: Int?) {
   @chosen = index
   @notice = none
+}
+
+// Selects a layer, and stacks it first if it's loose.
+pub fn choose(index: Int) {
+  select(index)
   if @mountain.places[index] is not none { return }
   play(
     moves.stacked(@mountain, index),

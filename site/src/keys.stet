@@ -1,10 +1,11 @@
 // The keyboard can do everything that dragging can.
 import widgets/shortcuts { Command }
 import ./game
+import ./hand
 import ./rules/vector { Vector }
 import ./viewpoint
 
-pub type Order = turn(Int) | slide(right: Int, away: Int) | hop | take_off | undo | redo
+pub type Order = turn(Int) | slide(right: Int, away: Int) | hop | take_off | undo | redo | let_go
 
 pub const commands: List<Command<Order>> = [
   Command { id: Order.turn(1), label: "Turn left", keys: "q" },
@@ -17,6 +18,7 @@ pub const commands: List<Command<Order>> = [
   Command { id: Order.take_off, label: "Take off", keys: "x" },
   Command { id: Order.undo, label: "Undo", keys: "mod+z" },
   Command { id: Order.redo, label: "Redo", keys: "mod+shift+z" },
+  Command { id: Order.let_go, label: "Let go", keys: "escape" },
 ]
 
 var listener = shortcuts.Listener()
@@ -34,5 +36,6 @@ pub fn press(event: KeyEvent) {
     :take_off => game.take_off()
     :undo => game.step_back()
     :redo => game.step_forward()
+    :let_go => if hand.is_busy { hand.cancel() } else { game.select(none) }
   }
 }

@@ -6,6 +6,7 @@
 import browser
 import ../rules/layer { Landmark, layer_thickness }
 import ../rules/vector { Vector }
+import ./aim
 import ./backdrop
 import ./brush { Pen }
 import ./camera { plinth_radius, side_pitch }
@@ -31,6 +32,7 @@ pub fn draw(canvas: HTMLCanvasElement, scene: Scene) {
   pen.global_alpha = 1
   draw_cloud(pen, scene)
   for thread in scene.threads { threads.draw_trace(pen, scene, thread) }
+  draw_knob(pen, scene)
 }
 
 // As on a real model, the cloud is held up by a pin.
@@ -110,4 +112,17 @@ fn draw_storey(pen: Pen, scene: Scene, landmark: Landmark, rise: Int) {
 fn draw_landmark(pen: Pen, scene: Scene, landmark: Landmark) {
   tip = scene.tip(landmark) else return
   figures.draw(pen, landmark, scene.figure_origin(landmark, tip), scene.figure_scale())
+}
+
+// A round handle with a curled arrow on it.
+fn draw_knob(pen: Pen, scene: Scene) {
+  piece = scene.piece(scene.selected else return) else return
+  knob = aim.knob_pixel(scene.camera, scene.layers[piece.layer], piece)
+  brush.oval(pen, knob, aim.knob_radius, aim.knob_radius, brush.accent)
+  brush.edge(pen, brush.paper, 2.0)
+  pen.begin_path()
+  pen.arc(knob.x, knob.y, 6, 0.5, 5.7)
+  brush.edge(pen, brush.paper, 1.8)
+  barb = [Vector(6.0, -6.5), Vector(6.0, -2.0), Vector(1.5, -2.0)]
+  brush.line(pen, barb.map(corner => knob + corner), brush.paper, 1.8)
 }

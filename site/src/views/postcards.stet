@@ -3,12 +3,13 @@ import browser
 import icons { Icon }
 import ../drawing/miniatures
 import ../game
+import ../hand
 import ../rules/postcard { Postcard, Sighting, Verdict }
 import ../viewpoint
 
 pub view Postcards() {
   live cards = game.puzzle.postcards
-  live true_count = @cards.count(card => card.is_true(game.mountain))
+  live true_count = @cards.count(card => card.is_true(hand.shown))
 
   <section class="post" aria-label="Postcards" key={game.number}>
     <h2 aria-live="polite">"Postcards: {@true_count} of {@cards.size} true"</h2>
@@ -24,7 +25,7 @@ pub view Postcards() {
 view Card(card: Postcard) {
   <article
     class="postcard"
-    class.true={card.is_true(game.mountain)}
+    class.true={card.is_true(hand.shown)}
     on.pointerenter={viewpoint.spotlight(card.viewer)}
     on.pointerleave={viewpoint.spotlight(none)}
   >
@@ -45,7 +46,7 @@ table wording(verdict: Verdict) -> Str {
 }
 
 view Sentence(sighting: Sighting) {
-  live verdict = sighting.verdict(game.mountain)
+  live verdict = sighting.verdict(hand.shown)
 
   <li class="sighting {@verdict.name}">
     <span class="mark" role="img" aria-label={wording(@verdict)} data-tip={wording(@verdict)}>

@@ -2,6 +2,7 @@
 import browser
 import ../drawing/miniatures
 import ../game
+import ../hand
 
 pub view Shelf() {
   <section class="shelf" aria-label="Layers" key={game.number}>
@@ -12,14 +13,18 @@ pub view Shelf() {
 
 view Slice(index: Int) {
   layer = game.puzzle.layers.get(index) else return
-  place = game.mountain.places[index]
+  place = hand.shown.places[index]
 
   <button
     class="plain slice"
     class.placed={place is not none}
     aria-label={layer.name}
     aria-pressed={game.selected == index}
-    on.click={game.choose(index)}
+    on.click={if event.click_count == 0 or not hand.was_dragged { game.choose(index) }}
+    on.pointerdown={hand.press_shelf(event, index)}
+    on.pointermove={hand.move(event)}
+    on.pointerup={hand.release(event)}
+    on.pointercancel={hand.cancel()}
   >
     <canvas
       aria-hidden="true"

@@ -9,7 +9,8 @@
 }
 
 /* The canvas stops short of the tools, so that they never cover the model. */
-canvas { position: absolute; width: 100%; height: calc(100% - 4.25rem); touch-action: none; user-select: none }
+canvas { position: absolute; width: 100%; height: calc(100% - 4.25rem); touch-action: none; user-select: none; cursor: grab }
+canvas:active { cursor: grabbing }
 
 .camera { position: absolute; top: 0.6rem; right: 0.6rem; display: flex; gap: 0.4rem }
 .camera button { border-color: transparent; background: rgb(255 250 240 / 0.8); font-size: 0.82rem }

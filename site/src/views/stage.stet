@@ -5,6 +5,7 @@ import ../drawing/model
 import ../drawing/piece { pieces_of }
 import ../drawing/scene { Scene, Spot, thread_for }
 import ../game
+import ../hand
 import ../viewpoint
 import ./tools { Tools }
 
@@ -15,10 +16,10 @@ const settle = 400.0
 live wanted = Scene {
   size: viewpoint.size,
   camera: viewpoint.framing,
-  layers: game.mountain.layers,
-  pieces: pieces_of(game.mountain),
-  cloud: Spot(game.mountain.cloud()),
-  threads: viewpoint.sightings.filter_map(sighting => thread_for(sighting, game.mountain)),
+  layers: hand.shown.layers,
+  pieces: pieces_of(hand.shown) + hand.airborne,
+  cloud: Spot(hand.shown.cloud()),
+  threads: viewpoint.sightings.filter_map(sighting => thread_for(sighting, hand.shown)),
   selected: game.selected,
 }
 
@@ -54,6 +55,10 @@ pub view Stage() {
       role="img"
       aria-label="The model mountain"
       on.mount={follow_size(element)}
+      on.pointerdown={hand.press_model(event)}
+      on.pointermove={hand.move(event)}
+      on.pointerup={hand.release(event)}
+      on.pointercancel={hand.cancel()}
     ></canvas>
     <div class="camera">
       <button on.click={viewpoint.walk_round()}><Icon name={icons.orbit}/>"Walk round"</button>

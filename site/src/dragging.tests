@@ -1,0 +1,113 @@
+import test_tabs { css, open_tab }
+import ./drawing/aim
+import ./drawing/piece { Piece }
+import ./player {
+  camera_of, color_at, drag_from_shelf, grass, model, pixel_at, point, pull, snow, supports,
+}
+import ./rules/atlas { puzzles }
+import ./rules/mountain { Mountain }
+
+with test_tabs
+
+test "every mountain can be won by dragging and swiveling alone" {
+  set_time_limit(120s)
+  number = 0
+  puzzle = puzzles[number]
+  tab = open_tab("/")
+  tab.set_frame_rate(4)
+  camera = camera_of(tab, number: number)
+  for index in 1..puzzle.layers.size {
+    (layer, goal) = (puzzle.layers[index], puzzle.answer[index])
+    target = aim.pivot_pixel(camera, goal)
+
+    // The test can't see the knob, so it works out where each step will have left the layer.
+    below = Mountain(puzzle.layers).arranged(List.filled_by(puzzle.layers.size, i => if i < index {
+      some(puzzle.answer[i])
+    } else {
+      none
+    })) else panic("the answer doesn't stand")
+
+    dropped = aim.landing(camera, below, index, target)?.places[index] else panic("it doesn't land")
+    drag_from_shelf(tab, layer.name, target)
+    turned = Piece { ..Piece(index, dropped), angle: Piece(index, goal).angle }
+    pull(
+      tab,
+      aim.knob_pixel(camera, layer, Piece(index, dropped)),
+      aim.knob_pixel(camera, layer, turned),
+    )
+    tab.pointer_up()
+    drag_from_shelf(tab, layer.name, target)
+  }
+
+  expect tab.count(css(".postcard.true")) == puzzle.postcards.size
+  expect tab.is_disabled("Hint")
+}
+
+test "a layer is drawn where it's dragged, and the whole drag is one step to undo" {
+  tab = open_tab("/")
+  camera = camera_of(tab)
+  (west, east) = (pixel_at(camera, -200, 80, 120), pixel_at(camera, 200, -80, 120))
+  drag_from_shelf(tab, "Summit", west)
+  pull(tab, west, pixel_at(camera, 0, 0, 120))
+  point(tab, east)
+  tab.pointer_up()
+  probe = pixel_at(camera, 295, -100, 120)  // This is between the specks on the face.
+  expect color_at(tab, probe) == snow
+  tab.click("Undo")
+  expect color_at(tab, probe) == grass
+  expect supports(tab) == ["loose", "on Valley floor"]
+}
+
+test "postcards follow a drag before it's let go, and Escape calls it off" {
+  tab = open_tab("/")
+  middle = pixel_at(camera_of(tab), 0, 0, 120)
+  tab.hover("Meadow")
+  tab.pointer_down()
+  point(tab, middle)
+  expect tab.count(css(".sighting.waiting")) == 0
+  tab.press("escape")
+  tab.pointer_up()
+  expect tab.count(css(".sighting.waiting")) == 2
+  expect supports(tab) == ["loose", "loose"] and tab.is_disabled("Undo")
+}
+
+test "a layer that's dropped in thin air goes back, and one that's dropped on the shelf stays" {
+  tab = open_tab("/")
+  middle = pixel_at(camera_of(tab), 0, 0, 120)
+  drag_from_shelf(tab, "Summit", middle)
+  point(tab, middle)
+  tab.pointer_down()
+  tab.point_at(model(), 40.0, 40.0)
+  tab.pointer_up()
+  expect tab.is_visible("A layer has to rest wholly on the one beneath, clear of any building.")
+  expect supports(tab) == ["loose", "on Valley floor"]
+
+  point(tab, middle)
+  tab.pointer_down()
+  tab.point_at(model(), -60.0, 100.0)
+  tab.pointer_up()
+  expect supports(tab) == ["loose", "loose"]
+}
+
+test "Undo in the middle of a drag ends the drag" {
+  tab = open_tab("/")
+  camera = camera_of(tab)
+  tab.click("Summit")
+  pull(tab, pixel_at(camera, 0, 0, 120), pixel_at(camera, 120, 0, 120))
+  tab.press("ctrl+z")
+  tab.pointer_up()
+  expect supports(tab) == ["loose", "loose"] and tab.is_enabled("Redo")
+}
+
+test "a second finger doesn't take over a drag, and an interrupted touch changes nothing" {
+  tab = open_tab("/")
+  middle = pixel_at(camera_of(tab), 0, 0, 120)
+  tab.click("Summit")
+  tab.finger_down(model(), middle.x, middle.y)
+  tab.finger_move(model(), -60.0, 100.0)
+  tab.finger_down(model(), 300.0, 80.0, finger: 2)
+  tab.finger_up(finger: 2)
+  expect supports(tab) == ["loose", "loose"]
+  tab.cancel_touch()
+  expect supports(tab) == ["loose", "on Valley floor"]
+}

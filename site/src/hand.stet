@@ -1,0 +1,147 @@
+// Follows a drag. A drag only changes a preview, and the game hears of it once, when it's let go.
+// So there's nothing to put back if it's interrupted.
+import page
+import ./drawing/aim
+import ./drawing/piece { Piece, pieces_of }
+import ./game
+import ./rules/mountain { Mountain, valley, valley_place }
+import ./rules/moves
+import ./rules/vector { Vector }
+import ./viewpoint
+
+const tap_slack = 5.0  // A press that moves fewer pixels than this is a tap.
+const spin_per_pixel = 0.008
+
+// A carried layer's pivot is `offset` pixels from the pointer.
+type Grip = carry(layer: Int, offset: Vector) | swivel(layer: Int) | spin
+
+data Drag {
+  grip: Grip,
+  pointer_id: Int,
+  before: Mountain,
+  preview: Mountain,
+  pixel: Vector,
+  has_moved: Bool = false,
+}
+
+var pressed: Drag? = none
+
+// The browser sends a click after a drag too, and this tells the two apart.
+pub var was_dragged = false
+
+// A drag is void if the mountain changes under it, as when another finger presses Undo.
+live drag: Drag? = if @pressed is some(it) and it.before == game.mountain { it } else { none }
+
+pub live is_busy = @drag is not none
+pub live shown: Mountain = @drag?.preview else game.mountain
+
+// The pile that's being carried, while it has nowhere to land.
+pub live airborne: List<Piece> = if @drag is some(it) { pile_in_air(it) } else { [] }
+
+fn pile_in_air(held: Drag) -> List<Piece> {
+  :carry(layer, offset) = held.grip else return []
+  if not held.has_moved or held.preview.places[layer] is not none { return [] }
+  bottom = Piece(layer, held.before.places[layer] else valley_place)
+  var pile = pieces_of(held.before).filter(piece => held.before.carries(layer, piece.layer))
+  if pile.is_empty() { pile.push(bottom) }
+
+  shift = viewpoint.framing.ground_at(held.pixel + offset, bottom.top) - bottom.at
+  above_all = held.before.places.size + 1
+  pile.map(piece => Piece { ..piece, at: piece.at + shift, level: piece.level + above_all })
+}
+
+// A drag may begin on the shelf, so positions go by the window and not by the event's element.
+fn pixel_of(event: PointerEvent) -> Vector {
+  canvas = page.rect("#model") else panic("the model is always on the page")
+  Vector(event.client_x - canvas.x, event.client_y - canvas.y)
+}
+
+fn grip_at(pixel: Vector) -> Grip {
+  (camera, mountain) = (viewpoint.framing, game.mountain)
+  if game.selected is some(index) and mountain.places[index] is some(place) {
+    knob = aim.knob_pixel(camera, mountain.layers[index], Piece(index, place))
+    if (pixel - knob).length() < aim.knob_radius + tap_slack { return :swivel(index) }
+  }
+
+  index = aim.building_at(camera, mountain, pixel)?.1
+    else aim.layer_at(camera, mountain, pixel)
+    else valley
+  place = mountain.places[index] else return :spin
+  if index == valley { :spin } else { :carry(index, aim.pivot_pixel(camera, place) - pixel) }
+}
+
+fn begin(event: PointerEvent, grip: Grip) {
+  is_second_finger = @pressed is some(other) and other.pointer_id != event.id
+  if event.button != 0 or is_second_finger { return }
+  @was_dragged = false
+  @pressed = Drag {
+    grip,
+    pointer_id: event.id,
+    before: game.mountain,
+    preview: game.mountain,
+    pixel: pixel_of(event),
+  }
+
+  if grip is :carry(layer, _) { game.select(layer) }
+}
+
+pub fn press_model(event: PointerEvent) { begin(event, grip_at(pixel_of(event))) }
+
+pub fn press_shelf(event: PointerEvent, layer: Int) {
+  begin(event, :carry(layer, Vector(0.0, 0.0)))
+}
+
+pub fn move(event: PointerEvent) {
+  held = @drag else return
+  pixel = pixel_of(event)
+  if held.pointer_id != event.id { return }
+  if not held.has_moved and (pixel - held.pixel).length() < tap_slack { return }
+  if held.grip == :spin { viewpoint.spin((pixel.x - held.pixel.x) * spin_per_pixel) }
+  @pressed = Drag {
+    ..held,
+    pixel,
+    has_moved: true,
+    preview: preview_at(held, pixel) else held.preview,
+  }
+
+  @was_dragged = true
+}
+
+fn preview_at(held: Drag, pixel: Vector) -> Mountain? {
+  (camera, before) = (viewpoint.framing, held.before)
+  match held.grip {
+    :carry(layer, _) if is_off_stage(pixel) => moves.taken_off(before, layer)
+    :carry(layer, offset) =>
+      aim.landing(camera, before, layer, pixel + offset) else moves.taken_off(before, layer)
+    :swivel(layer) => {
+      turn = aim.turn_toward(camera, before.layers[layer], try before.places[layer], pixel)
+      moves.turned_to(before, layer, turn)
+    }
+    :spin => none
+  }
+}
+
+fn is_off_stage(pixel: Vector) -> Bool {
+  not (0.0 <= pixel.x <= viewpoint.size.x and 0.0 <= pixel.y <= viewpoint.size.y)
+}
+
+pub fn release(event: PointerEvent) {
+  if @pressed?.pointer_id != event.id { return }
+  if @drag is some(held) { finish(held) }
+  @pressed = none
+}
+
+fn finish(held: Drag) {
+  if not held.has_moved {
+    if held.grip == :spin { game.select(none) }
+  } else if @airborne.is_empty() or is_off_stage(held.pixel) {
+    game.play(held.preview)
+  } else {
+    game.play(
+      none,
+      refusal: "A layer has to rest wholly on the one beneath, clear of any building.",
+    )
+  }
+}
+
+pub fn cancel() { @pressed = none }

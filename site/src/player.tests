@@ -1,0 +1,46 @@
+// Steps and questions that the page tests share.
+import test_tabs { BrowserTab, TestColor, css, wait }
+import ./drawing/camera { Camera, side_pitch }
+import ./rules/atlas { puzzles }
+import ./rules/grid { Point }
+import ./rules/vector { Vector }
+
+pub fn model() -> Text { css("#model") }
+
+// What the shelf says that each layer rests on.
+pub fn supports(tab: BrowserTab) -> List<Text> { tab.texts(css(".slice small")) }
+
+// Waits for the picture to settle, and gives the camera that a mountain starts with.
+pub fn camera_of(tab: BrowserTab, number: Int = 0) -> Camera {
+  wait(500ms)
+  box = tab.bounding_box(model())
+  Camera.framing(puzzles[number].layers, Vector(box.width, box.height), 0.0, side_pitch)
+}
+
+pub fn pixel_at(camera: Camera, x: Int, y: Int, height: Int) -> Vector {
+  camera.project(Vector.from_grid(Point(x, y)), F64(height))
+}
+
+pub fn point(tab: BrowserTab, pixel: Vector) { tab.point_at(model(), pixel.x, pixel.y) }
+
+// This leaves the button down.
+pub fn pull(tab: BrowserTab, from: Vector, to: Vector) {
+  point(tab, from)
+  tab.pointer_down()
+  point(tab, to)
+}
+
+pub fn drag_from_shelf(tab: BrowserTab, name: Str, to: Vector) {
+  tab.hover(name)
+  tab.pointer_down()
+  point(tab, to)
+  tab.pointer_up()
+}
+
+pub fn color_at(tab: BrowserTab, pixel: Vector) -> TestColor {
+  wait(500ms)
+  tab.color_at(model(), pixel.x, pixel.y)
+}
+
+pub const grass = TestColor { r: 126, g: 168, b: 116, a: 255 }
+pub const snow = TestColor { r: 250, g: 249, b: 246, a: 255 }
