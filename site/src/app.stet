@@ -1,7 +1,9 @@
 // A puzzle in which contour layers are stacked until hikers' postcards come true.
 import widgets/tooltips
 import ./keys
+import ./viewpoint
 import ./views/header { Header }
+import ./views/lookout { Lookout }
 import ./views/postcards { Postcards }
 import ./views/shelf { Shelf }
 import ./views/stage { Stage }
@@ -11,7 +13,10 @@ view Page() {
     <Header/>
     <main>
       <Shelf/>
-      <div class="scenery"><Stage/></div>
+      <div class="scenery">
+        <Stage/>
+        if viewpoint.lookout is some(viewer) { <Lookout viewer={viewer}/> }
+      </div>
       <Postcards/>
     </main>
     <tooltips.Tooltips/>

@@ -133,7 +133,7 @@ pub fn release(event: PointerEvent) {
 
 fn finish(held: Drag) {
   if not held.has_moved {
-    if held.grip == :spin { game.select(none) }
+    tap(held)
   } else if @airborne.is_empty() or is_off_stage(held.pixel) {
     game.play(held.preview)
   } else {
@@ -141,6 +141,15 @@ fn finish(held: Drag) {
       none,
       refusal: "A layer has to rest wholly on the one beneath, clear of any building.",
     )
+  }
+}
+
+fn tap(held: Drag) {
+  if held.grip is :swivel(_) { return game.turn(-1) }
+  if aim.building_at(viewpoint.framing, held.before, held.pixel) is some((landmark, _)) {
+    viewpoint.look_from(landmark)
+  } else if held.grip == :spin {
+    game.select(none)
   }
 }
 

@@ -7,6 +7,7 @@ import ./rules/vector { Vector }
 
 pub var size = Vector(800.0, 600.0)
 pub var is_overhead = false
+pub var lookout: Landmark? = none
 var yaw = 0.0
 var spotlit: Landmark? = none
 
@@ -29,3 +30,10 @@ pub fn walk_round() { spin(tau / 8.0) }
 pub fn toggle_overhead() { @is_overhead = not @is_overhead }
 
 pub fn spotlight(viewer: Landmark?) { @spotlit = viewer }
+
+pub fn look_from(landmark: Landmark) {
+  @lookout = landmark
+  Window.scroll_into_view("lookout")
+}
+
+pub fn close_lookout() { @lookout = none }

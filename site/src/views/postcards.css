@@ -25,15 +25,27 @@
 ul { display: grid; grid-column: 1 / -1; gap: 0.25rem; margin: 0; padding: 0; list-style: none }
 li { display: flex; align-items: center; gap: 0.45rem; margin: 0; font-size: 0.8rem; line-height: 1.25 }
 
-.stamp { position: relative; padding: 2px; border: 2px dotted #b9a988; border-radius: 0; background: white }
+.stamp {
+  position: relative;
+  display: block;
+  padding: 2px 2px 0;
+  border: 2px dotted #b9a988;
+  border-radius: 0;
+  background: white;
+  font: 600 0.68rem/1.4 var(--font-sans);
+  text-align: center;
+  cursor: pointer;
+}
+
+.stamp:hover { border-color: var(--ink) }
 .stamp canvas { display: block; width: 44px; height: 52px; background: linear-gradient(#b3d5e6, #e4eeea) }
 
 /* A postcard is postmarked once it's true. */
 .stamp::after {
   content: "TRUE" / "";
   position: absolute;
-  bottom: -0.6rem;
-  left: -1.3rem;
+  top: -0.9rem;
+  right: -1.1rem;
   display: grid;
   place-content: center;
   width: 2.6rem;

@@ -30,9 +30,14 @@ view Card(card: Postcard) {
     on.pointerleave={viewpoint.spotlight(none)}
   >
     <p>"{card.message} " <span class="sender">"— {card.sender}"</span></p>
-    <div class="stamp">
+    <button
+      class="plain stamp"
+      aria-label="See the view from the {card.viewer.label}"
+      on.click={viewpoint.look_from(card.viewer)}
+    >
       <canvas aria-hidden="true" on.mount={miniatures.draw_stamp(element, card.viewer)}></canvas>
-    </div>
+      "View"
+    </button>
     <ul>
       for index, sighting in card.sightings() key index { <Sentence sighting={sighting}/> }
     </ul>

@@ -1,0 +1,42 @@
+import test_tabs { TestColor, css, open_tab, role }
+import ./player { camera_of, grass, pixel_at, point }
+import ./rules/atlas { puzzles }
+
+with test_tabs
+
+test "a stamp opens its hut's view, which follows the model" {
+  tab = open_tab("/")
+  tab.click("See the view from the red hut")
+  expect tab.is_visible("In sight: summit cloud. Hidden: nothing.")
+  box = tab.bounding_box(css("#skyline"))
+  expect tab.color_at(css("#skyline"), box.width / 2.0 - 60.0, box.height * 0.8) == grass
+
+  tab.click("Hint")
+  tab.click("Hint")
+  expect tab.is_visible("In sight: tower, summit cloud. Hidden: blue hut.")
+  meadow_cliff = TestColor { r: 179, g: 160, b: 119, a: 255 }
+  expect tab.color_at(css("#skyline"), box.width / 2.0 - 60.0, box.height * 0.75) == meadow_cliff
+  tab.click("Close the view")
+  expect tab.count(css("#skyline")) == 0
+}
+
+test "tapping a hut opens its view, and a building on a loose layer has none" {
+  tab = open_tab("/")
+  hut = puzzles[0].layers[0].buildings[0].at
+  point(tab, pixel_at(camera_of(tab), hut.x, hut.y, 85))
+  tab.pointer_down()
+  tab.pointer_up()
+  expect tab.is_visible("In sight: summit cloud. Hidden: nothing.")
+  tab.click(role(:tab, name: "tower"))
+  expect tab.is_visible("The tower is on a loose layer. Stack that to see its view.")
+}
+
+test "the arrow keys go between the views without sliding the selected layer" {
+  tab = open_tab("/")
+  tab.click("Meadow")
+  tab.click("See the view from the red hut")
+  tab.press_in(role(:tab, name: "red hut"), "right")
+  expect tab.is_focused(role(:tab, name: "blue hut"))
+  tab.click("Undo")
+  expect tab.is_disabled("Undo")
+}

@@ -1,0 +1,18 @@
+.lookout { overflow: hidden; border-radius: 1rem; background: var(--paper); box-shadow: 0 0 0 1px var(--rule) }
+
+.bar { display: flex; align-items: center; gap: 0.75rem; padding: 0 0.5rem 0 0.9rem }
+.bar > button { flex: none; margin-inline-start: auto }
+.bar :global([role="tablist"]) { min-width: 0; margin: 0; border: 0; box-shadow: none }
+.lookout :global([role="tabpanel"]) { margin: 0; padding: 0 }
+h2 { margin: 0; font: italic 1.05rem var(--font-heading); white-space: nowrap }
+
+/* The height is the same with or without a view, so the model doesn't jump during a drag. */
+.sketch { display: grid; grid-template: minmax(0, 1fr) auto / minmax(0, 1fr); height: clamp(9rem, 25vh, 16rem); margin: 0 }
+p.sketch { place-items: center; padding: 1rem; color: var(--faint-ink) }
+
+canvas { width: 100%; height: 100%; background: linear-gradient(#cfe4ec, #f7f1df 75%) }
+figcaption { margin: 0; padding: 0.2rem 0.9rem; color: var(--faint-ink); font-size: 0.8rem }
+
+@media (max-width: 600px) {
+  h2 { display: none }
+}
