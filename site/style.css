@@ -14,8 +14,12 @@
 
 body, .desk { background: #f1e9d8; color: var(--ink) }
 
+dialog { background: var(--paper) }
+dialog h2 { font: 700 1.5rem var(--font-heading) }
+
 .desk { display: grid; grid-template: auto minmax(0, 1fr) / minmax(0, 1fr); height: 100dvh; min-height: 36rem }
 .desk > header { display: flex; flex-wrap: wrap; align-items: center; gap: 0.5rem 1.25rem; padding: 0.7rem 1rem }
+.signpost { border-color: var(--rule); background: var(--paper); font-weight: 600 }
 .commands { display: flex; gap: 0.1rem; margin-inline-start: auto }
 .desk h1 { margin: 0; font: 700 1.6rem/1.1 var(--font-heading) }
 

@@ -1,46 +1,52 @@
-import test_tabs { css, open_tab }
+import json { Json }
+import test_tabs { BrowserTab, css, open_tab }
 import ./drawing/aim
 import ./drawing/piece { Piece }
 import ./player {
   camera_of, color_at, drag_from_shelf, grass, model, pixel_at, point, pull, snow, supports,
+  visit_mountain,
 }
 import ./rules/atlas { puzzles }
-import ./rules/mountain { Mountain }
+import ./rules/grid { Point, Pose, Turn }
+import ./rules/mountain { Place }
 
 with test_tabs
 
+data SavedPose { x: Int, y: Int, turn: Turn }
+SavedPose is Json
+data Saved { stacks: Map<Text, List<SavedPose?>> }
+Saved is Json
+
+// A test can't see the knob, so this asks the saved game where a drop has left the layer.
+fn saved_pose(tab: BrowserTab, title: Str, index: Int) -> Pose {
+  saved = json.decode<Saved>(tab.stored(:local, "progress") else panic("nothing is saved"))
+  stack = saved.stacks.get(title) else panic("the mountain isn't saved")
+  pose = stack[index] else panic("the layer didn't land")
+  Pose { at: Point(pose.x, pose.y), turn: pose.turn }
+}
+
 test "every mountain can be won by dragging and swiveling alone" {
-  set_time_limit(120s)
-  number = 0
+  set_time_limit(300s)
+  number = each(0..puzzles.size)
   puzzle = puzzles[number]
   tab = open_tab("/")
-  tab.set_frame_rate(4)
+  tab.set_reduced_motion(true)
+  visit_mountain(tab, puzzle.title)
   camera = camera_of(tab, number: number)
   for index in 1..puzzle.layers.size {
     (layer, goal) = (puzzle.layers[index], puzzle.answer[index])
-    target = aim.pivot_pixel(camera, goal)
+    drag_from_shelf(tab, layer.name, aim.pivot_pixel(camera, goal))
+    dropped = Piece(index, Place { ..goal, pose: saved_pose(tab, puzzle.title, index) })
+    turned = Piece { ..dropped, angle: Piece(index, goal).angle }
+    if turned == dropped { continue }
 
-    // The test can't see the knob, so it works out where each step will have left the layer.
-    below = Mountain(puzzle.layers).arranged(List.filled_by(puzzle.layers.size, i => if i < index {
-      some(puzzle.answer[i])
-    } else {
-      none
-    })) else panic("the answer doesn't stand")
-
-    dropped = aim.landing(camera, below, index, target)?.places[index] else panic("it doesn't land")
-    drag_from_shelf(tab, layer.name, target)
-    turned = Piece { ..Piece(index, dropped), angle: Piece(index, goal).angle }
-    pull(
-      tab,
-      aim.knob_pixel(camera, layer, Piece(index, dropped)),
-      aim.knob_pixel(camera, layer, turned),
-    )
+    pull(tab, aim.knob_pixel(camera, layer, dropped), aim.knob_pixel(camera, layer, turned))
     tab.pointer_up()
-    drag_from_shelf(tab, layer.name, target)
+    drag_from_shelf(tab, layer.name, aim.pivot_pixel(camera, goal))
   }
 
   expect tab.count(css(".postcard.true")) == puzzle.postcards.size
-  expect tab.is_disabled("Hint")
+  expect tab.is_visible("{puzzle.title}, whole again") and tab.is_disabled("Hint")
 }
 
 test "a layer is drawn where it's dragged, and the whole drag is one step to undo" {

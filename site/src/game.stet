@@ -1,5 +1,6 @@
 // The state of play, and the commands that change it.
 import extra/undo
+import ./progress
 import ./rules/atlas { puzzles }
 import ./rules/mountain { Mountain }
 import ./rules/moves
@@ -28,8 +29,22 @@ pub live selected: Int? = if @chosen is some(index) and @mountain.places[index] 
   none
 }
 
+task resume {
+  open(puzzles.find_where(it => it.title == progress.latest_title) else 0)
+}
+
+fn remember() { progress.save(@puzzle, @mountain, @is_won) }
+
+pub fn open(wanted: Int) {
+  select(none)
+  @number = wanted
+  @mountain = progress.load(@puzzle)
+  @history.clear()
+  remember()
+}
+
 // Makes a move, or says why it can't be made.
-pub fn play(after: Mountain?, refusal: Str = "") {
+pub fn play(after: read Mountain?, refusal: Str = "") {
   next = after else {
     @notice = refusal
     return
@@ -39,6 +54,7 @@ pub fn play(after: Mountain?, refusal: Str = "") {
   if next.places == @mountain.places { return }
   @history.record(@mountain)
   @mountain = next
+  remember()
 }
 
 pub fn select(index: Int?) {
@@ -89,9 +105,11 @@ pub fn hint() {
 pub fn step_back() {
   @history.undo(edit @mountain)
   @notice = none
+  remember()
 }
 
 pub fn step_forward() {
   @history.redo(edit @mountain)
   @notice = none
+  remember()
 }

@@ -44,3 +44,8 @@ pub fn color_at(tab: BrowserTab, pixel: Vector) -> TestColor {
 
 pub const grass = TestColor { r: 126, g: 168, b: 116, a: 255 }
 pub const snow = TestColor { r: 250, g: 249, b: 246, a: 255 }
+
+pub fn visit_mountain(tab: BrowserTab, title: Str) {
+  tab.click(css(".signpost"))
+  tab.click(css(".peak", showing: title))
+}

@@ -37,3 +37,9 @@ pub fn look_from(landmark: Landmark) {
 }
 
 pub fn close_lookout() { @lookout = none }
+
+pub fn reset() {
+  @yaw = 0.0
+  @lookout = none
+  @spotlit = none
+}

@@ -9,6 +9,8 @@ import ./slabs
 // Counterclockwise, from an angle of zero.
 pub const compass_points = ["E", "N", "W", "S"]
 
+const smallest_compass = 100.0  // A radius, in pixels.
+
 pub fn draw_ranges(pen: Pen, size: Vector) {
   for range in [0.0, 1.0, 2.0] {
     var ridge: List<Vector> = [size, Vector(0.0, size.y)]
@@ -37,6 +39,10 @@ pub fn draw_plinth(pen: Pen, camera: Camera, radius: F64) {
 
   slabs.patch(pen, camera, camera.middle, radius, "#c9a271")
   brush.edge(pen, "#e2c398", 1.5)
+  if radius * camera.scale > smallest_compass { draw_compass(pen, camera, radius) }
+}
+
+fn draw_compass(pen: Pen, camera: Camera, radius: F64) {
   for mark in 0..72 {
     outward = Vector(1.0, 0.0).rotated(tau * F64(mark) / 72.0)
     inner = camera.project(outward * (radius - 24.0), 0.0)

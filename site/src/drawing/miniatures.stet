@@ -1,16 +1,20 @@
 // The small pictures on the page's buttons.
 import browser
 import ../rules/layer { Landmark, Layer, layer_thickness }
-import ../rules/mountain { valley_place }
+import ../rules/mountain { Mountain, valley_place }
+import ../rules/puzzle { Puzzle }
 import ../rules/vector { Vector }
 import ./brush
 import ./camera { Camera, reach_of, side_pitch }
 import ./figures
-import ./piece { Piece }
+import ./model
+import ./piece { Piece, pieces_of }
+import ./scene { Scene, Spot }
 import ./slabs
 import ./tint
 
 const layer_size = Vector(104.0, 64.0)
+const portrait_size = Vector(180.0, 120.0)
 const stamp_size = Vector(44.0, 52.0)
 
 pub fn draw_layer(canvas: HTMLCanvasElement, layers: [Layer], index: Int) {
@@ -39,4 +43,20 @@ pub fn draw_stamp(canvas: HTMLCanvasElement, landmark: Landmark) {
   brush.oval(pen, Vector(22.0, 56.0), 38.0, 17.0, "#7ea874")
   scale = min(0.52, 40.0 / F64(landmark.height))
   figures.draw(pen, landmark, Vector(22.0, 44.0 - F64(landmark.height) * scale), scale)
+}
+
+// The finished mountain is shown from an odd side and without its buildings, to give little away.
+pub fn draw_portrait(canvas: HTMLCanvasElement, puzzle: Puzzle) {
+  layers = puzzle.layers.map(layer => Layer { ..layer, buildings: [] })
+  pieces = List.filled_by(layers.size, index => Piece(index, puzzle.answer[index]))
+  summit = pieces[pieces.size - 1]
+  model.draw(canvas, Scene {
+    size: portrait_size,
+    camera: Camera.framing(layers, portrait_size, 2.5, side_pitch),
+    layers: Frozen.of(layers),
+    cloud: Spot { ground: summit.at, height: summit.top + F64(Landmark.cloud.height) },
+    pieces,
+    threads: [],
+    selected: none,
+  })
 }

@@ -59,6 +59,7 @@ pub fn Scene.tip(self, landmark: Landmark) -> Spot? {
 
 // This scene, with whatever moves in it only `share` of the way from where it was `before`.
 pub fn Scene.eased_from(self, before: Scene, share: F64) -> Scene {
+  if before.layers != @layers { return self }
   yaw = mix(before.camera.yaw, @camera.yaw, share)
   pitch = mix(before.camera.pitch, @camera.pitch, share)
   pieces = @pieces.map(piece => {

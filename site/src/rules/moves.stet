@@ -1,7 +1,7 @@
 // The things that a player can do. Each only proposes places, and `Mountain.arranged` decides.
 // They return the mountain as it would be afterward, or none if the move can't be made.
 import ./grid { Point, Pose, Turn, squared_distance }
-import ./mountain { Mountain, Place, is_sound }
+import ./mountain { Mountain, Place, Slab, is_sound }
 import ./outline { Outline }
 import ./vector { Vector }
 
@@ -32,7 +32,7 @@ pub fn moved(mountain: Mountain, index: Int, to: Place) -> Mountain? {
 
   places[index] = to
 
-  // Most of the places that a search tries fail here, which is quicker than checking every layer.
+  // If any layer is unsound it's this one, so a search saves time by checking it first.
   if not is_sound(mountain.layers, places, index) { return none }
   mountain.arranged(places)
 }
@@ -47,9 +47,9 @@ pub fn taken_off(mountain: Mountain, index: Int) -> Mountain? {
 // Moves a layer to the cheapest place where it fits. `cost` gives none to rule a place out.
 pub fn cheapest(mountain: Mountain, index: Int, cost: fn(Place) -> F64?) -> Mountain? {
   var candidates = List<(F64, Place)>()
-  for slab in mountain.slabs() {
+  slabs = mountain.slabs().filter(slab => not mountain.carries(index, slab.layer))
+  for slab in slabs {
     beneath = mountain.places[slab.layer] else continue
-    if mountain.carries(index, slab.layer) { continue }
     for at in pegs_inside(slab.outline) {
       for turn in 0..6 {
         place = Place { support: slab.layer, level: beneath.level + 1, pose: Pose { at, turn } }
@@ -59,14 +59,28 @@ pub fn cheapest(mountain: Mountain, index: Int, cost: fn(Place) -> F64?) -> Moun
   }
 
   candidates.sort_with((a, b) => a.0 < b.0)
-  for candidate in candidates {
-    if moved(mountain, index, candidate.1) is some(after) { return after }
+  for (_, place) in candidates {
+    if not might_fit(mountain.layers[index].outline, place, slabs) { continue }
+    if moved(mountain, index, place) is some(after) { return after }
   }
 
   none
 }
 
-pub fn pegs_inside(outline: Outline) -> List<Point> {
+// Trying a few corners rules out most places, far sooner than the full check would.
+fn might_fit(outline: Outline, place: Place, slabs: [Slab]) -> Bool {
+  for sample in 0..outline.edges.size by 6 {
+    corner = place.pose.apply(outline.edges[sample].from)
+    for slab in slabs {
+      if slab.layer == place.support and not slab.outline.surrounds(corner) { return false }
+      if slab.top == place.top() and slab.outline.surrounds(corner) { return false }
+    }
+  }
+
+  true
+}
+
+fn pegs_inside(outline: Outline) -> List<Point> {
   columns = outline.edges.map(edge => edge.from.x.floor_div(peg_spacing))
   rows = outline.edges.map(edge => edge.from.y.floor_div(peg_spacing))
   var pegs = List<Point>()

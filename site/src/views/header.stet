@@ -1,10 +1,19 @@
 // The title, and the commands that are about the whole game.
 import icons { Icon }
 import ../game
+import ../rules/atlas { puzzles }
+import ./chooser { Chooser }
 
 pub view Header() {
+  var is_choosing = false
+
   <header>
     <h1>"A Mountain in Slices"</h1>
+    <button class="signpost" aria-haspopup="dialog" on.click={@is_choosing = true}>
+      <small>"{game.number + 1} of {puzzles.size}"</small>
+      {game.puzzle.title}
+      <Icon name={icons.chevron_down}/>
+    </button>
     <div class="commands">
       <button
         class="ghost icon"
@@ -37,4 +46,5 @@ pub view Header() {
       </button>
     </div>
   </header>
+  if @is_choosing { <Chooser on.close={@is_choosing = false}/> }
 }

@@ -8,6 +8,20 @@
   box-shadow: 0 0 0 1px var(--rule);
 }
 
+/* The sun sets on a finished mountain. */
+.stage::before {
+  content: "";
+  position: absolute;
+  inset: 0;
+  background:
+    radial-gradient(circle at 20% 19%, #fff6d5 2.2rem, rgb(255 226 160 / 0.7) 2.35rem, transparent 13rem),
+    linear-gradient(#8d84c0, #f3a58f 28%, #fcd79c 55%, #fbecd0);
+  opacity: 0;
+  transition: opacity 1.2s;
+}
+
+.won::before { opacity: 1 }
+
 /* The canvas stops short of the tools, so that they never cover the model. */
 canvas { position: absolute; width: 100%; height: calc(100% - 4.25rem); touch-action: none; user-select: none; cursor: grab }
 canvas:active { cursor: grabbing }

@@ -8,6 +8,7 @@ import ../game
 import ../hand
 import ../viewpoint
 import ./tools { Tools }
+import ./victory { Victory }
 
 // In milliseconds. A movement covers most of its way in `glide`, and is over after `settle`.
 const glide = 55.0
@@ -49,7 +50,9 @@ fn follow_size(canvas: HTMLCanvasElement) {
 }
 
 pub view Stage() {
-  <section class="stage" aria-label="Model">
+  live is_celebrating = game.is_won and hand.shown.places == game.mountain.places
+
+  <section class="stage" class.won={@is_celebrating} aria-label="Model">
     <canvas
       id="model"
       role="img"
@@ -66,6 +69,6 @@ pub view Stage() {
         <Icon name={icons.map}/>"From above"
       </button>
     </div>
-    <Tools/>
+    if @is_celebrating { <Victory/> } else { <Tools/> }
   </section>
 }

@@ -1,0 +1,68 @@
+import test_tabs { css, open_blank_tab, open_tab }
+import ./player { supports, visit_mountain }
+
+with test_tabs
+
+test "a win is remembered, even once the mountain is taken apart" {
+  tab = open_tab("/")
+  tab.click("Hint")
+  expect not tab.is_visible("The Molehill, whole again")
+  tab.click("Hint")
+  expect tab.is_visible("The Molehill, whole again")
+  tab.click("Start over")
+  expect not tab.is_visible("The Molehill, whole again")
+  tab.reload()
+  tab.click(css(".signpost"))
+  expect tab.is_visible("You've rebuilt 1 of 8.")
+  expect tab.texts(css(".peak"))[..2] == ["The Molehill Rebuilt", "Cowbell Hill 3 loose layers"]
+}
+
+test "each mountain keeps its own stack, and nothing of one is carried to another" {
+  tab = open_tab("/")
+  tab.click("Meadow")
+  visit_mountain(tab, "The Old King")
+  tab.click("Crown")
+  tab.click("See the view from the lone pine")
+  visit_mountain(tab, "The Molehill")
+  expect supports(tab) == ["on Valley floor", "loose"]
+  expect tab.is_disabled("Undo") and tab.is_disabled("Take off") and tab.count(css(".lookout")) == 0
+  visit_mountain(tab, "The Old King")
+  tab.reload()
+  expect supports(tab) == ["loose", "loose", "loose", "loose", "loose", "on Valley floor"]
+}
+
+test "two tabs on different mountains keep each other's work" {
+  (first, second) = (open_tab("/"), open_tab("/"))
+  visit_mountain(second, "Cowbell Hill")
+  second.click("Meadow")
+  first.click("Summit")
+  second.click("Pasture")
+  first.reload()
+  expect supports(first) == ["on Valley floor", "on Meadow", "loose"]
+  visit_mountain(first, "The Molehill")
+  expect supports(first) == ["loose", "on Valley floor"]
+}
+
+test "a saved stack is only loaded if it stands" {
+  (x, expected) =
+    each(("0", "on Valley floor"), ("32000", "loose"), ("9000000000000000000", "loose"))
+  floor = `{"support":0,"level":0,"x":0,"y":0,"turn":0}`
+  summit = `{"support":0,"level":1,"x":` + x + `,"y":0,"turn":0}`
+  tab = open_blank_tab()
+  tab.store(
+    :local,
+    "progress",
+    `{"latest":"Atlantis","stacks":{"The Molehill":[` + "{floor},null,{summit}" + `]}}`,
+  )
+  tab.visit("/")
+  expect supports(tab) == ["loose", expected]
+}
+
+test "what's undone stays undone after a reload" {
+  tab = open_tab("/")
+  tab.click("Meadow")
+  tab.click("Summit")
+  tab.click("Undo")
+  tab.reload()
+  expect supports(tab) == ["on Valley floor", "loose"]
+}
