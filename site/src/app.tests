@@ -61,3 +61,15 @@ test "the arrow keys slide a layer to the edge, and no farther" {
   for _ in 0..12 { tab.press("right") }
   expect tab.is_visible("It can't slide any farther that way.")
 }
+
+test "the help lists the keys, which leave the model alone while it's open" {
+  tab = open_tab("/")
+  tab.click("Meadow")
+  tab.click("How to play")
+  expect tab.has_text(css("dialog"), "Hop to another layer")
+  tab.press("x")
+  tab.click("Got it")
+  expect supports(tab) == ["on Valley floor", "loose"]
+  tab.press("x")
+  expect supports(tab) == ["loose", "loose"]
+}

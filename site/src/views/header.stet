@@ -3,9 +3,11 @@ import icons { Icon }
 import ../game
 import ../rules/atlas { puzzles }
 import ./chooser { Chooser }
+import ./help { Help }
 
 pub view Header() {
   var is_choosing = false
+  var shows_help = false
 
   <header>
     <h1>"A Mountain in Slices"</h1>
@@ -45,6 +47,10 @@ pub view Header() {
         <Icon name={icons.lightbulb}/>"Hint"
       </button>
     </div>
+    <button class="ghost icon question" aria-label="How to play" data-tip="How to play" on.click={@shows_help = true}>
+      <Icon name={icons.info}/>
+    </button>
   </header>
+  if @shows_help { <Help on.close={@shows_help = false}/> }
   if @is_choosing { <Chooser on.close={@is_choosing = false}/> }
 }
