@@ -1,5 +1,6 @@
 import test_tabs { BrowserTab, css, open_tab }
-import ./player { supports }
+import ./player { camera_of, color_at, pixel_at, supports, visit_mountain }
+import ./rules/atlas { puzzles }
 
 with test_tabs
 
@@ -72,4 +73,35 @@ test "the help lists the keys, which leave the model alone while it's open" {
   expect supports(tab) == ["on Valley floor", "loose"]
   tab.press("x")
   expect supports(tab) == ["loose", "loose"]
+}
+
+test "a sight line is drawn between its landmarks, in red if its postcard disagrees" {
+  tab = open_tab("/")
+  camera = camera_of(tab)
+  tab.click("Meadow")
+  tab.click("Summit")
+
+  // The Meadow lands unturned in the middle, so both huts are where the atlas lists them.
+  (red, blue) = (puzzles[0].layers[0].buildings[0].at, puzzles[0].layers[1].buildings[1].at)
+  start = pixel_at(camera, red.x, red.y, 112)
+  on_line = start.toward(pixel_at(camera, blue.x, blue.y, 172), 0.8)
+
+  // A see-through copy of the line lies over it, and blending rounds each channel by up to one.
+  color = color_at(tab, on_line)
+  expect [color.r - 217, color.g - 47, color.b - 38].all(error => error.abs() <= 1)
+}
+
+test "the largest mountain fits a phone, with a skyline open" {
+  tab = open_tab("/")
+  tab.resize(360, 740)
+  visit_mountain(tab, "The Old King")
+  tab.click("See the view from the lone pine")
+  expect not tab.overflows_horizontally(css("html"))
+}
+
+test "random play never breaks the page" {
+  set_time_limit(180s)
+  tab = open_tab("/")
+  tab.set_reduced_motion(true)
+  tab.run_random_steps(40)
 }

@@ -38,7 +38,9 @@ test "every mountain can be won by dragging and swiveling alone" {
     drag_from_shelf(tab, layer.name, aim.pivot_pixel(camera, goal))
     dropped = Piece(index, Place { ..goal, pose: saved_pose(tab, puzzle.title, index) })
     turned = Piece { ..dropped, angle: Piece(index, goal).angle }
-    if turned == dropped { continue }
+
+    // Other stacks win too, so the last layer may not need its swivel.
+    if turned == dropped or tab.count(css(".victory")) == 1 { continue }
 
     pull(tab, aim.knob_pixel(camera, layer, dropped), aim.knob_pixel(camera, layer, turned))
     tab.pointer_up()

@@ -54,6 +54,7 @@ pub fn play(after: read Mountain?, refusal: Str = "") {
   if next.places == @mountain.places { return }
   @history.record(@mountain)
   @mountain = next
+  if @is_won { @chosen = none }
   remember()
 }
 
@@ -97,8 +98,8 @@ pub fn start_over() { play(Mountain(@puzzle.layers)) }
 pub fn hint() {
   if @is_won { return }
   (index, after) = moves.hinted(@mountain, @puzzle.answer) else return
-  play(after)
   @chosen = index
+  play(after)
   @notice = "The {@puzzle.layers[index].name} is now where the old survey has it."
 }
 

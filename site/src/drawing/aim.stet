@@ -4,7 +4,7 @@ import ../rules/layer { Landmark, Layer, layer_thickness }
 import ../rules/mountain { Mountain, Place }
 import ../rules/moves
 import ../rules/vector { Vector }
-import ./camera { Camera }
+import ./camera { Camera, rise_at, side_pitch }
 import ./piece { Piece, sixth }
 
 // These are in the model's units. A carried layer settles on a place within `snap_distance`, and
@@ -38,7 +38,9 @@ pub fn building_at(camera: Camera, mountain: Mountain, pixel: Vector) -> (Landma
       half = F64(building.landmark.height) / 2.0
       middle = camera.project(Vector.from_grid(tip.at), F64(tip.height) - half)
       away = (pixel - middle) / camera.scale
-      if away.x.abs() < 30.0 and away.y.abs() < half { return (building.landmark, index) }
+      if away.x.abs() < 36.0 and away.y.abs() < half * rise_at(side_pitch) {
+        return (building.landmark, index)
+      }
     }
   }
 

@@ -1,5 +1,4 @@
 import ../rules/atlas { puzzles }
-import ./camera { side_pitch }
 
 test "each place in an answer is reached by a drop, a swivel and a slide" {
   puzzle = puzzles[each(0..puzzles.size)]

@@ -10,6 +10,12 @@ pub const overhead_pitch = pi / 2.0
 
 const plinth_margin = 46.0
 
+// Heights are exaggerated, as on any relief model. That changes nothing about what can be seen.
+const relief = 1.45
+
+// How far up the picture one unit of height goes.
+pub fn rise_at(pitch: F64) -> F64 { relief * pitch.cos() }
+
 // `middle` is the pixel at the middle of the plinth, and `scale` is in pixels to a unit.
 pub data Camera { yaw: F64, pitch: F64, middle: Vector, scale: F64 }
 
@@ -25,8 +31,8 @@ pub fn plinth_radius(layers: [Layer]) -> F64 { reach_of(layers[0]) + plinth_marg
 pub fn Camera.framing(layers: [Layer], size: Vector, yaw: F64, pitch: F64) -> Camera {
   radius = plinth_radius(layers)
   rim = radius * pitch.sin()
-  peak = F64((layers.size + 2) * layer_thickness) * pitch.cos()
-  (above, below) = (max(rim + 150.0 * pitch.cos(), 0.45 * rim + peak), rim + 40.0)
+  peak = F64((layers.size + 1) * layer_thickness) * rise_at(pitch)
+  (above, below) = (max(rim + 150.0 * rise_at(pitch), 0.45 * rim + peak), rim + 40.0)
   scale = 0.94 * min(size.x / (2.0 * radius), size.y / (above + below))
   middle = Vector(size.x / 2.0, (size.y + (above - below) * scale) / 2.0)
   Camera { yaw, pitch, middle, scale }
@@ -34,13 +40,13 @@ pub fn Camera.framing(layers: [Layer], size: Vector, yaw: F64, pitch: F64) -> Ca
 
 pub fn Camera.project(self, ground: Vector, height: F64) -> Vector {
   turned = ground.rotated(@yaw)
-  @middle + Vector(turned.x, -turned.y * @pitch.sin() - height * @pitch.cos()) * @scale
+  @middle + Vector(turned.x, -turned.y * @pitch.sin() - height * rise_at(@pitch)) * @scale
 }
 
 // The point of the model that's drawn at this pixel, if it's at this height.
 pub fn Camera.ground_at(self, pixel: Vector, height: F64) -> Vector {
   flat = (pixel - @middle) / @scale
-  Vector(flat.x, -(flat.y + height * @pitch.cos()) / @pitch.sin()).rotated(-@yaw)
+  Vector(flat.x, -(flat.y + height * rise_at(@pitch)) / @pitch.sin()).rotated(-@yaw)
 }
 
 // It's larger for what's farther back.

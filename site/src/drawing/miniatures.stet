@@ -23,7 +23,7 @@ pub fn draw_layer(canvas: HTMLCanvasElement, layers: [Layer], index: Int) {
 
   // Small layers are enlarged, but not so much that they look as big as the others.
   scale = 50.0 / (0.7 * reach_of(layer) + 0.3 * reach_of(layers[1]) + 50.0)
-  camera = Camera { yaw: 0.0, pitch: side_pitch, middle: Vector(52.0, 39.0), scale }
+  camera = Camera { yaw: 0.0, pitch: side_pitch, middle: Vector(52.0, 42.0), scale }
   piece = Piece(index, valley_place)
   for wall in slabs.facing_walls(camera, layer, piece, color) { wall.draw(pen, camera) }
   slabs.draw_face(pen, camera, layer, piece, color)

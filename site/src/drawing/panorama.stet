@@ -20,7 +20,7 @@ pub fn Cliff.faces_viewer(self) -> Bool { @from.bearing < @to.bearing }
 
 pub data Sight { landmark: Landmark, upright: Upright, is_seen: Bool }
 
-// The viewer faces the summit. The cliffs go from far to near.
+// The viewer faces the summit. The cliffs and the sights go from far to near.
 pub data Panorama { facing: F64, cliffs: List<Cliff>, sights: List<Sight> }
 
 data Eye { at: Spot, facing: F64 }
@@ -82,6 +82,7 @@ pub fn seen_from(mountain: Mountain, viewer: Landmark) -> Panorama? {
     sights.push(Sight { landmark, upright, is_seen: line.is_clear() })
   }
 
+  sights.sort_with((a, b) => a.upright.distance > b.upright.distance)
   Panorama { facing: eye.facing, cliffs, sights }
 }
 

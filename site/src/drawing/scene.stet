@@ -5,7 +5,7 @@ import ../rules/mountain { Mountain, Tip }
 import ../rules/postcard { Sighting }
 import ../rules/sight { SightLine, sight_line }
 import ../rules/vector { Vector }
-import ./camera { Camera, side_pitch }
+import ./camera { Camera, rise_at, side_pitch }
 import ./piece { Piece, wrapped }
 
 // A point in the air over the model.
@@ -77,12 +77,12 @@ pub fn Scene.eased_from(self, before: Scene, share: F64) -> Scene {
   Scene { ..self, camera, pieces, cloud: before.cloud.toward(@cloud, share) }
 }
 
-pub fn Scene.figure_scale(self) -> F64 { @camera.scale * side_pitch.cos() }
+pub fn Scene.figure_scale(self) -> F64 { @camera.scale * rise_at(side_pitch) }
 
 // Where a landmark's picture hangs from. From the side that's its tip. From overhead the picture
 // is a symbol on a map, and is centered on the place.
 pub fn Scene.figure_origin(self, landmark: Landmark, tip: Spot) -> Vector {
   if landmark == :cloud { return @pixel(tip) }
-  lost_height = F64(landmark.height) * (@figure_scale() - @camera.scale * @camera.pitch.cos())
+  lost_height = F64(landmark.height) * (@figure_scale() - @camera.scale * rise_at(@camera.pitch))
   @pixel(tip) - Vector(0.0, lost_height / 2.0)
 }

@@ -15,7 +15,7 @@ data Frame { size: Vector, half_span: F64, highest: F64, lowest: F64 }
 
 // Takes in every landmark, even one that's behind the viewer.
 fn frame_for(panorama: Panorama, size: Vector) -> Frame {
-  var frame = Frame { size, half_span: 0.55 * pi, highest: 0.4, lowest: -0.36 }
+  var frame = Frame { size, half_span: 0.36 * pi, highest: 0.4, lowest: -0.36 }
   for cliff in panorama.cliffs { frame.highest = max(frame.highest, cliff.from.top + 0.2) }
   for sight in panorama.sights {
     frame.half_span = min(pi, max(frame.half_span, sight.upright.bearing.abs() + 0.35))
@@ -53,6 +53,8 @@ fn draw_cliff(pen: Pen, frame: Frame, mountain: Mountain, cliff: Cliff) {
   color = tint.of_layer(cliff.layer, mountain.layers.size)
   if cliff.faces_viewer() {
     fill_below(pen, frame, start, end, color.shaded(0.3).css())
+    hatch = (frame.pixel(from.bearing, from.foot) - start) * (0.3 + 0.2 * from.distance.sin())
+    brush.line(pen, [start, start + hatch], color.shaded(0.5).css(), 1.2)
     support = mountain.places[cliff.layer]?.support else panic("a cliff's layer is never loose")
     ground = tint.of_layer(support, mountain.layers.size).css()
     fill_below(
@@ -77,22 +79,21 @@ fn fill_below(pen: Pen, frame: Frame, start: Vector, end: Vector, color: Str) {
   )
 }
 
-// A landmark is drawn faintly, and then solidly where it rises above the cliffs in front of it.
+// A landmark shows as far as it rises above the cliffs in front. A hidden one is only a ghost.
 fn draw_sight(pen: Pen, frame: Frame, panorama: Panorama, sight: Sight) {
   upright = sight.upright
   tip = frame.pixel(upright.bearing, upright.top)
   scale = (frame.pixel(upright.bearing, upright.foot).y - tip.y) / F64(sight.landmark.height)
   pen.save()
-  pen.global_alpha = 0.25
-  figures.draw(pen, sight.landmark, tip, scale)
   if sight.is_seen {
-    pen.global_alpha = 1
     pen.begin_path()
     pen.rect(0, 0, frame.size.x, frame.pixel(0.0, panorama.ridge_before(upright)).y)
     pen.clip()
-    figures.draw(pen, sight.landmark, tip, scale)
+  } else {
+    pen.global_alpha = 0.2
   }
 
+  figures.draw(pen, sight.landmark, tip, scale)
   pen.restore()
 }
 

@@ -8,7 +8,7 @@ import ./scene { Scene, Spot, Thread }
 const strands_per_thread = 28
 
 // A short length of the solid part, which can be hidden by what's in front of it.
-pub data Strand { from: Spot, to: Spot, color: Text }
+pub data Strand { from: Spot, to: Spot, color: Text, width: F64 }
 
 fn color_of(thread: Thread) -> Text {
   if thread.agrees { "#15734f" } else { "#d92f26" }
@@ -32,14 +32,15 @@ pub fn strands(scene: Scene, thread: Thread) -> List<Strand> {
     from: from.toward(to, F64(i) * step),
     to: from.toward(to, F64(i + 1) * step),
     color: color_of(thread),
+    width: if thread.agrees { 1.8 } else { 3.2 },  // The lines that need work stand out.
   })
 }
 
 pub fn Strand.draw(self, pen: Pen, scene: Scene) {
   pen.line_cap = :butt
-  brush.line(pen, [scene.pixel(@from), scene.pixel(@to)], paper, 5.5)
+  brush.line(pen, [scene.pixel(@from), scene.pixel(@to)], paper, @width + 2.0)
   pen.line_cap = :round
-  brush.edge(pen, @color, 3.0)
+  brush.edge(pen, @color, @width)
 }
 
 // The parts of a line that show through the mountain.

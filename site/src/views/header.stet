@@ -47,7 +47,12 @@ pub view Header() {
         <Icon name={icons.lightbulb}/>"Hint"
       </button>
     </div>
-    <button class="ghost icon question" aria-label="How to play" data-tip="How to play" on.click={@shows_help = true}>
+    <button
+      class="ghost icon question"
+      aria-label="How to play"
+      data-tip="How to play"
+      on.click={@shows_help = true}
+    >
       <Icon name={icons.info}/>
     </button>
   </header>

@@ -11,15 +11,21 @@ pub view Help(on.close) {
       <section class="wide">
         <h3>"The rules"</h3>
         <ul>
-          <li>"Use every layer. Each has to rest wholly on the one beneath, clear of its buildings."</li>
+          <li>
+            "Use every layer. Each has to rest wholly on the one beneath, clear of its buildings."
+          </li>
           <li>"Two layers may sit side by side, which makes twin peaks."</li>
           <li>"Sight lines run from tip to tip, and only rock blocks them."</li>
-          <li>"The summit cloud hangs over the highest layer, or the smallest if there's a tie."</li>
+          <li>
+            "The summit cloud hangs over the highest layer, or the smallest if there's a tie."
+          </li>
           <li>"Any stack that makes the postcards true wins."</li>
         </ul>
         <h3>"With a mouse or a finger"</h3>
         <ul>
-          <li>"Drag a layer to move it, and its blue knob to swivel it. What's on top rides along."</li>
+          <li>
+            "Drag a layer to move it, and its blue knob to swivel it. What's on top rides along."
+          </li>
           <li>"Drag the valley or the sky to spin the table."</li>
           <li>"Press a building or a postcard's stamp to see its skyline."</li>
           <li>"Point at a postcard to see just its lines."</li>

@@ -14,7 +14,7 @@ pub view Postcards() {
   <section class="post" aria-label="Postcards" key={game.number}>
     <h2 aria-live="polite">"Postcards: {@true_count} of {@cards.size} true"</h2>
     for index, card in @cards key index { <Card card={card}/> }
-    <p class="goal">"Rebuild the mountain so that every postcard is true."</p>
+    <p class="goal">"Stack every layer, and make every postcard true."</p>
     <ul class="legend">
       <li class="agrees">"Green lines agree with a postcard."</li>
       <li class="disagrees">"Red lines don't, yet."</li>
