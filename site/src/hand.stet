@@ -71,7 +71,7 @@ fn grip_at(pixel: Vector) -> Grip {
 }
 
 fn begin(event: PointerEvent, grip: Grip) {
-  is_second_finger = @pressed is some(other) and other.pointer_id != event.id
+  is_second_finger = @drag is some(other) and other.pointer_id != event.id
   if event.button != 0 or is_second_finger { return }
   @was_dragged = false
   @pressed = Drag {
