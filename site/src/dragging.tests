@@ -1,29 +1,14 @@
-import json { Json }
-import test_tabs { BrowserTab, css, open_tab }
+import test_tabs { css, open_tab }
 import ./drawing/aim
 import ./drawing/piece { Piece }
 import ./player {
-  camera_of, color_at, drag_from_shelf, grass, model, pixel_at, point, pull, snow, supports,
-  visit_mountain,
+  camera_of, color_at, drag_from_shelf, grass, model, pixel_at, point, pull, saved_pose, snow,
+  supports, visit_mountain,
 }
 import ./rules/atlas { puzzles }
-import ./rules/grid { Point, Pose, Turn }
 import ./rules/mountain { Place }
 
 with test_tabs
-
-data SavedPose { x: Int, y: Int, turn: Turn }
-SavedPose is Json
-data Saved { stacks: Map<Text, List<SavedPose?>> }
-Saved is Json
-
-// A test can't see the knob, so this asks the saved game where a drop has left the layer.
-fn saved_pose(tab: BrowserTab, title: Str, index: Int) -> Pose {
-  saved = json.decode<Saved>(tab.stored(:local, "progress") else panic("nothing is saved"))
-  stack = saved.stacks.get(title) else panic("the mountain isn't saved")
-  pose = stack[index] else panic("the layer didn't land")
-  Pose { at: Point(pose.x, pose.y), turn: pose.turn }
-}
 
 test "every mountain can be won by dragging and swiveling alone" {
   set_time_limit(300s)

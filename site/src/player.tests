@@ -1,8 +1,9 @@
 // Steps and questions that the page tests share.
+import json { Json }
 import test_tabs { BrowserTab, TestColor, css, wait }
 import ./drawing/camera { Camera, side_pitch }
 import ./rules/atlas { puzzles }
-import ./rules/grid { Point }
+import ./rules/grid { Point, Pose, Turn }
 import ./rules/vector { Vector }
 
 pub fn model() -> Text { css("#model") }
@@ -48,4 +49,17 @@ pub const snow = TestColor { r: 250, g: 249, b: 246, a: 255 }
 pub fn visit_mountain(tab: BrowserTab, title: Str) {
   tab.click(css(".signpost"))
   tab.click(css(".peak", showing: title))
+}
+
+data SavedPose { x: Int, y: Int, turn: Turn }
+SavedPose is Json
+data Saved { stacks: Map<Text, List<SavedPose?>> }
+Saved is Json
+
+// A test can't see shapes on a canvas, so this asks the saved game where a layer is.
+pub fn saved_pose(tab: BrowserTab, title: Str, index: Int) -> Pose {
+  saved = json.decode<Saved>(tab.stored(:local, "progress") else panic("nothing is saved"))
+  stack = saved.stacks.get(title) else panic("the mountain isn't saved")
+  pose = stack[index] else panic("the layer didn't land")
+  Pose { at: Point(pose.x, pose.y), turn: pose.turn }
 }

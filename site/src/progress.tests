@@ -66,3 +66,13 @@ test "what's undone stays undone after a reload" {
   tab.reload()
   expect supports(tab) == ["on Valley floor", "loose"]
 }
+
+test "Next mountain goes round to one that's still in pieces" {
+  tab = open_tab("/")
+  for _ in 0..2 { tab.click("Hint") }
+  visit_mountain(tab, "The Old King")
+  for _ in 0..6 { tab.click("Hint") }
+  expect tab.is_visible("Postcards: 3 of 3 true")
+  tab.click("Next mountain")
+  expect tab.texts(css(".signpost")) == ["2 of 8 Cowbell Hill"]
+}

@@ -1,0 +1,69 @@
+import math { tau }
+import test_tabs { BrowserTab, css, open_tab }
+import ./drawing/camera { Camera, overhead_pitch }
+import ./player { camera_of, color_at, model, pixel_at, pull, saved_pose, visit_mountain }
+import ./rules/atlas { puzzles }
+import ./rules/vector { Vector }
+
+with test_tabs
+
+// This looks at a hut's wall, between its window and its right corner.
+fn wall_color(tab: BrowserTab, camera: Camera, x: Int, y: Int, ground: Int) -> (Int, Int, Int) {
+  color = color_at(tab, pixel_at(camera, x, y, ground + 8) + Vector(27.0 * camera.scale, 0.0))
+  (color.r / 10, color.g / 10, color.b / 10)
+}
+
+const red_paint = (21, 6, 4)
+const blue_paint = (6, 12, 20)
+
+test "Turn left carries a hut counterclockwise, and Turn right carries it back" {
+  tab = open_tab("/")
+  camera = camera_of(tab)
+  hut = puzzles[0].layers[1].buildings[1].at
+  tab.click("Meadow")
+  tab.click("Turn left")
+  pose = saved_pose(tab, "The Molehill", 1)
+  expect pose.turn == 1
+  expect wall_color(tab, camera, pose.at.x - hut.y, pose.at.y + hut.x + hut.y, 120) == blue_paint
+  tab.click("Turn right")
+  expect saved_pose(tab, "The Molehill", 1).turn == 0
+}
+
+test "the table turns by a drag or a button, and the arrow keys follow the view" {
+  tab = open_tab("/")
+  camera = camera_of(tab)
+  hut = puzzles[0].layers[0].buildings[0].at
+  tab.click("Summit")
+  for _ in 0..4 { tab.click("Walk round") }
+  tab.press("right")
+  expect saved_pose(tab, "The Molehill", 2).at.x == -40
+
+  pull(tab, Vector(50.0, 50.0), Vector(300.0, 50.0))
+  tab.pointer_up()
+  expect wall_color(tab, Camera { ..camera, yaw: tau / 2.0 + 2.0 }, hut.x, hut.y, 60) == red_paint
+}
+
+test "a layer can be dragged from above" {
+  tab = open_tab("/")
+  tab.click("Summit")
+  tab.click("From above")
+  box = tab.bounding_box(model())
+  camera = Camera.framing(puzzles[0].layers, Vector(box.width, box.height), 0.0, overhead_pitch)
+  pull(tab, pixel_at(camera, 0, 0, 0), pixel_at(camera, 0, 160, 0))
+  tab.pointer_up()
+  at = saved_pose(tab, "The Molehill", 2).at
+  expect (at.x, at.y) == (0, 160)
+}
+
+test "pointing at a postcard hides the other postcards' lines" {
+  tab = open_tab("/")
+  visit_mountain(tab, "Echo Pass")
+  camera = camera_of(tab, number: 5)
+  (hut, tower) = (puzzles[5].layers[0].buildings[0].at, puzzles[5].layers[0].buildings[1].at)
+  on_line = pixel_at(camera, hut.x, hut.y, 112).toward(pixel_at(camera, tower.x, tower.y, 172), 0.5)
+  with_line = color_at(tab, on_line)
+  tab.hover(css(".postcard", showing: "Yuki"))
+  expect color_at(tab, on_line) != with_line
+  tab.hover(css(".postcard", showing: "Ada"))
+  expect color_at(tab, on_line) == with_line
+}
