@@ -46,7 +46,7 @@ dialog h2 { font: 700 1.5rem var(--font-heading) }
   .desk > header { gap: 0.4rem; padding: 0.6rem 0.75rem }
   .desk h1 { flex: 1 0 75%; order: -2; font-size: 1.3rem }
   .question { order: -1 }
-  .signpost small { display: none }
+  .signpost small, .commands button:not(.icon) svg { display: none }
   .signpost, .commands button { padding-inline: 0.4rem; font-size: 0.8rem }
   .desk > main { grid-template: "shelf" "scenery" "post" / minmax(0, 1fr) }
 }
