@@ -59,3 +59,10 @@ test "sight lines agree with a walk along them" {
     }
   }
 }
+
+test "a line that grazes an edge gets by" {
+  edge = Segment { from: Point(25, -10), to: Point(25, 10) }
+  (low, high) = (Tip { at: Point(0, 0), height: 100 }, Tip { at: Point(100, 0), height: 180 })
+  expect not is_blocked_by(edge, 120, low, high)
+  expect is_blocked_by(edge, 121, low, high)
+}
