@@ -1,5 +1,9 @@
+import ./atlas { puzzles }
 import ./grid { Point }
 import ./samples { bare_valley, built, on_ridge, on_valley, try_building }
+import ./stacks { drawn_stack }
+import ./survey { Rim, hair }
+import ./vector { Vector }
 
 fn can_see(mountain: Mountain, viewer: Landmark, target: Landmark) -> Bool? {
   sight_line(mountain, viewer, target)?.is_clear()
@@ -58,6 +62,45 @@ test "sight lines agree with a walk along them" {
       expect line.is_clear() == not goes_underground(mountain, line)
     }
   }
+}
+
+// Whether there's rock this far along the line, counting a layer's wall as rock.
+fn is_at_rock(mountain: Mountain, line: SightLine, share: F64) -> Bool {
+  ground = Vector.from_grid(line.from.at).toward(Vector.from_grid(line.to.at), share)
+  height = F64(line.from.height) + F64(line.to.height - line.from.height) * share
+  for index, entry in mountain.places {
+    place = entry else continue
+    rim = Rim(mountain.layers[index], place.pose)
+    if height < F64(place.top()) - hair and rim.distance_to(ground) < hair { return true }
+  }
+
+  false
+}
+
+// A walk can step over a sliver of rock, so a line that's blocked has to show where it's blocked.
+fn check_lines(seed: u32) {
+  mountain = drawn_stack(puzzles[seed % puzzles.size], seed)
+  for viewer in Landmark.all {
+    for target in Landmark.all[..Int(viewer)] {
+      line = sight_line(mountain, viewer, target) else continue
+      expect can_see(mountain, target, viewer) == line.is_clear()
+      expect line.crossings.all(share => 0.0 < share < 1.0 and is_at_rock(mountain, line, share))
+      if line.is_clear() { expect not goes_underground(mountain, line) }
+    }
+  }
+}
+
+test "on any stack, a clear line stays above ground and a blocked one meets rock" (seed: u32) {
+  check_lines(seed)
+}
+
+// Here the line from the pine to a hut passes 0.002 below the top of an edge.
+test "a line is blocked by the thinnest sliver" { check_lines(1227514365) }
+
+test "a line that touches a layer's corner from the side is blocked" {
+  // The knoll is turned so that only its northern tip reaches the line between the huts.
+  expect can_see(built(none, on_valley(0, -80, turn: 1)), :red_hut, :blue_hut) == false
+  expect can_see(built(none, on_valley(0, -81, turn: 1)), :red_hut, :blue_hut) == true
 }
 
 test "a line that grazes an edge gets by" {
