@@ -103,14 +103,13 @@ pub fn hint() {
   @notice = "The {@puzzle.layers[index].name} is now where the old survey has it."
 }
 
+// With nothing to undo, nothing is saved, since that could replace another tab's later move.
 pub fn step_back() {
-  @history.undo(edit @mountain)
   @notice = none
-  remember()
+  if @history.undo(edit @mountain) { remember() }
 }
 
 pub fn step_forward() {
-  @history.redo(edit @mountain)
   @notice = none
-  remember()
+  if @history.redo(edit @mountain) { remember() }
 }

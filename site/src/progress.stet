@@ -49,6 +49,7 @@ pub fn save(puzzle: Puzzle, mountain: Mountain, is_won: Bool) {
 
 // A stack that's missing, or that wouldn't stand, gives a bare valley.
 pub fn load(puzzle: Puzzle) -> Mountain {
+  @saved.read_again()  // A tab that was frozen may have missed another's moves.
   bare = Mountain(puzzle.layers)
   stack = @saved.value.stacks.get(puzzle.title) else return bare
   bare.arranged(stack.map(entry => entry?.unpacked())) else bare

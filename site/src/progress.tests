@@ -76,3 +76,57 @@ test "Next mountain goes round to one that's still in pieces" {
   tab.click("Next mountain")
   expect tab.texts(css(".signpost")) == ["2 of 8 Cowbell Hill"]
 }
+
+test "if two tabs play the same mountain, the later move is the one that's kept" {
+  (first, second) = (open_tab("/"), open_tab("/"))
+  first.click("Meadow")
+  second.click("Summit")
+  expect supports(first) == ["on Valley floor", "loose"]
+  expect supports(open_tab("/")) == ["loose", "on Valley floor"]
+  first.click("Summit")
+  second.reload()
+  expect supports(second) == ["on Valley floor", "on Meadow"]
+}
+
+test "Undo and Redo are moves too, when two tabs play the same mountain" {
+  (first, second) = (open_tab("/"), open_tab("/"))
+  first.click("Meadow")
+  second.click("Summit")
+  first.click("Undo")
+  expect supports(open_tab("/")) == ["loose", "loose"]
+  second.click("Turn left")
+  first.click("Redo")
+  expect supports(open_tab("/")) == ["on Valley floor", "loose"]
+}
+
+test "a tab that makes no move doesn't save over another tab's" {
+  (idle, busy) = (open_tab("/"), open_tab("/"))
+  idle.click("Meadow")
+  idle.reload()
+  idle.click("Meadow")
+  busy.click("Summit")
+  idle.press(each("ctrl+z", "ctrl+shift+z", "h", "escape"))
+  expect supports(idle) == ["on Valley floor", "loose"]
+  idle.close()
+  busy.reload()
+  expect supports(busy) == ["loose", "on Valley floor"]
+}
+
+test "opening a mountain keeps a move that this tab hasn't heard of yet" {
+  (tab, other) = (open_tab("/"), open_tab("/", browser: "other"))
+  visit_mountain(tab, "Cowbell Hill")
+  other.click("Summit")
+  tab.store(:local, "progress", other.stored(:local, "progress"), is_heard: false)
+  visit_mountain(tab, "The Molehill")
+  expect supports(tab) == ["loose", "on Valley floor"]
+  tab.reload()
+  expect supports(tab) == ["loose", "on Valley floor"]
+}
+
+test "a win in one tab is remembered, whatever the other does next" {
+  (winner, other) = (open_tab("/"), open_tab("/"))
+  for _ in 0..2 { winner.click("Hint") }
+  other.click("Summit")
+  other.click(css(".signpost"))
+  expect other.is_visible("You've rebuilt 1 of 8.")
+}
