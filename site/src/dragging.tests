@@ -1,4 +1,4 @@
-import test_tabs { css, open_tab }
+import test_tabs { BrowserTab, css, open_tab }
 import ./drawing/aim
 import ./drawing/piece { Piece }
 import ./player {
@@ -7,6 +7,7 @@ import ./player {
 }
 import ./rules/atlas { puzzles }
 import ./rules/mountain { Place }
+import ./rules/vector { Vector }
 
 with test_tabs
 
@@ -103,4 +104,52 @@ test "a second finger doesn't take over a drag, and an interrupted touch changes
   expect supports(tab) == ["loose", "loose"]
   tab.cancel_touch()
   expect supports(tab) == ["loose", "on Valley floor"]
+}
+
+// Drags the Summit off the model with one finger, and leaves the finger down.
+fn lift_summit(tab: BrowserTab, middle: Vector, finger: Int) {
+  tab.finger_down(model(), middle.x, middle.y, finger: finger)
+  tab.finger_move(model(), -60.0, 100.0, finger: finger)
+}
+
+test "a void drag doesn't lock other fingers out, or end their drags" {
+  tab = open_tab("/")
+  middle = pixel_at(camera_of(tab), 0, 0, 120)
+  tab.click("Summit")
+  tab.finger_down(model(), 40.0, 40.0)
+  tab.press("q")  // This turns the Summit, which makes the first finger's drag void.
+  lift_summit(tab, middle, 2)
+  expect supports(tab) == ["loose", "loose"]
+  tab.finger_up()
+  expect supports(tab) == ["loose", "loose"]
+  tab.finger_up(finger: 2)
+  tab.reload()
+  expect supports(tab) == ["loose", "loose"]
+}
+
+test "a void drag stays void, even if the mountain changes back" {
+  tab = open_tab("/")
+  middle = pixel_at(camera_of(tab), 0, 0, 120)
+  tab.click("Summit")
+  lift_summit(tab, middle, 1)
+  tab.press("ctrl+z")
+  tab.press("ctrl+shift+z")
+  expect supports(tab) == ["loose", "on Valley floor"]
+  tab.finger_up()
+  expect supports(tab) == ["loose", "on Valley floor"]
+}
+
+// The finger's button goes with the shelf, so the page never hears that it was lifted.
+test "a finger that was on the shelf when the mountain was changed doesn't lock others out" {
+  tab = open_tab("/")
+  middle = pixel_at(camera_of(tab), 0, 0, 120)
+  tab.click("Summit")
+  tab.finger_down("Meadow", 20.0, 20.0)
+  visit_mountain(tab, "Cowbell Hill")
+  tab.click(css(".signpost"))
+  tab.finger_up()
+  tab.click(css(".peak", showing: "The Molehill"))
+  lift_summit(tab, middle, 2)
+  tab.finger_up(finger: 2)
+  expect supports(tab) == ["loose", "loose"]
 }

@@ -13,6 +13,9 @@ pub var mountain = Mountain(puzzles[0].layers)
 // Why the last command did nothing, or what a hint did.
 pub var notice: Text? = none
 
+// This goes up whenever the mountain changes, even if it changes back.
+pub var version = 0
+
 var chosen: Int? = none
 var history = undo.History<Mountain>.new()
 
@@ -33,14 +36,17 @@ task resume {
   open(puzzles.find_where(it => it.title == progress.latest_title) else 0)
 }
 
-fn remember() { progress.save(@puzzle, @mountain, @is_won) }
+fn note_change() {
+  @version += 1
+  progress.save(@puzzle, @mountain, @is_won)
+}
 
 pub fn open(wanted: Int) {
   select(none)
   @number = wanted
   @mountain = progress.load(@puzzle)
   @history.clear()
-  remember()
+  note_change()
 }
 
 // Makes a move, or says why it can't be made.
@@ -55,7 +61,7 @@ pub fn play(after: read Mountain?, refusal: Str = "") {
   @history.record(@mountain)
   @mountain = next
   if @is_won { @chosen = none }
-  remember()
+  note_change()
 }
 
 pub fn select(index: Int?) {
@@ -106,10 +112,10 @@ pub fn hint() {
 // With nothing to undo, nothing is saved, since that could replace another tab's later move.
 pub fn step_back() {
   @notice = none
-  if @history.undo(edit @mountain) { remember() }
+  if @history.undo(edit @mountain) { note_change() }
 }
 
 pub fn step_forward() {
   @notice = none
-  if @history.redo(edit @mountain) { remember() }
+  if @history.redo(edit @mountain) { note_change() }
 }

@@ -18,6 +18,7 @@ type Grip = carry(layer: Int, offset: Vector) | swivel(layer: Int) | spin
 data Drag {
   grip: Grip,
   pointer_id: Int,
+  version: Int,
   before: Mountain,
   preview: Mountain,
   pixel: Vector,
@@ -29,8 +30,8 @@ var pressed: Drag? = none
 // The browser sends a click after a drag too, and this tells the two apart.
 pub var was_dragged = false
 
-// A drag is void if the mountain changes under it, as when another finger presses Undo.
-live drag: Drag? = if @pressed is some(it) and it.before == game.mountain { it } else { none }
+// A drag is void for good once the mountain changes under it, as when another finger presses Undo.
+live drag: Drag? = if @pressed is some(it) and it.version == game.version { it } else { none }
 
 pub live is_busy = @drag is not none
 pub live shown: Mountain = @drag?.preview else game.mountain
@@ -77,6 +78,7 @@ fn begin(event: PointerEvent, grip: Grip) {
   @pressed = Drag {
     grip,
     pointer_id: event.id,
+    version: game.version,
     before: game.mountain,
     preview: game.mountain,
     pixel: pixel_of(event),
