@@ -50,6 +50,12 @@ pub fn building_at(camera: Camera, mountain: Mountain, pixel: Vector) -> (Landma
 // Sets a layer down with its pivot as near to this pixel as it fits. It's only turned to fit if
 // it's coming to a new support, since a turn that someone has chosen shouldn't be lost in a slide.
 pub fn landing(camera: Camera, mountain: Mountain, index: Int, pixel: Vector) -> Mountain? {
+  claim if result is some(after) { moves.moves_only_its_pile(mountain, after, index) }
+  claim if result is some(after) and mountain.places[index] is some(was) {
+    after.places[index] is some(now)
+      and (now.support != was.support or now.pose.turn == was.pose.turn)
+  }
+
   from = mountain.places[index]
   turn = from?.pose.turn else 0
   moves.cheapest(mountain, index, place => {

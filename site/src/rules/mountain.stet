@@ -93,10 +93,41 @@ pub proof fn nothing_overhangs(mountain: Mountain, index: Int, place: Place) {
 
 pub fn Mountain.loose_count(self) -> Int { @places.count(place => place is none) }
 
+// Going down from support to support always ends at the valley floor, since each step is a level
+// lower and nothing else is as low as that.
+pub proof fn only_the_valley_is_lowest(mountain: Mountain) {
+  claim every index in 1..mountain.places.size { (mountain.places[index]?.level else 1) >= 1 }
+
+  lowest = mountain.places.min_by(entry => entry?.level else 0)
+  prove lowest is some(entry) and (entry?.level else 0) >= 0
+}
+
+// A layer's pile is that layer, and each layer that rests on one in the pile.
+pub spec fn is_in_pile(places: [Place?], index: Int, rider: Int) -> Bool {
+  decreases max(places[rider]?.level else 0, 0)
+  require 0 <= rider < places.size
+  claim if result and rider != index { 0 <= index < places.size and places[index] is not none }
+
+  if rider == index { return true }
+  place = places[rider] else return false
+  0 <= place.support < places.size
+    and places[place.support] is some(beneath)
+    and 0 <= beneath.level < place.level
+    and is_in_pile(places, index, place.support)
+}
+
 // Whether `rider` is this layer, or is somewhere in the pile on top of it.
 pub fn Mountain.carries(self, index: Int, rider: Int) -> Bool {
+  claim if 0 <= rider < @places.size { result == is_in_pile(@places, index, rider) }
+
+  proof only_the_valley_is_lowest(self)
   var layer = rider
   while layer != index {
+    invariant if 0 <= rider < @places.size {
+      0 <= layer < @places.size
+        and is_in_pile(@places, index, layer) == is_in_pile(@places, index, rider)
+    }
+
     if layer == valley { return false }
     layer = @places[layer]?.support else return false
   }

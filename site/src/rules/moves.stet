@@ -1,7 +1,7 @@
 // The things that a player can do. Each only proposes places, and `Mountain.arranged` decides.
 // They return the mountain as it would be afterward, or none if the move can't be made.
 import ./grid { Point, Pose, Turn, squared_distance }
-import ./mountain { Mountain, Place, Slab, is_sound }
+import ./mountain { Mountain, Place, Slab, is_in_pile, is_sound }
 import ./outline { Outline }
 import ./vector { Vector }
 
@@ -14,11 +14,54 @@ const longest_shuffle = 160.0
 // This is more than any distance on the model, so it ranks one preference above nearness.
 const priority = 10_000.0
 
+spec fn rides_along(was: Place, entry: Place?, from: Place, to: Place) -> Bool {
+  entry is some(now)
+    and now.support == was.support
+    and now.pose == was.pose.carried(from.pose, to.pose)
+}
+
+// This layer is stacked afterward. Its riders stay on the same supports and are carried with it,
+// and every other layer is just as it was.
+pub spec fn moves_only_its_pile(before: Mountain, after: Mountain, index: Int) -> Bool {
+  after.layers == before.layers
+    and after.places.size == before.places.size
+    and 0 <= index < after.places.size
+    and after.places[index] is some(to)
+    and every other in 0..before.places.size {
+      if not is_in_pile(before.places, index, other) {
+        after.places[other] == before.places[other]
+      } else if other != index {
+        before.places[index] is some(from)
+          and before.places[other] is some(was)
+          and rides_along(was, after.places[other], from, to)
+      }
+    }
+}
+
+// Whatever was stacked still is, and nothing but this layer has come off the shelf.
+pub proof fn moving_loosens_nothing(before: Mountain, after: Mountain, index: Int, other: Int) {
+  require moves_only_its_pile(before, after, index) and 0 <= other < before.places.size
+  claim (after.places[other] is none) == (before.places[other] is none and other != index)
+}
+
 // Moves a layer, along with everything that's piled on it.
 pub fn moved(mountain: Mountain, index: Int, to: Place) -> Mountain? {
+  claim if result is some(after) {
+    moves_only_its_pile(mountain, after, index) and after.places[index] == to
+  }
+
   var places = copy mountain.places
   if mountain.places[index] is some(from) {
     for rider, entry in mountain.places {
+      invariant places.size == mountain.places.size
+      invariant every other, was in mountain.places {
+        if other < rider and is_in_pile(mountain.places, index, other) {
+          was is some(place) and rides_along(place, places[other], from, to)
+        } else {
+          places[other] == was
+        }
+      }
+
       place = entry else continue
       if not mountain.carries(index, rider) { continue }
       level = place.level + to.level - from.level
@@ -39,6 +82,12 @@ pub fn moved(mountain: Mountain, index: Int, to: Place) -> Mountain? {
 
 // Takes a layer off, along with everything that's piled on it.
 pub fn taken_off(mountain: Mountain, index: Int) -> Mountain? {
+  claim if result is some(after) {
+    after.layers == mountain.layers and every other, was in mountain.places {
+      after.places[other] == if is_in_pile(mountain.places, index, other) { none } else { was }
+    }
+  }
+
   mountain.arranged(List.filled_by(mountain.places.size, other => {
     if mountain.carries(index, other) { none } else { mountain.places[other] }
   }))
@@ -46,12 +95,24 @@ pub fn taken_off(mountain: Mountain, index: Int) -> Mountain? {
 
 // Moves a layer to the cheapest place where it fits. `cost` gives none to rule a place out.
 pub fn cheapest(mountain: Mountain, index: Int, cost: fn(Place) -> F64?) -> Mountain? {
+  claim if result is some(after) {
+    moves_only_its_pile(mountain, after, index)
+      and after.places[index] is some(place)
+      and cost(place) is not none
+  }
+
   var candidates = List<(F64, Place)>()
   slabs = mountain.slabs().filter(slab => not mountain.carries(index, slab.layer))
   for slab in slabs {
+    invariant every candidate in candidates { cost(candidate.1) is not none }
+
     beneath = mountain.places[slab.layer] else continue
     for at in pegs_inside(slab.outline) {
+      invariant every candidate in candidates { cost(candidate.1) is not none }
+
       for turn in 0..6 {
+        invariant every candidate in candidates { cost(candidate.1) is not none }
+
         place = Place { support: slab.layer, level: beneath.level + 1, pose: Pose { at, turn } }
         if cost(place) is some(price) { candidates.push((price, place)) }
       }
@@ -101,6 +162,8 @@ pub fn turns_between(a: Turn, b: Turn) -> Int { min((a - b).floor_mod(6), (b - a
 
 // Sets a loose layer as high as it will go, near the middle of what's there.
 pub fn stacked(mountain: Mountain, index: Int) -> Mountain? {
+  claim if result is some(after) { moves_only_its_pile(mountain, after, index) }
+
   cheapest(mountain, index, place => {
     distance(place, try mountain.places[place.support]) - priority * F64(place.level)
   })
@@ -108,6 +171,14 @@ pub fn stacked(mountain: Mountain, index: Int) -> Mountain? {
 
 // Turns a layer to the next angle at which it fits. `way` is 1 for counterclockwise, or else -1.
 pub fn turned(mountain: Mountain, index: Int, way: Int) -> Mountain? {
+  claim if result is some(after) { moves_only_its_pile(mountain, after, index) }
+  claim if result is some(after) {
+    mountain.places[index] is some(was)
+      and after.places[index] is some(now)
+      and now.support == was.support
+      and (way.abs() != 1 or now.pose.turn != was.pose.turn)
+  }
+
   from = try mountain.places[index]
   for sixths in 1..6 {
     turn = (from.pose.turn + way * sixths).floor_mod(6)
@@ -118,6 +189,14 @@ pub fn turned(mountain: Mountain, index: Int, way: Int) -> Mountain? {
 }
 
 pub fn turned_to(mountain: Mountain, index: Int, turn: Turn) -> Mountain? {
+  claim if result is some(after) { moves_only_its_pile(mountain, after, index) }
+  claim if result is some(after) {
+    mountain.places[index] is some(was)
+      and after.places[index] is some(now)
+      and now.support == was.support
+      and now.pose.turn == turn
+  }
+
   from = try mountain.places[index]
   cheapest(mountain, index, place => {
     if place.support != from.support or place.pose.turn != turn { return none }
@@ -127,6 +206,14 @@ pub fn turned_to(mountain: Mountain, index: Int, turn: Turn) -> Mountain? {
 
 // Slides a layer to the next free peg that's roughly in this direction, whose length is 1.
 pub fn slid(mountain: Mountain, index: Int, direction: Vector) -> Mountain? {
+  claim if result is some(after) { moves_only_its_pile(mountain, after, index) }
+  claim if result is some(after) {
+    mountain.places[index] is some(was)
+      and after.places[index] is some(now)
+      and now.support == was.support
+      and now.pose.turn == was.pose.turn
+  }
+
   from = try mountain.places[index]
   cheapest(mountain, index, place => {
     if place.support != from.support or place.pose.turn != from.pose.turn { return none }
@@ -139,6 +226,13 @@ pub fn slid(mountain: Mountain, index: Int, direction: Vector) -> Mountain? {
 
 // Moves a layer to the next support that has room. Doing it again goes round them all.
 pub fn hopped(mountain: Mountain, index: Int) -> Mountain? {
+  claim if result is some(after) { moves_only_its_pile(mountain, after, index) }
+  claim if result is some(after) {
+    mountain.places[index] is some(was)
+      and after.places[index] is some(now)
+      and now.support != was.support
+  }
+
   from = try mountain.places[index]
   cheapest(mountain, index, place => {
     if place.support == from.support { return none }

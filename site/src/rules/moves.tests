@@ -1,5 +1,9 @@
+import ./atlas { puzzles }
+import ./layer { Layer }
 import ./mountain { valley, valley_place }
-import ./samples { bare_valley, built, knoll, on_ridge, on_valley, ridge }
+import ./samples { bare_valley, block, built, knoll, on_ridge, on_valley, ridge }
+import ./stacks { drawn_stack }
+import ./survey { hair, located }
 
 test "a layer carries its riders as it slides and turns" {
   after = moved(built(on_valley(0, 0), on_ridge(-80, 0)), ridge, on_valley(40, 0, turn: 1))
@@ -46,19 +50,21 @@ test "a hint clears what's in its way" {
 
 type Step = stack | turn | slide(u8) | hop | take_off
 
+fn after_step(mountain: Mountain, index: Int, step: Step) -> Mountain? {
+  match step {
+    :stack => stacked(mountain, index)
+    :turn => turned(mountain, index, 1)
+    :slide(angle) => slid(mountain, index, Vector(1.0, 0.0).rotated(F64(angle)))
+    :hop => hopped(mountain, index)
+    :take_off => taken_off(mountain, index)
+  }
+}
+
 test "no run of moves leaves a corner of the knoll off its support" (steps: List<(Bool, Step)>) {
   var mountain = built(on_valley(0, 0), on_ridge(0, 0))
   for (is_ridge, step) in steps[..min(steps.size, 12)] {
     index = if is_ridge { ridge } else { knoll }
-    after = match step {
-      :stack => stacked(mountain, index)
-      :turn => turned(mountain, index, 1)
-      :slide(angle) => slid(mountain, index, Vector(1.0, 0.0).rotated(F64(angle)))
-      :hop => hopped(mountain, index)
-      :take_off => taken_off(mountain, index)
-    }
-
-    mountain = after else continue
+    mountain = after_step(mountain, index, step) else continue
     place = mountain.places[knoll] else continue
     beneath = mountain.places[place.support] else panic("the knoll floats")
     (half_width, half_depth) = if place.support == ridge { (200, 70) } else { (500, 500) }
@@ -66,5 +72,93 @@ test "no run of moves leaves a corner of the knoll off its support" (steps: List
       corner = beneath.pose.undo(place.pose.apply(edge.from))
       expect corner.x.abs() < half_width and corner.y.abs() < half_depth
     }
+  }
+}
+
+// The High moor bears two piles: the Throne, King and Crown, and the Footstool and Jester.
+fn old_king() -> Mountain {
+  puzzle = puzzles[7]
+  Mountain(puzzle.layers).arranged(puzzle.answer.map(place => some(place)))
+    else panic("the answer doesn't stand")
+}
+
+test "taking a layer off takes its riders' riders too, and leaves the pile beside it" {
+  (index, loose) = each((1, "123456"), (2, "246"), (3, "35"), (4, "46"), (6, "6"))
+  after = taken_off(old_king(), index) else panic("it doesn't come off")
+  for other, was in old_king().places {
+    expect after.places[other] == if loose.contains("{other}") { none } else { was }
+  }
+}
+
+fn on(support: Int, level: Int, x: Int, y: Int, turn: Turn) -> Place? {
+  Place { support, level, pose: Pose { at: Point(x, y), turn } }
+}
+
+test "a rider's rider is carried round, and down a level, with the layer under them both" {
+  tiers = [2000, 400, 200, 50, 10].map(n => Layer { name: "", outline: block(-n, -n, n, n) })
+  before = Mountain(tiers).arranged([
+    valley_place,
+    on(0, 1, 0, 0, 0),
+    on(1, 2, 0, 0, 0),
+    on(2, 3, 40, 0, 1),
+    on(3, 4, 40, 10, 5),
+  ]) else panic("the tiers don't stand")
+
+  after = moved(before, 2, on_valley(1200, 0, turn: 1)) else panic("the pile doesn't move")
+  expect after.places[1..]
+    == [on(0, 1, 0, 0, 0), on(0, 1, 1200, 0, 1), on(2, 2, 1200, 40, 2), on(3, 3, 1190, 50, 0)]
+}
+
+// This works upward from the layer, where `carries` works down from the rider.
+fn pile_on(mountain: Mountain, index: Int) -> List<Int> {
+  var pile: List<Int> = [index]
+  for other in 1..mountain.places.size {
+    if mountain.places[other]?.support == index { pile.append(pile_on(mountain, other)) }
+  }
+
+  pile
+}
+
+// Where a corner of the rider is, measured from the carrier's pivot and along its own axes.
+fn seat(mountain: Mountain, carrier: Int, rider: Int) -> Vector {
+  beneath = mountain.places[carrier] else panic("the carrier is loose")
+  above = mountain.places[rider] else panic("the rider is loose")
+  pivot = located(Point(0, 0), beneath.pose)
+  east = located(Point(1, 0), beneath.pose) - pivot
+  (located(Point(100, 0), above.pose) - pivot).rotated(-east.angle())
+}
+
+type Steps = List<(u8, Step)> where it.size <= 4
+
+test "on any stack, a move changes just one pile, and keeps its shape" (seed: u32, steps: Steps) {
+  var before = drawn_stack(puzzles[seed % puzzles.size], seed)
+  for (choice, step) in steps {
+    index = 1 + choice % (before.places.size - 1)
+    pile = pile_on(before, index)
+    after = after_step(before, index, step) else continue
+    for other, was in before.places {
+      if not pile.has(other) {
+        expect after.places[other] == was
+      } else if step == :take_off {
+        expect after.places[other] is none
+      } else if other != index {
+        expect (seat(after, index, other) - seat(before, index, other)).length() < hair
+      }
+    }
+
+    if step != :take_off {
+      expect pile_on(after, index) == pile and after.places[index] is not none
+    }
+
+    before = after
+  }
+}
+
+test "the search for a place never skips one where the layer fits" (seed: u32) {
+  mountain = drawn_stack(puzzles[seed % puzzles.size], seed)
+  for index in 1..mountain.places.size {
+    goal = mountain.places[index] else continue
+    found = cheapest(mountain, index, place => if place == goal { some(0.0) } else { none })
+    expect found?.places == mountain.places
   }
 }
