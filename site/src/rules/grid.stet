@@ -60,6 +60,20 @@ pub proof fn poses_are_rigid(pose: Pose, a: Point, b: Point) {
   claim squared_distance(pose.apply(a), pose.apply(b)) == squared_distance(a, b)
 }
 
+// An unturned layer is only shifted. Each further sixth takes a point to the next corner, going
+// counterclockwise, of a triangle that has equal sides and a corner at the pivot.
+pub proof fn turns_are_sixths(pivot: Point, turn: Turn, point: Point) {
+  spec before = Pose { at: pivot, turn }.apply(point)
+  spec after = Pose { at: pivot, turn: (turn + 1) % 6 }.apply(point)
+  claim if turn == 0 {
+    before.x == pivot.x + point.x and before.y == pivot.y + point.y
+  }
+
+  claim squared_distance(pivot, before) == squared_distance(origin, point)
+  claim squared_distance(before, after) == squared_distance(origin, point)
+  claim side(pivot, before, after) == squared_distance(origin, point)
+}
+
 // Each point of a rider stays over the same point of the layer that carries it.
 pub proof fn riders_do_not_slip(rider: Pose, from: Pose, to: Pose, point: Point) {
   claim to.undo(rider.carried(from, to).apply(point)) == from.undo(rider.apply(point))

@@ -11,7 +11,12 @@ pub const valley = 0
 pub const valley_place = Place { support: valley, level: 0, pose: Pose { at: origin, turn: 0 } }
 
 // The height of the layer's upper face.
-pub fn Place.top(self) -> Int { (@level + 1) * layer_thickness }
+pub fn Place.top(self) -> Int {
+  // The valley floor lies on the table, and each level is one layer higher than the last.
+  claim result == layer_thickness + @level * layer_thickness
+
+  (@level + 1) * layer_thickness
+}
 
 pub type Mountain {
   pub readonly layers: Frozen<List<Layer>>,
@@ -138,8 +143,14 @@ pub fn Mountain.carries(self, index: Int, rider: Int) -> Bool {
 // The place of the highest layer. Layers are listed from large to small, and the smaller takes a
 // tie.
 fn Mountain.summit(self) -> Place {
+  claim any index, entry in @places { entry == result and is_summit(@places, index, result.level) }
+
   var highest = valley_place
-  for entry in @places {
+  for done, entry in @places {
+    invariant any index, chosen in @places {
+      index <= done and chosen == highest and is_summit(@places[..done], index, highest.level)
+    }
+
     if entry is some(place) and place.level >= highest.level { highest = place }
   }
 
@@ -149,13 +160,56 @@ fn Mountain.summit(self) -> Place {
 // A point in the air over the model.
 pub data Tip { at: Point, height: Int }
 
+// Whether a tip is this high above this point of a layer's upper face.
+spec fn stands_on(tip: Tip, place: Place, point: Point, height: Int) -> Bool {
+  tip.at == place.pose.apply(point) and tip.height == place.top() + height
+}
+
+// Every other stacked layer is lower, or is as high and comes earlier in the list.
+spec fn is_summit(places: [Place?], index: Int, level: Int) -> Bool {
+  every other, entry in places {
+    if entry is some(place) {
+      place.level < level or (place.level == level and other <= index)
+    }
+  }
+}
+
+spec fn hangs_over_summit(tip: Tip, places: [Place?]) -> Bool {
+  any index, entry in places {
+    entry is some(place)
+      and is_summit(places, index, place.level)
+      and stands_on(tip, place, origin, Landmark.cloud.height)
+  }
+}
+
 pub fn Mountain.cloud(self) -> Tip {
+  claim hangs_over_summit(result, @places)
+
   summit = @summit()
   Tip { at: summit.pose.at, height: summit.top() + Landmark.cloud.height }
 }
 
+spec fn has_building(layer: Layer, landmark: Landmark) -> Bool {
+  any building in layer.buildings { building.landmark == landmark }
+}
+
 // Returns none if the landmark is on a loose layer, or isn't in this model.
 pub fn Mountain.tip(self, landmark: Landmark) -> Tip? {
+  claim if landmark == :cloud { result is some(tip) and hangs_over_summit(tip, @places) }
+
+  // A building's tip is over its own spot on its own layer, wherever that layer has been put.
+  claim if landmark != :cloud and result is some(tip) {
+    any index, layer in @layers {
+      @places[index] is some(place) and any building in layer.buildings {
+        building.landmark == landmark and stands_on(tip, place, building.at, landmark.height)
+      }
+    }
+  }
+
+  claim if result is none and any layer in @layers { has_building(layer, landmark) } {
+    any index, layer in @layers { has_building(layer, landmark) and @places[index] is none }
+  }
+
   if landmark == :cloud { return @cloud() }
 
   for index, layer in @layers {

@@ -1,4 +1,7 @@
+import ./atlas { puzzles }
+import ./grid { side }
 import ./samples { bare_valley, built, knoll, on_ridge, on_valley, ridge, try_building }
+import ./stacks { drawn_stack }
 
 test "a layer has to rest wholly on the one beneath" {
   expect try_building(on_valley(0, 0), on_ridge(0, 29)) is not none
@@ -43,6 +46,16 @@ test "the cloud hangs over the highest layer, or the smaller of two" {
     == Tip { at: Point(-90, 0), height: 244 }
   expect built(on_valley(0, 0), on_valley(0, 200)).tip(:cloud)
     == Tip { at: Point(0, 200), height: 184 }
+}
+
+test "on any stack, the cloud is over the smallest of the highest layers" (seed: u32) {
+  mountain = drawn_stack(puzzles[seed % puzzles.size], seed)
+  peak = mountain.slabs().min_by(slab => {
+    (-slab.top, slab.outline.edges.sum(edge => side(origin, edge.from, edge.to)))
+  }) else panic("the valley floor is missing")
+
+  expect mountain.cloud().at == mountain.places[peak.layer]?.pose.at
+  expect mountain.cloud().height == peak.top + 64 and peak.outline.surrounds(mountain.cloud().at)
 }
 
 test "a layer carries what's on it, and not what's beside it" {
