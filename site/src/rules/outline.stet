@@ -1,5 +1,6 @@
 // The height line that a layer is cut along, and how two of them lie against each other.
 import math { tau }
+import ./geometry
 import ./grid { Point, Pose, side, squared_distance }
 import ./vector { Vector }
 
@@ -15,7 +16,12 @@ fn Segment.splits(self, other: Segment) -> Bool {
 
 // Whether two segments cross or touch. Parallel ones never do. That loses nothing for an outline,
 // since what runs along an edge also meets the edge that turns away from it.
-pub fn Segment.meets(self, other: Segment) -> Bool { @splits(other) and other.splits(self) }
+pub fn Segment.meets(self, other: Segment) -> Bool {
+  claim result == geometry.cross(self, other)
+
+  proof geometry.splitting_is_crossing(self, other)
+  @splits(other) and other.splits(self)
+}
 
 fn Segment.is_near(self, point: Point, radius: Int) -> Bool {
   length = squared_distance(@from, @to)

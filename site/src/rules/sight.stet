@@ -2,24 +2,43 @@
 //
 // Since nothing overhangs, each layer is solid all the way down. So a line that passes through one
 // has to cross its edge somewhere below its top, and the edges are all that need testing.
+import ./geometry { Crossing, Share, blend, cross_at, lean }
 import ./grid { Point, side }
 import ./layer { Landmark }
 import ./mountain { Mountain, Tip }
 import ./outline { Segment }
+
+part proofs/sight
 
 // The edge cuts the sight line into two parts, whose lengths are in this ratio.
 fn cut_by(edge: Segment, from: Tip, to: Tip) -> (Int, Int) {
   (side(edge.from, edge.to, from.at).abs(), side(edge.from, edge.to, to.at).abs())
 }
 
+spec fn is_under(top: Int, from: Tip, to: Tip, share: Share) -> Bool {
+  blend(from.height, to.height, share) < top * share.whole
+}
+
+// Whether the line crosses the edge, as seen from above, and is lower than the edge's top there.
+spec fn passes_under(edge: Segment, top: Int, from: Tip, to: Tip) -> Bool {
+  opaque
+  any crossing: Crossing {
+    cross_at(edge, Segment { from: from.at, to: to.at }, crossing)
+      and is_under(top, from, to, crossing.second)
+  }
+}
+
 // A line that just grazes the top of the edge gets by.
 fn is_blocked_by(edge: Segment, top: Int, from: Tip, to: Tip) -> Bool {
+  claim result == passes_under(edge, top, from, to)
+
   // An edge never hides two things that are above it, and always hides two that it stands between.
   claim if min(from.height, to.height) >= top { not result }
   claim if max(from.height, to.height) < top {
     result == edge.meets(Segment { from: from.at, to: to.at })
   }
 
+  proof height_decides(edge, top, from, to)
   if not edge.meets(Segment { from: from.at, to: to.at }) { return false }
   (before, after) = cut_by(edge, from, to)
   (from.height - top) * after + (to.height - top) * before < 0
@@ -48,7 +67,7 @@ pub data SightLine {
 pub fn SightLine.is_clear(self) -> Bool { @crossings.is_empty() }
 
 spec fn lets_by(edges: [Segment], top: Int, from: Tip, to: Tip) -> Bool {
-  every edge in edges { not is_blocked_by(edge, top, from, to) }
+  every edge in edges { not passes_under(edge, top, from, to) }
 }
 
 // Returns none while either landmark is on a loose layer.

@@ -109,3 +109,12 @@ test "a line that grazes an edge gets by" {
   expect not is_blocked_by(edge, 120, low, high)
   expect is_blocked_by(edge, 121, low, high)
 }
+
+test "a sloping line is blocked by an edge near its low end, whichever end that is" {
+  // The line is 120 high at x = 25, and gains 0.8 for each step east.
+  (low, high) = (Tip { at: Point(0, 0), height: 100 }, Tip { at: Point(100, 0), height: 180 })
+  x = each(1, 24, 26, 99)
+  edge = Segment { from: Point(x - 5, -10), to: Point(x + 15, 30) }
+  expect is_blocked_by(edge, 120, low, high) == (x < 25)
+  expect is_blocked_by(edge, 120, high, low) == (x < 25)
+}
