@@ -4,6 +4,7 @@ import ./grid { Point }
 import ./outline { Segment }
 
 part proofs/crossing
+part proofs/distance
 
 // The fraction `part / whole` of the way along something, from 0 to 1.
 pub spec data Share { part: Int, whole: Int }
@@ -42,4 +43,61 @@ pub spec fn cross(a: Segment, b: Segment) -> Bool {
 pub spec fn lean(segment: Segment, point: Point) -> Int {
   (from, to) = (segment.from, segment.to)
   (to.x - from.x) * (point.y - from.y) - (to.y - from.y) * (point.x - from.x)
+}
+
+pub spec fn rims_cross(a: [Segment], b: [Segment]) -> Bool {
+  any first in a {
+    any second in b { cross(first, second) }
+  }
+}
+
+// The square of a step's length. The grid's axes are 60° apart.
+pub spec fn squared_length(x: Int, y: Int) -> Int { x * x + x * y + y * y }
+
+spec fn is_within_at(edge: Segment, center: Point, radius: Int, share: Share) -> Bool {
+  x = blend(edge.from.x, edge.to.x, share) - center.x * share.whole
+  y = blend(edge.from.y, edge.to.y, share) - center.y * share.whole
+  is_share(share) and squared_length(x, y) < radius * radius * share.whole * share.whole
+}
+
+// Whether some point of the edge is nearer to `center` than `radius`.
+pub spec fn comes_within(edge: Segment, center: Point, radius: Int) -> Bool {
+  opaque
+  any share: Share { is_within_at(edge, center, radius, share) }
+}
+
+// An edge has its southern end and not its northern, so a row through a corner crosses just once.
+spec fn spans(edge: Segment, row: Int) -> Bool {
+  min(edge.from.y, edge.to.y) <= row < max(edge.from.y, edge.to.y)
+}
+
+spec fn share_at_row(edge: Segment, row: Int) -> Share {
+  Share { part: (row - edge.from.y).abs(), whole: (edge.to.y - edge.from.y).abs() }
+}
+
+pub spec fn passes_east(edge: Segment, point: Point) -> Bool {
+  share = share_at_row(edge, point.y)
+  spans(edge, point.y) and blend(edge.from.x, edge.to.x, share) > point.x * share.whole
+}
+
+// Someone who walks east from a point inside a rim crosses it an odd number of times.
+pub spec fn is_inside(rim: [Segment], point: Point) -> Bool {
+  rim.count(edge => passes_east(edge, point)) % 2 == 1
+}
+
+pub spec fn is_nested(inner: [Segment], outer: [Segment]) -> Bool {
+  opaque
+  not rims_cross(inner, outer) and every edge in inner { is_inside(outer, edge.from) }
+}
+
+pub spec fn are_apart(a: [Segment], b: [Segment]) -> Bool {
+  opaque
+  not rims_cross(a, b)
+    and every edge in a { not is_inside(b, edge.from) }
+    and every edge in b { not is_inside(a, edge.from) }
+}
+
+pub spec fn keeps_off(rim: [Segment], center: Point, radius: Int) -> Bool {
+  opaque
+  not is_inside(rim, center) and every edge in rim { not comes_within(edge, center, radius) }
 }

@@ -1,7 +1,8 @@
 // A mountain that's partly or wholly built. One that breaks the rules of stacking can't be made.
+import ./geometry { are_apart, is_nested, keeps_off }
 import ./grid { Point, Pose, origin }
 import ./layer { Landmark, Layer, layer_thickness, yard_radius }
-import ./outline { Outline }
+import ./outline { Outline, Segment }
 
 // `support` is the index of the layer beneath, and `level` counts all the layers beneath.
 pub data Place { support: Int, level: Int, pose: Pose }
@@ -25,10 +26,51 @@ pub type Mountain {
   // Each layer has one entry, so none can be lost or used twice.
   claim @places.size == @layers.size and @places.size > 0
   claim @places[valley] == valley_place
-  claim every index in 1..@places.size { is_sound(@layers, @places, index) }
+  claim every index in 1..@places.size { stands(@layers, @places, index) }
+
+pub spec fn rim(layer: Layer, place: Place) -> [Segment] { layer.outline.posed(place.pose).edges }
+
+// The rules of stacking, for one layer. A loose layer breaks none of them.
+pub spec fn stands(layers: [Layer], places: [Place?], index: Int) -> Bool {
+  require layers.size == places.size and 0 <= index < places.size
+
+  place = places[index] else return true
+  0 <= place.support < places.size
+    and places[place.support] is some(beneath)
+    and place.level == beneath.level + 1
+    and bears(layers[place.support], beneath, rim(layers[index], place))
+    and has_room(layers, places, index, rim(layers[index], place), place.level)
+}
+
+// What's on a layer is inside its rim, and off its buildings' yards.
+spec fn bears(support: Layer, place: Place, load: [Segment]) -> Bool {
+  is_nested(load, rim(support, place)) and every building in support.buildings {
+    keeps_off(load, place.pose.apply(building.at), yard_radius)
+  }
+}
+
+// A layer is apart from all the others on its level, whichever layers they rest on.
+spec fn has_room(
+  layers: [Layer],
+  places: [Place?],
+  index: Int,
+  own: [Segment],
+  level: Int,
+) -> Bool {
+  require layers.size == places.size
+
+  every other, entry in places {
+    if other != index and entry is some(place) and place.level == level {
+      are_apart(own, rim(layers[other], place))
+    }
+  }
+}
 
 // Whether this layer is loose, or else rests on the one beneath and is clear of those beside it.
 pub fn is_sound(layers: [Layer], places: [Place?], index: Int) -> Bool {
+  require layers.size == places.size and 0 <= index < places.size
+  claim result == stands(layers, places, index)
+
   place = places[index] else return true
   if not 0 <= place.support < places.size { return false }
   beneath = places[place.support] else return false
@@ -51,6 +93,9 @@ fn has_collision(
   outline: Outline,
   level: Int,
 ) -> Bool {
+  require layers.size == places.size
+  claim result == not has_room(layers, places, index, outline.edges, level)
+
   for other, entry in places {
     place = entry else continue
     if other == index or place.level != level { continue }
@@ -76,7 +121,7 @@ pub fn Mountain.arranged(self, take places: List<Place?>) -> Mountain? {
   claim (result is not none)
     == (places.size == @layers.size
       and places[valley] == valley_place
-      and every index in 1..places.size { is_sound(@layers, places, index) })
+      and every index in 1..places.size { stands(@layers, places, index) })
 
   if places.size != @layers.size or places[valley] != valley_place { return none }
   for index in 1..places.size {

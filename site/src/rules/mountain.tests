@@ -1,7 +1,10 @@
+import random
 import ./atlas { puzzles }
 import ./grid { side }
-import ./samples { bare_valley, built, knoll, on_ridge, on_valley, ridge, try_building }
-import ./stacks { drawn_stack }
+import ./moves
+import ./samples { bare_valley, block, built, knoll, on_ridge, on_valley, ridge, try_building }
+import ./stacks { drawn_place, drawn_stack }
+import ./survey { Rim, hair, located }
 
 test "a layer has to rest wholly on the one beneath" {
   expect try_building(on_valley(0, 0), on_ridge(0, 29)) is not none
@@ -26,6 +29,59 @@ test "a layer can't crush a building, wherever that has been turned to" {
   expect try_building(on_valley(0, 0), on_ridge(100, 0)) is none
   expect try_building(on_valley(0, 0, turn: 3), on_ridge(100, 0)) is not none
   expect try_building(on_valley(0, 0, turn: 3), on_ridge(-100, 0)) is none
+}
+
+test "a layer can't bridge a gully in the one beneath" {
+  gully = Outline.through([
+    Point(-90, -90), Point(90, -90), Point(90, 90), Point(5, 90), Point(0, 0), Point(-5, 90),
+    Point(-90, 90),
+  ])
+
+  floor = Mountain([
+    Layer { name: "Valley", outline: gully },
+    Layer { name: "Plank", outline: block(-40, -10, 40, 10) },
+  ])
+
+  expect floor.arranged([valley_place, on_valley(0, -11)]) is not none
+  expect floor.arranged([valley_place, on_valley(0, -10)]) is none
+  expect floor.arranged([valley_place, on_valley(0, 50)]) is none
+}
+
+// README.md's rules of stacking, for a loose layer that's set down on a mountain.
+fn should_fit(mountain: Mountain, index: Int, place: Place) -> Bool {
+  own = Rim(mountain.layers[index], place.pose)
+  for other, entry in mountain.places {
+    there = entry else continue
+    theirs = Rim(mountain.layers[other], there.pose)
+    if other == place.support {
+      if not theirs.holds(own.corners[0]) or own.holds(theirs.corners[0]) { return false }
+      if own.touches(theirs) { return false }
+      for building in mountain.layers[other].buildings {
+        door = located(building.at, there.pose)
+        if own.holds(door) or own.distance_to(door) < 34.0 - hair { return false }
+      }
+    } else if there.level == place.level {
+      if theirs.holds(own.corners[0]) or own.holds(theirs.corners[0]) { return false }
+      if own.touches(theirs) { return false }
+    }
+  }
+
+  true
+}
+
+test "on any stack, a layer is accepted just where a survey says that it fits" (seed: u32) {
+  whole = drawn_stack(puzzles[seed % puzzles.size], seed)
+  var rng = random.new(seed)
+  index = rng.between(1, whole.places.size - 1)
+  mountain = moves.taken_off(whole, index) else panic("it doesn't come off")
+
+  // Places near one that fitted are the likeliest to be close calls.
+  start = whole.places[index] else drawn_place(mountain, edit rng)
+  for _ in 0..12 {
+    at = start.pose.at.plus(Point(rng.between(-60, 60), rng.between(-60, 60)))
+    place = Place { ..start, pose: Pose { at, turn: rng.below(6) } }
+    expect (moves.moved(mountain, index, place) is not none) == should_fit(mountain, index, place)
+  }
 }
 
 test "the valley floor stays put, and each layer has exactly one entry" {

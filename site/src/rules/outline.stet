@@ -24,6 +24,9 @@ pub fn Segment.meets(self, other: Segment) -> Bool {
 }
 
 fn Segment.is_near(self, point: Point, radius: Int) -> Bool {
+  claim result == geometry.comes_within(self, point, radius)
+
+  proof geometry.nearest_point(self, point, radius)
   length = squared_distance(@from, @to)
   (to_start, to_end) = (squared_distance(point, @from), squared_distance(point, @to))
   is_alongside = (to_start - to_end).abs() < length
@@ -36,6 +39,8 @@ fn Segment.is_near(self, point: Point, radius: Int) -> Bool {
 
 // Whether the segment crosses the ray that runs east from `point`.
 fn Segment.passes_east_of(self, point: Point) -> Bool {
+  claim result == geometry.passes_east(self, point)
+
   if @from.y <= point.y < @to.y { return side(@from, @to, point) > 0 }
   @to.y <= point.y < @from.y and side(@from, @to, point) < 0
 }
@@ -68,25 +73,38 @@ fn radius_at(radii: [Int], corner: Int) -> F64 {
 }
 
 pub fn Outline.posed(self, pose: Pose) -> Outline {
+  claim result.edges.size == @edges.size
+  claim every i, edge in @edges {
+    result.edges[i].from == pose.apply(edge.from) and result.edges[i].to == pose.apply(edge.to)
+  }
+
   Outline {
     edges: @edges.map(edge => Segment { from: pose.apply(edge.from), to: pose.apply(edge.to) }),
   }
 }
 
 pub fn Outline.surrounds(self, point: Point) -> Bool {
+  claim result == geometry.is_inside(@edges, point)
+
   @edges.count(edge => edge.passes_east_of(point)) % 2 == 1
 }
 
 fn Outline.touches(self, other: Outline) -> Bool {
+  claim result == geometry.rims_cross(@edges, other.edges)
+
   @edges.any(edge => other.edges.any(other_edge => edge.meets(other_edge)))
 }
 
 // The corners alone wouldn't do, since an edge could bridge a gully between two of them.
 pub fn Outline.lies_within(self, other: Outline) -> Bool {
+  claim result == geometry.is_nested(@edges, other.edges)
+
   @edges.all(edge => other.surrounds(edge.from)) and not @touches(other)
 }
 
 pub fn Outline.lies_apart_from(self, other: Outline) -> Bool {
+  claim result == geometry.are_apart(@edges, other.edges)
+
   not @edges.any(edge => other.surrounds(edge.from))
     and not other.edges.any(edge => @surrounds(edge.from))
     and not @touches(other)
@@ -94,5 +112,7 @@ pub fn Outline.lies_apart_from(self, other: Outline) -> Bool {
 
 // Whether the whole of a circle is outside the outline.
 pub fn Outline.clears(self, center: Point, radius: Int) -> Bool {
+  claim result == geometry.keeps_off(@edges, center, radius)
+
   not @surrounds(center) and not @edges.any(edge => edge.is_near(center, radius))
 }

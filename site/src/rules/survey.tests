@@ -1,6 +1,6 @@
 // A second opinion on the rules' geometry. It works in ordinary coordinates, by angles and
 // distances, and shares none of their arithmetic.
-import math { tau }
+import math { pi, tau }
 import ./grid { Point, Pose }
 import ./layer { Layer }
 import ./vector { Vector }
@@ -22,6 +22,18 @@ fn Rim.edges(self) -> List<(Vector, Vector)> {
   List.filled_by(@corners.size, i => (@corners[i], @corners[(i + 1) % @corners.size]))
 }
 
+// The angle from `a` to `b`, as seen from `eye`.
+fn sweep(eye: Vector, a: Vector, b: Vector) -> F64 {
+  (b - eye).rotated(-(a - eye).angle()).angle()
+}
+
+// Someone inside has to turn right round to follow the rim.
+pub fn Rim.holds(self, point: Vector) -> Bool {
+  var turned = 0.0
+  for (from, to) in @edges() { turned += sweep(point, from, to) }
+  turned.abs() > pi
+}
+
 pub fn Rim.distance_to(self, point: Vector) -> F64 {
   var least = (point - @corners[0]).length()
   for (from, to) in @edges() {
@@ -31,4 +43,22 @@ pub fn Rim.distance_to(self, point: Vector) -> F64 {
   }
 
   least
+}
+
+fn is_left(from: Vector, to: Vector, point: Vector) -> Bool {
+  (to.x - from.x) * (point.y - from.y) > (to.y - from.y) * (point.x - from.x)
+}
+
+pub fn Rim.touches(self, other: Rim) -> Bool {
+  if @corners.any(corner => other.distance_to(corner) < hair) { return true }
+  if other.corners.any(corner => @distance_to(corner) < hair) { return true }
+  for (a, b) in @edges() {
+    for (c, d) in other.edges() {
+      if is_left(a, b, c) != is_left(a, b, d) and is_left(c, d, a) != is_left(c, d, b) {
+        return true
+      }
+    }
+  }
+
+  false
 }
