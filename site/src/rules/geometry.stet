@@ -5,6 +5,8 @@ import ./outline { Segment }
 
 part proofs/crossing
 part proofs/distance
+part proofs/sides
+part proofs/regions
 
 // The fraction `part / whole` of the way along something, from 0 to 1.
 pub spec data Share { part: Int, whole: Int }
@@ -43,6 +45,12 @@ pub spec fn cross(a: Segment, b: Segment) -> Bool {
 pub spec fn lean(segment: Segment, point: Point) -> Int {
   (from, to) = (segment.from, segment.to)
   (to.x - from.x) * (point.y - from.y) - (to.y - from.y) * (point.x - from.x)
+}
+
+// Each edge begins where the one before it ends, and the last ends where the first begins.
+pub spec fn is_closed(rim: [Segment]) -> Bool {
+  (rim.is_empty() or rim[rim.size - 1].to == rim[0].from)
+    and every i in 1..rim.size { rim[i - 1].to == rim[i].from }
 }
 
 pub spec fn rims_cross(a: [Segment], b: [Segment]) -> Bool {

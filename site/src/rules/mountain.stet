@@ -1,7 +1,7 @@
 // A mountain that's partly or wholly built. One that breaks the rules of stacking can't be made.
-import ./geometry { are_apart, is_nested, keeps_off }
+import ./geometry { are_apart, is_inside, is_nested, keeps_off, rims_cross, squared_length }
 import ./grid { Point, Pose, origin }
-import ./layer { Landmark, Layer, layer_thickness, yard_radius }
+import ./layer { Building, Landmark, Layer, layer_thickness, yard_radius }
 import ./outline { Outline, Segment }
 
 // `support` is the index of the layer beneath, and `level` counts all the layers beneath.
@@ -139,6 +139,71 @@ pub proof fn nothing_overhangs(mountain: Mountain, index: Int, place: Place) {
     and every edge in mountain.layers[index].outline.posed(place.pose).edges {
       mountain.layers[place.support].outline.posed(beneath.pose).surrounds(edge.from)
     }
+}
+
+// Whether this layer is stacked, and lies over this point of the table.
+spec fn covers(mountain: Mountain, index: Int, point: Point) -> Bool {
+  0 <= index < mountain.places.size
+    and mountain.places[index] is some(place)
+    and is_inside(rim(mountain.layers[index], place), point)
+}
+
+// There's rock under all of a layer, and its rim never reaches the rim of the one beneath, even
+// over a gully that's too narrow to have a point of the grid in it.
+pub proof fn rests_wholly(mountain: Mountain, index: Int, place: Place, point: Point) {
+  require 1 <= index < mountain.places.size and mountain.places[index] == place
+  claim if covers(mountain, index, point) { covers(mountain, place.support, point) }
+  claim mountain.places[place.support] is some(beneath)
+    and not rims_cross(
+      rim(mountain.layers[index], place),
+      rim(mountain.layers[place.support], beneath),
+    )
+
+  beneath = mountain.places[place.support] else return
+  geometry.nested_all_over(
+    rim(mountain.layers[index], place),
+    rim(mountain.layers[place.support], beneath),
+    point,
+  )
+}
+
+// Two layers at the same height never share any ground, and their rims never meet.
+pub proof fn layers_never_overlap(
+  mountain: Mountain,
+  first: Int,
+  second: Int,
+  a: Place,
+  b: Place,
+  point: Point,
+) {
+  require 0 <= first < second < mountain.places.size
+  require mountain.places[first] == a and mountain.places[second] == b and a.top() == b.top()
+  claim not (covers(mountain, first, point) and covers(mountain, second, point))
+  claim not rims_cross(rim(mountain.layers[second], b), rim(mountain.layers[first], a))
+
+  geometry.apart_all_over(rim(mountain.layers[second], b), rim(mountain.layers[first], a), point)
+}
+
+// A layer covers no part of the yard round a building on the layer beneath.
+pub proof fn yards_stay_open(
+  mountain: Mountain,
+  index: Int,
+  place: Place,
+  beneath: Place,
+  building: Building,
+  point: Point,
+) {
+  require 1 <= index < mountain.places.size and mountain.places[index] == place
+  require mountain.places[place.support] == beneath
+  require mountain.layers[place.support].buildings.has(building)
+
+  spec door = beneath.pose.apply(building.at)
+
+  require squared_length(point.x - door.x, point.y - door.y) < yard_radius * yard_radius
+
+  claim not covers(mountain, index, point)
+
+  geometry.off_all_over(rim(mountain.layers[index], place), door, yard_radius, point)
 }
 
 pub fn Mountain.loose_count(self) -> Int { @places.count(place => place is none) }

@@ -46,9 +46,12 @@ fn Segment.passes_east_of(self, point: Point) -> Bool {
 }
 
 // A closed loop of edges, which runs counterclockwise.
-pub data Outline { edges: List<Segment> }
+pub type Outline { pub readonly edges: List<Segment> }
+  claim geometry.is_closed(@edges)
 
 pub fn Outline.through(corners: [Point]) -> Outline {
+  claim result.edges.map(edge => edge.from) == corners
+
   count = corners.size
   Outline {
     edges: List.filled_by(count, i => Segment { from: corners[i], to: corners[(i + 1) % count] }),

@@ -1,5 +1,6 @@
 import ./atlas { puzzles }
 import ./grid { Point }
+import ./outline { Outline }
 import ./samples { bare_valley, built, on_ridge, on_valley, try_building }
 import ./stacks { drawn_stack }
 import ./survey { Rim, hair }
@@ -34,11 +35,7 @@ test "there's no line to a building whose layer is loose" {
 fn goes_underground(mountain: Mountain, line: SightLine) -> Bool {
   steps = 4000
   for slab in mountain.slabs() {
-    var enlarged = copy slab.outline
-    for edit edge in enlarged.edges {
-      edge = Segment { from: scaled(edge.from, steps), to: scaled(edge.to, steps) }
-    }
-
+    enlarged = Outline.through(slab.outline.edges.map(edge => scaled(edge.from, steps)))
     for step in 0..=steps {
       at = scaled(line.from.at, steps - step).plus(scaled(line.to.at, step))
       height = line.from.height * (steps - step) + line.to.height * step

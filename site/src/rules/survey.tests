@@ -23,9 +23,7 @@ fn Rim.edges(self) -> List<(Vector, Vector)> {
 }
 
 // The angle from `a` to `b`, as seen from `eye`.
-fn sweep(eye: Vector, a: Vector, b: Vector) -> F64 {
-  (b - eye).rotated(-(a - eye).angle()).angle()
-}
+fn sweep(eye: Vector, a: Vector, b: Vector) -> F64 { (b - eye).rotated(-(a - eye).angle()).angle() }
 
 // Someone inside has to turn right round to follow the rim.
 pub fn Rim.holds(self, point: Vector) -> Bool {
