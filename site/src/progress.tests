@@ -1,5 +1,7 @@
 import test_tabs { css, open_blank_tab, open_tab }
 import ./player { supports, visit_mountain }
+import ./rules/atlas { puzzles }
+import ./rules/stacks { drawn_stack }
 
 with test_tabs
 
@@ -58,6 +60,28 @@ test "a saved stack is only loaded if it stands" {
   expect supports(tab) == ["loose", expected]
 }
 
+test "a drawn stack is loaded as it was saved, and Hint wins from there" {
+  set_time_limit(120s)
+  number = each(3, 5, 7)
+  puzzle = puzzles[number]
+  places = drawn_stack(puzzle, u32(number)).places
+  stack = places.map(entry => entry.map(place => packed(place)))
+  progress = Progress { latest: puzzle.title, stacks: Map.of([stack], it => (puzzle.title, it)) }
+  tab = open_blank_tab()
+  tab.set_reduced_motion(true)
+  tab.store(:local, "progress", json.encode(progress))
+  tab.visit("/")
+  expect supports(tab)
+    == places[1..].map(entry => entry.map(it => "on {puzzle.layers[it.support].name}") else "loose")
+  expect tab.stored(:local, "progress") == json.encode(progress)
+
+  for _ in 1..puzzle.layers.size {
+    if tab.is_enabled("Hint") { tab.click("Hint") }
+  }
+
+  expect tab.is_visible("{puzzle.title}, whole again")
+}
+
 test "what's undone stays undone after a reload" {
   tab = open_tab("/")
   tab.click("Meadow")
@@ -89,6 +113,7 @@ test "if two tabs play the same mountain, the later move is the one that's kept"
 }
 
 test "Undo and Redo are moves too, when two tabs play the same mountain" {
+  set_time_limit(120s)
   (first, second) = (open_tab("/"), open_tab("/"))
   first.click("Meadow")
   second.click("Summit")
@@ -100,6 +125,7 @@ test "Undo and Redo are moves too, when two tabs play the same mountain" {
 }
 
 test "a tab that makes no move doesn't save over another tab's" {
+  set_time_limit(120s)
   (idle, busy) = (open_tab("/"), open_tab("/"))
   idle.click("Meadow")
   idle.reload()

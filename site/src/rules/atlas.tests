@@ -3,6 +3,7 @@ import ./layer { Layer }
 import ./mountain { Mountain }
 import ./moves
 import ./postcard { is_won }
+import ./stacks { drawn_stack }
 
 test "every mountain can be won, by putting each layer on a peg that a player can reach" {
   puzzle = puzzles[each(0..puzzles.size)]
@@ -36,6 +37,24 @@ test "piling the layers up in the middle uses them all, but never wins" {
   }
 
   expect is_won(mountain, puzzle.postcards)
+}
+
+// With the first test, this is what the claim on hints needs of an answer.
+test "each answer lists every layer, after its support" {
+  puzzle = puzzles[each(0..puzzles.size)]
+  expect puzzle.answer.size == puzzle.layers.size and puzzle.answer[0] == valley_place
+  for index in 1..puzzle.answer.size { expect puzzle.answer[index].support < index }
+}
+
+test "from any stack, hints end in a win, and never place a layer twice" (seed: u32) {
+  puzzle = puzzles[seed % puzzles.size]
+  var mountain = drawn_stack(puzzle, seed), last_placed = 0
+  while not is_won(mountain, puzzle.postcards) {
+    (index, after) = moves.hinted(mountain, puzzle.answer) else panic("there's no hint")
+    expect index > last_placed and after.places[index] == puzzle.answer[index]
+    last_placed = index
+    mountain = after
+  }
 }
 
 fn area(layer: Layer) -> Int {

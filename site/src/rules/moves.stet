@@ -1,9 +1,15 @@
 // The things that a player can do. Each only proposes places, and `Mountain.arranged` decides.
 // They return the mountain as it would be afterward, or none if the move can't be made.
 import ./grid { Point, Pose, Turn, squared_distance }
-import ./mountain { Mountain, Place, Slab, is_in_pile, is_sound }
+import ./layer { Layer }
+import ./mountain {
+  Mountain, Place, Slab, is_in_pile, is_sound, only_the_valley_is_lowest, stands, valley,
+  valley_place,
+}
 import ./outline { Outline }
 import ./vector { Vector }
+
+part proofs/moves
 
 // A layer's pivot always sits on a peg, and pegs are this far apart.
 pub const peg_spacing = 40
@@ -82,15 +88,20 @@ pub fn moved(mountain: Mountain, index: Int, to: Place) -> Mountain? {
 
 // Takes a layer off, along with everything that's piled on it.
 pub fn taken_off(mountain: Mountain, index: Int) -> Mountain? {
+  claim (result is none) == (index == valley)
   claim if result is some(after) {
     after.layers == mountain.layers and every other, was in mountain.places {
       after.places[other] == if is_in_pile(mountain.places, index, other) { none } else { was }
     }
   }
 
-  mountain.arranged(List.filled_by(mountain.places.size, other => {
+  places = List.filled_by(mountain.places.size, other => {
     if mountain.carries(index, other) { none } else { mountain.places[other] }
-  }))
+  })
+
+  proof only_the_valley_is_lowest(mountain)
+  proof fewer_still_stand(mountain.layers, mountain.places, places)
+  mountain.arranged(places)
 }
 
 // Moves a layer to the cheapest place where it fits. `cost` gives none to rule a place out.
@@ -242,14 +253,44 @@ pub fn hopped(mountain: Mountain, index: Int) -> Mountain? {
   })
 }
 
+spec fn as_places(answer: [Place]) -> [Place?] { answer.map(place => some(place)) }
+
+// An answer is a stack of all the layers, which lists each one after its support.
+spec fn is_answer(layers: [Layer], answer: [Place]) -> Bool {
+  answer.size == layers.size and answer.first() == valley_place and every index in 1..answer.size {
+    answer[index].support < index and stands(layers, as_places(answer), index)
+  }
+}
+
+spec fn follows(mountain: Mountain, answer: [Place], count: Int) -> Bool {
+  0 <= count <= min(answer.size, mountain.places.size)
+    and every index in 0..count { mountain.places[index] == answer[index] }
+}
+
 // Puts the first misplaced layer where `answer` has it, clearing the later ones if they're in the
-// way. An answer lists each layer after its support.
+// way.
 pub fn hinted(mountain: Mountain, answer: [Place]) -> (Int, Mountain)? {
+  // There's always a hint until the answer is built, and each gets at least one layer farther.
+  claim if is_answer(mountain.layers, answer) {
+    if result is some((index, after)) {
+      after.layers == mountain.layers
+        and follows(mountain, answer, index)
+        and not follows(mountain, answer, index + 1)
+        and follows(after, answer, index + 1)
+    } else {
+      follows(mountain, answer, answer.size)
+    }
+  }
+
   for index, place in answer {
+    invariant if is_answer(mountain.layers, answer) { follows(mountain, answer, index) }
+
     if mountain.places[index] == place { continue }
+    proof earlier_layers_stay(mountain, answer, index)
     if moved(mountain, index, place) is some(after) { return (index, after) }
     start: List<Place?> =
       List.filled_by(answer.size, i => if i <= index { some(answer[i]) } else { none })
+    proof fewer_still_stand(mountain.layers, as_places(answer), start)
     return (index, try mountain.arranged(start))
   }
 
