@@ -352,5 +352,9 @@ pub fn Mountain.slabs(self) -> List<Slab> {
 }
 
 fn Mountain.slab(self, index: Int, place: Place) -> Slab {
+  // Sight lines are judged against the same rims and heights as the stacking is.
+  claim result.layer == index and result.top == place.top()
+  claim result.outline.edges == rim(@layers[index], place)
+
   Slab { layer: index, outline: @layers[index].outline.posed(place.pose), top: place.top() }
 }

@@ -23,6 +23,9 @@ pub fn Postcard.sightings(self) -> List<Sighting> {
 }
 
 pub fn Sighting.verdict(self, mountain: Mountain) -> Verdict {
+  claim (result == :waiting) == (mountain.tip(@viewer) is none or mountain.tip(@target) is none)
+  claim (result == :agrees) == (sight_line(mountain, @viewer, @target)?.is_clear() == @is_seen)
+
   line = sight_line(mountain, @viewer, @target) else return :waiting
   if line.is_clear() == @is_seen { :agrees } else { :disagrees }
 }
