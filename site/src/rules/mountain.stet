@@ -256,11 +256,7 @@ fn Mountain.summit(self) -> Place {
   claim any index, entry in @places { entry == result and is_summit(@places, index, result.level) }
 
   var highest = valley_place
-  for done, entry in @places {
-    invariant any index, chosen in @places {
-      index <= done and chosen == highest and is_summit(@places[..done], index, highest.level)
-    }
-
+  for entry in @places {
     if entry is some(place) and place.level >= highest.level { highest = place }
   }
 

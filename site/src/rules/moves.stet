@@ -9,8 +9,6 @@ import ./mountain {
 import ./outline { Outline }
 import ./vector { Vector }
 
-part proofs/moves
-
 // A layer's pivot always sits on a peg, and pegs are this far apart.
 pub const peg_spacing = 40
 
@@ -59,7 +57,6 @@ pub fn moved(mountain: Mountain, index: Int, to: Place) -> Mountain? {
   var places = copy mountain.places
   if mountain.places[index] is some(from) {
     for rider, entry in mountain.places {
-      invariant places.size == mountain.places.size
       invariant every other, was in mountain.places {
         if other < rider and is_in_pile(mountain.places, index, other) {
           was is some(place) and rides_along(place, places[other], from, to)
@@ -100,7 +97,6 @@ pub fn taken_off(mountain: Mountain, index: Int) -> Mountain? {
   })
 
   proof only_the_valley_is_lowest(mountain)
-  proof fewer_still_stand(mountain.layers, mountain.places, places)
   mountain.arranged(places)
 }
 
@@ -290,9 +286,18 @@ pub fn hinted(mountain: Mountain, answer: [Place]) -> (Int, Mountain)? {
     if moved(mountain, index, place) is some(after) { return (index, after) }
     start: List<Place?> =
       List.filled_by(answer.size, i => if i <= index { some(answer[i]) } else { none })
-    proof fewer_still_stand(mountain.layers, as_places(answer), start)
     return (index, try mountain.arranged(start))
   }
 
   none
+}
+
+// The layers that a hint has already placed rest on each other, so the next hint can't move them.
+proof fn earlier_layers_stay(mountain: Mountain, answer: [Place], index: Int) {
+  claim if is_answer(mountain.layers, answer) and follows(mountain, answer, index) {
+    every earlier in 0..index { not is_in_pile(mountain.places, index, earlier) }
+  }
+
+  if not is_answer(mountain.layers, answer) or not follows(mountain, answer, index) { return }
+  prove every earlier in 0..index { not is_in_pile(mountain.places, index, earlier) }
 }

@@ -85,6 +85,7 @@ pub fn sight_line(mountain: Mountain, viewer: Landmark, target: Landmark) -> Sig
   var crossings = List<F64>()
   slabs = mountain.slabs()
   for done, slab in slabs {
+    // The line is clear so far just when every slab so far lets it by.
     invariant crossings.is_empty()
       == every earlier in slabs[..done] { lets_by(earlier.outline.edges, earlier.top, from, to) }
 

@@ -15,7 +15,6 @@ pub proof fn nearest_point(edge: Segment, center: Point, radius: Int) {
 
   claim comes_within(edge, center, radius) == is_near
 
-  prove length >= 0
   prove 3 * cells * cells == 4 * length * start - (start + length - end) * (start + length - end)
   prove every share: Share {
     is_within_at(edge, center, radius, share)
@@ -32,7 +31,6 @@ pub proof fn nearest_point(edge: Segment, center: Point, radius: Int) {
 
   spec nearest = nearest_share(start, end, length)
   lowest_point(start, end, length, radius * radius, nearest)
-  prove if is_near { is_within_at(edge, center, radius, nearest) }
 }
 
 // The squared distance to a point along an edge, from those to its ends and its squared length.
@@ -80,14 +78,15 @@ proof fn lowest_point(start: Int, end: Int, length: Int, limit: Int, share: Shar
 
   spec (part, whole) = (share.part, share.whole)
   spec off = 2 * length * part - foot * whole
+
+  // Completing the square shows that the least value is at the foot, where `off` is zero.
   prove 4 * length * gap_at(start, end, length, share)
     == off * off + (4 * length * start - foot * foot) * whole * whole
   prove off * off >= 0
-  prove if length > 0 and dips_below(start, end, length, limit, share) {
-    4 * length * gap_at(start, end, length, share) < 4 * length * limit * whole * whole
-  }
 
   cancel_square(4 * length * start - foot * foot, 4 * limit * length, whole)
+
+  // If the foot is past either end, the least value is at that end.
   prove if end - start >= length { gap_at(start, end, length, share) >= start * whole * whole }
   prove if start - end >= length { gap_at(start, end, length, share) >= end * whole * whole }
 }

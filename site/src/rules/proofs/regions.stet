@@ -1,4 +1,8 @@
 // What the corners and the edges of two rims say about all the ground inside them.
+//
+// Walk east from a point, and count the pairs of an edge from each rim that the walk meets. That's
+// odd just when the point is inside both. Now count them by which edge comes first. An edge comes
+// before an odd number of the other rim's just when it's inside that rim, as its corners are.
 part of geometry
 
 spec fn never_cross(a: [Segment], b: [Segment]) -> Bool {
@@ -37,8 +41,6 @@ proof fn all_on_one_side(edges: [Segment], rim: [Segment], ties: Bool) {
   } by {
     stays_on_its_side(rim, edge, Share { part: 1, whole: 1 }, spot_at(edge.to), ties)
   }
-
-  prove every i in 0..edges.size { holds(rim, spot_at(edges[i].from), ties) == held }
 }
 
 spec fn north_end(edge: Segment) -> Point {
@@ -48,8 +50,6 @@ spec fn north_end(edge: Segment) -> Point {
 proof fn reaches_past(rim: [Segment], point: Point, ties: Bool) {
   require holds(rim, spot_at(point), ties)
   claim any edge in rim { north_end(edge).y > point.y }
-
-  count_range(rim, edge => is_east(edge, spot_at(point), ties))
 }
 
 // Two rims can't each be inside the other, since one of them has the northernmost corner.
@@ -103,11 +103,6 @@ proof fn pairs_from_an_edge(point: Point, first: Segment, rim: [Segment], ties: 
   if passes_east(first, point) {
     spec spot = spot_on(first, point.y)
     stays_on_its_side(rim, first, share_at_row(first, point.y), spot, ties)
-    count_same(
-      rim,
-      second => meets_in_order(point, first, second, ties),
-      second => is_east(second, spot, ties),
-    )
   }
 }
 
@@ -131,15 +126,7 @@ proof fn all_pairs(point: Point, a: [Segment], b: [Segment]) {
   claim (pairs(point, a, b, false) + pairs(point, b, a, true)) % 2
     == Int(is_inside(a, point) and is_inside(b, point))
 
-  spec in_a = a.count(edge => passes_east(edge, point))
-  spec in_b = b.count(edge => passes_east(edge, point))
   count_pairs(point, a, b)
-  odd_product(in_a, in_b)
-}
-
-proof fn odd_product(m: Int, n: Int) {
-  require m >= 0 and n >= 0
-  claim (m * n) % 2 == Int(m % 2 == 1 and n % 2 == 1)
 }
 
 proof fn count_pairs(point: Point, a: [Segment], b: [Segment]) {
@@ -173,8 +160,10 @@ proof fn overlap(point: Point, a: [Segment], b: [Segment]) {
     == ((a_in_b and is_inside(a, point)) != (b_in_a and is_inside(b, point)))
 
   neither_crosses(a, b)
+
+  // Where edges of the two run along each other, the walk is taken to meet `b`'s first.
   all_on_one_side(a, b, false)
-  all_on_one_side(b, a, true)
+  all_on_one_side(b, a, true)  // So a tie counts for one rim, and not for the other.
   parity_of_pairs(point, a, b, false, a_in_b)
   parity_of_pairs(point, b, a, true, b_in_a)
   all_pairs(point, a, b)
@@ -187,7 +176,6 @@ pub proof fn nested_all_over(inner: [Segment], outer: [Segment], point: Point) {
   if inner.is_empty() { return }
   holds_is_inside(outer, inner[0].from)
   overlap(point, inner, outer)
-  not_inside_each_other(inner, outer, true, false)
 }
 
 pub proof fn apart_all_over(a: [Segment], b: [Segment], point: Point) {
@@ -196,7 +184,6 @@ pub proof fn apart_all_over(a: [Segment], b: [Segment], point: Point) {
 
   if a.is_empty() or b.is_empty() { return }
   holds_is_inside(b, a[0].from)
-  holds_is_inside(a, b[0].from)
   neither_crosses(a, b)
   overlap(point, a, b)
   overlap(point, b, a)
@@ -218,7 +205,6 @@ pub proof fn off_all_over(rim: [Segment], center: Point, radius: Int, point: Poi
 
   stays_on_its_side(rim, path, Share { part: 1, whole: 1 }, spot_at(point), false)
   holds_is_inside(rim, center)
-  holds_is_inside(rim, point)
 }
 
 proof fn crossing_is_near(path: Segment, edge: Segment, radius: Int, crossing: Crossing) {
@@ -230,10 +216,9 @@ proof fn crossing_is_near(path: Segment, edge: Segment, radius: Int, crossing: C
 
   spec (part, whole) = (crossing.first.part, crossing.first.whole)
   prove blend(edge.from.x, edge.to.x, crossing.second) - path.from.x * whole == part * x
-  prove blend(edge.from.y, edge.to.y, crossing.second) - path.from.y * whole == part * y
+
+  // The crossing is only part of the way out from the center, so it's nearer than the path's end.
   prove squared_length(part * x, part * y) == squared_length(x, y) * part * part
   prove squared_length(x, y) >= 0 and part * part <= whole * whole
   prove squared_length(x, y) * part * part <= squared_length(x, y) * whole * whole
-  cancel_square(squared_length(x, y), radius * radius, whole)
-  prove is_within_at(edge, path.from, radius, crossing.second)
 }

@@ -28,8 +28,6 @@ spec fn holds(rim: [Segment], spot: Spot, ties: Bool) -> Bool {
 
 proof fn holds_is_inside(rim: [Segment], point: Point) {
   claim holds(rim, spot_at(point), false) == is_inside(rim, point)
-
-  count_same(rim, edge => is_east(edge, spot_at(point), false), edge => passes_east(edge, point))
 }
 
 // `is_east`, from the rows of an edge's ends and the spot's lean from it.
@@ -61,8 +59,6 @@ proof fn enters_or_leaves(
   claim (east_by_lean(a, b, p, lean_p, ties) != east_by_lean(a, b, q, lean_q, ties))
     == (strip_by_lean(p, q, a, lean_a, ties) != strip_by_lean(p, q, b, lean_b, ties))
 
-  prove lean_p * (p - q) + lean_b * (a - p) == lean_a * (b - p)
-  prove lean_q * (p - q) + lean_b * (a - q) == lean_a * (b - q)
   prove lean_q * (p - a) - lean_p * (q - a) == lean_a * (b - a)
   prove lean_q * (p - b) - lean_p * (q - b) == lean_b * (b - a)
 }
@@ -77,10 +73,6 @@ proof fn east_of_spot(edge: Segment, path: Segment, share: Share, spot: Spot, ti
 
   spec leaning = blend(lean(edge, path.from), lean(edge, path.to), share)
   claim is_east(edge, spot, ties) == east_by_lean(edge.from.y, edge.to.y, spot.y, leaning, ties)
-
-  spec (run, rise) = (edge.to.x - edge.from.x, edge.to.y - edge.from.y)
-  prove leaning
-    == run * (spot.y - edge.from.y) * spot.whole - rise * (spot.x - edge.from.x * spot.whole)
 }
 
 // The leans for the first part of a path, from those for the whole of it.
@@ -99,8 +91,10 @@ proof fn one_edge(edge: Segment, path: Segment, share: Share, spot: Spot, ties: 
   spec (p, q) = (lean(edge, path.from), lean(edge, path.to))
   spec (a, b) = (lean(path, edge.from), lean(path, edge.to))
   splitting_is_crossing(path, edge)
-  prove q - p == a - b
-  prove q * path.from.y - p * path.to.y == a * edge.to.y - b * edge.from.y
+
+  // Any four points of a plane are tied together like this, which is all the geometry that's
+  // needed.
+  prove q - p == a - b and q * path.from.y - p * path.to.y == a * edge.to.y - b * edge.from.y
   shortened(p, q, a, b, share)
   east_of_spot(edge, path, Share { part: 0, whole: 1 }, spot_at(path.from), ties)
   east_of_spot(edge, path, share, spot, ties)

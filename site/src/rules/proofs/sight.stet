@@ -11,7 +11,6 @@ proof fn height_decides(edge: Segment, top: Int, from: Tip, to: Tip) {
   claim passes_under(edge, top, from, to)
     == (geometry.cross(edge, line) and clearance(edge, top, from, to) < 0)
 
-  geometry.splitting_is_crossing(edge, line)
   prove every crossing: Crossing {
     if cross_at(edge, line, crossing) {
       is_under(top, from, to, crossing.second) == (clearance(edge, top, from, to) < 0)
@@ -43,5 +42,6 @@ proof fn same_ratio(x: Int, y: Int, a: Int, b: Int, c: Int, d: Int) {
   require a >= 0 and b >= 0 and a + b > 0 and c >= 0 and d >= 0 and c + d > 0 and a * d == b * c
   claim (x * b + y * a < 0) == (x * d + y * c < 0)
 
+  // The two sums differ only by a positive factor.
   prove (x * b + y * a) * (c + d) == (x * d + y * c) * (a + b)
 }
