@@ -1,9 +1,10 @@
 import ./grid { origin, side }
-import ./layer { Layer }
+import ./layer { Layer, yard_radius }
 import ./mountain { Mountain }
 import ./moves
 import ./postcard { is_won }
 import ./stacks { drawn_stack }
+import ./survey { Rim, located }
 
 test "every mountain can be won, by putting each layer on a peg that a player can reach" {
   puzzle = puzzles[each(0..puzzles.size)]
@@ -67,5 +68,16 @@ test "layers go from large to small, and each landmark stands on just one" {
   expect puzzle.lookouts().size == puzzle.layers.sum(layer => layer.buildings.size)
   for layer in puzzle.layers {
     expect layer.buildings.all(it => layer.outline.surrounds(it.at))
+  }
+}
+
+// The stacking check only looks at the yards of the layer beneath. That's enough if none sticks
+// out.
+test "each building's yard lies wholly on its own layer" {
+  for layer in puzzles[each(0..puzzles.size)].layers {
+    rim = Rim(layer, valley_place.pose)
+    for building in layer.buildings {
+      expect rim.distance_to(located(building.at, valley_place.pose)) >= F64(yard_radius)
+    }
   }
 }
