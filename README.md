@@ -28,36 +28,44 @@ These were decided here.
 
 - The valley floor is fixed. The other layers slide in small steps, and turn by sixths.
 - Layers may sit side by side on one support, but may not touch each other, reach the support's edge, or cover the small yard round a building.
-- A sight line runs between two landmarks' tips, or to the cloud's middle. Only layers block it, and one that just grazes a layer's top gets by.
+- A sight line runs between two landmarks' tips, or to the cloud's middle. Only layers block it. One that just grazes a layer's top gets by, and one that touches its side doesn't.
 - The summit cloud hangs over the highest layer, or the smallest if there's a tie.
 - A sentence about a building on a loose layer is neither true nor false yet, even one that says "cannot see".
 - Only a postcard's marked sentences are judged. Its handwriting is for color, and is sometimes a nudge.
 - Undo lasts until you change mountains or reload. If two tabs play the same mountain, the later move is the one that's kept.
+- A drag is void for good once the mountain changes under it, and another finger may then start one.
 
 ## What's proved, and what's only tested
 
-The rules are in site/src/rules, and are judged in whole numbers on a triangular grid, where a slide or a turn needs no rounding. The proofs cover calls that return, and don't rule out a panic.
+The rules are in site/src/rules, and are judged in whole numbers on a triangular grid, where a slide or a turn needs no rounding. The claims are stated in the terms of geometry.stet, which says what it means for edges to cross, for a point to be inside an outline and for an edge to come near a point. The proofs cover calls that return, and don't rule out a panic.
 
 Proved:
 
-- No code can make a mountain that fails the stacking check, and any arrangement that passes it can be made. The rule is checked on every move and every saved game. It follows that no layer floats, and that each corner of a layer is inside its support's outline.
-- A mountain has exactly one entry for each layer, so none can be lost or doubled.
-- Sliding and turning never stretch a layer, and the formula that carries a rider never lets it slip.
-- A sight line is clear just when no edge of any stacked layer blocks it. An edge blocks the same in both directions, never hides two tips that are above it, and always hides two lower ones whose line it meets.
-- A postcard is true just when each of its lines is as it says. The game's test for a win passes just when no layer is loose and every postcard is true.
+- **Stacking.** No code can make a mountain that breaks the rules of stacking, and any arrangement that keeps them can be made. They're checked on every move and every saved game, and that check is proved to be exact.
+- **What follows from that.** No layer floats. Every point of the grid that's inside a layer is inside its support, and their edges never cross, so no gully is bridged. Two layers at the same height share no point of the grid, and their edges never cross. No layer covers a point of the grid in a yard on its support.
+- **Every layer once.** A mountain has exactly one entry for each layer, so none can be lost or doubled.
+- **Moves.** Stacking, sliding, turning, hopping or landing a layer changes only that layer and its pile, however tall that is, and makes nothing loose. Riders keep their supports and never slip. A slide keeps the layer's support and its angle, and a turn keeps its support. A turn is by exact sixths, and never stretches a layer.
+- **Taking off** removes just that pile, and is refused only for the valley floor.
+- **Hints.** Given an answer that stands and lists each layer after its support, there's a hint from any stack but that answer. It places the first misplaced layer, and leaves the earlier ones where they are.
+- **Landmarks.** A building's tip is its own height above its spot on its layer, and is missing only while that layer is loose. The cloud is over the pivot of the highest layer, or the last in the list if there's a tie.
+- **Sight.** A line is blocked just when it crosses an edge of a stacked layer, and is lower than that layer's top at the crossing. That holds for sloping lines too, and an edge blocks the same in both directions.
+- **Winning.** A sentence waits just when one of its tips is missing. A postcard is true just when each of its lines is as it says. The game's test for a win passes just when no layer is loose and every postcard is true.
 
 Only tested:
 
-- The geometry under those proofs: whether a point is inside an outline, whether two edges meet, and the height at which a sloping line passes an edge. They're compared with cases worked by hand, with circles, and with a walk along each line.
-- That the stacking check also refuses a layer that bridges a gully, overlaps a neighbor or covers a yard.
-- Where the buildings and the cloud are, and which place each move picks.
+- That a line which passes under no edge is never underground, and that each × is where its line meets rock. The first is compared with a walk along each line, on random stacks of all eight mountains.
+- That geometry.stet means what it should. On random stacks, the stacking check is compared with a survey by angles and distances that shares none of its arithmetic.
+- Which place each move picks, and that it finds one if there is one.
+- What the proofs need of the eight mountains: their layers are listed from large to small, each landmark is on just one, each yard lies wholly on its own layer, and each answer stands, wins and lists supports first. Hints are also played to a win from random stacks.
 - Every mountain can be won by dragging, and none by just piling its layers in the middle.
-- Each answer's skylines show a landmark above the ridge just when the rules say that it's seen.
-- What the page draws, says and saves, and its dragging, keys and undo. The canvases are only checked at a few pixels.
+- Each answer's skylines show a landmark above the ridge just when the rules say that it's seen. So do those of random stacks, unless it's within about a tenth of a pixel of the ridge.
+- What the page draws, says and saves, and its dragging, keys and undo, including that each control makes the right move. Two tabs on one mountain, two fingers and void drags are tested too. The canvases are only checked at a few pixels.
+
+The browser has no lock on its storage, so if two tabs save within a few milliseconds of each other, either save may be the one that's kept.
 
 ## The code
 
-In site/src, rules/ has no state and no drawing, drawing/ paints the canvases, and views/ has the markup. The state is in game.stet, hand.stet (a drag), viewpoint.stet and progress.stet.
+In site/src, rules/ has no state and no drawing, rules/proofs/ has its lemmas, drawing/ paints the canvases, and views/ has the markup. The state is in game.stet, hand.stet (a drag), viewpoint.stet and progress.stet.
 
 The page uses Stet's look, icons, dialog, tabs, tooltips, shortcuts and undo. It leaves out these parts:
 
