@@ -156,3 +156,21 @@ test "a win in one tab is remembered, whatever the other does next" {
   other.click(css(".signpost"))
   expect other.is_visible("You've rebuilt 1 of 8.")
 }
+
+test "a move in a tab that was left open adds to what the other tab has built" {
+  (idle, busy) = (open_tab("/"), open_tab("/"))
+  busy.click("Meadow")
+  busy.close()
+  idle.click("Summit")
+  expect supports(open_tab("/")) == ["on Valley floor", "on Meadow"]
+}
+
+test "a saved stack that this version can't load isn't erased just by opening the page" {
+  floor = `{"support":0,"level":0,"x":0,"y":0,"turn":0}`
+  stacks = `"stacks":{"The Molehill":[` + floor + `,null,null,null]}`
+  tab = open_blank_tab()
+  tab.store(:local, "progress", "\{{stacks}}")
+  tab.visit("/")
+  expect supports(tab) == ["loose", "loose"]
+  expect tab.stored(:local, "progress")?.contains(stacks) == true
+}
