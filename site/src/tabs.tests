@@ -1,0 +1,42 @@
+// Several tabs share one saved game, and none may lose what another has built.
+import random
+import test_tabs { BrowserTab, open_tab }
+import ./player { supports, visit_mountain }
+
+with test_tabs
+
+const layers = ["Meadow", "Pasture", "Summit"]
+const layer_keys = ["q", "left", "right", "h", "x"]
+
+test "moves that are shared between two tabs build what they would in one" {
+  set_time_limit(120s)
+  var rng = random.new(each(0..4))
+  alone = open_tab("/", browser: "alone")
+  tabs = [open_tab("/"), open_tab("/")]
+  for tab in [alone, tabs[0], tabs[1]] { visit_mountain(tab, "Cowbell Hill") }
+  for _ in 0..8 {
+    (layer, key) = (layers[rng.below(layers.size)], layer_keys[rng.below(layer_keys.size)])
+    for tab in [alone, tabs[rng.below(2)]] {
+      tab.click(layer)
+      tab.press(key)
+    }
+
+    expect tabs[0].stored(:local, "progress") == alone.stored(:local, "progress")
+    expect supports(tabs[0]) == supports(alone) and supports(tabs[1]) == supports(alone)
+  }
+}
+
+// A frozen tab isn't told of another's saves.
+test "whatever a tab does first after missing a save, it shows that stack and keeps it" {
+  set_time_limit(120s)
+  (tab, other) = (open_tab("/"), open_tab("/", browser: "other"))
+  tab.click("Meadow")
+  tab.click("Turn left")
+  tab.click("Undo")
+  other.click("Summit")
+  missed = other.stored(:local, "progress")
+  tab.store(:local, "progress", missed, is_heard: false)
+  tab.click(each("Summit", "Turn right", "Take off", "Hint", "Start over", "Undo", "Redo"))
+  expect tab.stored(:local, "progress") == missed
+  expect supports(tab) == supports(other)
+}
