@@ -32,7 +32,7 @@ These were decided here.
 - The summit cloud hangs over the highest layer, or the smallest if there's a tie.
 - A sentence about a building on a loose layer is neither true nor false yet, even one that says "cannot see".
 - Only a postcard's marked sentences are judged. Its handwriting is for color, and is sometimes a nudge.
-- Undo lasts until you change mountains or reload. If two tabs play the same mountain, the later move is the one that's kept.
+- Undo lasts until you change mountains or reload. Two tabs on the same mountain show each other's moves, and either can undo them. A tab that has missed a save shows it at the next command, and drops that command.
 - A drag is void for good once the mountain changes under it, and another finger may then start one.
 
 ## What's proved, and what's only tested
@@ -61,7 +61,7 @@ Only tested:
 - Each answer's skylines show a landmark above the ridge just when the rules say that it's seen. So do those of random stacks, unless it's within about a tenth of a pixel of the ridge.
 - What the page draws, says and saves, and its dragging, keys and undo, including that each control makes the right move. Two tabs on one mountain, two fingers and void drags are tested too. The canvases are only checked at a few pixels.
 
-The browser has no lock on its storage, so if two tabs save within a few milliseconds of each other, either save may be the one that's kept.
+The browser has no lock on its storage, so if two tabs save within a few milliseconds of each other, either save may be the one that's kept. The tab whose move was lost can get it back with Undo.
 
 ## The code
 

@@ -36,6 +36,24 @@ task resume {
   open(puzzles.find_where(it => it.title == progress.latest_title) else 0)
 }
 
+task follow_other_tabs {
+  restart on progress.outside_saves
+
+  catch_up()
+}
+
+// Takes up a stack that another tab has saved, as a step that can be undone, and returns whether
+// there was one. A command is dropped if there was, since it was meant for the old stack.
+fn catch_up() -> ignorable Bool {
+  saved = progress.load(@puzzle) else return false
+  if saved.places == @mountain.places { return false }
+  @history.record(@mountain)
+  @mountain = saved
+  @version += 1
+  @notice = "This mountain was changed in another tab."
+  true
+}
+
 fn note_change() {
   @version += 1
   progress.save(@puzzle, @mountain, @is_won)
@@ -44,13 +62,15 @@ fn note_change() {
 pub fn open(wanted: Int) {
   select(none)
   @number = wanted
-  @mountain = progress.load(@puzzle)
+  @mountain = progress.load(@puzzle) else Mountain(@puzzle.layers)
   @history.clear()
-  note_change()
+  @version += 1
+  progress.note_visit(@puzzle)
 }
 
 // Makes a move, or says why it can't be made.
 pub fn play(after: read Mountain?, refusal: Str = "") {
+  if catch_up() { return }
   next = after else {
     @notice = refusal
     return
@@ -102,20 +122,21 @@ pub fn take_off() {
 pub fn start_over() { play(Mountain(@puzzle.layers)) }
 
 pub fn hint() {
-  if @is_won { return }
+  if catch_up() or @is_won { return }
   (index, after) = moves.hinted(@mountain, @puzzle.answer) else return
   @chosen = index
   play(after)
   @notice = "The {@puzzle.layers[index].name} is now where the old survey has it."
 }
 
-// With nothing to undo, nothing is saved, since that could replace another tab's later move.
 pub fn step_back() {
+  if catch_up() { return }
   @notice = none
   if @history.undo(edit @mountain) { note_change() }
 }
 
 pub fn step_forward() {
+  if catch_up() { return }
   @notice = none
   if @history.redo(edit @mountain) { note_change() }
 }

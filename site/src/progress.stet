@@ -17,9 +17,12 @@ data Progress {
 
 Progress is Json
 
-live saved = storage.slot("progress", Progress {})
+live saved = storage.slot("progress", Progress {}, on.outside_change: @outside_saves += 1)
 
 pub live latest_title = @saved.value.latest
+
+// This goes up whenever another tab saves.
+pub var outside_saves = 0
 
 pub fn is_rebuilt(puzzle: Puzzle) -> Bool { @saved.value.rebuilt.has(puzzle.title) }
 
@@ -38,6 +41,8 @@ fn SavedPlace.unpacked(self) -> Place {
   Place { support: @support, level: @level, pose: Pose { at: Point(@x, @y), turn: @turn } }
 }
 
+pub fn note_visit(puzzle: Puzzle) { @saved.change(it => it.latest = puzzle.title) }
+
 pub fn save(puzzle: Puzzle, mountain: Mountain, is_won: Bool) {
   stack = mountain.places.map(entry => entry.map(place => packed(place)))
   @saved.change(it => {
@@ -47,10 +52,9 @@ pub fn save(puzzle: Puzzle, mountain: Mountain, is_won: Bool) {
   })
 }
 
-// A stack that's missing, or that wouldn't stand, gives a bare valley.
-pub fn load(puzzle: Puzzle) -> Mountain {
+// Returns none for a stack that's missing, or that wouldn't stand.
+pub fn load(puzzle: Puzzle) -> Mountain? {
   @saved.read_again()  // A tab that was frozen may have missed another's moves.
-  bare = Mountain(puzzle.layers)
-  stack = @saved.value.stacks.get(puzzle.title) else return bare
-  bare.arranged(stack.map(entry => entry?.unpacked())) else bare
+  stack = try @saved.value.stacks.get(puzzle.title)
+  Mountain(puzzle.layers).arranged(stack.map(entry => entry?.unpacked()))
 }

@@ -101,41 +101,40 @@ test "Next mountain goes round to one that's still in pieces" {
   expect tab.texts(css(".signpost")) == ["2 of 8 Cowbell Hill"]
 }
 
-test "if two tabs play the same mountain, the later move is the one that's kept" {
+test "if two tabs play the same mountain, each shows the other's moves" {
   (first, second) = (open_tab("/"), open_tab("/"))
   first.click("Meadow")
   second.click("Summit")
-  expect supports(first) == ["on Valley floor", "loose"]
-  expect supports(open_tab("/")) == ["loose", "on Valley floor"]
-  first.click("Summit")
+  expect supports(first) == ["on Valley floor", "on Meadow"]
+  expect first.is_visible("This mountain was changed in another tab.")
+  first.click("Take off")
+  expect supports(second) == ["loose", "loose"]
   second.reload()
-  expect supports(second) == ["on Valley floor", "on Meadow"]
+  expect supports(second) == ["loose", "loose"]
 }
 
-test "Undo and Redo are moves too, when two tabs play the same mountain" {
+test "Undo and Redo retrace another tab's moves one at a time, and are moves too" {
   set_time_limit(120s)
   (first, second) = (open_tab("/"), open_tab("/"))
   first.click("Meadow")
   second.click("Summit")
   first.click("Undo")
-  expect supports(open_tab("/")) == ["loose", "loose"]
-  second.click("Turn left")
-  first.click("Redo")
   expect supports(open_tab("/")) == ["on Valley floor", "loose"]
+  first.click("Redo")
+  expect supports(open_tab("/")) == ["on Valley floor", "on Meadow"]
 }
 
 test "a tab that makes no move doesn't save over another tab's" {
   set_time_limit(120s)
-  (idle, busy) = (open_tab("/"), open_tab("/"))
+  (idle, busy) = (open_tab("/"), open_tab("/", browser: "other"))
   idle.click("Meadow")
   idle.reload()
   idle.click("Meadow")
   busy.click("Summit")
+  idle.store(:local, "progress", busy.stored(:local, "progress"), is_heard: false)
   idle.press(each("ctrl+z", "ctrl+shift+z", "h", "escape"))
-  expect supports(idle) == ["on Valley floor", "loose"]
-  idle.close()
-  busy.reload()
-  expect supports(busy) == ["loose", "on Valley floor"]
+  idle.reload()
+  expect supports(idle) == ["loose", "on Valley floor"]
 }
 
 test "opening a mountain keeps a move that this tab hasn't heard of yet" {
@@ -173,4 +172,13 @@ test "a saved stack that this version can't load isn't erased just by opening th
   tab.visit("/")
   expect supports(tab) == ["loose", "loose"]
   expect tab.stored(:local, "progress")?.contains(stacks) == true
+}
+
+test "the stack that's shown outlasts storage that's full, or has been cleared" {
+  tab = open_tab("/")
+  tab.click("Meadow")
+  if each(true, false) { tab.set_storage_full(true) } else { tab.store(:local, "progress", none) }
+  tab.click("Summit")
+  tab.click("Turn left")
+  expect supports(tab) == ["on Valley floor", "on Meadow"]
 }
