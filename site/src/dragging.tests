@@ -153,3 +153,14 @@ test "a finger that was on the shelf when the mountain was changed doesn't lock 
   tab.finger_up(finger: 2)
   expect supports(tab) == ["loose", "loose"]
 }
+
+test "a press on the shelf that slips a few pixels doesn't take the pile off" {
+  tab = open_tab("/")
+  tab.click("Meadow")
+  tab.click("Summit")
+  tab.point_at("Meadow", 40.0, 40.0)
+  tab.pointer_down()
+  tab.point_at("Meadow", 46.0, 40.0)
+  tab.pointer_up()
+  expect supports(tab) == ["on Valley floor", "on Meadow"]
+}
