@@ -2,7 +2,7 @@
 
 A model mountain has come apart into flat layers, and all that's left to go by is a few hikers' postcards about what can be seen from where. Stack, slide and swivel the layers until every postcard is true. There are eight mountains, from two loose layers to six.
 
-- Drag a layer from the shelf onto the model, or just press it. Drag it to slide it, and drag its blue knob to swivel it. Whatever is on top rides along.
+- Drag a layer from the shelf onto the model, or just press it. Drag it to slide it, and drag its blue knob to swivel it. Whatever is on top rides along. Drag it off the model to take it off.
 - Sight lines follow as you drag. Green ones agree with a postcard, red ones don't, and a × marks where one meets rock.
 - Press a building, or a postcard's stamp, to open its view as a skyline.
 - Drag the valley to spin the table, or look from above. Hint places one layer for you.

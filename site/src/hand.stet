@@ -93,11 +93,16 @@ pub fn press_shelf(event: PointerEvent, layer: Int) {
   begin(event, :carry(layer, Vector(0.0, 0.0)))
 }
 
+// A press on the shelf doesn't become a drag until it reaches the model.
+fn starts_drag(from: Vector, to: Vector) -> Bool {
+  if is_off_stage(from) { not is_off_stage(to) } else { (to - from).length() >= tap_slack }
+}
+
 pub fn move(event: PointerEvent) {
   held = @drag else return
   pixel = pixel_of(event)
   if held.pointer_id != event.id { return }
-  if not held.has_moved and (pixel - held.pixel).length() < tap_slack { return }
+  if not held.has_moved and not starts_drag(held.pixel, pixel) { return }
   if held.grip == :spin { viewpoint.spin((pixel.x - held.pixel.x) * spin_per_pixel) }
   @pressed = Drag {
     ..held,
@@ -129,6 +134,8 @@ fn is_off_stage(pixel: Vector) -> Bool {
 
 pub fn release(event: PointerEvent) {
   if @pressed?.pointer_id != event.id { return }
+  has_strayed = not (0.0 <= event.x <= event.width and 0.0 <= event.y <= event.height)
+  if has_strayed { @was_dragged = true }
   if @drag is some(held) { finish(held) }
   @pressed = none
 }

@@ -1,6 +1,6 @@
 // A layer's button can be pressed or dragged, and has to tell which was meant.
 import random
-import test_tabs { BrowserTab, open_tab }
+import test_tabs { BrowserTab, css, open_tab }
 import ./player { supports }
 import ./rules/vector { Vector }
 
@@ -37,7 +37,7 @@ test "a press that ends on its button is a click, however it slips" {
 
 test "a press that leaves its button, and never reaches the model, moves nothing" {
   set_time_limit(120s)
-  (name, end) = each(("Meadow", "Summit"), ("Summit", "Meadow"), ("Meadow", "Hint"))
+  (name, end) = each(("Meadow", "Summit"), ("Summit", "Meadow"), ("Meadow", css("h1")))
   is_finger = each(false, true)
   tab = half_built()
   if is_finger {
