@@ -164,3 +164,14 @@ test "a press on the shelf that slips a few pixels doesn't take the pile off" {
   tab.pointer_up()
   expect supports(tab) == ["on Valley floor", "on Meadow"]
 }
+
+test "a palm that the device rejects doesn't end a drag" {
+  tab = open_tab("/")
+  camera = camera_of(tab)
+  tab.click("Summit")
+  pull(tab, pixel_at(camera, 0, 0, 120), pixel_at(camera, 120, 0, 120))
+  tab.finger_down(model(), 40.0, 40.0)
+  tab.cancel_touch()
+  tab.pointer_up()
+  expect saved_pose(tab, "The Molehill", 2).at.x == 120
+}

@@ -54,3 +54,13 @@ test "a press that leaves its button, and never reaches the model, moves nothing
 
   expect supports(tab) == ["on Valley floor", "loose"]
 }
+
+test "a press on the shelf that Escape has called off doesn't stack its layer" {
+  tab = half_built()
+  tab.hover("Summit")
+  tab.pointer_down()
+  tab.press("escape")
+  tab.hover(css("#model"))
+  tab.pointer_up()
+  expect supports(tab) == ["on Valley floor", "loose"]
+}
