@@ -27,8 +27,8 @@ data Drag {
 
 var pressed: Drag? = none
 
-// The browser sends a click after a drag too, and this tells the two apart.
-pub var was_dragged = false
+// The browser sends a click after a drag too, and after a press that strayed or was called off.
+pub var ignores_click = false
 
 // A drag is void for good once the mountain changes under it, as when another finger presses Undo.
 live drag: Drag? = if @pressed is some(it) and it.version == game.version { it } else { none }
@@ -74,7 +74,7 @@ fn grip_at(pixel: Vector) -> Grip {
 fn begin(event: PointerEvent, grip: Grip) {
   is_second_finger = @drag is some(other) and other.pointer_id != event.id
   if event.button != 0 or is_second_finger { return }
-  @was_dragged = false
+  @ignores_click = false
   @pressed = Drag {
     grip,
     pointer_id: event.id,
@@ -111,7 +111,7 @@ pub fn move(event: PointerEvent) {
     preview: preview_at(held, pixel) else held.preview,
   }
 
-  @was_dragged = true
+  @ignores_click = true
 }
 
 fn preview_at(held: Drag, pixel: Vector) -> Mountain? {
@@ -135,7 +135,7 @@ fn is_off_stage(pixel: Vector) -> Bool {
 pub fn release(event: PointerEvent) {
   if @pressed?.pointer_id != event.id { return }
   has_strayed = not (0.0 <= event.x <= event.width and 0.0 <= event.y <= event.height)
-  if has_strayed { @was_dragged = true }
+  if has_strayed or @drag is none { @ignores_click = true }
   if @drag is some(held) { finish(held) }
   @pressed = none
 }
@@ -162,4 +162,11 @@ fn tap(held: Drag) {
   }
 }
 
-pub fn cancel() { @pressed = none }
+pub fn call_off() {
+  @pressed = none
+  @ignores_click = true
+}
+
+pub fn cancel(event: PointerEvent) {
+  if @pressed?.pointer_id == event.id { call_off() }
+}

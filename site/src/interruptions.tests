@@ -38,12 +38,12 @@ test "a drag is called off by Escape or by a change, and never by another pointe
   tab.pointer_down()
   if has_moved { point(tab, pixel_at(camera, -40, 40, top)) }
   interrupt(tab, how)
-  point(tab, pixel_at(camera, -40, 80, top))
+  point(tab, pixel_at(camera, -40, 120, top))
   tab.pointer_up()
 
   if how.calls_it_off {
     expect tab.stored(:local, "progress") == before
   } else {
-    expect saved_pose(tab, "The Molehill", 2).at == Point(-40, 80)
+    expect saved_pose(tab, "The Molehill", 2).at == Point(-40, 120)
   }
 }

@@ -36,6 +36,6 @@ pub fn press(event: KeyEvent) {
     :take_off => game.take_off()
     :undo => game.step_back()
     :redo => game.step_forward()
-    :let_go => if hand.is_busy { hand.cancel() } else { game.select(none) }
+    :let_go => if hand.is_busy { hand.call_off() } else { game.select(none) }
   }
 }

@@ -20,11 +20,11 @@ view Slice(index: Int) {
     class.placed={place is not none}
     aria-label={layer.name}
     aria-pressed={game.selected == index}
-    on.click={if event.click_count == 0 or not hand.was_dragged { game.choose(index) }}
+    on.click={if event.click_count == 0 or not hand.ignores_click { game.choose(index) }}
     on.pointerdown={hand.press_shelf(event, index)}
     on.pointermove={hand.move(event)}
     on.pointerup={hand.release(event)}
-    on.pointercancel={hand.cancel()}
+    on.pointercancel={hand.cancel(event)}
   >
     <canvas
       aria-hidden="true"

@@ -61,7 +61,7 @@ pub view Stage() {
       on.pointerdown={hand.press_model(event)}
       on.pointermove={hand.move(event)}
       on.pointerup={hand.release(event)}
-      on.pointercancel={hand.cancel()}
+      on.pointercancel={hand.cancel(event)}
     ></canvas>
     <div class="camera">
       <button on.click={viewpoint.walk_round()}><Icon name={icons.orbit}/>"Walk round"</button>
