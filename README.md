@@ -3,7 +3,7 @@
 A model mountain has come apart into flat layers, and all that's left to go by is a few hikers' postcards about what can be seen from where. Stack, slide and swivel the layers until every postcard is true. There are eight mountains, from two loose layers to six.
 
 - Drag a layer from the shelf onto the model, or just press it. Drag it to slide it, and drag its blue knob to swivel it. Whatever is on top rides along. Drag it off the model to take it off.
-- Sight lines follow as you drag. Green ones agree with a postcard, red ones don't, and a × marks where one meets rock.
+- Sight lines follow as you drag. Green ones agree with a postcard, red ones don't, and a × marks where one first meets rock.
 - Press a building, or a postcard's stamp, to open its view as a skyline.
 - Drag the valley to spin the table, or look from above. Hint places one layer for you.
 - Every move has a key too, which "How to play" lists. Your stacks are kept in the browser.
@@ -53,7 +53,7 @@ Proved:
 
 Only tested:
 
-- That a line which passes under no edge is never underground, and that each × is where its line meets rock. The first is compared with a walk along each line, on random stacks of all eight mountains.
+- That a line which passes under no edge is never underground, and that each × is where its line first meets rock. The first is compared with a walk along each line, on random stacks of all eight mountains.
 - That geometry.stet means what it should. On random stacks, the stacking check is compared with a survey by angles and distances that shares none of its arithmetic.
 - Which place each move picks, and that it finds one if there is one.
 - What the proofs need of the eight mountains: their layers are listed from large to small, each landmark is on just one, each yard lies wholly on its own layer, and each answer stands, wins and lists supports first. Hints are also played to a win from random stacks.

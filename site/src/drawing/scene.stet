@@ -22,12 +22,19 @@ pub fn Spot.toward(self, other: Spot, share: F64) -> Spot {
 fn mix(from: F64, to: F64, share: F64) -> F64 { from + (to - from) * share }
 
 // The sight line that a sentence on a postcard is about.
-pub data Thread { viewer: Landmark, target: Landmark, line: SightLine, agrees: Bool }
+pub data Thread {
+  viewer: Landmark,
+  target: Landmark,
+  line: SightLine,
+  clear_share: F64,  // How much of the way the viewer can see.
+  agrees: Bool,
+}
 
 pub fn thread_for(sighting: Sighting, mountain: Mountain) -> Thread? {
   (viewer, target) = (sighting.viewer, sighting.target)
   line = try sight_line(mountain, viewer, target)
-  Thread { viewer, target, line, agrees: sighting.verdict(mountain) == :agrees }
+  agrees = sighting.verdict(mountain) == :agrees
+  Thread { viewer, target, clear_share: line.clear_share(mountain), line, agrees }
 }
 
 pub data Scene {

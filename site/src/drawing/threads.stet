@@ -14,20 +14,13 @@ fn color_of(thread: Thread) -> Text {
   if thread.agrees { "#15734f" } else { "#d92f26" }
 }
 
-// How much of the way the viewer can see.
-fn clear_share(thread: Thread) -> F64 {
-  var share = 1.0
-  for crossing in thread.line.crossings { share = min(share, crossing) }
-  share
-}
-
 fn ends(scene: Scene, thread: Thread) -> (Spot, Spot)? {
   (try scene.tip(thread.viewer), try scene.tip(thread.target))
 }
 
 pub fn strands(scene: Scene, thread: Thread) -> List<Strand> {
   (from, to) = ends(scene, thread) else return []
-  step = clear_share(thread) / F64(strands_per_thread)
+  step = thread.clear_share / F64(strands_per_thread)
   List.filled_by(strands_per_thread, i => Strand {
     from: from.toward(to, F64(i) * step),
     to: from.toward(to, F64(i + 1) * step),
@@ -47,7 +40,7 @@ pub fn Strand.draw(self, pen: Pen, scene: Scene) {
 pub fn draw_trace(pen: Pen, scene: Scene, thread: Thread) {
   (from, to) = ends(scene, thread) else return
   color = color_of(thread)
-  stop = scene.pixel(from.toward(to, clear_share(thread)))
+  stop = scene.pixel(from.toward(to, thread.clear_share))
   pen.global_alpha = 0.35
   brush.line(pen, [scene.pixel(from), stop], color, 2.0)
   pen.global_alpha = 1

@@ -14,7 +14,7 @@ test "a line that comes down onto a layer's face has its × there, and not where
     else panic("a landmark is loose")
 
   // The line falls from 205 to 172, and the Pasture's face is at 180.
-  expect (clear_share(thread) - 25.0 / 33.0).abs() < 0.000001
+  expect (thread.clear_share - 25.0 / 33.0).abs() < 0.000001
 }
 
 // How far inside the rock a spot is. It's zero on the surface, and negative in the air.
@@ -40,9 +40,9 @@ test "on any stack, a line is solid only in the air, and its × is on the rock" 
     for target in Landmark.all {
       thread = thread_for(Sighting { viewer, target, is_seen: true }, mountain) else continue
       (from, to) = (Spot(thread.line.from), Spot(thread.line.to))
-      stop = from.toward(to, clear_share(thread))
+      stop = from.toward(to, thread.clear_share)
       expect if thread.agrees {
-        clear_share(thread) == 1.0
+        thread.clear_share == 1.0
       } else {
         depth_of(stop, rocks).abs() < hair
       }

@@ -15,6 +15,8 @@ pub fn Point.plus(self, other: Point) -> Point { Point(@x + other.x, @y + other.
 
 pub fn Point.minus(self, other: Point) -> Point { Point(@x - other.x, @y - other.y) }
 
+pub fn Point.times(self, factor: Int) -> Point { Point(@x * factor, @y * factor) }
+
 fn Point.turned(self, turn: Turn) -> Point {
   match turn {
     0 => self

@@ -5,8 +5,8 @@
 import ./geometry { Crossing, Share, blend, cross_at, lean }
 import ./grid { Point, side }
 import ./layer { Landmark }
-import ./mountain { Mountain, Tip }
-import ./outline { Segment }
+import ./mountain { Mountain, Slab, Tip }
+import ./outline { Outline, Segment }
 
 part proofs/sight
 
@@ -101,4 +101,25 @@ pub fn sight_line(mountain: Mountain, viewer: Landmark, target: Landmark) -> Sig
   }
 
   SightLine { from, to, crossings }
+}
+
+// How far along the line first meets rock, from 0 to 1. It's 1 if the line is clear.
+pub fn SightLine.clear_share(self, mountain: Mountain) -> F64 {
+  if @is_clear() { return 1.0 }
+  var share = 1.0
+  for crossing in @crossings { share = min(share, crossing) }
+  for slab in mountain.slabs() { share = min(share, @entry_from_above(slab) else continue) }
+  share
+}
+
+// A falling line can go in through a layer's face, and only cross its edge on the way out.
+fn SightLine.entry_from_above(self, slab: Slab) -> F64? {
+  (above, below) = (@from.height - slab.top, slab.top - @to.height)
+  if above <= 0 or below <= 0 { return none }
+
+  // Enlarging the model by this much puts the point of entry on the grid.
+  fall = above + below
+  face = Outline.through(slab.outline.edges.map(edge => edge.from.times(fall)))
+  entry = @from.at.times(below).plus(@to.at.times(above))
+  if face.surrounds(entry) { F64(above) / F64(fall) } else { none }
 }
