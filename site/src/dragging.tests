@@ -175,3 +175,15 @@ test "a palm that the device rejects doesn't end a drag" {
   tab.pointer_up()
   expect saved_pose(tab, "The Molehill", 2).at.x == 120
 }
+
+test "a layer can be picked up where a building is hidden behind it" {
+  tab = open_tab("/")
+  tab.set_reduced_motion(true)
+  visit_mountain(tab, "Corkscrew Peak")
+  for _ in 0..3 { tab.click("Hint") }
+  tab.press("escape")
+  pine = puzzles[4].layers[0].buildings[0].at
+  point(tab, pixel_at(camera_of(tab, number: 4), pine.x, pine.y, 70))
+  tab.pointer_down()
+  expect tab.texts(css(".slice[aria-pressed=true] strong")) == ["Scree"]
+}
