@@ -64,9 +64,7 @@ fn grip_at(pixel: Vector) -> Grip {
     if (pixel - knob).length() < aim.knob_radius + tap_slack { return :swivel(index) }
   }
 
-  index = aim.building_at(camera, mountain, pixel)?.1
-    else aim.layer_at(camera, mountain, pixel)
-    else valley
+  index = aim.held_at(camera, mountain, pixel) else valley
   place = mountain.places[index] else return :spin
   if index == valley { :spin } else { :carry(index, aim.pivot_pixel(camera, place) - pixel) }
 }

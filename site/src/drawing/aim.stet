@@ -47,6 +47,12 @@ pub fn building_at(camera: Camera, mountain: Mountain, pixel: Vector) -> (Landma
   none
 }
 
+// The layer that a press at this pixel takes hold of, by its rock or by a building on it.
+pub fn held_at(camera: Camera, mountain: Mountain, pixel: Vector) -> Int? {
+  (_, layer) = building_at(camera, mountain, pixel) else return layer_at(camera, mountain, pixel)
+  layer
+}
+
 // Sets a layer down with its pivot as near to this pixel as it fits. It's only turned to fit if
 // it's coming to a new support, since a turn that someone has chosen shouldn't be lost in a slide.
 pub fn landing(camera: Camera, mountain: Mountain, index: Int, pixel: Vector) -> Mountain? {
