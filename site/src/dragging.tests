@@ -183,7 +183,9 @@ test "a layer can be picked up where a building is hidden behind it" {
   for _ in 0..3 { tab.click("Hint") }
   tab.press("escape")
   pine = puzzles[4].layers[0].buildings[0].at
-  point(tab, pixel_at(camera_of(tab, number: 4), pine.x, pine.y, 70))
+
+  // This is just east of the trunk, to be clear of the yellow hut.
+  point(tab, pixel_at(camera_of(tab, number: 4), pine.x + 25, pine.y, 70))
   tab.pointer_down()
   expect tab.texts(css(".slice[aria-pressed=true] strong")) == ["Scree"]
 }

@@ -1,6 +1,6 @@
 // Works out what the pointer means. Pixels are measured from the corner of the model's canvas.
 import ../rules/grid { Point, Turn }
-import ../rules/layer { Landmark, Layer, layer_thickness }
+import ../rules/layer { Landmark, Layer }
 import ../rules/mountain { Mountain, Place }
 import ../rules/moves
 import ../rules/vector { Vector }
@@ -18,39 +18,50 @@ pub fn pivot_pixel(camera: Camera, place: Place) -> Vector {
   camera.project(Vector.from_grid(place.pose.at), F64(place.top()))
 }
 
-// The layer whose face or side is drawn at this pixel.
-pub fn layer_at(camera: Camera, mountain: Mountain, pixel: Vector) -> Int? {
-  for slab in mountain.slabs().sorted_by(slab => -slab.top) {
-    for drop in 0..=layer_thickness by 10 {
-      ground = camera.ground_at(pixel, F64(slab.top - drop))
-      if slab.outline.surrounds(ground.to_grid()) { return slab.layer }
-    }
+// Something that's drawn at a pixel. Of two such things, the one with less `depth` is in front.
+pub data Hit { layer: Int, depth: F64 }
+
+// Follows the pixel down from the camera, to the first face or side of a layer that it meets.
+fn rock_at(camera: Camera, mountain: Mountain, pixel: Vector) -> Hit? {
+  slabs = mountain.slabs().sorted_by(slab => -slab.top)
+  for drop in 0..=slabs[0].top by 10 {
+    height = slabs[0].top - drop
+    ground = camera.ground_at(pixel, F64(height))
+    slab = slabs.first_where(it => it.top >= height and it.outline.surrounds(ground.to_grid()))
+      else continue
+    return Hit { layer: slab.layer, depth: camera.depth(ground) }
   }
 
   none
 }
 
-// The building that's drawn at this pixel, and the layer that it's on.
-pub fn building_at(camera: Camera, mountain: Mountain, pixel: Vector) -> (Landmark, Int)? {
+// The nearest building that's drawn at this pixel, even if it only shows faintly through rock.
+pub fn building_at(camera: Camera, mountain: Mountain, pixel: Vector) -> (Landmark, Hit)? {
+  var nearest: (Landmark, Hit)? = none
   for index, layer in mountain.layers {
     for building in layer.buildings {
       tip = mountain.tip(building.landmark) else continue
-      half = F64(building.landmark.height) / 2.0
-      middle = camera.project(Vector.from_grid(tip.at), F64(tip.height) - half)
-      away = (pixel - middle) / camera.scale
-      if away.x.abs() < 36.0 and away.y.abs() < half * rise_at(side_pitch) {
-        return (building.landmark, index)
-      }
+      (ground, half) = (Vector.from_grid(tip.at), F64(building.landmark.height) / 2.0)
+      away = (pixel - camera.project(ground, F64(tip.height) - half)) / camera.scale
+      if away.x.abs() >= 36.0 or away.y.abs() >= half * rise_at(side_pitch) { continue }
+      hit = Hit { layer: index, depth: camera.depth(ground) }
+      if nearest is some((_, other)) and other.depth <= hit.depth { continue }
+      nearest = (building.landmark, hit)
     }
   }
 
-  none
+  nearest
 }
 
 // The layer that a press at this pixel takes hold of, by its rock or by a building on it.
 pub fn held_at(camera: Camera, mountain: Mountain, pixel: Vector) -> Int? {
-  (_, layer) = building_at(camera, mountain, pixel) else return layer_at(camera, mountain, pixel)
-  layer
+  rock = rock_at(camera, mountain, pixel)
+  (_, building) = building_at(camera, mountain, pixel) else return rock?.layer
+  if camera.can_hide_buildings() and rock is some(it) and it.depth < building.depth {
+    return it.layer
+  }
+
+  building.layer
 }
 
 // Sets a layer down with its pivot as near to this pixel as it fits. It's only turned to fit if

@@ -1,6 +1,7 @@
 import math { tau }
 import random
 import ../rules/atlas { puzzles }
+import ../rules/layer { layer_thickness }
 import ../rules/samples { built, knoll, on_valley }
 import ../rules/stacks { drawn_stack }
 import ../rules/survey { Rim }
@@ -27,7 +28,7 @@ test "each place in an answer is reached by a drop, a swivel and a slide" {
 test "a press on a layer's face doesn't find the wall that it hides" {
   mountain = built(on_valley(0, 0), on_valley(0, -120))
   camera = Camera.framing(mountain.layers, canvas_size, 0.0, side_pitch)
-  expect layer_at(camera, mountain, pivot_pixel(camera, on_valley(0, -120))) == knoll
+  expect held_at(camera, mountain, pivot_pixel(camera, on_valley(0, -120))) == knoll
 }
 
 test "a press on a hut doesn't find the tower that's behind it" {

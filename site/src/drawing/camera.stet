@@ -49,6 +49,9 @@ pub fn Camera.ground_at(self, pixel: Vector, height: F64) -> Vector {
   Vector(flat.x, -(flat.y + height * rise_at(@pitch)) / @pitch.sin()).rotated(-@yaw)
 }
 
+// From overhead, every building is drawn on top of the rock.
+pub fn Camera.can_hide_buildings(self) -> Bool { @pitch <= side_pitch + 0.1 }
+
 // It's larger for what's farther back.
 pub fn Camera.depth(self, ground: Vector) -> F64 { ground.rotated(@yaw).y }
 

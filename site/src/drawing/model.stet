@@ -9,7 +9,7 @@ import ../rules/vector { Vector }
 import ./aim
 import ./backdrop
 import ./brush { Pen }
-import ./camera { plinth_radius, side_pitch }
+import ./camera { plinth_radius }
 import ./figures
 import ./scene { Scene, Spot }
 import ./slabs { Wall }
@@ -26,9 +26,11 @@ pub fn draw(canvas: HTMLCanvasElement, scene: Scene) {
   highest = scene.pieces.map(piece => piece.level).max() else 0
   for level in 0..=highest + 2 { draw_level(pen, scene, level) }
 
-  // A building that's behind the mountain shows through it faintly. From overhead, none is hidden.
-  pen.global_alpha = if scene.camera.pitch > side_pitch + 0.1 { 1.0 } else { 0.3 }
-  for landmark in Landmark.all { draw_landmark(pen, scene, landmark) }
+  // A building that's behind the mountain shows through it faintly.
+  pen.global_alpha = if scene.camera.can_hide_buildings() { 0.3 } else { 1.0 }
+  var landmarks = Landmark.all.filter_map(it => (scene.camera.depth((try scene.tip(it)).ground), it))
+  landmarks.sort_with((a, b) => a.0 > b.0)
+  for (_, landmark) in landmarks { draw_landmark(pen, scene, landmark) }
   pen.global_alpha = 1
   draw_cloud(pen, scene)
   for thread in scene.threads { threads.draw_trace(pen, scene, thread) }
