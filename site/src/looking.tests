@@ -67,3 +67,12 @@ test "pointing at a postcard hides the other postcards' lines" {
   tab.hover(css(".postcard", showing: "Ada"))
   expect color_at(tab, on_line) == with_line
 }
+
+test "Slide nearer takes back Slide away" {
+  tab = open_tab("/")
+  tab.click("Summit")
+  tab.press("up")
+  tab.press("down")
+  at = saved_pose(tab, "The Molehill", 2).at
+  expect (at.x, at.y) == (0, 0)
+}
