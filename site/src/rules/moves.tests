@@ -1,3 +1,4 @@
+import math { tau }
 import ./atlas { puzzles }
 import ./layer { Layer }
 import ./mountain { valley, valley_place }
@@ -34,6 +35,27 @@ test "a slide goes one peg, and stops at the edge" {
   mountain = built(on_valley(0, 0), on_ridge(-120, 0))
   expect slid(mountain, knoll, Vector(1.0, 0.0))?.places[knoll] == on_ridge(-80, 0)
   expect slid(mountain, knoll, Vector(-1.0, 0.0)) is none
+}
+
+fn knoll_ground(mountain: Mountain) -> Vector {
+  Vector.from_grid(mountain.places[knoll]?.pose.at else panic("the knoll is loose"))
+}
+
+// Walk round goes by eighths of a turn, and these are where the arrow keys then point.
+test "on open ground, slides keep to their heading, and the opposite ones retrace them" {
+  heading = Vector(1.0, 0.0).rotated(tau * F64(each(0..8)) / 8.0)
+  start = built(none, on_valley(each(-40, 0), each(-40, 0, 40)))
+  var mountain = start
+  for _ in 0..4 {
+    after = slid(mountain, knoll, heading) else panic("it doesn't slide")
+    expect (knoll_ground(after) - knoll_ground(mountain)).length() < F64(peg_spacing) + hair
+    expect slid(after, knoll, heading * -1.0) == mountain
+    mountain = after
+  }
+
+  // No heading is more than 15° from a row of pegs, or from a zigzag between two rows.
+  stray = (knoll_ground(mountain) - knoll_ground(start)).rotated(-heading.angle()).angle()
+  expect stray.abs() < tau / 24.0 + hair
 }
 
 test "a layer hops to another support, but never onto its own rider" {
