@@ -18,6 +18,9 @@ const longest_shuffle = 160.0
 // This is more than any distance on the model, so it ranks one preference above nearness.
 const priority = 10_000.0
 
+// This is too little to matter, except between two places that are equally near.
+const tie_breaker = 0.001
+
 spec fn rides_along(was: Place, entry: Place?, from: Place, to: Place) -> Bool {
   entry is some(now)
     and now.support == was.support
@@ -211,6 +214,12 @@ pub fn turned_to(mountain: Mountain, index: Int, turn: Turn) -> Mountain? {
   })
 }
 
+// No peg has a neighbor due north or south, so a slide that way has two to choose from. It keeps
+// to its column, which is a zigzag of pegs.
+fn column_of(place: Place) -> Int {
+  (2 * place.pose.at.x + place.pose.at.y).floor_div(2 * peg_spacing)
+}
+
 // Slides a layer to the next free peg that's roughly in this direction, whose length is 1.
 pub fn slid(mountain: Mountain, index: Int, direction: Vector) -> Mountain? {
   claim if result is some(after) { moves_only_its_pile(mountain, after, index) }
@@ -227,7 +236,8 @@ pub fn slid(mountain: Mountain, index: Int, direction: Vector) -> Mountain? {
     step = Vector.from_grid(place.pose.at.minus(from.pose.at))
     ahead = step.x * direction.x + step.y * direction.y
     aside = (step.x * direction.y - step.y * direction.x).abs()
-    if ahead > aside { ahead + aside } else { none }
+    drift = (column_of(place) - column_of(from)).abs()
+    if ahead > aside { ahead + aside + tie_breaker * F64(drift) } else { none }
   })
 }
 
