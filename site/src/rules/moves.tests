@@ -184,3 +184,14 @@ test "the search for a place never skips one where the layer fits" (seed: u32) {
     expect found?.places == mountain.places
   }
 }
+
+test "a hint leaves a layer that isn't in its way" {
+  // The Big sister is loose, and the Little sister stands on her ground.
+  puzzle = puzzles[3]
+  saddle = Mountain(puzzle.layers).arranged([valley_place, puzzle.answer[1], none, none, none])
+    else panic("the Saddle doesn't stand")
+  crowded = moved(saddle, 3, puzzle.answer[2]) else panic("the Little sister doesn't fit")
+  before = moved(crowded, 4, puzzle.answer[3]) else panic("the Bonnet doesn't fit")
+  (_, after) = hinted(before, puzzle.answer) else panic("there's no hint")
+  expect after.places[2..] == [puzzle.answer[2], none, puzzle.answer[3]]
+}
