@@ -4,7 +4,7 @@ import ./layer { Layer }
 import ./mountain { valley, valley_place }
 import ./samples { bare_valley, block, built, knoll, on_ridge, on_valley, ridge }
 import ./stacks { drawn_stack }
-import ./survey { hair, located }
+import ./survey { Rim, hair, located }
 
 test "a layer carries its riders as it slides and turns" {
   after = moved(built(on_valley(0, 0), on_ridge(-80, 0)), ridge, on_valley(40, 0, turn: 1))
@@ -194,4 +194,37 @@ test "a hint leaves a layer that isn't in its way" {
   before = moved(crowded, 4, puzzle.answer[3]) else panic("the Bonnet doesn't fit")
   (_, after) = hinted(before, puzzle.answer) else panic("there's no hint")
   expect after.places[2..] == [puzzle.answer[2], none, puzzle.answer[3]]
+}
+
+fn is_in_way(mountain: Mountain, other: Int, index: Int, goal: Place) -> Bool {
+  there = mountain.places[other] else return false
+  (own, theirs) = (Rim(mountain.layers[index], goal.pose), Rim(mountain.layers[other], there.pose))
+  there.level == goal.level
+    and not pile_on(mountain, index).has(other)
+    and (own.touches(theirs) or own.holds(theirs.corners[0]) or theirs.holds(own.corners[0]))
+}
+
+test "on any stack, a hint carries its pile, and takes off just what's in its way" (seed: u32) {
+  puzzle = puzzles[seed % puzzles.size]
+  var before = drawn_stack(puzzle, seed)
+  while hinted(before, puzzle.answer) is some((index, after)) {
+    pile = pile_on(before, index)
+    var cleared = List<Int>()
+    for other in 1..before.places.size {
+      if not is_in_way(before, other, index, puzzle.answer[index]) { continue }
+      cleared.append(pile_on(before, other))
+    }
+
+    for other, was in before.places {
+      if pile.has(other) {
+        expect after.places[other] is not none
+        expect other == index
+          or (seat(after, index, other) - seat(before, index, other)).length() < hair
+      } else {
+        expect after.places[other] == if cleared.has(other) { none } else { was }
+      }
+    }
+
+    before = after
+  }
 }
