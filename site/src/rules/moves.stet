@@ -51,12 +51,8 @@ pub proof fn moving_loosens_nothing(before: Mountain, after: Mountain, index: In
   claim (after.places[other] is none) == (before.places[other] is none and other != index)
 }
 
-// Moves a layer, along with everything that's piled on it.
-pub fn moved(mountain: Mountain, index: Int, to: Place) -> Mountain? {
-  claim if result is some(after) {
-    moves_only_its_pile(mountain, after, index) and after.places[index] == to
-  }
-
+// Where every layer would be if this one's pile were moved, whether or not it would fit.
+fn places_after(mountain: Mountain, index: Int, to: Place) -> List<Place?> {
   var places = copy mountain.places
   if mountain.places[index] is some(from) {
     for rider, entry in mountain.places {
@@ -80,6 +76,16 @@ pub fn moved(mountain: Mountain, index: Int, to: Place) -> Mountain? {
   }
 
   places[index] = to
+  places
+}
+
+// Moves a layer, along with everything that's piled on it.
+pub fn moved(mountain: Mountain, index: Int, to: Place) -> Mountain? {
+  claim if result is some(after) {
+    moves_only_its_pile(mountain, after, index) and after.places[index] == to
+  }
+
+  places = places_after(mountain, index, to)
 
   // If any layer is unsound it's this one, so a search saves time by checking it first.
   if not is_sound(mountain.layers, places, index) { return none }
@@ -273,8 +279,7 @@ spec fn follows(mountain: Mountain, answer: [Place], count: Int) -> Bool {
     and every index in 0..count { mountain.places[index] == answer[index] }
 }
 
-// Puts the first misplaced layer where `answer` has it, clearing the later ones if they're in the
-// way.
+// Puts the first misplaced layer where `answer` has it, and takes off any pile that's in the way.
 pub fn hinted(mountain: Mountain, answer: [Place]) -> (Int, Mountain)? {
   // There's always a hint until the answer is built, and each gets at least one layer farther.
   claim if is_answer(mountain.layers, answer) {
@@ -292,22 +297,26 @@ pub fn hinted(mountain: Mountain, answer: [Place]) -> (Int, Mountain)? {
     invariant if is_answer(mountain.layers, answer) { follows(mountain, answer, index) }
 
     if mountain.places[index] == place { continue }
-    proof earlier_layers_stay(mountain, answer, index)
-    if moved(mountain, index, place) is some(after) { return (index, after) }
     start: List<Place?> =
       List.filled_by(answer.size, i => if i <= index { some(answer[i]) } else { none })
-    return (index, try mountain.arranged(start))
+    return (index, refilled(try mountain.arranged(start), places_after(mountain, index, place)))
   }
 
   none
 }
 
-// The layers that a hint has already placed rest on each other, so the next hint can't move them.
-proof fn earlier_layers_stay(mountain: Mountain, answer: [Place], index: Int) {
-  claim if is_answer(mountain.layers, answer) and follows(mountain, answer, index) {
-    every earlier in 0..index { not is_in_pile(mountain.places, index, earlier) }
+// Sets each loose layer where it's wanted, if it fits there. Larger layers come first in the list,
+// so each is tried after its support.
+fn refilled(mountain: Mountain, wanted: [Place?]) -> Mountain {
+  claim result.layers == mountain.layers
+  claim every index, was in mountain.places { was is none or result.places[index] == was }
+
+  var filled = mountain
+  for index, entry in wanted {
+    place = entry else continue
+    if filled.places[index] is not none { continue }
+    filled = moved(filled, index, place) else continue
   }
 
-  if not is_answer(mountain.layers, answer) or not follows(mountain, answer, index) { return }
-  prove every earlier in 0..index { not is_in_pile(mountain.places, index, earlier) }
+  filled
 }
