@@ -76,3 +76,22 @@ test "Slide nearer takes back Slide away" {
   at = saved_pose(tab, "The Molehill", 2).at
   expect (at.x, at.y) == (0, 0)
 }
+
+test "tabbing to a postcard hides the other postcards' lines" {
+  tab = open_tab("/")
+  visit_mountain(tab, "Echo Pass")
+  camera = camera_of(tab, number: 5)
+  (hut, tower) = (puzzles[5].layers[0].buildings[0].at, puzzles[5].layers[0].buildings[1].at)
+  on_line = pixel_at(camera, hut.x, hut.y, 112).toward(pixel_at(camera, tower.x, tower.y, 172), 0.5)
+  with_line = color_at(tab, on_line)
+  tab.press_in("See the view from the red hut", "tab")
+  expect tab.is_focused("See the view from the blue hut")
+  expect color_at(tab, on_line) != with_line
+  tab.press("shift+tab")
+  expect color_at(tab, on_line) == with_line
+}
+
+test "the page says what the dots beside a sentence mean" {
+  tab = open_tab("/")
+  expect tab.has_text(css(".legend"), "Waiting for a loose layer")
+}
