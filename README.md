@@ -4,7 +4,7 @@ A model mountain has come apart into flat layers, and all that's left to go by i
 
 - Drag a layer from the shelf onto the model, or just press it. Drag it to slide it, and drag its blue knob to swivel it. Whatever is on top rides along. Drag it off the model to take it off.
 - Sight lines follow as you drag. Green ones agree with a postcard, red ones don't, and a × marks where one first meets rock.
-- Press a building, or a postcard's stamp, to open its view as a skyline.
+- Press a building, or a postcard's stamp, to open its view as a skyline. Point at a postcard, or tab to its stamp, to see just its lines.
 - Drag the valley to spin the table, or look from above. Hint places one layer for you, and takes off any that are in its way.
 - Every move has a key too, which "How to play" lists. Your stacks are kept in the browser.
 

@@ -9,9 +9,11 @@ pub var size = Vector(800.0, 600.0)
 pub var is_overhead = false
 pub var lookout: Landmark? = none
 var yaw = 0.0
-var spotlit: Landmark? = none
+var hovered: Landmark? = none
+var focused: Landmark? = none
 
-// While the pointer is on a postcard, only that one's lines are drawn.
+// While the pointer is on a postcard, or else the keyboard's focus, only its lines are drawn.
+live spotlit: Landmark? = if @hovered is none { @focused } else { @hovered }
 pub live sightings = game.puzzle.sightings().filter(it => @spotlit is none or @spotlit == it.viewer)
 
 pub live framing = Camera.framing(
@@ -29,7 +31,9 @@ pub fn walk_round() { spin(tau / 8.0) }
 
 pub fn toggle_overhead() { @is_overhead = not @is_overhead }
 
-pub fn spotlight(viewer: Landmark?) { @spotlit = viewer }
+pub fn hover_card(viewer: Landmark?) { @hovered = viewer }
+
+pub fn focus_card(viewer: Landmark?) { @focused = viewer }
 
 pub fn look_from(landmark: Landmark) {
   @lookout = landmark
@@ -41,5 +45,6 @@ pub fn close_lookout() { @lookout = none }
 pub fn reset() {
   @yaw = 0.0
   @lookout = none
-  @spotlit = none
+  @hovered = none
+  @focused = none
 }

@@ -28,7 +28,7 @@ pub view Help(on.close) {
           </li>
           <li>"Drag the valley or the sky to spin the table."</li>
           <li>"Press a building or a postcard's stamp to see its skyline."</li>
-          <li>"Point at a postcard to see just its lines."</li>
+          <li>"Point at a postcard, or tab to its stamp, to see just its lines."</li>
         </ul>
       </section>
       <section>

@@ -83,5 +83,6 @@ li { display: flex; align-items: center; gap: 0.45rem; margin: 0; font-size: 0.8
 
 .goal { margin: 0.2rem 0.5rem -0.4rem; font-size: 0.8rem; font-weight: 600 }
 .legend { gap: 0.1rem; padding: 0.2rem 0.5rem; color: var(--faint-ink) }
-.legend li::before { content: ""; width: 1.6rem; border-top: 3px solid var(--tone) }
-.legend .blocked::before { border-top-style: dotted }
+.marks { display: flex; flex-wrap: wrap; gap: 0.2rem 0.7rem; margin-bottom: -0.6rem }
+.lines li::before { content: ""; width: 1.6rem; border-top: 3px solid var(--tone) }
+.lines .blocked::before { border-top-style: dotted }

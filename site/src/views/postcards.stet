@@ -15,7 +15,15 @@ pub view Postcards() {
     <h2 aria-live="polite">"Postcards: {@true_count} of {@cards.size} true"</h2>
     for index, card in @cards key index { <Card card={card}/> }
     <p class="goal">"Stack every layer, and make every postcard true."</p>
-    <ul class="legend">
+    <ul class="legend marks">
+      for verdict in Verdict.all {
+        <li class={verdict.name}>
+          <span class="mark"><Symbol verdict={verdict}/></span>
+          {wording(verdict)}
+        </li>
+      }
+    </ul>
+    <ul class="legend lines">
       <li class="agrees">"Green lines agree with a postcard."</li>
       <li class="disagrees">"Red lines don't, yet."</li>
       <li class="blocked">"Past a ×, rock is in the way."</li>
@@ -23,18 +31,23 @@ pub view Postcards() {
   </section>
 }
 
+// A click or a tap leaves the focus on a stamp too, long after the pointer has gone.
+fn is_focus_from_keys() -> Bool { document.query_selector(":focus-visible") is not none }
+
 view Card(card: Postcard) {
   <article
     class="postcard"
     class.true={card.is_true(hand.shown)}
-    on.pointerenter={viewpoint.spotlight(card.viewer)}
-    on.pointerleave={viewpoint.spotlight(none)}
+    on.pointerenter={viewpoint.hover_card(card.viewer)}
+    on.pointerleave={viewpoint.hover_card(none)}
   >
     <p>"{card.message} " <span class="sender">"— {card.sender}"</span></p>
     <button
       class="plain stamp"
       aria-label="See the view from the {card.viewer.label}"
       on.click={viewpoint.look_from(card.viewer)}
+      on.focus={if is_focus_from_keys() { viewpoint.focus_card(card.viewer) }}
+      on.blur={viewpoint.focus_card(none)}
     >
       <canvas aria-hidden="true" on.mount={miniatures.draw_stamp(element, card.viewer)}></canvas>
       "View"
@@ -51,16 +64,20 @@ table wording(verdict: Verdict) -> Str {
   :waiting   => "Waiting for a loose layer"
 }
 
+view Symbol(verdict: Verdict) {
+  match verdict {
+    :agrees => <Icon name={icons.check}/>
+    :disagrees => <Icon name={icons.equal_not}/>
+    :waiting => <Icon name={icons.ellipsis}/>
+  }
+}
+
 view Sentence(sighting: Sighting) {
   live verdict = sighting.verdict(hand.shown)
 
   <li class="sighting {@verdict.name}">
     <span class="mark" role="img" aria-label={wording(@verdict)} data-tip={wording(@verdict)}>
-      match @verdict {
-        :agrees => <Icon name={icons.check}/>
-        :disagrees => <Icon name={icons.equal_not}/>
-        :waiting => <Icon name={icons.ellipsis}/>
-      }
+      <Symbol verdict={@verdict}/>
     </span>
     <span>
       "The {sighting.viewer.label} "
