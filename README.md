@@ -2,7 +2,7 @@
 
 A model mountain has come apart into flat layers, and all that's left to go by is a few hikers' postcards about what can be seen from where. Stack, slide and swivel the layers until every postcard is true. There are eight mountains, from two loose layers to six.
 
-- Drag a layer from the shelf onto the model, or just press it. Drag it to slide it, and drag its blue knob to swivel it. Whatever is on top rides along. Drag it off the model to take it off.
+- Drag a layer from the shelf onto the model, or just press it. Drag it to slide it, and drag its blue knob to swivel it. Whatever is on top rides along. Drag it out of the picture to take it off.
 - Sight lines follow as you drag. Green ones agree with a postcard, red ones don't, and a × marks where one first meets rock.
 - Press a building, or a postcard's stamp, to open its view as a skyline. Point at a postcard, or tab to its stamp, to see just its lines.
 - Drag the valley to spin the table, or look from above. Hint places one layer for you, and takes off any that are in its way.
@@ -14,6 +14,14 @@ It's written in Stet, whose pages are experimental, and has only been tried in C
     stet prove          # proves the claims
     stet test           # runs the tests
     stet release        # writes the site to site/dist
+
+## Open questions
+
+The brief doesn't settle these.
+
+- A tall stack at the very back of the valley can push the cloud, or a building's tip, out of the top of the picture until the table is spun. Should every model be drawn smaller, to leave room for that?
+- While a mountain is won, its banner takes the place of the tools, so a move that's refused gets no message. Should the tools stay?
+- A line that touches a layer's corner from the side is blocked, though one that grazes a top gets by. Should both get by?
 
 ## The rules
 
@@ -33,11 +41,11 @@ These were decided here.
 - A sentence about a building on a loose layer is neither true nor false yet, even one that says "cannot see".
 - Only a postcard's marked sentences are judged. Its handwriting is for color, and is sometimes a nudge.
 - Undo lasts until you change mountains or reload. Two tabs on the same mountain show each other's moves, and either can undo them. A tab that has missed a save shows it at the next command, and drops that command.
-- A drag is void for good once the mountain changes under it, and another finger may then start one.
+- A press on the shelf becomes a drag only when it reaches the model. A drag is void for good once the mountain changes under it, and another finger may then start one.
 
 ## What's proved, and what's only tested
 
-The rules are in site/src/rules, and are judged in whole numbers on a triangular grid, where a slide or a turn needs no rounding. The claims are stated in the terms of geometry.stet, which says what it means for edges to cross, for a point to be inside an outline and for an edge to come near a point. The proofs cover calls that return, and don't rule out a panic.
+The rules are in site/src/rules, and are judged in whole numbers on a triangular grid, where a slide or a turn needs no rounding. The claims are stated in the terms of geometry.stet, which says what it means for edges to cross, for a point to be inside an outline and for an edge to come near a point. The proofs cover calls that return, and don't rule out a panic. They say what a move may change, and not that it's ever allowed, except for taking off and hints.
 
 Proved:
 
@@ -53,12 +61,13 @@ Proved:
 
 Only tested:
 
-- That a line which passes under no edge is never underground, and that each × is where its line first meets rock. The first is compared with a walk along each line, on random stacks of all eight mountains.
+- That a line which passes under no edge is never underground, and that each × is where its line first meets rock. Both are compared with a walk along each line, on random stacks of all eight mountains.
 - That geometry.stet means what it should. On random stacks, the stacking check is compared with a survey by angles and distances that shares none of its arithmetic.
-- Which place each move picks, and that it finds one if there is one.
+- Which place each move picks, and that it finds one if there is one. That a hint carries its pile, and takes off only what's in its way, is compared with the survey on random stacks.
 - What the proofs need of the eight mountains: their layers are listed from large to small, each landmark is on just one, each yard lies wholly on its own layer, and each answer stands, wins and lists supports first. Hints are also played to a win from random stacks.
-- Every mountain can be won by dragging, and none by just piling its layers in the middle.
+- Every mountain can be won by dragging, or by the keys, and none by just piling its layers in the middle.
 - Each answer's skylines show a landmark above the ridge just when the rules say that it's seen. So do those of random stacks, unless it's within about a tenth of a pixel of the ridge.
+- That a press takes the face or the building that's in plain sight, on random stacks from any side.
 - What the page draws, says and saves, and its dragging, keys and undo, including that each control makes the right move. Two tabs on one mountain, two fingers and void drags are tested too. The canvases are only checked at a few pixels.
 
 The browser has no lock on its storage, so if two tabs save within a few milliseconds of each other, either save may be the one that's kept. The tab whose move was lost can get it back with Undo.
@@ -70,5 +79,5 @@ In site/src, rules/ has no state and no drawing, rules/proofs/ has its lemmas, d
 The page uses Stet's look, icons, dialog, tabs, tooltips, shortcuts and undo. It leaves out these parts:
 
 - extra/sortable, since layers go to places on a canvas and not in a list.
-- extra/zoomable and extra/gestures, since the model always fits its frame, and a drag moves a layer.
+- extra/zoomable and extra/gestures, since the model is scaled to its frame, and a drag moves a layer.
 - Toasts, since a refusal belongs beside the model, and a held arrow key would pile them up.
