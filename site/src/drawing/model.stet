@@ -28,7 +28,8 @@ pub fn draw(canvas: HTMLCanvasElement, scene: Scene) {
 
   // A building that's behind the mountain shows through it faintly.
   pen.global_alpha = if scene.camera.can_hide_buildings() { 0.3 } else { 1.0 }
-  var landmarks = Landmark.all.filter_map(it => (scene.camera.depth((try scene.tip(it)).ground), it))
+  var landmarks =
+    Landmark.all.filter_map(it => (scene.camera.depth((try scene.tip(it)).ground), it))
   landmarks.sort_with((a, b) => a.0 > b.0)
   for (_, landmark) in landmarks { draw_landmark(pen, scene, landmark) }
   pen.global_alpha = 1
