@@ -15,14 +15,6 @@ It's written in Stet, whose pages are experimental, and has only been tried in C
     stet test           # runs the tests
     stet release        # writes the site to site/dist
 
-## Open questions
-
-The brief doesn't settle these.
-
-- A tall stack at the very back of the valley can push the cloud, or a building's tip, out of the top of the picture until the table is spun. Should every model be drawn smaller, to leave room for that?
-- While a mountain is won, its banner takes the place of the tools, so a move that's refused gets no message. Should the tools stay?
-- A line that touches a layer's corner from the side is blocked, though one that grazes a top gets by. Should both get by?
-
 ## The rules
 
 These come from [the brief](SPEC.md).
@@ -36,12 +28,17 @@ These were decided here.
 
 - The valley floor is fixed. The other layers slide in small steps, and turn by sixths.
 - Layers may sit side by side on one support, but may not touch each other, reach the support's edge, or cover the small yard round a building.
-- A sight line runs between two landmarks' tips, or to the cloud's middle. Only layers block it. One that just grazes a layer's top gets by, and one that touches its side doesn't.
+- A sight line runs between two landmarks' tips, or to the cloud's middle. Only layers block it. One that just grazes a layer's top gets by, and one that touches its side doesn't, even at a corner.
 - The summit cloud hangs over the highest layer, or the smallest if there's a tie.
 - A sentence about a building on a loose layer is neither true nor false yet, even one that says "cannot see".
 - Only a postcard's marked sentences are judged. Its handwriting is for color, and is sometimes a nudge.
 - Undo lasts until you change mountains or reload. Two tabs on the same mountain show each other's moves, and either can undo them. A tab that has missed a save shows it at the next command, and drops that command.
 - A press on the shelf becomes a drag only when it reaches the model. A drag is void for good once the mountain changes under it, and another finger may then start one.
+- A move that's refused says why, whether or not the mountain is won. A won mountain keeps its tools and every message, except the advice to slide and turn. Its banner covers neither the tools nor the model, and doesn't move or resize the model.
+- Every layer, every building and the whole cloud are inside the picture, for any stack that stands, from every side and from above. The picture holds still while a stack is built, and a model is drawn smaller only where its tallest stack wouldn't fit.
+- In a skyline, a nearer cliff hides the ground behind it.
+- On a phone, any one postcard, or the open skyline, can be on the screen with the whole model and the tools. A finger on the model never scrolls the page.
+- The knob and the × marks are smaller on a small model, but the knob takes a press over the same area.
 
 ## What's proved, and what's only tested
 
