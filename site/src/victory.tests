@@ -1,0 +1,43 @@
+// Any stack may win, so players go on to try others.
+import test_tabs { BrowserTab, css, open_tab }
+import ./player { supports }
+
+with test_tabs
+
+const banner = "The Molehill, whole again"
+const tool_names = ["Turn left", "Turn right", "Hop", "Take off"]
+
+fn won_molehill() -> BrowserTab {
+  tab = open_tab("/")
+  for _ in 0..2 { tab.click("Hint") }
+  tab
+}
+
+test "a won mountain keeps its tools, and says why a move is refused" {
+  tab = won_molehill()
+  expect tab.is_visible(banner) and tool_names.all(name => tab.is_visible(name))
+  expect tab.is_visible("The Summit is now where the old survey has it.")
+  tab.click("Meadow")
+  expect not tab.has_text(css("body"), "until no line is red")
+  tab.click("Hop")
+  expect tab.is_visible("No other layer has room for it.") and tab.is_visible(banner)
+}
+
+test "Take off ends a win, which is remembered, and Undo brings it back" {
+  tab = won_molehill()
+  tab.click("Meadow")
+  tab.click("Take off")
+  expect supports(tab) == ["loose", "loose"] and not tab.is_visible(banner)
+  tab.click(css(".signpost"))
+  expect tab.texts(css(".peak"))[0] == "The Molehill Rebuilt"
+  tab.click("Close")
+  tab.click("Undo")
+  expect supports(tab) == ["on Valley floor", "on Meadow"] and tab.is_visible(banner)
+}
+
+test "the advice to slide and turn shows on a whole mountain that isn't won" {
+  tab = open_tab("/")
+  tab.click("Meadow")
+  tab.click("Summit")
+  expect tab.is_visible("Every layer is on. Slide and turn them until no line is red.")
+}
