@@ -46,6 +46,12 @@ pub fn color_at(tab: BrowserTab, pixel: Vector) -> TestColor {
 pub const grass = TestColor { r: 126, g: 168, b: 116, a: 255 }
 pub const snow = TestColor { r: 250, g: 249, b: 246, a: 255 }
 
+// Whether all of an element is inside a window of this size.
+pub fn is_on_screen(tab: BrowserTab, target: Str, width: Int, height: Int) -> Bool {
+  box = tab.bounding_box(target)
+  0.0 <= box.x <= F64(width) - box.width and 0.0 <= box.y <= F64(height) - box.height
+}
+
 pub fn visit_mountain(tab: BrowserTab, title: Str) {
   tab.click(css(".signpost"))
   tab.click(css(".peak", showing: title))

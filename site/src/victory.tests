@@ -1,6 +1,6 @@
 // Any stack may win, so players go on to try others.
 import test_tabs { BrowserTab, css, open_tab }
-import ./player { supports }
+import ./player { is_on_screen, model, supports, visit_mountain }
 
 with test_tabs
 
@@ -40,4 +40,35 @@ test "the advice to slide and turn shows on a whole mountain that isn't won" {
   tab.click("Meadow")
   tab.click("Summit")
   expect tab.is_visible("Every layer is on. Slide and turn them until no line is red.")
+}
+
+test "a layer stays selected while it goes from one win to another" {
+  tab = won_molehill()
+  tab.click("Summit")
+  for _ in 0..2 { tab.click("Turn left") }
+  expect tab.is_visible(banner) and tab.is_enabled("Turn left")
+}
+
+test "the banner covers nothing, and the model holds still as it comes and goes" {
+  set_time_limit(120s)
+  (width, height) = each((1280, 800), (920, 600), (768, 1024), (390, 800))
+  tab = open_tab("/")
+  tab.set_reduced_motion(true)
+  tab.resize(width, height)
+  visit_mountain(tab, "The Sleeping Marmot")  // This has the longest title.
+  if each(false, true) { tab.click("See the view from the lone pine") }
+  tab.click("Hint")
+  before = tab.bounding_box(model())
+  while tab.is_enabled("Hint") { tab.click("Hint") }
+  expect tab.bounding_box(model()) == before
+
+  victory = tab.bounding_box(css(".victory"))
+  expect not victory.overlaps(before) and not victory.overlaps(tab.bounding_box(css(".tools")))
+  expect not tab.overflows_horizontally(css(".victory"))
+  for part in [css(".victory"), css(".tools"), model()] {
+    expect is_on_screen(tab, part, width, height)
+  }
+
+  tab.click("Undo")
+  expect tab.count(css(".victory")) == 0 and tab.bounding_box(model()) == before
 }
