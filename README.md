@@ -34,7 +34,7 @@ These were decided here.
 - Only a postcard's marked sentences are judged. Its handwriting is for color, and is sometimes a nudge.
 - Undo lasts until you change mountains or reload. Two tabs on the same mountain show each other's moves, and either can undo them. A tab that has missed a save shows it at the next command, and drops that command.
 - A press on the shelf becomes a drag only when it reaches the model. A drag is void for good once the mountain changes under it, and another finger may then start one.
-- A move that's refused says why, whether or not the mountain is won. A won mountain keeps its tools and every message, except the advice to slide and turn. Its banner covers neither the tools nor the model, and doesn't move or resize the model.
+- A move that's refused says why, whether or not the mountain is won. A won mountain keeps its tools and every message, except the advice to slide and turn. Its banner covers neither the tools nor the model, and doesn't move or resize the model. The move that wins lets go of its layer, but one from a win to another win doesn't.
 - Every layer, every building and the whole cloud are inside the picture, for any stack that stands, from every side and from above. The picture holds still while a stack is built, and a model is drawn smaller only where its tallest stack wouldn't fit.
 - In a skyline, a nearer cliff hides the ground behind it.
 - On a phone, any one postcard, or the open skyline, can be on the screen with the whole model and the tools. A finger on the model never scrolls the page.

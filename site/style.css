@@ -25,8 +25,11 @@ dialog h2 { font: 700 1.5rem var(--font-heading) }
 
 .desk > main {
   display: grid;
-  grid-template: "shelf scenery post" minmax(0, 1fr) / 7.75rem minmax(0, 1fr) clamp(19rem, 26vw, 24rem);
-  gap: 0.75rem;
+  grid-template:
+    "shelf scenery post" minmax(0, 1fr)
+    "shelf scenery victory" auto
+    / 7.75rem minmax(0, 1fr) clamp(19rem, 26vw, 24rem);
+  gap: 0 0.75rem;
   padding: 0 0.75rem 0.75rem;
 }
 
@@ -41,6 +44,9 @@ dialog h2 { font: 700 1.5rem var(--font-heading) }
 .shelf { grid-area: shelf }
 .post { grid-area: post }
 
+/* The banner takes its room from the postcards, so that the model holds still. */
+.victory { grid-area: victory }
+
 @media (max-width: 900px) {
   .desk { height: auto }
   .desk > header { gap: 0.4rem; padding: 0.6rem 0.75rem }
@@ -48,5 +54,7 @@ dialog h2 { font: 700 1.5rem var(--font-heading) }
   .question { order: -1 }
   .signpost small, .commands button:not(.icon) svg { display: none }
   .signpost, .commands button { padding-inline: 0.4rem; font-size: 0.8rem }
-  .desk > main { grid-template: "shelf" "scenery" "post" / minmax(0, 1fr) }
+  .desk > main { display: flex; flex-direction: column; gap: 0.75rem }
+  .scenery { display: contents }
+  .lookout, .post { order: 1 }
 }

@@ -1,5 +1,6 @@
 // A puzzle in which contour layers are stacked until hikers' postcards come true.
 import widgets/tooltips
+import ./hand
 import ./keys
 import ./viewpoint
 import ./views/header { Header }
@@ -7,6 +8,7 @@ import ./views/lookout { Lookout }
 import ./views/postcards { Postcards }
 import ./views/shelf { Shelf }
 import ./views/stage { Stage }
+import ./views/victory { Victory }
 
 view Page() {
   <div class="desk light" on.keydown={keys.press(event)}>
@@ -17,6 +19,7 @@ view Page() {
         <Stage/>
         if viewpoint.lookout is some(viewer) { <Lookout viewer={viewer}/> }
       </div>
+      if hand.shows_win { <Victory/> }
       <Postcards/>
     </main>
     <tooltips.Tooltips/>

@@ -7,6 +7,8 @@ import ./rules/moves
 import ./rules/postcard
 import ./rules/vector { Vector }
 
+pub const no_room_to_turn = "There's no room to turn it here."
+
 pub var number = 0
 pub var mountain = Mountain(puzzles[0].layers)
 
@@ -78,9 +80,10 @@ pub fn play(after: read Mountain?, refusal: Str = "") {
 
   @notice = none
   if next.places == @mountain.places { return }
+  was_won = @is_won
   @history.record(@mountain)
   @mountain = next
-  if @is_won { @chosen = none }
+  if @is_won and not was_won { @chosen = none }
   note_change()
 }
 
@@ -99,23 +102,25 @@ pub fn choose(index: Int) {
   )
 }
 
+fn ask_for_layer() { play(none, refusal: "Press a layer first, to select it.") }
+
 pub fn turn(way: Int) {
-  index = @selected else return
-  play(moves.turned(@mountain, index, way), refusal: "There's no room to turn it here.")
+  index = @selected else return ask_for_layer()
+  play(moves.turned(@mountain, index, way), refusal: no_room_to_turn)
 }
 
 pub fn slide(direction: Vector) {
-  index = @selected else return
+  index = @selected else return ask_for_layer()
   play(moves.slid(@mountain, index, direction), refusal: "It can't slide any farther that way.")
 }
 
 pub fn hop() {
-  index = @selected else return
+  index = @selected else return ask_for_layer()
   play(moves.hopped(@mountain, index), refusal: "No other layer has room for it.")
 }
 
 pub fn take_off() {
-  index = @selected else return
+  index = @selected else return ask_for_layer()
   play(moves.taken_off(@mountain, index))
 }
 

@@ -36,6 +36,9 @@ live drag: Drag? = if @pressed is some(it) and it.version == game.version { it }
 pub live is_busy = @drag is not none
 pub live shown: Mountain = @drag?.preview else game.mountain
 
+// A drag can undo a win before it's let go.
+pub live shows_win = game.is_won and @shown.places == game.mountain.places
+
 // The pile that's being carried, while it has nowhere to land.
 pub live airborne: List<Piece> = if @drag is some(it) { pile_in_air(it) } else { [] }
 
@@ -141,6 +144,8 @@ pub fn release(event: PointerEvent) {
 fn finish(held: Drag) {
   if not held.has_moved {
     tap(held)
+  } else if is_stuck_swivel(held) {
+    game.play(none, refusal: game.no_room_to_turn)
   } else if @airborne.is_empty() or is_off_stage(held.pixel) {
     game.play(held.preview)
   } else {
@@ -149,6 +154,13 @@ fn finish(held: Drag) {
       refusal: "A layer has to rest wholly on the one beneath, clear of any building.",
     )
   }
+}
+
+// Whether the knob points where the layer doesn't fit, and the layer hasn't turned at all.
+fn is_stuck_swivel(held: Drag) -> Bool {
+  held.grip is :swivel(_)
+    and held.preview.places == held.before.places
+    and preview_at(held, held.pixel) is none
 }
 
 fn tap(held: Drag) {

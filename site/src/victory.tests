@@ -25,9 +25,11 @@ test "a won mountain keeps its tools, and says why a move is refused" {
 
 test "Take off ends a win, which is remembered, and Undo brings it back" {
   tab = won_molehill()
+  picture = tab.bounding_box(model())
   tab.click("Meadow")
   tab.click("Take off")
   expect supports(tab) == ["loose", "loose"] and not tab.is_visible(banner)
+  expect tab.bounding_box(model()) == picture
   tab.click(css(".signpost"))
   expect tab.texts(css(".peak"))[0] == "The Molehill Rebuilt"
   tab.click("Close")

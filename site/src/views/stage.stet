@@ -8,7 +8,6 @@ import ../game
 import ../hand
 import ../viewpoint
 import ./tools { Tools }
-import ./victory { Victory }
 
 // In milliseconds. A movement covers most of its way in `glide`, and is over after `settle`.
 const glide = 55.0
@@ -50,9 +49,7 @@ fn follow_size(canvas: HTMLCanvasElement) {
 }
 
 pub view Stage() {
-  live is_celebrating = game.is_won and hand.shown.places == game.mountain.places
-
-  <section class="stage" class.won={@is_celebrating} aria-label="Model">
+  <section class="stage" class.won={hand.shows_win} aria-label="Model">
     <canvas
       id="model"
       role="img"
@@ -69,6 +66,6 @@ pub view Stage() {
         <Icon name={icons.map}/>"From above"
       </button>
     </div>
-    if @is_celebrating { <Victory/> } else { <Tools/> }
+    <Tools/>
   </section>
 }

@@ -6,6 +6,8 @@ live advice: Text = if game.is_bare {
   "Drag a layer onto the valley, or just press it. Start with the biggest."
 } else if game.mountain.loose_count() > 0 {
   "{game.mountain.loose_count().with_noun("layer", "layers")} still to stack."
+} else if game.is_won {
+  ""
 } else {
   "Every layer is on. Slide and turn them until no line is red."
 }

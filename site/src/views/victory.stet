@@ -1,4 +1,4 @@
-// Takes the place of the tools once every postcard is true.
+// The banner that shows while every postcard is true.
 import ../game
 import ../progress
 import ../rules/atlas { puzzles }
