@@ -1,0 +1,79 @@
+import math { tau }
+import random
+import ../rules/atlas { puzzles }
+import ../rules/layer { Landmark }
+import ../rules/mountain { Mountain }
+import ../rules/stacks { drawn_stack }
+import ./piece { pieces_of }
+import ./scene { Scene, Spot }
+import ./slabs
+import ./summits { cloud_crest, highest_reach, roof_crest }
+
+// The picture on a laptop, with and without a view open, on a phone, and in two odd windows.
+const sizes = [
+  Vector(775.0, 418.0),
+  Vector(775.0, 666.0),
+  Vector(366.0, 342.0),
+  Vector(1900.0, 230.0),
+  Vector(296.0, 900.0),
+]
+
+test "the picture has room for the highest that any stack can reach" {
+  set_time_limit(120s)
+  puzzle = puzzles[each(0..puzzles.size)]
+  reach = highest_reach(puzzle.layers)
+  for size in sizes {
+    camera = Camera.framing(puzzle.layers, size, 0.0, side_pitch)
+    expect camera.middle.y - reach * camera.scale > 0.0
+  }
+}
+
+// Two opposite corners of the box round a landmark's picture, measured from its tip.
+fn box_of(landmark: Landmark) -> List<Vector> {
+  if landmark == :cloud { return [Vector(-61.1, -cloud_crest), Vector(61.1, 23.1)] }
+  [Vector(-37.9, -roof_crest), Vector(37.9, F64(landmark.height) + 2.9)]
+}
+
+// The corners of every layer, and of the box round every landmark.
+fn extremes(mountain: Mountain, size: Vector, camera: Camera) -> List<Vector> {
+  scene = Scene {
+    size,
+    camera,
+    layers: mountain.layers,
+    pieces: pieces_of(mountain),
+    cloud: Spot(mountain.cloud()),
+    threads: [],
+    selected: none,
+  }
+
+  var pixels = List<Vector>()
+  for piece in scene.pieces {
+    for height in [piece.top, piece.top - F64(layer_thickness)] {
+      pixels.append(slabs.rim(camera, scene.layers[piece.layer], piece, height))
+    }
+  }
+
+  for landmark in Landmark.all {
+    tip = scene.figure_origin(landmark, scene.tip(landmark) else continue)
+    pixels.append(box_of(landmark).map(corner => tip + corner * scene.figure_scale()))
+  }
+
+  pixels
+}
+
+test "any stack is inside the picture, from any side, from above and on the way there" (seed: u32) {
+  puzzle = puzzles[seed % puzzles.size]
+  mountain = drawn_stack(puzzle, seed)
+  var rng = random.new(seed)
+  for size in sizes {
+    for tilt in [0.0, rng.float(), 1.0] {
+      pitch = side_pitch + tilt * (overhead_pitch - side_pitch)
+      for step in 0..12 {
+        camera = Camera.framing(puzzle.layers, size, tau * (F64(step) + rng.float()) / 12.0, pitch)
+        for pixel in extremes(mountain, size, camera) {
+          expect 0.0 < pixel.x < size.x and 0.0 < pixel.y < size.y
+        }
+      }
+    }
+  }
+}
