@@ -18,6 +18,7 @@ pub live sightings = game.puzzle.sightings().filter(it => @spotlit is none or @s
 
 pub live framing = Camera.framing(
   game.mountain.layers,
+  game.puzzle.headroom,
   @size,
   @yaw,
   if @is_overhead { overhead_pitch } else { side_pitch },

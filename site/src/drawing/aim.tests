@@ -2,6 +2,7 @@ import math { tau }
 import random
 import ../rules/atlas { puzzles }
 import ../rules/layer { layer_thickness }
+import ../rules/puzzle { Puzzle }
 import ../rules/samples { built, knoll, on_valley }
 import ../rules/stacks { drawn_stack }
 import ../rules/survey { Rim }
@@ -12,7 +13,7 @@ const canvas_size = Vector(776.0, 670.0)
 
 test "each place in an answer is reached by a drop, a swivel and a slide" {
   puzzle = puzzles[each(0..puzzles.size)]
-  camera = Camera.framing(puzzle.layers, canvas_size, 0.0, side_pitch)
+  camera = Camera.framing(puzzle.layers, puzzle.headroom, canvas_size, 0.0, side_pitch)
   var mountain = Mountain(puzzle.layers)
   for index in 1..puzzle.layers.size {
     goal = puzzle.answer[index]
@@ -27,7 +28,7 @@ test "each place in an answer is reached by a drop, a swivel and a slide" {
 
 test "a press on a layer's face doesn't find the wall that it hides" {
   mountain = built(on_valley(0, 0), on_valley(0, -120))
-  camera = Camera.framing(mountain.layers, canvas_size, 0.0, side_pitch)
+  camera = Camera.framing(mountain.layers, 0, canvas_size, 0.0, side_pitch)
   expect held_at(camera, mountain, pivot_pixel(camera, on_valley(0, -120))) == knoll
 }
 
@@ -35,7 +36,7 @@ test "a press on a hut doesn't find the tower that's behind it" {
   puzzle = puzzles[7]
   mountain = Mountain(puzzle.layers).arranged(puzzle.answer.map(place => some(place)))
     else panic("the answer doesn't stand")
-  camera = Camera.framing(puzzle.layers, canvas_size, tau * 3.0 / 8.0, side_pitch)
+  camera = Camera.framing(puzzle.layers, puzzle.headroom, canvas_size, tau * 3.0 / 8.0, side_pitch)
   tip = mountain.tip(:red_hut) else panic("the hut is loose")
   middle = camera.project(Vector.from_grid(tip.at), F64(tip.height) - 26.0)
   expect building_at(camera, mountain, middle)?.0 == Landmark.red_hut
@@ -88,15 +89,16 @@ fn Figure.is_nearer(self, camera: Camera, ground: Vector) -> Bool {
   camera.depth(@middle.ground) < camera.depth(ground) + 1.0
 }
 
-fn drawn_camera(mountain: Mountain, edit rng: random.Rng) -> Camera {
+fn drawn_camera(puzzle: Puzzle, edit rng: random.Rng) -> Camera {
   pitch = if rng.below(4) == 0 { overhead_pitch } else { side_pitch }
-  Camera.framing(mountain.layers, canvas_size, tau * rng.float(), pitch)
+  Camera.framing(puzzle.layers, puzzle.headroom, canvas_size, tau * rng.float(), pitch)
 }
 
 test "on any stack, a press on a face that's in plain sight takes that layer" (seed: u32) {
-  mountain = drawn_stack(puzzles[seed % puzzles.size], seed)
+  puzzle = puzzles[seed % puzzles.size]
+  mountain = drawn_stack(puzzle, seed)
   var rng = random.new(seed)
-  (camera, figures) = (drawn_camera(mountain, edit rng), figures_on(mountain))
+  (camera, figures) = (drawn_camera(puzzle, edit rng), figures_on(mountain))
   for index, entry in mountain.places {
     place = entry else continue
     (rim, height) = (Rim(mountain.layers[index], place.pose), F64(place.top()))
@@ -123,11 +125,12 @@ test "on any stack, a press on a face that's in plain sight takes that layer" (s
 }
 
 test "on any stack, a press on a building that's in plain sight finds it" (seed: u32) {
-  mountain = drawn_stack(puzzles[seed % puzzles.size], seed)
+  puzzle = puzzles[seed % puzzles.size]
+  mountain = drawn_stack(puzzle, seed)
   var rng = random.new(seed)
   figures = figures_on(mountain)
   for _ in 0..4 {
-    camera = drawn_camera(mountain, edit rng)
+    camera = drawn_camera(puzzle, edit rng)
     for figure in figures {
       rise = figure.half_height * (1.8 * rng.float() - 0.9)
       spot = Spot { ..figure.middle, height: figure.middle.height + rise }

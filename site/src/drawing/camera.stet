@@ -10,6 +10,10 @@ pub const overhead_pitch = pi / 2.0
 
 const plinth_margin = 46.0
 
+// These are shares of the picture. The tallest stack may rise into the border.
+const border = 0.03
+const least_sky = 0.01
+
 // Heights are exaggerated, as on any relief model. That changes nothing about what can be seen.
 const relief = 1.45
 
@@ -27,14 +31,31 @@ pub fn reach_of(layer: Layer) -> F64 {
 
 pub fn plinth_radius(layers: [Layer]) -> F64 { reach_of(layers[0]) + plinth_margin }
 
-// Leaves room for the tallest stack, so that the picture holds still while it's built.
-pub fn Camera.framing(layers: [Layer], size: Vector, yaw: F64, pitch: F64) -> Camera {
+// The view from any pitch is a blend of those from the side and from overhead, so nothing is drawn
+// higher than the same blend of their limits. From overhead, everything is within the plinth.
+fn headroom_at(pitch: F64, from_side: F64, radius: F64) -> F64 {
+  side_share = pitch.cos() / side_pitch.cos()
+  side_share * from_side + (pitch.sin() - side_share * side_pitch.sin()) * radius
+}
+
+// Centers a typical stack. If the tallest wouldn't fit, the model moves down, and only shrinks if
+// that isn't enough. It never depends on what's built, so the picture holds still.
+pub fn Camera.framing(
+  layers: [Layer],
+  headroom: Int,
+  size: Vector,
+  yaw: F64,
+  pitch: F64,
+) -> Camera {
   radius = plinth_radius(layers)
   rim = radius * pitch.sin()
   peak = F64((layers.size + 1) * layer_thickness) * rise_at(pitch)
   (above, below) = (max(rim + 150.0 * rise_at(pitch), 0.45 * rim + peak), rim + 40.0)
-  scale = 0.94 * min(size.x / (2.0 * radius), size.y / (above + below))
-  middle = Vector(size.x / 2.0, (size.y + (above - below) * scale) / 2.0)
+  tallest = headroom_at(pitch, F64(headroom), radius)
+  usual_scale = (1.0 - 2.0 * border) * min(size.x / (2.0 * radius), size.y / (above + below))
+  scale = min(usual_scale, (1.0 - least_sky - border) * size.y / (tallest + below))
+  centered = (size.y + (above - below) * scale) / 2.0
+  middle = Vector(size.x / 2.0, max(centered, least_sky * size.y + tallest * scale))
   Camera { yaw, pitch, middle, scale }
 }
 

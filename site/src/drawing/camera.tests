@@ -18,13 +18,19 @@ const sizes = [
   Vector(296.0, 900.0),
 ]
 
-test "the picture has room for the highest that any stack can reach" {
-  set_time_limit(120s)
+test "the picture has room for the highest that any stack can reach, and no more" {
   puzzle = puzzles[each(0..puzzles.size)]
   reach = highest_reach(puzzle.layers)
+  expect puzzle.headroom == reach.ceil().to_int_clamped()
   for size in sizes {
-    camera = Camera.framing(puzzle.layers, size, 0.0, side_pitch)
-    expect camera.middle.y - reach * camera.scale > 0.0
+    camera = Camera.framing(puzzle.layers, puzzle.headroom, size, 0.0, side_pitch)
+    top = camera.middle.y - reach * camera.scale
+    bottom = camera.project(Vector(0.0, -plinth_radius(puzzle.layers)), -32.0).y
+    expect top > 0.0 and bottom < size.y
+
+    // The model is as large as there's room for, either across or down.
+    width = 2.0 * plinth_radius(puzzle.layers) * camera.scale
+    expect width > 0.939 * size.x or bottom - top > 0.955 * size.y
   }
 }
 
@@ -40,6 +46,7 @@ fn extremes(mountain: Mountain, size: Vector, camera: Camera) -> List<Vector> {
     size,
     camera,
     layers: mountain.layers,
+    headroom: 0,  // This only matters to a scene that's eased.
     pieces: pieces_of(mountain),
     cloud: Spot(mountain.cloud()),
     threads: [],
@@ -69,7 +76,13 @@ test "any stack is inside the picture, from any side, from above and on the way 
     for tilt in [0.0, rng.float(), 1.0] {
       pitch = side_pitch + tilt * (overhead_pitch - side_pitch)
       for step in 0..12 {
-        camera = Camera.framing(puzzle.layers, size, tau * (F64(step) + rng.float()) / 12.0, pitch)
+        camera = Camera.framing(
+          puzzle.layers,
+          puzzle.headroom,
+          size,
+          tau * (F64(step) + rng.float()) / 12.0,
+          pitch,
+        )
         for pixel in extremes(mountain, size, camera) {
           expect 0.0 < pixel.x < size.x and 0.0 < pixel.y < size.y
         }

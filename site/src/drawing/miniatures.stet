@@ -50,10 +50,12 @@ pub fn draw_portrait(canvas: HTMLCanvasElement, puzzle: Puzzle) {
   layers = puzzle.layers.map(layer => Layer { ..layer, buildings: [] })
   pieces = List.filled_by(layers.size, index => Piece(index, puzzle.answer[index]))
   summit = pieces[pieces.size - 1]
+  headroom = 0  // A portrait needs no room for any stack but this one.
   model.draw(canvas, Scene {
     size: portrait_size,
-    camera: Camera.framing(layers, portrait_size, 2.5, side_pitch),
+    camera: Camera.framing(layers, headroom, portrait_size, 2.5, side_pitch),
     layers: Frozen.of(layers),
+    headroom,
     cloud: Spot { ground: summit.at, height: summit.top + F64(Landmark.cloud.height) },
     pieces,
     threads: [],

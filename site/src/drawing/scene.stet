@@ -41,6 +41,7 @@ pub data Scene {
   size: Vector,
   camera: Camera,
   layers: Frozen<List<Layer>>,
+  headroom: Int,
   pieces: List<Piece>,
   cloud: Spot,
   threads: List<Thread>,
@@ -80,7 +81,7 @@ pub fn Scene.eased_from(self, before: Scene, share: F64) -> Scene {
     }
   })
 
-  camera = Camera.framing(@layers, @size, yaw, pitch)
+  camera = Camera.framing(@layers, @headroom, @size, yaw, pitch)
   Scene { ..self, camera, pieces, cloud: before.cloud.toward(@cloud, share) }
 }
 

@@ -3,12 +3,14 @@ import ../rules/stacks { drawn_stack }
 import ./piece { pieces_of }
 
 test "on any stack, each landmark is drawn where its sight lines are judged from" (seed: u32) {
-  mountain = drawn_stack(puzzles[seed % puzzles.size], seed)
+  puzzle = puzzles[seed % puzzles.size]
+  mountain = drawn_stack(puzzle, seed)
   size = Vector(800.0, 600.0)
   scene = Scene {
     size,
-    camera: Camera.framing(mountain.layers, size, 0.0, side_pitch),
+    camera: Camera.framing(puzzle.layers, puzzle.headroom, size, 0.0, side_pitch),
     layers: mountain.layers,
+    headroom: puzzle.headroom,
     pieces: pieces_of(mountain),
     cloud: Spot(mountain.cloud()),
     threads: [],

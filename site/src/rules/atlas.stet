@@ -47,6 +47,7 @@ const molehill = Puzzle {
     Place { support: 0, level: 1, pose: Pose { at: Point(80, 0), turn: 1 } },
     Place { support: 1, level: 2, pose: Pose { at: Point(-80, 40), turn: 1 } },
   ],
+  headroom: 532,
 }
 
 const cowbell_hill = Puzzle {
@@ -89,6 +90,7 @@ const cowbell_hill = Puzzle {
     Place { support: 1, level: 2, pose: Pose { at: Point(160, -160), turn: 1 } },
     Place { support: 2, level: 3, pose: Pose { at: Point(200, -160), turn: 5 } },
   ],
+  headroom: 670,
 }
 
 const sleeping_marmot = Puzzle {
@@ -133,6 +135,7 @@ const sleeping_marmot = Puzzle {
     Place { support: 1, level: 2, pose: Pose { at: Point(-120, 0), turn: 3 } },
     Place { support: 2, level: 3, pose: Pose { at: Point(-40, -40), turn: 5 } },
   ],
+  headroom: 667,
 }
 
 const two_sisters = Puzzle {
@@ -179,6 +182,7 @@ const two_sisters = Puzzle {
     Place { support: 1, level: 2, pose: Pose { at: Point(-160, 400), turn: 5 } },
     Place { support: 2, level: 3, pose: Pose { at: Point(80, 40), turn: 1 } },
   ],
+  headroom: 769,
 }
 
 const corkscrew_peak = Puzzle {
@@ -236,6 +240,7 @@ const corkscrew_peak = Puzzle {
     Place { support: 2, level: 3, pose: Pose { at: Point(-40, -80), turn: 3 } },
     Place { support: 3, level: 4, pose: Pose { at: Point(0, -120), turn: 3 } },
   ],
+  headroom: 769,
 }
 
 const echo_pass = Puzzle {
@@ -292,6 +297,7 @@ const echo_pass = Puzzle {
     Place { support: 2, level: 2, pose: Pose { at: Point(40, -320), turn: 4 } },
     Place { support: 3, level: 3, pose: Pose { at: Point(-120, 240), turn: 3 } },
   ],
+  headroom: 818,
 }
 
 const cloven_horn = Puzzle {
@@ -349,6 +355,7 @@ const cloven_horn = Puzzle {
     Place { support: 2, level: 3, pose: Pose { at: Point(280, -160), turn: 4 } },
     Place { support: 3, level: 4, pose: Pose { at: Point(-40, -40), turn: 2 } },
   ],
+  headroom: 885,
 }
 
 const old_king = Puzzle {
@@ -414,4 +421,5 @@ const old_king = Puzzle {
     Place { support: 3, level: 3, pose: Pose { at: Point(-120, -40), turn: 4 } },
     Place { support: 4, level: 4, pose: Pose { at: Point(120, 280), turn: 5 } },
   ],
+  headroom: 853,
 }

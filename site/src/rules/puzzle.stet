@@ -10,6 +10,9 @@ pub data Puzzle {
   layers: List<Layer>,  // From large to small, starting with the valley floor.
   postcards: List<Postcard>,
   answer: List<Place>,  // One way to win, which is only used for hints.
+  // How far above the plinth's middle any stack can be drawn, from the side, in the model's units.
+  // drawing/camera.tests works it out.
+  headroom: Int,
 }
 
 pub fn Puzzle.sightings(self) -> List<Sighting> {

@@ -17,6 +17,7 @@ live wanted = Scene {
   size: viewpoint.size,
   camera: viewpoint.framing,
   layers: hand.shown.layers,
+  headroom: game.puzzle.headroom,
   pieces: pieces_of(hand.shown) + hand.airborne,
   cloud: Spot(hand.shown.cloud()),
   threads: viewpoint.sightings.filter_map(sighting => thread_for(sighting, hand.shown)),
