@@ -2,6 +2,7 @@
 import json { Json }
 import test_tabs { BrowserTab, TestColor, css, wait }
 import ./drawing/camera { Camera, side_pitch }
+import ./drawing/tint
 import ./rules/atlas { puzzles }
 import ./rules/grid { Point, Pose, Turn }
 import ./rules/vector { Vector }
@@ -45,6 +46,16 @@ pub fn color_at(tab: BrowserTab, pixel: Vector) -> TestColor {
 
 pub const grass = TestColor { r: 126, g: 168, b: 116, a: 255 }
 pub const snow = TestColor { r: 250, g: 249, b: 246, a: 255 }
+
+// Whether a skyline's pixel has the color of this layer's cliff, or its hatching, or a blend.
+pub fn is_cliff_of(color: TestColor, layer: Int, layer_count: Int) -> Bool {
+  base = tint.of_layer(layer, layer_count)
+  (dark, light) = (base.shaded(0.5), base.shaded(0.3))
+  color.a == 255
+    and dark.red - 2.0 < F64(color.r) < light.red + 2.0
+    and dark.green - 2.0 < F64(color.g) < light.green + 2.0
+    and dark.blue - 2.0 < F64(color.b) < light.blue + 2.0
+}
 
 // Whether all of an element is inside a window of this size.
 pub fn is_on_screen(tab: BrowserTab, target: Str, width: Int, height: Int) -> Bool {

@@ -1,5 +1,5 @@
-import test_tabs { TestColor, css, open_tab, role }
-import ./player { camera_of, grass, pixel_at, point }
+import test_tabs { TestColor, css, open_tab, role, wait }
+import ./player { camera_of, grass, is_cliff_of, pixel_at, point, visit_mountain }
 import ./rules/atlas { puzzles }
 
 with test_tabs
@@ -39,4 +39,18 @@ test "the arrow keys go between the views without sliding the selected layer" {
   expect tab.is_focused(role(:tab, name: "blue hut"))
   tab.click("Undo")
   expect tab.is_disabled("Undo")
+}
+
+test "from the tower of The Old King, the Throne's cliff has no streaks of ground" {
+  set_time_limit(120s)
+  tab = open_tab("/")
+  tab.set_reduced_motion(true)
+  visit_mountain(tab, "The Old King")
+  for layer in puzzles[7].layers[1..] { tab.click(layer.name) }
+  tab.click("See the view from the tower")
+  expect tab.is_visible("In sight: red hut, lone pine, summit cloud, yellow hut. Hidden: blue hut.")
+  wait(100ms)
+  for x in 325..375 {
+    expect is_cliff_of(tab.color_at(css("#skyline"), F64(x), 150.0), 2, puzzles[7].layers.size)
+  }
 }
