@@ -1,25 +1,21 @@
 // The picture has room for whatever is built in it.
-import test_tabs { BrowserTab, open_blank_tab, open_tab, wait }
+import test_tabs { BrowserTab, open_tab, wait }
 import ./drawing/camera { Camera }
-import ./player { camera_of, model, pixel_at, point, pull }
-import ./rules/atlas { puzzles }
+import ./player { camera_of, model, open_saved, pixel_at, point, pull }
+import ./rules/grid { Point, Pose }
+import ./rules/mountain { Place, valley_place }
 import ./rules/vector { Vector }
 
 with test_tabs
 
 // Opens a saved game in which each layer is on the one before. A pose is an x, a y and a turn.
 fn open_pile(number: Int, poses: [(Int, Int, Int)]) -> BrowserTab {
-  var places = `{"support":0,"level":0,"x":0,"y":0,"turn":0}`
+  var places: List<Place?> = [valley_place]
   for support, (x, y, turn) in poses {
-    places += ",\{\"support\":{support},\"level\":{support + 1},\"x\":{x},\"y\":{y},\"turn\":{turn}}"
+    places.push(Place { support, level: support + 1, pose: Pose { at: Point(x, y), turn } })
   }
 
-  title = puzzles[number].title
-  tab = open_blank_tab()
-  tab.set_reduced_motion(true)
-  tab.store(:local, "progress", "\{\"latest\":\"{title}\",\"stacks\":\{\"{title}\":[{places}]}}")
-  tab.visit("/")
-  tab
+  open_saved(number, places)
 }
 
 // The cloud is painted where it's expected, and the canvas is bare above it.

@@ -1,10 +1,11 @@
 // Steps and questions that the page tests share.
 import json { Json }
-import test_tabs { BrowserTab, TestColor, css, wait }
+import test_tabs { BrowserTab, TestColor, css, open_blank_tab, wait }
 import ./drawing/camera { Camera, side_pitch }
 import ./drawing/tint
 import ./rules/atlas { puzzles }
 import ./rules/grid { Point, Pose, Turn }
+import ./rules/mountain { Place }
 import ./rules/vector { Vector }
 
 pub fn model() -> Text { css("#model") }
@@ -79,4 +80,22 @@ pub fn saved_pose(tab: BrowserTab, title: Str, index: Int) -> Pose {
   stack = saved.stacks.get(title) else panic("the mountain isn't saved")
   pose = stack[index] else panic("the layer didn't land")
   Pose { at: Point(pose.x, pose.y), turn: pose.turn }
+}
+
+// Opens a saved game that has this stack, with nothing animated.
+pub fn open_saved(number: Int, places: [Place?], pixel_ratio: F64 = 1.0) -> BrowserTab {
+  entries: List<Text> = places.map(entry => {
+    place = entry else return "null"
+    (at, turn) = (place.pose.at, place.pose.turn)
+    pose = "\"x\":{at.x},\"y\":{at.y},\"turn\":{turn}"
+    "\{\"support\":{place.support},\"level\":{place.level},{pose}}"
+  })
+
+  (title, stack) = (puzzles[number].title, entries.join(","))
+  tab = open_blank_tab()
+  tab.set_reduced_motion(true)
+  tab.resize(1280, 800, pixel_ratio: pixel_ratio)
+  tab.store(:local, "progress", "\{\"latest\":\"{title}\",\"stacks\":\{\"{title}\":[{stack}]}}")
+  tab.visit("/")
+  tab
 }
