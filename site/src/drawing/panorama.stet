@@ -10,6 +10,9 @@ import ./scene { Spot }
 // A straight edge looks curved from close by, so it's cut into parts no wider than this angle.
 const widest_cliff = 0.06
 
+// Two cliffs that only meet at their ends can overlap by less than this angle, through rounding.
+const least_overlap = 0.000000001
+
 // `bearing` is to the right of straight ahead. `top` and `foot` are angles above the horizon.
 pub data Upright { bearing: F64, top: F64, foot: F64, distance: F64 }
 
@@ -18,9 +21,43 @@ pub data Cliff { layer: Int, from: Upright, to: Upright }
 
 pub fn Cliff.faces_viewer(self) -> Bool { @from.bearing < @to.bearing }
 
+// How far away the cliff's straight edge is, at a bearing between its ends.
+fn Cliff.distance_at(self, bearing: F64) -> F64 {
+  (before, after) = ((bearing - @from.bearing).sin(), (@to.bearing - bearing).sin())
+  (@to.bearing - @from.bearing).sin() / (after / @from.distance + before / @to.distance)
+}
+
+// Edges never cross, so one bearing that two cliffs share settles which is in front.
+fn Cliff.is_behind(self, other: Cliff) -> Bool {
+  left = max(min(@from.bearing, @to.bearing), min(other.from.bearing, other.to.bearing))
+  right = min(max(@from.bearing, @to.bearing), max(other.from.bearing, other.to.bearing))
+  middle = (left + right) / 2.0
+  right - left > least_overlap and @distance_at(middle) > other.distance_at(middle)
+}
+
+// Sorting by distance is nearly enough, but a cliff that's seen almost end on can be in front of
+// one whose middle is nearer.
+fn back_to_front(take cliffs: List<Cliff>) -> List<Cliff> {
+  cliffs.sort_with((a, b) => a.from.distance + a.to.distance < b.from.distance + b.to.distance)
+  var ordered = List<Cliff>()
+  while cliffs.pop() is some(farthest) {
+    push_after_those_behind(farthest, edit cliffs, edit ordered)
+  }
+
+  ordered
+}
+
+fn push_after_those_behind(cliff: Cliff, edit waiting: List<Cliff>, edit ordered: List<Cliff>) {
+  while waiting.find_last_where(it => it.is_behind(cliff)) is some(index) {
+    push_after_those_behind(waiting.remove(index), edit waiting, edit ordered)
+  }
+
+  ordered.push(cliff)
+}
+
 pub data Sight { landmark: Landmark, upright: Upright, is_seen: Bool }
 
-// The viewer faces the summit. The cliffs and the sights go from far to near.
+// The viewer faces the summit. Along any bearing, the cliffs and the sights go from far to near.
 pub data Panorama { facing: F64, cliffs: List<Cliff>, sights: List<Sight> }
 
 data Eye { at: Spot, facing: F64 }
@@ -71,8 +108,7 @@ fn Eye.cliffs(self, slab: Slab) -> List<Cliff> {
 pub fn seen_from(mountain: Mountain, viewer: Landmark) -> Panorama? {
   at = Spot(try mountain.tip(viewer))
   eye = Eye { at, facing: (Vector.from_grid(mountain.cloud().at) - at.ground).angle() }
-  var cliffs = mountain.slabs().flat_map(slab => eye.cliffs(slab))
-  cliffs.sort_with((a, b) => a.from.distance + a.to.distance > b.from.distance + b.to.distance)
+  cliffs = back_to_front(mountain.slabs().flat_map(slab => eye.cliffs(slab)))
 
   var sights = List<Sight>()
   for landmark in Landmark.all {

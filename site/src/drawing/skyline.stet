@@ -11,11 +11,11 @@ import ./piece { wrapped }
 import ./tint
 
 // The angles at the edges of the paper.
-data Frame { size: Vector, half_span: F64, highest: F64, lowest: F64 }
+data Frame { size: Vector, pixel_ratio: F64, half_span: F64, highest: F64, lowest: F64 }
 
 // Takes in every landmark, even one that's behind the viewer.
-fn frame_for(panorama: Panorama, size: Vector) -> Frame {
-  var frame = Frame { size, half_span: 0.36 * pi, highest: 0.4, lowest: -0.36 }
+fn frame_for(panorama: Panorama, size: Vector, pixel_ratio: F64) -> Frame {
+  var frame = Frame { size, pixel_ratio, half_span: 0.36 * pi, highest: 0.4, lowest: -0.36 }
   for cliff in panorama.cliffs { frame.highest = max(frame.highest, cliff.from.top + 0.2) }
   for sight in panorama.sights {
     frame.half_span = min(pi, max(frame.half_span, sight.upright.bearing.abs() + 0.35))
@@ -26,16 +26,16 @@ fn frame_for(panorama: Panorama, size: Vector) -> Frame {
   frame
 }
 
-// Whole pixels across leave no seam between two cliffs.
+// Whole pixels across, by the screen's own count, leave no seam between two cliffs.
 fn Frame.pixel(self, bearing: F64, elevation: F64) -> Vector {
-  across = (0.5 + bearing / (2.0 * @half_span)) * @size.x
-  Vector(across.round(), (@highest - elevation) / (@highest - @lowest) * @size.y)
+  across = (0.5 + bearing / (2.0 * @half_span)) * @size.x * @pixel_ratio
+  Vector(across.round() / @pixel_ratio, (@highest - elevation) / (@highest - @lowest) * @size.y)
 }
 
 pub fn draw(canvas: HTMLCanvasElement, mountain: Mountain, panorama: Panorama) {
   size = Vector(F64(canvas.client_width), F64(canvas.client_height))
   pen = brush.fresh_pen(canvas, size) else return
-  frame = frame_for(panorama, size)
+  frame = frame_for(panorama, size, window.device_pixel_ratio)
   backdrop.draw_ranges(pen, size)
   for cliff in panorama.cliffs { draw_cliff(pen, frame, mountain, cliff) }
   for sight in panorama.sights { draw_sight(pen, frame, panorama, sight) }

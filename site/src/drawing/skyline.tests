@@ -72,7 +72,7 @@ test "on any screen, nothing that's behind a cliff shows through it" with test_t
 
   box = tab.bounding_box(css("#skyline"))
   size = Vector(box.width.round(), box.height.round())
-  frame = frame_for(around, size)
+  frame = frame_for(around, size, pixel_ratio)
   columns = List.filled_by(size.x.to_int_clamped(), x => {
     bearing = ((F64(x) + 0.5) / size.x - 0.5) * 2.0 * frame.half_span
     sides_along(mountain, eye_of(mountain, viewer), around.facing - bearing)
