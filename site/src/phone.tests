@@ -1,6 +1,7 @@
 // On a phone the page is one column, and the model stays in sight while the rest scrolls.
 import test_tabs { BrowserTab, css, open_blank_tab, wait }
-import ./player { is_on_screen, model, visit_mountain }
+import ./player { camera_of, is_on_screen, model, pixel_at, saved_pose, visit_mountain }
+import ./rules/atlas { puzzles }
 
 with test_tabs
 
@@ -49,4 +50,77 @@ test "a win shows its banner with the tools and the whole model" {
   tab = on_phone("The Molehill", 2)
   expect shows_with_model(tab, css(".victory"))
   expect is_on_screen(tab, "Next mountain", width, height)
+}
+
+test "each postcard, and the skyline that its stamp opens, shows with the model, won or not" {
+  set_time_limit(180s)
+  puzzle = puzzles[each(0..puzzles.size)]
+  tab = on_phone(puzzle.title, 1)
+  for is_won in [false, true] {
+    while is_won and tab.is_enabled("Hint") { tab.click("Hint") }
+    for card in puzzle.postcards {
+      postcard = css(".postcard", showing: card.sender)
+      scroll_to(tab, postcard)
+      expect shows_with_model(tab, postcard)
+      tab.tap("See the view from the {card.viewer.label}")
+      wait(500ms)
+      expect shows_with_model(tab, css(".lookout"))
+    }
+  }
+
+  expect not tab.overflows_horizontally(css("html"))
+}
+
+test "the keyboard's focus is never left under the model" {
+  tab = on_phone("The Old King", each(5, 6))
+  tab.tap("See the view from the blue hut")
+  scroll_to(tab, css(".legend.lines"))
+  tab.focus("See the view from the blue hut")
+  for name in ["See the view from the tower", "See the view from the lone pine"] {
+    tab.press("shift+tab")
+    expect tab.is_focused(name) and shows_with_model(tab, name)
+  }
+
+  tab.focus("Close the view")
+  expect shows_with_model(tab, "Close the view")
+}
+
+test "however far the page is scrolled, the model holds still as the banner goes and comes" {
+  set_time_limit(120s)
+  (title, hints) = each(("The Molehill", 2), ("The Old King", 6))
+  tab = on_phone(title, hints)
+  for distance in [100.0, 110.0, 2000.0] {
+    tab.scroll_by(model(), 0.0, distance)
+    wait(500ms)
+    picture = tab.bounding_box(model())
+    for (key, banners) in [("ctrl+z", 0), ("ctrl+shift+z", 1)] {
+      tab.press(key)
+      wait(100ms)
+      expect tab.count(css(".victory")) == banners and tab.bounding_box(model()) == picture
+    }
+  }
+}
+
+test "a finger on the model drags a layer, and never scrolls the page" {
+  tab = on_phone("The Old King", 0)
+  tab.tap("Crown")
+  scroll_to(tab, css(".postcard", showing: "Mo and Jo"))
+  (camera, card) = (camera_of(tab, number: 7), tab.bounding_box(css(".goal")))
+  (from, to) = (pixel_at(camera, 0, 0, 120), pixel_at(camera, -160, 320, 120))
+  tab.finger_down(model(), from.x - 5.0, from.y)
+  tab.finger_move(model(), to.x - 5.0, to.y)
+  tab.finger_up()
+  at = saved_pose(tab, "The Old King", 6).at
+  expect (at.x, at.y) == (-160, 320)
+
+  tab.finger_down(model(), 20.0, 40.0)
+  tab.finger_move(model(), 20.0, 200.0)
+  tab.finger_up()
+  wait(500ms)
+  expect tab.bounding_box(css(".goal")) == card
+}
+
+test "the buttons that turn the table never cover a summit" {
+  tab = on_phone("Cowbell Hill", 0)
+  expect not tab.bounding_box(css(".camera")).overlaps(tab.bounding_box(model()))
 }
