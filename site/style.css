@@ -4,6 +4,7 @@
 
 :root {
   --font-heading: "Iowan Old Style", "Palatino Linotype", Palatino, Georgia, "Liberation Serif", serif;
+  --desk: #f1e9d8;
   --paper: #fffaf0;
   --ink: #33302e;
   --faint-ink: #6b6259;
@@ -12,7 +13,7 @@
   --disagrees: #c2332a;
 }
 
-body, .desk { background: #f1e9d8; color: var(--ink) }
+body, .desk { background: var(--desk); color: var(--ink) }
 
 dialog { background: var(--paper) }
 dialog h2 { font: 700 1.5rem var(--font-heading) }
@@ -57,4 +58,33 @@ dialog h2 { font: 700 1.5rem var(--font-heading) }
   .desk > main { display: flex; flex-direction: column; gap: 0.75rem }
   .scenery { display: contents }
   .lookout, .post { order: 1 }
+
+  /* The picture has a row of buttons above it, and the tools below. */
+  .desk > main {
+    --button-height: 2rem;
+    --picture-height: clamp(14.75rem, min(105vw, 80svh) - 4.25rem, 31.75rem);
+    --stage-height: calc(var(--picture-height) + 2 * var(--button-height) + 2.95rem);
+  }
+}
+
+@media (max-width: 900px) and (pointer: coarse) {
+  .desk > main { --button-height: 2.75rem }
+}
+
+/* The stage and the banner stay at the top, and the skyline and the postcards scroll under them. */
+@media (max-width: 900px) and (orientation: portrait) {
+  .desk > main {
+    --stage-bottom: min(var(--stage-height), 100svh - 15rem);  /* This leaves room for a postcard. */
+    --covered: calc(var(--stage-bottom) + 0.75rem);
+    overflow-anchor: none;
+  }
+
+  .desk > main:has(.victory) { --covered: calc(var(--stage-bottom) + 6rem) }
+  .desk .stage, .victory { position: sticky; z-index: 1 }
+  .desk .stage { top: calc(var(--stage-bottom) - var(--stage-height)); box-shadow: 0 0 0 1px var(--rule), 0 0 0 0.75rem var(--desk) }
+  .victory { top: calc(var(--stage-bottom) + 0.75rem) }
+  .lookout, .lookout *, .stamp { scroll-margin-block: var(--covered) 0.25rem }
+
+  /* Otherwise a short page would scroll back when the banner goes, and move the model. */
+  .post { min-height: calc(100lvh - var(--stage-bottom)) }
 }

@@ -15,4 +15,5 @@ figcaption { margin: 0; padding: 0.2rem 0.9rem; color: var(--faint-ink); font-si
 
 @media (max-width: 600px) {
   h2 { display: none }
+  .sketch { height: clamp(9rem, 21vh, 16rem) }
 }

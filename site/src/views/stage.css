@@ -31,5 +31,8 @@ canvas:active { cursor: grabbing }
 .camera button[aria-pressed="true"] { background: var(--ink); color: var(--paper) }
 
 @media (max-width: 900px) {
-  .stage { flex: none; height: clamp(19rem, min(105vw, 80svh), 36rem) }
+  .stage { flex: none; height: var(--stage-height) }
+
+  /* Here the buttons would reach the middle of the sky, and hide a tall stack's cloud. */
+  canvas { top: calc(var(--button-height) + 0.7rem); height: var(--picture-height) }
 }
