@@ -1,0 +1,83 @@
+// The knob and the × marks shrink with the model, so that they don't hide it.
+import test_tabs { BrowserTab, TestColor, open_tab }
+import ./drawing/aim
+import ./drawing/camera { Camera }
+import ./drawing/piece { Piece }
+import ./drawing/scene { Spot, thread_for }
+import ./player { camera_of, model, point, saved_pose, visit_mountain }
+import ./rules/atlas { puzzles }
+import ./rules/mountain { Mountain }
+import ./rules/vector { Vector }
+
+with test_tabs
+
+const knob_blue = TestColor { r: 53, g: 88, b: 184, a: 255 }
+const old_king = 7
+const jester = 5
+
+fn with_jester_selected(width: Int) -> BrowserTab {
+  tab = open_tab("/")
+  tab.set_reduced_motion(true)
+  tab.resize(width, 800)
+  visit_mountain(tab, puzzles[old_king].title)
+  for _ in 0..jester { tab.click("Hint") }
+  tab
+}
+
+fn jesters_knob(camera: Camera) -> Vector {
+  puzzle = puzzles[old_king]
+  aim.knob_pixel(camera, puzzle.layers[jester], Piece(jester, puzzle.answer[jester]))
+}
+
+// How far a color reaches above or below a pixel, whichever is less.
+fn radius_of(tab: BrowserTab, center: Vector, color: TestColor) -> Int {
+  radii = [-1.0, 1.0].map(way => {
+    for step in reverse 1..=14 {
+      if tab.color_at(model(), center.x, center.y + way * F64(step)) == color { return step }
+    }
+
+    0
+  })
+
+  min(radii[0], radii[1])
+}
+
+test "the knob is about half the size on a phone" {
+  (width, least, most) = each((1280, 11, 12), (390, 4, 7))
+  tab = with_jester_selected(width)
+  knob = jesters_knob(camera_of(tab, number: old_king))
+  expect least <= radius_of(tab, knob, knob_blue) <= most
+}
+
+test "a × is about half the size on a phone" {
+  (width, least, most) = each((1280, 5, 7), (390, 2, 4))
+  tab = with_jester_selected(width)
+  camera = camera_of(tab, number: old_king)
+  puzzle = puzzles[old_king]
+  places =
+    List.filled_by(puzzle.answer.size, i => if i <= jester { some(puzzle.answer[i]) } else { none })
+  mountain = Mountain(puzzle.layers).arranged(places) else panic("the hints don't stand")
+
+  // This one, between the tower and the blue hut, has no other near it.
+  thread = thread_for(puzzle.postcards[1].sightings()[2], mountain) else panic("a hut is loose")
+  stop = Spot(thread.line.from).toward(Spot(thread.line.to), thread.clear_share)
+  green = TestColor { r: 21, g: 115, b: 79, a: 255 }
+  expect least <= radius_of(tab, camera.project(stop.ground, stop.height), green) <= most
+}
+
+test "at any size, the knob takes a press up to 18 pixels from its middle" {
+  set_time_limit(120s)
+  tab = with_jester_selected(each(1280, 390))
+  knob = jesters_knob(camera_of(tab, number: old_king))
+  turn = puzzles[old_king].answer[jester].pose.turn
+  for (offset, is_taken) in [
+    (Vector(17.0, 0.0), true), (Vector(0.0, 17.0), true), (Vector(0.0, -17.0), true),
+    (Vector(-17.0, 0.0), true), (Vector(-19.0, 0.0), false),
+  ] {
+    point(tab, knob + offset)
+    tab.pointer_down()
+    tab.pointer_up()
+    expect (saved_pose(tab, puzzles[old_king].title, jester).turn != turn) == is_taken
+    tab.press("ctrl+z")
+  }
+}
