@@ -73,6 +73,9 @@ pub fn Camera.ground_at(self, pixel: Vector, height: F64) -> Vector {
 // From overhead, every building is drawn on top of the rock.
 pub fn Camera.can_hide_buildings(self) -> Bool { @pitch <= side_pitch + 0.1 }
 
+// The marks that are drawn over the model shrink with a small one, but stay big enough to read.
+pub fn Camera.mark_scale(self) -> F64 { (@scale / 0.4).clamp(0.5, 1.0) }
+
 // It's larger for what's farther back.
 pub fn Camera.depth(self, ground: Vector) -> F64 { ground.rotated(@yaw).y }
 

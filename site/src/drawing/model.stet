@@ -117,15 +117,19 @@ fn draw_landmark(pen: Pen, scene: Scene, landmark: Landmark) {
   figures.draw(pen, landmark, scene.figure_origin(landmark, tip), scene.figure_scale())
 }
 
-// A round handle with a curled arrow on it.
+// A round handle with a curled arrow on it. It takes a press over the same area at any size.
 fn draw_knob(pen: Pen, scene: Scene) {
   piece = scene.piece(scene.selected else return) else return
   knob = aim.knob_pixel(scene.camera, scene.layers[piece.layer], piece)
-  brush.oval(pen, knob, aim.knob_radius, aim.knob_radius, brush.accent)
+  pen.save()
+  pen.translate(knob.x, knob.y)
+  pen.scale(scene.camera.mark_scale(), scene.camera.mark_scale())
+  brush.oval(pen, Vector(0.0, 0.0), aim.knob_radius, aim.knob_radius, brush.accent)
   brush.edge(pen, brush.paper, 2.0)
   pen.begin_path()
-  pen.arc(knob.x, knob.y, 6, 0.5, 5.7)
+  pen.arc(0, 0, 6, 0.5, 5.7)
   brush.edge(pen, brush.paper, 1.8)
   barb = [Vector(6.0, -6.5), Vector(6.0, -2.0), Vector(1.5, -2.0)]
-  brush.line(pen, barb.map(corner => knob + corner), brush.paper, 1.8)
+  brush.line(pen, barb, brush.paper, 1.8)
+  pen.restore()
 }

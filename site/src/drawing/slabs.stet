@@ -89,6 +89,6 @@ pub fn patch(pen: Pen, camera: Camera, center: Vector, radius: F64, color: Str) 
 pub fn draw_highlight(pen: Pen, camera: Camera, layer: Layer, piece: Piece) {
   brush.path(pen, rim(camera, layer, piece, piece.top))
   pen.close_path()
-  brush.edge(pen, brush.paper, 6.0)
-  brush.edge(pen, brush.accent, 2.5)
+  brush.edge(pen, brush.paper, 6.0 * camera.mark_scale())
+  brush.edge(pen, brush.accent, 2.5 * camera.mark_scale())
 }

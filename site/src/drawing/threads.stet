@@ -50,9 +50,11 @@ pub fn draw_trace(pen: Pen, scene: Scene, thread: Thread) {
   pen.set_line_dash([0.5, 6.0])
   brush.line(pen, [stop, scene.pixel(to)], color, 2.4)
   pen.restore()
-  brush.oval(pen, stop, 7.5, 7.5, color)
-  brush.edge(pen, paper, 1.5)
+
+  scale = scene.camera.mark_scale()
+  brush.oval(pen, stop, 7.5 * scale, 7.5 * scale, color)
+  brush.edge(pen, paper, 1.5 * scale)
   for arm in [Vector(2.6, 2.6), Vector(2.6, -2.6)] {
-    brush.line(pen, [stop - arm, stop + arm], paper, 1.8)
+    brush.line(pen, [stop - arm * scale, stop + arm * scale], paper, 1.8 * scale)
   }
 }
