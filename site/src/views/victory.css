@@ -15,4 +15,8 @@ p { margin: 0; color: var(--faint-ink) }
 button { flex: none }
 strong { color: var(--agrees) }
 
+@media (min-width: 901px) {
+  .victory { flex-wrap: wrap }
+}
+
 @keyframes rise { from { opacity: 0 } }
