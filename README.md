@@ -34,11 +34,11 @@ These were decided here.
 - Only a postcard's marked sentences are judged. Its handwriting is for color, and is sometimes a nudge.
 - Undo lasts until you change mountains or reload. Two tabs on the same mountain show each other's moves, and either can undo them. A tab that has missed a save shows it at the next command, and drops that command.
 - A press on the shelf becomes a drag only when it reaches the model. A drag is void for good once the mountain changes under it, and another finger may then start one.
-- A move that's refused says why, whether or not the mountain is won. A won mountain keeps its tools and every message, except the advice to slide and turn. Its banner covers neither the tools nor the model, and doesn't move or resize the model. The move that wins lets go of its layer, but one from a win to another win doesn't.
+- A move that's refused says why, whether or not the mountain is won, and so does a key that needs a selected layer. With none selected, the arrow keys scroll the page. A won mountain keeps its tools and every message, except the advice to slide and turn. Its banner covers neither the tools nor the model, and doesn't move or resize the model. The move that wins lets go of its layer, but one from a win to another win doesn't.
 - Every layer, every building and the whole cloud are inside the picture, for any stack that stands, from every side and from above. The picture holds still while a stack is built, and a model is drawn smaller only where its tallest stack wouldn't fit.
 - In a skyline, a nearer cliff hides the ground behind it.
-- On a phone, any one postcard, or the open skyline, can be on the screen with the whole model and the tools. A finger on the model never scrolls the page.
-- The knob and the × marks are smaller on a small model, but the knob takes a press over the same area.
+- On a phone that's held upright, the model, the tools and any banner stay at the top while the rest scrolls under them. At 390 by 800, any one postcard, or the open skyline, fits below. A shorter screen loses some sky instead. A finger that drags on the model never scrolls the page.
+- The knob, the × marks and the selected layer's outline shrink with a small model, down to half their size, but the knob takes a press over the same area.
 
 ## What's proved, and what's only tested
 
@@ -64,10 +64,15 @@ Only tested:
 - What the proofs need of the eight mountains: their layers are listed from large to small, each landmark is on just one, each yard lies wholly on its own layer, and each answer stands, wins and lists supports first. Hints are also played to a win from random stacks.
 - Every mountain can be won by dragging, or by the keys, and none by just piling its layers in the middle.
 - Each answer's skylines show a landmark above the ridge just when the rules say that it's seen. So do those of random stacks, unless it's within about a tenth of a pixel of the ridge.
+- That every stack fits the picture. Each mountain's headroom is compared with a search of every place on the grid for every layer, and random stacks are measured against all four edges, at any tilt. The sizes of the buildings and the cloud are copied into those tests by hand.
+- That a skyline's cliffs are painted from far to near, on random stacks, and that nothing shows through them on screens of four densities.
+- That each key and each swivel makes its move or says why not, won or not. The banner's place is measured in four windows, and every postcard and its skyline at 390 by 800.
 - That a press takes the face or the building that's in plain sight, on random stacks from any side.
-- What the page draws, says and saves, and its dragging, keys and undo, including that each control makes the right move. Two tabs on one mountain, two fingers and void drags are tested too. The canvases are only checked at a few pixels.
+- What the page draws, says and saves, and its dragging, keys and undo, including that each control makes the right move. Two tabs on one mountain, two fingers and void drags are tested too. The canvases are only checked at some of their pixels.
 
 The browser has no lock on its storage, so if two tabs save within a few milliseconds of each other, either save may be the one that's kept. The tab whose move was lost can get it back with Undo.
+
+In a window that's only just wide enough for three columns, Walk round and From above can lie over the cloud of a tall stack at the back.
 
 ## The code
 
