@@ -48,7 +48,13 @@ test "a layer can be dragged from above" {
   tab.click("Summit")
   tab.click("From above")
   box = tab.bounding_box(model())
-  camera = Camera.framing(puzzles[0].layers, puzzles[0].headroom, Vector(box.width, box.height), 0.0, overhead_pitch)
+  camera = Camera.framing(
+    puzzles[0].layers,
+    puzzles[0].headroom,
+    Vector(box.width, box.height),
+    0.0,
+    overhead_pitch,
+  )
   pull(tab, pixel_at(camera, 0, 0, 0), pixel_at(camera, 0, 160, 0))
   tab.pointer_up()
   at = saved_pose(tab, "The Molehill", 2).at

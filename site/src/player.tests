@@ -17,7 +17,13 @@ pub fn supports(tab: BrowserTab) -> List<Text> { tab.texts(css(".slice small")) 
 pub fn camera_of(tab: BrowserTab, number: Int = 0) -> Camera {
   wait(500ms)
   box = tab.bounding_box(model())
-  Camera.framing(puzzles[number].layers, puzzles[number].headroom, Vector(box.width, box.height), 0.0, side_pitch)
+  Camera.framing(
+    puzzles[number].layers,
+    puzzles[number].headroom,
+    Vector(box.width, box.height),
+    0.0,
+    side_pitch,
+  )
 }
 
 pub fn pixel_at(camera: Camera, x: Int, y: Int, height: Int) -> Vector {
