@@ -1,12 +1,13 @@
 # A Mountain in Slices
 
-A model mountain has come apart into flat layers, and all that's left to go by is a few hikers' postcards about what can be seen from where. Stack, slide and swivel the layers until every postcard is true. There are eight mountains, from two loose layers to six.
+A model mountain has come apart into flat layers, and all that's left to go by is a few hikers' postcards about what can be seen from where. Stack, slide and swivel the layers until every postcard is true. There are eight mountains, from two loose layers to six, and beyond them the far ranges, with 999 each of hills, fells and peaks.
 
 - Drag a layer from the shelf onto the model, or just press it. Drag it to slide it, and drag its blue knob to swivel it. Whatever is on top rides along. Drag it out of the picture to take it off.
 - Sight lines follow as you drag. Green ones agree with a postcard, red ones don't, and a × marks where one first meets rock.
 - Press a building, or a postcard's stamp, to open its view as a skyline. Point at a postcard, or tab to its stamp, to see just its lines.
 - Drag the valley to spin the table, or look from above. Hint places one layer for you, and takes off any that are in its way.
 - Every move has a key too, which "How to play" lists. Your stacks are kept in the browser.
+- Copy link gives the address of a far mountain, to send to a friend.
 
 It's written in Stet, whose pages are experimental, and has only been tried in Chromium. It needs Node 22.15 or later to build, and Chromium to test.
 
@@ -31,14 +32,35 @@ These were decided here.
 - A sight line runs between two landmarks' tips, or to the cloud's middle. Only layers block it. One that just grazes a layer's top gets by, and one that touches its side doesn't, even at a corner.
 - The summit cloud hangs over the highest layer, or the smallest if there's a tie.
 - A sentence about a building on a loose layer is neither true nor false yet, even one that says "cannot see".
-- Only a postcard's marked sentences are judged. Its handwriting is for color, and is sometimes a nudge.
+- Only a postcard's marked sentences are judged. Its handwriting is for color, and on the eight is sometimes a nudge.
 - Undo lasts until you change mountains or reload. Two tabs on the same mountain show each other's moves, and either can undo them. A tab that has missed a save shows it at the next command, and drops that command.
 - A press on the shelf becomes a drag only when it reaches the model. A drag is void for good once the mountain changes under it, and another finger may then start one.
 - A move that's refused says why, whether or not the mountain is won, and so does a key that needs a selected layer. With none selected, the arrow keys scroll the page. A won mountain keeps its tools and every message, except the advice to slide and turn. Its banner covers neither the tools nor the model, and doesn't move or resize the model. The move that wins lets go of its layer, but one from a win to another win doesn't.
-- Every layer, every building and the whole cloud are inside the picture, for any stack that stands, from every side and from above. The picture holds still while a stack is built, and a model is drawn smaller only where its tallest stack wouldn't fit.
+- Every layer, every building and the whole cloud are inside the picture, for any stack that stands, from every side and from above. The picture holds still while a stack is built, and one of the eight is drawn smaller only where its tallest stack wouldn't fit. A far mountain may leave more sky than it needs.
 - In a skyline, a nearer cliff hides the ground behind it.
 - On a phone that's held upright, the model, the tools and any banner stay at the top while the rest scrolls under them. At 390 by 800, any one postcard, or the open skyline, fits below. A shorter screen loses some sky instead. A finger that drags on the model never scrolls the page.
 - The knob, the × marks and the selected layer's outline shrink with a small model, down to half their size, but the knob takes a press over the same area.
+
+### The far ranges
+
+Every rule above holds here too. These three must always hold:
+
+- Every far mountain can be won. It has a stack that stands and makes every postcard true, and hints reach a win from any stack.
+- A size and a number always give the same mountain, on any device and any day, whatever was played before.
+- Playing one mountain, or opening a link, never changes another mountain's stack or rebuilt mark.
+
+And these are the rest.
+
+- A hill has 3 loose layers, a fell 4 or 5, and a peak 6. Each size is numbered from 1 to 999. Each mountain has shapes of its own and layers with different names, and opens within two seconds.
+- A hill has two postcards, and a fell or a peak three, each from a different building and sender. Each has two to four sentences, and handwriting that gives no clue. No two sentences are about the same pair of landmarks, and every building is in one. At least two say "can", and two "cannot".
+- The answer can be reached by dragging, and by the keys. Pressing the layers in the shelf's order never wins. In at least a third of the fells' answers, and of the peaks', two layers sit side by side.
+- Over the first 30 of each size, at most 1 random full stack in 20 wins a hill, and 1 in 50 a fell or a peak.
+- The chooser says how many of each size are rebuilt, and offers the lowest number that isn't. It also takes a typed number, which is read as digits, with any spaces round them ignored. "You've rebuilt N of 8" counts only the eight.
+- The header shows a far mountain's size and number, and its name where there's room.
+- Next mountain opens the next number of that size that isn't rebuilt, going round after 999. With none left, the banner says so. Whenever it has no next mountain to offer, it has a button for the far ranges.
+- While a far mountain is open, the address ends like `?mountain=fell-12`. A link carries no stack, and shows the visitor's own. On one of the eight the address names no mountain. Changing mountains adds no step to Back.
+- A plain address opens the latest mountain, far or not. So does one that names no real mountain, which also says "There's no such mountain." A link has just one spelling, so `Fell-12` and `fell-012` name none.
+- Each far mountain keeps its own stack and rebuilt mark, even if two share a name.
 
 ## What's proved, and what's only tested
 
