@@ -119,3 +119,8 @@ pub fn Outline.clears(self, center: Point, radius: Int) -> Bool {
 
   not @surrounds(center) and not @edges.any(edge => edge.is_near(center, radius))
 }
+
+// Whether the whole of a circle is inside the outline.
+pub fn Outline.encloses(self, center: Point, radius: Int) -> Bool {
+  @surrounds(center) and not @edges.any(edge => edge.is_near(center, radius))
+}
