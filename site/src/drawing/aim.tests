@@ -3,6 +3,7 @@ import random
 import ../rules/atlas { puzzles }
 import ../rules/layer { layer_thickness }
 import ../rules/puzzle { Puzzle }
+import ../rules/routes { can_be_dragged }
 import ../rules/samples { built, knoll, on_valley }
 import ../rules/stacks { drawn_stack }
 import ../rules/survey { Rim }
@@ -12,18 +13,7 @@ import ./scene { Spot }
 const canvas_size = Vector(776.0, 670.0)
 
 test "each place in an answer is reached by a drop, a swivel and a slide" {
-  puzzle = puzzles[each(0..puzzles.size)]
-  camera = Camera.framing(puzzle.layers, puzzle.headroom, canvas_size, 0.0, side_pitch)
-  var mountain = Mountain(puzzle.layers)
-  for index in 1..puzzle.layers.size {
-    goal = puzzle.answer[index]
-    target = pivot_pixel(camera, goal)
-    mountain = landing(camera, mountain, index, target) else panic("it doesn't land")
-    expect mountain.places[index]?.support == goal.support
-    mountain = moves.turned_to(mountain, index, goal.pose.turn) else panic("it doesn't turn")
-    mountain = landing(camera, mountain, index, target) else panic("it doesn't slide")
-    expect mountain.places[index] == goal
-  }
+  expect can_be_dragged(puzzles[each(0..puzzles.size)])
 }
 
 test "a press on a layer's face doesn't find the wall that it hides" {

@@ -1,7 +1,7 @@
 // How the model is laid onto the canvas. There's no perspective, so a layer keeps its size as it's
 // dragged about.
 import math { pi }
-import ../rules/layer { Layer, layer_thickness }
+import ../rules/layer { Landmark, Layer, layer_thickness }
 import ../rules/vector { Vector }
 
 // These are angles above the horizon.
@@ -30,6 +30,13 @@ pub fn reach_of(layer: Layer) -> F64 {
 }
 
 pub fn plinth_radius(layers: [Layer]) -> F64 { reach_of(layers[0]) + plinth_margin }
+
+// Headroom that's enough for any stack of these layers, found without a search. Nothing is farther
+// back than the valley's rim, or higher than the tallest landmark on a pile of them all.
+pub fn ample_headroom(layers: [Layer]) -> Int {
+  tallest = F64(layers.size * layer_thickness + Landmark.tower.height)
+  (reach_of(layers[0]) * side_pitch.sin() + tallest * rise_at(side_pitch)).ceil().to_int_clamped()
+}
 
 // The view from any pitch is a blend of those from the side and from overhead, so nothing is drawn
 // higher than the same blend of their limits. From overhead, everything is within the plinth.

@@ -70,29 +70,18 @@ fn drawn_point(range: Int, edit rng: Rng) -> Point {
   Point(rng.below(2 * range + 1) - range, rng.below(2 * range + 1) - range)
 }
 
-// Sets a loose layer on a random peg of this support, or returns none if it doesn't fit there.
-pub fn dropped(
-  plan: Plan,
-  mountain: Mountain,
-  index: Int,
-  support: Int,
-  edit rng: Rng,
-) -> Mountain? {
-  beneath = try mountain.places[support]
-  pegs = 2 + (plan.radii[support] - plan.radii[index]) / peg_spacing
-  at = beneath.pose.at.plus(drawn_point(pegs, edit rng).times(peg_spacing))
-  pose = Pose { at, turn: rng.below(6) }
-  moves.moved(mountain, index, Place { support, level: beneath.level + 1, pose })
-}
-
-// A search gives up after this many draws, and the mountain is begun again.
+// A search gives up after this many draws.
 const patience = 200
 
+// Sets a loose layer on a random peg of its support.
 fn with_layer(plan: Plan, mountain: Mountain, index: Int, edit rng: Rng) -> Mountain? {
+  support = plan.supports[index]
+  beneath = try mountain.places[support]
+  pegs = 2 + (plan.radii[support] - plan.radii[index]) / peg_spacing
   for _ in 0..patience {
-    if dropped(plan, mountain, index, plan.supports[index], edit rng) is some(after) {
-      return after
-    }
+    at = beneath.pose.at.plus(drawn_point(pegs, edit rng).times(peg_spacing))
+    place = Place { support, level: beneath.level + 1, pose: Pose { at, turn: rng.below(6) } }
+    if moves.moved(mountain, index, place) is some(after) { return after }
   }
 
   none

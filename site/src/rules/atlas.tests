@@ -1,11 +1,11 @@
-import ./grid { origin, side, squared_distance }
+import ./grid { origin, side }
 import ./layer { Layer, yard_radius }
 import ./mountain { Mountain }
 import ./moves
 import ./postcard { is_won }
+import ./routes { can_be_keyed }
 import ./stacks { drawn_stack }
 import ./survey { Rim, located }
-import ./vector { Vector }
 
 test "every mountain can be won, by putting each layer on a peg that a player can reach" {
   puzzle = puzzles[each(0..puzzles.size)]
@@ -83,36 +83,7 @@ test "each building's yard lies wholly on its own layer" {
   }
 }
 
-// Searches the places that the keys can take a layer to, nearest to its goal first.
-fn can_key_to(start: Mountain, index: Int, goal: Place) -> Bool {
-  arrows = [Vector(1.0, 0.0), Vector(0.0, 1.0), Vector(-1.0, 0.0), Vector(0.0, -1.0)]
-  var open: List<Mountain> = [start], seen = Set<Place?>()
-  while open.pop() is some(mountain) {
-    if mountain.places[index] == goal { return true }
-    if seen.has(mountain.places[index]) { continue }
-    seen.add(mountain.places[index])
-    open.append(arrows.filter_map(arrow => moves.slid(mountain, index, arrow)))
-    open.append([-1, 1].filter_map(way => moves.turned(mountain, index, way)))
-    if moves.hopped(mountain, index) is some(after) { open.push(after) }
-    open.sort_by(it => remoteness(it.places[index] else panic("a key loosened it"), goal))
-    open.reverse()
-  }
-
-  false
-}
-
-fn remoteness(place: Place, goal: Place) -> (Bool, Int, Int) {
-  twist = moves.turns_between(place.pose.turn, goal.pose.turn)
-  (place.support != goal.support, twist, squared_distance(place.pose.at, goal.pose.at))
-}
-
 test "every mountain can be won by the keys alone" {
   set_time_limit(120s)
-  puzzle = puzzles[each(0..puzzles.size)]
-  var mountain = Mountain(puzzle.layers)
-  for index in 1..puzzle.layers.size {
-    start = moves.stacked(mountain, index) else panic("there's no room")
-    expect can_key_to(start, index, puzzle.answer[index])
-    mountain = moves.moved(mountain, index, puzzle.answer[index]) else panic("it doesn't stand")
-  }
+  expect can_be_keyed(puzzles[each(0..puzzles.size)])
 }

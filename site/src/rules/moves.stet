@@ -268,7 +268,7 @@ pub fn hopped(mountain: Mountain, index: Int) -> Mountain? {
 spec fn as_places(answer: [Place]) -> [Place?] { answer.map(place => some(place)) }
 
 // An answer is a stack of all the layers, which lists each one after its support.
-spec fn is_answer(layers: [Layer], answer: [Place]) -> Bool {
+pub spec fn is_answer(layers: [Layer], answer: [Place]) -> Bool {
   answer.size == layers.size and answer.first() == valley_place and every index in 1..answer.size {
     answer[index].support < index and stands(layers, as_places(answer), index)
   }

@@ -1,9 +1,10 @@
 // A box of layers, with the postcards that were sent from that mountain.
 import ./grid { Point }
 import ./layer { Building, Landmark, Layer }
-import ./mountain { Place }
+import ./mountain { Mountain, Place }
+import ./moves
 import ./outline { Outline }
-import ./postcard { Postcard, Sighting }
+import ./postcard { Postcard, Sighting, is_won }
 
 pub data Puzzle {
   title: Text,
@@ -24,6 +25,19 @@ pub fn Puzzle.lookouts(self) -> List<Landmark> {
   Landmark.all.filter(landmark => {
     @layers.any(layer => layer.buildings.any(it => it.landmark == landmark))
   })
+}
+
+// Whether the answer stands, wins, and is listed as hints need it to be.
+pub fn Puzzle.can_be_won(self) -> Bool {
+  claim if result { moves.is_answer(@layers, @answer) }
+
+  if @layers.is_empty() { return false }
+  built = Mountain(@layers).arranged(@answer.map(place => some(place))) else return false
+  for index in 1..@answer.size {
+    if @answer[index].support >= index { return false }
+  }
+
+  is_won(built, @postcards)
 }
 
 pub fn cut(name: Str, radii: [Int], take buildings: List<Building>) -> Layer {

@@ -40,6 +40,41 @@ pub fn drawn_stack(puzzle: Puzzle, seed: u32) -> Mountain {
   mountain
 }
 
+// The layers go on from large to small, and every peg and turn where one fits is as likely as any
+// other. That gives flatter stacks than a player's. A layer that finds no room is left loose.
+pub fn even_stack(puzzle: Puzzle, seed: u32) -> Mountain {
+  bare = Mountain(puzzle.layers)
+  var rng = random.new(seed), places = copy bare.places
+  for index in 1..puzzle.layers.size {
+    for _ in 0..5000 {
+      support = rng.below(index)
+      beneath = places[support] else continue
+      at = beneath.pose.at.plus(
+        Point(rng.between(-22, 22), rng.between(-22, 22)).times(peg_spacing)
+      )
+      if not puzzle.layers[support].outline.surrounds(beneath.pose.undo(at)) { continue }
+      pose = Pose { at, turn: rng.below(6) }
+      places[index] = Place { support, level: beneath.level + 1, pose }
+      if is_sound(puzzle.layers, places, index) { break }
+      places[index] = none
+    }
+  }
+
+  bare.arranged(places) else panic("a layer that fits unsettled another")
+}
+
+// The first `count` stacks of this kind that use every layer. There may be fewer if few do.
+pub fn full_stacks(count: Int, draw: fn(u32) -> Mountain) -> List<Mountain> {
+  var stacks = List<Mountain>()
+  for seed in 0..4 * count {
+    if stacks.size == count { break }
+    stack = draw(u32(seed))
+    if stack.loose_count() == 0 { stacks.push(stack) }
+  }
+
+  stacks
+}
+
 fn has_twin_peaks(mountain: Mountain) -> Bool {
   tops = mountain.slabs().map(slab => slab.top)
   Set.of(tops).size < tops.size
