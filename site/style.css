@@ -21,6 +21,7 @@ dialog h2 { font: 700 1.5rem var(--font-heading) }
 .desk { display: grid; grid-template: auto minmax(0, 1fr) / minmax(0, 1fr); height: 100dvh; min-height: 36rem }
 .desk > header { display: flex; flex-wrap: wrap; align-items: center; gap: 0.5rem 1.25rem; padding: 0.7rem 1rem }
 .signpost { border-color: var(--rule); background: var(--paper); font-weight: 600 }
+.far-name { color: var(--faint-ink); font-weight: 400 }
 .commands { display: flex; gap: 0.1rem; margin-inline-start: auto }
 .desk h1 { margin: 0; font: 700 1.6rem/1.1 var(--font-heading) }
 
@@ -65,6 +66,11 @@ dialog h2 { font: 700 1.5rem var(--font-heading) }
     --picture-height: clamp(14.75rem, min(105vw, 80svh) - 4.25rem, 31.75rem);
     --stage-height: calc(var(--picture-height) + 2 * var(--button-height) + 2.95rem);
   }
+}
+
+/* Here a far mountain's name would take the header onto another row. */
+@media (max-width: 600px), (min-width: 901px) and (max-width: 1100px) {
+  .far-name { display: none }
 }
 
 @media (max-width: 900px) and (pointer: coarse) {

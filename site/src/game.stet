@@ -1,5 +1,8 @@
 // The state of play, and the commands that change it.
 import extra/undo
+import ./address
+import ./destination { Destination }
+import ./far/ranges { Far }
 import ./progress
 import ./rules/atlas { puzzles }
 import ./rules/mountain { Mountain }
@@ -9,7 +12,7 @@ import ./rules/vector { Vector }
 
 pub const no_room_to_turn = "There's no room to turn it here."
 
-pub var number = 0
+pub var destination = Destination.home(0)
 pub var mountain = Mountain(puzzles[0].layers)
 
 // Why the last command did nothing, or what a hint did.
@@ -21,7 +24,7 @@ pub var version = 0
 var chosen: Int? = none
 var history = undo.History<Mountain>.new()
 
-pub live puzzle = puzzles[@number]
+pub live puzzle = @destination.puzzle()
 pub live is_won = postcard.is_won(@mountain, @puzzle.postcards)
 pub live is_bare = @mountain.loose_count() == @mountain.places.size - 1
 pub live can_undo = @history.can_undo()
@@ -35,7 +38,11 @@ pub live selected: Int? = if @chosen is some(index) and @mountain.places[index] 
 }
 
 task resume {
-  open(puzzles.find_where(it => it.title == progress.latest_title) else 0)
+  latest = progress.latest else :home(0)
+  slug = address.named_mountain() else return open(latest)
+  if Far.from_slug(slug) is some(far) { return open(:far(far)) }
+  open(latest)
+  @notice = "There's no such mountain."
 }
 
 task follow_other_tabs {
@@ -47,7 +54,7 @@ task follow_other_tabs {
 // Takes up a stack that another tab has saved, as a step that can be undone, and returns whether
 // there was one. A command is dropped if there was, since it was meant for the old stack.
 fn catch_up() -> ignorable Bool {
-  saved = progress.load(@puzzle) else return false
+  saved = progress.load(@destination, @puzzle) else return false
   if saved.places == @mountain.places { return false }
   @history.record(@mountain)
   @mountain = saved
@@ -58,16 +65,17 @@ fn catch_up() -> ignorable Bool {
 
 fn note_change() {
   @version += 1
-  progress.save(@puzzle, @mountain, @is_won)
+  progress.save(@destination, @mountain, @is_won)
 }
 
-pub fn open(wanted: Int) {
+pub fn open(wanted: Destination) {
   select(none)
-  @number = wanted
-  @mountain = progress.load(@puzzle) else Mountain(@puzzle.layers)
+  @destination = wanted
+  @mountain = progress.load(@destination, @puzzle) else Mountain(@puzzle.layers)
   @history.clear()
   @version += 1
-  progress.note_visit(@puzzle)
+  progress.note_visit(wanted)
+  address.show(wanted)
 }
 
 // Makes a move, or says why it can't be made.

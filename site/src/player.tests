@@ -3,6 +3,8 @@ import json { Json }
 import test_tabs { BrowserTab, TestColor, css, open_blank_tab, wait }
 import ./drawing/camera { Camera, side_pitch }
 import ./drawing/tint
+import ./far/charts { puzzle_at }
+import ./far/ranges { Far, FarSize }
 import ./rules/atlas { puzzles }
 import ./rules/grid { Point, Pose, Turn }
 import ./rules/mountain { Place }
@@ -73,6 +75,35 @@ pub fn is_on_screen(tab: BrowserTab, target: Str, width: Int, height: Int) -> Bo
 pub fn visit_mountain(tab: BrowserTab, title: Str) {
   tab.click(css(".signpost"))
   tab.click(css(".peak", showing: title))
+}
+
+pub fn open_link(address: Str, browser: Str = "tab") -> BrowserTab {
+  tab = open_blank_tab(browser: browser)
+  tab.set_reduced_motion(true)
+  tab.visit(address)
+  tab
+}
+
+pub fn press_hint(tab: BrowserTab, times: Int) {
+  for _ in 0..times { tab.click("Hint") }
+}
+
+pub fn loose_count(tab: BrowserTab) -> Int { supports(tab).count(it => it == "loose") }
+
+// Whether the header, the shelf and the postcards are this far mountain's, and the address names
+// it.
+pub fn shows_far(tab: BrowserTab, size: FarSize, number: Int) -> Bool {
+  far = Far { size, number }
+  puzzle = puzzle_at(far)
+  sentences: List<Text> = puzzle.sightings().map(it => {
+    "The {it.viewer.label} {if it.is_seen { "can" } else { "cannot" }} see the {it.target.label}."
+  })
+
+  tab.address() == "/?mountain={size.name}-{number}"
+    and tab.texts(css(".signpost")) == ["{size.label} {number} {puzzle.title}"]
+    and tab.texts(css(".slice strong")) == puzzle.layers[1..].map(layer => layer.name)
+    and tab.texts(css(".postcard p")) == puzzle.postcards.map(it => "{it.message} — {it.sender}")
+    and tab.texts(css(".sighting")) == sentences
 }
 
 data SavedPose { x: Int, y: Int, turn: Turn }

@@ -1,6 +1,7 @@
-// What's kept in the browser between visits. Mountains are known by their titles.
+// What's kept in the browser between visits. Mountains are known by their keys.
 import json { Json }
 import storage
+import ./destination { Destination }
 import ./rules/grid { Point, Pose, Turn }
 import ./rules/mountain { Mountain, Place }
 import ./rules/puzzle { Puzzle }
@@ -19,12 +20,13 @@ Progress is Json
 
 live saved = storage.slot("progress", Progress {}, on.outside_change: @outside_saves += 1)
 
-pub live latest_title = @saved.value.latest
+pub live latest = Destination.from_key(@saved.value.latest)
+live rebuilt_keys = Set.of(@saved.value.rebuilt)
 
 // This goes up whenever another tab saves.
 pub var outside_saves = 0
 
-pub fn is_rebuilt(puzzle: Puzzle) -> Bool { @saved.value.rebuilt.has(puzzle.title) }
+pub fn is_rebuilt(destination: Destination) -> Bool { @rebuilt_keys.has(destination.key()) }
 
 fn packed(place: Place) -> SavedPlace {
   (at, turn) = (place.pose.at, place.pose.turn)
@@ -41,20 +43,33 @@ fn SavedPlace.unpacked(self) -> Place {
   Place { support: @support, level: @level, pose: Pose { at: Point(@x, @y), turn: @turn } }
 }
 
-pub fn note_visit(puzzle: Puzzle) { @saved.change(it => it.latest = puzzle.title) }
+fn Progress.record(edit self, key: Str, take stack: List<SavedPlace?>, is_won: Bool) {
+  claim @stacks.get(key) == old stack
+  claim @rebuilt.has(key) == (is_won or (old @rebuilt).has(key))
 
-pub fn save(puzzle: Puzzle, mountain: Mountain, is_won: Bool) {
+  // No other mountain's stack or mark is changed, added or lost.
+  claim every other: Text {
+    if other != key {
+      @stacks.get(other) == (old @stacks).get(other)
+        and @rebuilt.has(other) == (old @rebuilt).has(other)
+    }
+  }
+
+  @latest = key
+  @stacks[key] = stack
+  if is_won and not @rebuilt.has(key) { @rebuilt.push(key) }
+}
+
+pub fn note_visit(destination: Destination) { @saved.change(it => it.latest = destination.key()) }
+
+pub fn save(destination: Destination, mountain: Mountain, is_won: Bool) {
   stack = mountain.places.map(entry => entry.map(place => packed(place)))
-  @saved.change(it => {
-    it.latest = puzzle.title
-    it.stacks[puzzle.title] = stack
-    if is_won and not it.rebuilt.has(puzzle.title) { it.rebuilt.push(puzzle.title) }
-  })
+  @saved.change(it => it.record(destination.key(), stack, is_won))
 }
 
 // Returns none for a stack that's missing, or that wouldn't stand.
-pub fn load(puzzle: Puzzle) -> Mountain? {
+pub fn load(destination: Destination, puzzle: Puzzle) -> Mountain? {
   @saved.read_again()  // A tab that was frozen may have missed another's moves.
-  stack = try @saved.value.stacks.get(puzzle.title)
+  stack = try @saved.value.stacks.get(destination.key())
   Mountain(puzzle.layers).arranged(stack.map(entry => entry?.unpacked()))
 }

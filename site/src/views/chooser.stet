@@ -2,36 +2,37 @@
 import browser
 import icons { Icon }
 import widgets/dialog
+import ../destination { Destination }
 import ../drawing/miniatures
 import ../game
 import ../progress
 import ../rules/atlas { puzzles }
 import ../viewpoint
 
-pub fn travel_to(number: Int) {
-  game.open(number)
+pub fn travel_to(destination: Destination) {
+  game.open(destination)
   viewpoint.reset()
 }
 
 pub view Chooser(on.close) {
+  live rebuilt = List.filled_by(puzzles.size, number => progress.is_rebuilt(:home(number)))
+
   <dialog.Dialog class="chooser" aria-label="Mountains" on.close={on.close()}>
     <h2>"Choose a mountain"</h2>
-    <p>
-      "You've rebuilt {puzzles.count(puzzle => progress.is_rebuilt(puzzle))} of {puzzles.size}."
-    </p>
+    <p>"You've rebuilt {@rebuilt.count(it => it)} of {puzzles.size}."</p>
     <div class="range">
       for number, puzzle in puzzles key number {
         <button
           class="plain peak"
-          aria-current={number == game.number}
+          aria-current={game.destination == :home(number)}
           on.click={
-            if number != game.number { travel_to(number) }
+            if game.destination != :home(number) { travel_to(:home(number)) }
             on.close()
           }
         >
           <canvas aria-hidden="true" on.mount={miniatures.draw_portrait(element, puzzle)}></canvas>
           <strong>{puzzle.title}</strong>
-          if progress.is_rebuilt(puzzle) {
+          if @rebuilt[number] {
             <small class="rebuilt"><Icon name={icons.flag}/>"Rebuilt"</small>
           } else {
             <small>"{puzzle.layers.size - 1} loose layers"</small>

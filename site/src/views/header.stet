@@ -12,8 +12,16 @@ pub view Header() {
   <header>
     <h1>"A Mountain in Slices"</h1>
     <button class="signpost" aria-haspopup="dialog" on.click={@is_choosing = true}>
-      <small>"{game.number + 1} of {puzzles.size}"</small>
-      {game.puzzle.title}
+      match game.destination {
+        :home(number) => {
+          <small>"{number + 1} of {puzzles.size}"</small>
+          {game.puzzle.title}
+        }
+        :far(far) => {
+          {far.label()}
+          <span class="far-name">{game.puzzle.title}</span>
+        }
+      }
       <Icon name={icons.chevron_down}/>
     </button>
     <div class="commands">

@@ -11,7 +11,7 @@ pub view Postcards() {
   live cards = game.puzzle.postcards
   live true_count = @cards.count(card => card.is_true(hand.shown))
 
-  <section class="post" aria-label="Postcards" key={game.number}>
+  <section class="post" aria-label="Postcards" key={game.destination.key()}>
     <h2 aria-live="polite">"Postcards: {@true_count} of {@cards.size} true"</h2>
     for index, card in @cards key index { <Card card={card}/> }
     <p class="goal">"Stack every layer, and make every postcard true."</p>

@@ -5,7 +5,7 @@ import ../game
 import ../hand
 
 pub view Shelf() {
-  <section class="shelf" aria-label="Layers" key={game.number}>
+  <section class="shelf" aria-label="Layers" key={game.destination.key()}>
     <h2>"Layers"</h2>
     for index in 1..game.puzzle.layers.size { <Slice index={index}/> }
   </section>

@@ -1,17 +1,27 @@
 // The banner that shows while every postcard is true.
+import ../destination { Destination }
+import ../far/ranges
 import ../game
 import ../progress
 import ../rules/atlas { puzzles }
 import ./chooser { travel_to }
 
-// The next mountain that's still in pieces, going round to any that were skipped.
-fn next_number() -> Int? {
-  for step in 1..puzzles.size {
-    number = (game.number + step) % puzzles.size
-    if not progress.is_rebuilt(puzzles[number]) { return number }
+// The next mountain of the same kind that's still in pieces, going round to any that were skipped.
+fn next_destination() -> Destination? {
+  match game.destination {
+    :home(number) => {
+      others =
+        List.filled_by(puzzles.size - 1, i => Destination.home((number + 1 + i) % puzzles.size))
+      others.first_where(other => not progress.is_rebuilt(other))
+    }
+    :far(far) => :far(
+      try ranges.first_from(
+        far.size,
+        far.number,
+        other => other != far and not progress.is_rebuilt(:far(other)),
+      )
+    )
   }
-
-  none
 }
 
 pub view Victory() {
@@ -20,8 +30,10 @@ pub view Victory() {
       <h2>"{game.puzzle.title}, whole again"</h2>
       <p>"Every postcard is true."</p>
     </div>
-    if next_number() is some(number) {
-      <button class="primary" on.click={travel_to(number)}>"Next mountain"</button>
+    if next_destination() is some(next) {
+      <button class="primary" on.click={travel_to(next)}>"Next mountain"</button>
+    } else if game.destination is :far(far) {
+      <strong>"You've rebuilt every {far.size.name}!"</strong>
     } else {
       <strong>"You've rebuilt the whole range!"</strong>
     }

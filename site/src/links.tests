@@ -1,0 +1,103 @@
+// A far mountain has an address, and a place of its own in the saved game.
+import test_tabs { BrowserTab, css, open_blank_tab }
+import ./far/charts { puzzle_at }
+import ./far/ranges { Far }
+import ./player {
+  loose_count, open_link, press_hint, saved_pose, shows_far, supports, visit_mountain,
+}
+import ./rules/grid { Point, Pose }
+
+with test_tabs
+
+const no_such_mountain = "There's no such mountain."
+const meadow_pose = Pose { at: Point(80, -40), turn: 5 }
+
+// This is as the page saved it before there were far ranges.
+fn with_old_game(address: Str) -> BrowserTab {
+  floor = `{"support":0,"level":0,"x":0,"y":0,"turn":0}`
+  meadow = `{"support":0,"level":1,"x":80,"y":-40,"turn":5}`
+  stacks = `"stacks":{"Cowbell Hill":[` + "{floor},{meadow}" + `,null,null]}`
+  tab = open_blank_tab()
+  tab.set_reduced_motion(true)
+  tab.store(
+    :local,
+    "progress",
+    `{"latest":"Cowbell Hill",` + stacks + `,"rebuilt":["The Molehill"]}`,
+  )
+  tab.visit(address)
+  tab
+}
+
+fn shows_old_cowbell_hill(tab: BrowserTab) -> Bool {
+  tab.texts(css(".signpost")) == ["2 of 8 Cowbell Hill"]
+    and supports(tab) == ["on Valley floor", "loose", "loose"]
+    and saved_pose(tab, "Cowbell Hill", 1) == meadow_pose
+    and tab.address() == "/"
+}
+
+test "a link's mountain becomes the latest, and leaves an old saved game as it was" {
+  tab = with_old_game("/?mountain=peak-7")
+  expect shows_far(tab, :peak, 7) and loose_count(tab) == 6
+  press_hint(tab, 1)
+  tab.visit("/")
+  expect shows_far(tab, :peak, 7) and loose_count(tab) == 5
+  expect not tab.is_visible(no_such_mountain)
+  visit_mountain(tab, "Cowbell Hill")
+  expect shows_old_cowbell_hill(tab)
+  tab.click(css(".signpost"))
+  expect tab.is_visible("You've rebuilt 1 of 8.")
+}
+
+test "an address that names no real mountain opens the latest, and says so" {
+  set_time_limit(120s)
+  slug = each("fell-0", "fell-1000", "alp-3", "fell-99999999999999999999", "")
+  tab = with_old_game("/?mountain={slug}")
+  expect shows_old_cowbell_hill(tab) and tab.is_visible(no_such_mountain)
+}
+
+test "a bad address gives way to that of the latest mountain, if that's a far one" {
+  tab = open_link("/?mountain=hill-3")
+  tab.visit("/?mountain=alp-3")
+  expect shows_far(tab, :hill, 3) and tab.is_visible(no_such_mountain)
+}
+
+test "tabs on one far mountain show each other's moves, and one on another doesn't" {
+  set_time_limit(120s)
+  (first, second) = (open_link("/?mountain=fell-12"), open_link("/?mountain=fell-12"))
+  third = open_link("/?mountain=hill-12")
+  press_hint(first, 1)
+  expect supports(second) == supports(first) and loose_count(third) == 3
+  press_hint(third, 1)
+  for tab in [first, second, third] {
+    tab.reload()
+    expect loose_count(tab) == supports(tab).size - 1
+  }
+
+  expect shows_far(first, :fell, 12)
+    and shows_far(second, :fell, 12)
+    and shows_far(third, :hill, 12)
+}
+
+test "two far mountains that share a name keep their own stacks and marks" {
+  expect puzzle_at(Far { size: :hill, number: 2 }).title
+    == puzzle_at(Far { size: :peak, number: 8 }).title
+  tab = open_link("/?mountain=hill-2")
+  press_hint(tab, 3)
+  tab.visit("/?mountain=peak-8")
+  expect loose_count(tab) == 6
+  press_hint(tab, 1)
+  tab.visit("/?mountain=hill-2")
+  expect tab.count(css(".victory")) == 1
+  expect tab.stored(:local, "progress")?.contains(`"rebuilt":["hill-2"]`) == true
+}
+
+test "changing mountains adds no step to Back" {
+  tab = open_link("/?mountain=peak-3")
+  tab.visit("/?mountain=hill-1")
+  press_hint(tab, 3)
+  tab.click("Next mountain")
+  expect shows_far(tab, :hill, 2)
+  visit_mountain(tab, "The Molehill")
+  tab.back()
+  expect shows_far(tab, :peak, 3)
+}
