@@ -84,6 +84,14 @@ pub fn open_link(address: Str, browser: Str = "tab") -> BrowserTab {
   tab
 }
 
+// This leaves the chooser open if the number is refused.
+pub fn type_number(tab: BrowserTab, size: Str, digits: Str) {
+  if tab.count(css(".chooser")) == 0 { tab.click(css(".signpost")) }
+  tab.type("Size", size)
+  tab.type("Number", digits)
+  tab.click("Open")
+}
+
 pub fn press_hint(tab: BrowserTab, times: Int) {
   for _ in 0..times { tab.click("Hint") }
 }

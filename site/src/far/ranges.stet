@@ -17,6 +17,10 @@ pub fn Far.label(self) -> Text { "{@size.label} {@number}" }
 // What a link and a saved game know it by.
 pub fn Far.slug(self) -> Text { "{@size.name}-{@number}" }
 
+pub fn all_of(size: FarSize) -> List<Far> {
+  List.filled_by(last_number, index => Far { size, number: index + 1 })
+}
+
 pub fn read_number(digits: Str) -> Number? { Number.of(try digits.bytes.parse_digits(10)) }
 
 pub fn Far.from_slug(slug: Str) -> Far? {

@@ -8,6 +8,7 @@ import ../game
 import ../progress
 import ../rules/atlas { puzzles }
 import ../viewpoint
+import ./far_ranges { FarRanges }
 
 pub fn travel_to(destination: Destination) {
   game.open(destination)
@@ -17,6 +18,11 @@ pub fn travel_to(destination: Destination) {
 pub view Chooser(on.close) {
   live rebuilt = List.filled_by(puzzles.size, number => progress.is_rebuilt(:home(number)))
 
+  fn choose(destination: Destination) {
+    if destination != game.destination { travel_to(destination) }
+    on.close()
+  }
+
   <dialog.Dialog class="chooser" aria-label="Mountains" on.close={on.close()}>
     <h2>"Choose a mountain"</h2>
     <p>"You've rebuilt {@rebuilt.count(it => it)} of {puzzles.size}."</p>
@@ -25,10 +31,7 @@ pub view Chooser(on.close) {
         <button
           class="plain peak"
           aria-current={game.destination == :home(number)}
-          on.click={
-            if game.destination != :home(number) { travel_to(:home(number)) }
-            on.close()
-          }
+          on.click={choose(:home(number))}
         >
           <canvas aria-hidden="true" on.mount={miniatures.draw_portrait(element, puzzle)}></canvas>
           <strong>{puzzle.title}</strong>
@@ -40,6 +43,7 @@ pub view Chooser(on.close) {
         </button>
       }
     </div>
+    <FarRanges on.choose={choose(:far(value))}/>
     <footer><button on.click={on.close()}>"Close"</button></footer>
   </dialog.Dialog>
 }

@@ -1,0 +1,67 @@
+// Choosing a far mountain, and going on from one.
+import test_tabs { BrowserTab, css }
+import ./player { loose_count, open_link, press_hint, shows_far, type_number }
+
+with test_tabs
+
+const refusal = "Pick a number from 1 to 999."
+
+fn offers(tab: BrowserTab) -> List<Text> { tab.texts(css(".far-ranges li button")) }
+
+fn tallies(tab: BrowserTab) -> List<Text> { tab.texts(css(".tally")) }
+
+fn has_banner(tab: BrowserTab) -> Bool { tab.count(css(".victory")) == 1 }
+
+test "the far ranges are open from the start, and are counted apart from the eight" {
+  set_time_limit(120s)
+  tab = open_link("/")
+  tab.click(css(".signpost"))
+  expect tab.is_visible("You've rebuilt 0 of 8.") and offers(tab) == ["Hill 1", "Fell 1", "Peak 1"]
+  tab.click("Hill 1")
+  expect shows_far(tab, :hill, 1) and loose_count(tab) == 3 and tab.count(css(".postcard")) == 2
+  for name in tab.texts(css(".slice strong")) { tab.click(name) }
+  expect loose_count(tab) == 0 and not has_banner(tab)
+  tab.click("Start over")
+  press_hint(tab, 3)
+  expect has_banner(tab)
+
+  tab.click(css(".signpost"))
+  expect tallies(tab)[0] == "1 hill rebuilt"
+  tab.click("Hill 2")
+  press_hint(tab, 3)
+  type_number(tab, "Hill", "1")
+  expect shows_far(tab, :hill, 1) and has_banner(tab)
+  tab.click("Next mountain")
+  expect shows_far(tab, :hill, 3) and loose_count(tab) == 3
+  tab.click(css(".signpost"))
+  expect tallies(tab) == ["2 hills rebuilt", "0 fells rebuilt", "0 peaks rebuilt"]
+  expect tab.is_visible("You've rebuilt 0 of 8.") and offers(tab) == ["Hill 3", "Fell 1", "Peak 1"]
+}
+
+test "anything but a whole number from 1 to 999 is refused" {
+  set_time_limit(120s)
+  tab = open_link("/?mountain=peak-1")
+  for digits in ["0", "1000", "2.5", "ten", "", "-3", "1e2", "99999999999999999999"] {
+    tab.click(css(".signpost"))
+    expect not tab.is_visible(refusal)
+    type_number(tab, "Peak", digits)
+    expect tab.is_visible(refusal)
+    tab.click("Close")
+    expect shows_far(tab, :peak, 1)
+  }
+
+  type_number(tab, "Fell", "x")
+  type_number(tab, "Fell", " 012 ")
+  expect shows_far(tab, :fell, 12) and tab.count(css(".chooser")) == 0
+}
+
+test "choosing the mountain that's open keeps its Undo, and choosing another doesn't" {
+  tab = open_link("/?mountain=hill-1")
+  press_hint(tab, 1)
+  tab.click(css(".signpost"))
+  tab.click("Hill 1")
+  expect tab.is_enabled("Undo")
+  tab.click(css(".signpost"))
+  tab.click("Fell 1")
+  expect shows_far(tab, :fell, 1) and tab.is_disabled("Undo")
+}
