@@ -1,6 +1,6 @@
 // Choosing a far mountain, and going on from one.
-import test_tabs { BrowserTab, css }
-import ./player { loose_count, open_link, press_hint, shows_far, type_number }
+import test_tabs { BrowserTab, css, open_blank_tab }
+import ./player { loose_count, open_link, press_hint, shows_far, store_rebuilt, type_number }
 
 with test_tabs
 
@@ -64,4 +64,23 @@ test "choosing the mountain that's open keeps its Undo, and choosing another doe
   tab.click(css(".signpost"))
   tab.click("Fell 1")
   expect shows_far(tab, :fell, 1) and tab.is_disabled("Undo")
+}
+
+test "Next mountain goes round to the last hill that's left, and then says that there are none" {
+  set_time_limit(120s)
+  tab = open_blank_tab()
+  tab.set_reduced_motion(true)
+  store_rebuilt(
+    tab,
+    "hill-5",
+    List.filled_by(999, i => "hill-{i + 1}").filter(it => it != "hill-4"),
+  )
+  tab.visit("/")
+  press_hint(tab, 3)
+  tab.click("Next mountain")
+  expect shows_far(tab, :hill, 4)
+  press_hint(tab, 3)
+  expect tab.is_visible("You've rebuilt every hill!") and not tab.is_visible("Next mountain")
+  tab.click(css(".victory button", text: "The far ranges"))
+  expect offers(tab) == ["Fell 1", "Peak 1"] and tallies(tab)[0] == "999 hills rebuilt"
 }

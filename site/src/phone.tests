@@ -1,6 +1,8 @@
 // On a phone the page is one column, and the model stays in sight while the rest scrolls.
 import test_tabs { BrowserTab, css, open_blank_tab, wait }
-import ./player { camera_of, is_on_screen, model, pixel_at, saved_pose, visit_mountain }
+import ./player {
+  camera_of, is_on_screen, model, pixel_at, press_hint, saved_pose, store_rebuilt, visit_mountain,
+}
 import ./rules/atlas { puzzles }
 
 with test_tabs
@@ -8,11 +10,16 @@ with test_tabs
 const width = 390
 const height = 800
 
-fn on_phone(title: Str, hints: Int) -> BrowserTab {
+fn blank_phone() -> BrowserTab {
   tab = open_blank_tab()
   tab.add_touch_screen()
   tab.set_reduced_motion(true)
   tab.resize(width, height)
+  tab
+}
+
+fn on_phone(title: Str, hints: Int) -> BrowserTab {
+  tab = blank_phone()
   tab.visit("/")
   visit_mountain(tab, title)
   for _ in 0..hints { tab.click("Hint") }
@@ -27,8 +34,8 @@ fn scroll_to(tab: BrowserTab, target: Str) {
 }
 
 // The model, the tools, any banner and the target are all on the screen, and none covers another.
-fn shows_with_model(tab: BrowserTab, target: Str) -> Bool {
-  var parts: List<Text> = [model(), css(".tools"), target]
+fn shows_with_model(tab: BrowserTab, target: Str, tools: Str = ".tools") -> Bool {
+  var parts: List<Text> = [model(), css(tools), target]
   if tab.count(css(".victory")) == 1 and target != css(".victory") { parts.push(css(".victory")) }
   boxes = parts.map(part => tab.bounding_box(part))
   parts.all(part => is_on_screen(tab, part, width, height))
@@ -123,4 +130,48 @@ test "a finger on the model drags a layer, and never scrolls the page" {
 test "the buttons that turn the table never cover a summit" {
   tab = on_phone("Cowbell Hill", 0)
   expect not tab.bounding_box(css(".camera")).overlaps(tab.bounding_box(model()))
+}
+
+fn shows_each_postcard(tab: BrowserTab, tools: Str = ".tools") -> Bool {
+  for number in 1..=tab.count(css(".postcard")) {
+    postcard = css(".postcard:nth-of-type({number})")
+    scroll_to(tab, postcard)
+    if not shows_with_model(tab, postcard, tools: tools) { return false }
+  }
+
+  not tab.overflows_horizontally(css("html"))
+}
+
+// Wins this mountain, with the other seven rebuilt.
+fn after_whole_range(title: Str) -> BrowserTab {
+  tab = blank_phone()
+  store_rebuilt(tab, title, puzzles.map(puzzle => puzzle.title).filter(it => it != title))
+  tab.visit("/")
+  while tab.is_enabled("Hint") { tab.click("Hint") }
+  tab
+}
+
+test "the banner for the whole range covers nothing, and leaves room for each postcard" {
+  set_time_limit(120s)
+  tab = after_whole_range(each("The Sleeping Marmot", "The Cloven Horn", "The Old King"))
+  expect tab.is_visible("You've rebuilt the whole range!")
+  expect shows_with_model(tab, css(".victory")) and shows_each_postcard(tab)
+  expect not tab.overflows_horizontally(css(".victory"))
+}
+
+test "the banner for the whole range leads to the far ranges" {
+  set_time_limit(120s)
+  tab = after_whole_range("The Old King")
+  tab.tap("The far ranges")
+  wait(500ms)
+  expect is_on_screen(tab, css(".far-ranges"), width, height) and tab.is_focused(css(".far-ranges"))
+  tab.tap("Peak 1")
+  expect tab.texts(css(".signpost")) == ["Peak 1"] and tab.count(css(".postcard")) == 3
+
+  // As on the eight, a bare mountain's advice takes two lines, and reaches into the picture's foot.
+  expect shows_each_postcard(tab, tools: ".tools fieldset")
+  (picture, advice) = (tab.bounding_box(model()), tab.bounding_box(css(".tools")))
+  expect tab.color_at(model(), picture.width / 2.0, advice.y - picture.y).a < 50
+  press_hint(tab, 1)
+  expect shows_each_postcard(tab)
 }

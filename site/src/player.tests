@@ -84,6 +84,11 @@ pub fn open_link(address: Str, browser: Str = "tab") -> BrowserTab {
   tab
 }
 
+// A saved game in which these mountains are rebuilt, though none has a stack.
+pub fn store_rebuilt(tab: BrowserTab, latest: Str, keys: List<Text>) {
+  tab.store(:local, "progress", "\{\"latest\":\"{latest}\",\"rebuilt\":{json.encode(keys)}}")
+}
+
 // This leaves the chooser open if the number is refused.
 pub fn type_number(tab: BrowserTab, size: Str, digits: Str) {
   if tab.count(css(".chooser")) == 0 { tab.click(css(".signpost")) }

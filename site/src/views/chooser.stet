@@ -10,20 +10,32 @@ import ../rules/atlas { puzzles }
 import ../viewpoint
 import ./far_ranges { FarRanges }
 
+pub var is_open = false
+
+pub fn open() { @is_open = true }
+
+pub fn open_at_far_ranges() {
+  open()
+  Window.focus("far-ranges")
+  Window.scroll_into_view("far-ranges")
+}
+
+fn close() { @is_open = false }
+
 pub fn travel_to(destination: Destination) {
   game.open(destination)
   viewpoint.reset()
 }
 
-pub view Chooser(on.close) {
+pub view Chooser() {
   live rebuilt = List.filled_by(puzzles.size, number => progress.is_rebuilt(:home(number)))
 
   fn choose(destination: Destination) {
     if destination != game.destination { travel_to(destination) }
-    on.close()
+    close()
   }
 
-  <dialog.Dialog class="chooser" aria-label="Mountains" on.close={on.close()}>
+  <dialog.Dialog class="chooser" aria-label="Mountains" on.close={close()}>
     <h2>"Choose a mountain"</h2>
     <p>"You've rebuilt {@rebuilt.count(it => it)} of {puzzles.size}."</p>
     <div class="range">
@@ -44,6 +56,6 @@ pub view Chooser(on.close) {
       }
     </div>
     <FarRanges on.choose={choose(:far(value))}/>
-    <footer><button on.click={on.close()}>"Close"</button></footer>
+    <footer><button on.click={close()}>"Close"</button></footer>
   </dialog.Dialog>
 }

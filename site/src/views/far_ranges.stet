@@ -53,9 +53,9 @@ view Offer(size: FarSize, on.choose: Far) {
     } else {
       <strong>"None left"</strong>
     }
-    <small>"{size.loose_layers} loose layers"</small>
     <small class="tally" class.rebuilt={@rebuilt > 0}>
       "{@rebuilt.with_noun(size.name, "{size.name}s")} rebuilt"
     </small>
+    <small>"{size.loose_layers} loose layers"</small>
   </li>
 }

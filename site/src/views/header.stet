@@ -6,12 +6,11 @@ import ./chooser { Chooser }
 import ./help { Help }
 
 pub view Header() {
-  var is_choosing = false
   var shows_help = false
 
   <header>
     <h1>"A Mountain in Slices"</h1>
-    <button class="signpost" aria-haspopup="dialog" on.click={@is_choosing = true}>
+    <button class="signpost" aria-haspopup="dialog" on.click={chooser.open()}>
       match game.destination {
         :home(number) => {
           <small>"{number + 1} of {puzzles.size}"</small>
@@ -65,5 +64,5 @@ pub view Header() {
     </button>
   </header>
   if @shows_help { <Help on.close={@shows_help = false}/> }
-  if @is_choosing { <Chooser on.close={@is_choosing = false}/> }
+  if chooser.is_open { <Chooser/> }
 }

@@ -32,10 +32,18 @@ pub view Victory() {
     </div>
     if next_destination() is some(next) {
       <button class="primary" on.click={travel_to(next)}>"Next mountain"</button>
-    } else if game.destination is :far(far) {
-      <strong>"You've rebuilt every {far.size.name}!"</strong>
     } else {
-      <strong>"You've rebuilt the whole range!"</strong>
+      <div class="finale">
+        <strong>
+          match game.destination {
+            :home(_) => "You've rebuilt the whole range!"
+            :far(far) => "You've rebuilt every {far.size.name}!"
+          }
+        </strong>
+        <button class="primary" aria-haspopup="dialog" on.click={chooser.open_at_far_ranges()}>
+          "The far ranges"
+        </button>
+      </div>
     }
   </div>
 }
