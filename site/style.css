@@ -53,9 +53,10 @@ dialog h2 { font: 700 1.5rem var(--font-heading) }
   .desk { height: auto }
   .desk > header { gap: 0.4rem; padding: 0.6rem 0.75rem }
   .desk h1 { flex: 1 0 75%; order: -2; font-size: 1.3rem }
-  .question { order: -1 }
+  .desk h1:has(~ .share) { flex-basis: calc(100% - 10.5rem) }
+  .share, .question { order: -1 }
   .signpost small, .commands button:not(.icon) svg { display: none }
-  .signpost, .commands button { padding-inline: 0.4rem; font-size: 0.8rem }
+  .signpost, .share, .commands button { padding-inline: 0.4rem; font-size: 0.8rem }
   .desk > main { display: flex; flex-direction: column; gap: 0.75rem }
   .scenery { display: contents }
   .lookout, .post { order: 1 }
@@ -69,7 +70,7 @@ dialog h2 { font: 700 1.5rem var(--font-heading) }
 }
 
 /* Here a far mountain's name would take the header onto another row. */
-@media (max-width: 600px), (min-width: 901px) and (max-width: 1100px) {
+@media (max-width: 600px), (min-width: 901px) and (max-width: 1150px) {
   .far-name { display: none }
 }
 

@@ -1,5 +1,6 @@
 // A puzzle in which contour layers are stacked until hikers' postcards come true.
 import widgets/tooltips
+import ./address { ByClipboard, Sharing }
 import ./hand
 import ./keys
 import ./viewpoint
@@ -9,6 +10,8 @@ import ./views/postcards { Postcards }
 import ./views/shelf { Shelf }
 import ./views/stage { Stage }
 import ./views/victory { Victory }
+
+with Sharing = ByClipboard {}
 
 view Page() {
   <div class="desk light" on.keydown={keys.press(event)}>

@@ -1,6 +1,6 @@
 // The state of play, and the commands that change it.
 import extra/undo
-import ./address
+import ./address { Sharing }
 import ./destination { Destination }
 import ./far/ranges { Far }
 import ./progress
@@ -15,7 +15,7 @@ pub const no_room_to_turn = "There's no room to turn it here."
 pub var destination = Destination.home(0)
 pub var mountain = Mountain(puzzles[0].layers)
 
-// Why the last command did nothing, or what a hint did.
+// Why the last command did nothing, or what a hint or Copy link did.
 pub var notice: Text? = none
 
 // This goes up whenever the mountain changes, even if it changes back.
@@ -130,6 +130,16 @@ pub fn hop() {
 pub fn take_off() {
   index = @selected else return ask_for_layer()
   play(moves.taken_off(@mountain, index))
+}
+
+pub action copy_link(far: Far) {
+  skip if running
+
+  @notice = if await Sharing.copy_text(address.link_to(far)) is :copied {
+    "The link to {far.label()} is copied."
+  } else {
+    "Couldn't copy the link. It's in the address bar."
+  }
 }
 
 pub fn start_over() { play(Mountain(@puzzle.layers)) }

@@ -1,9 +1,10 @@
 // A far mountain has an address, and a place of its own in the saved game.
 import test_tabs { BrowserTab, css, open_blank_tab }
+import ./address { Sharing }
 import ./far/charts { puzzle_at }
 import ./far/ranges { Far }
 import ./player {
-  loose_count, open_link, press_hint, saved_pose, shows_far, supports, visit_mountain,
+  loose_count, open_link, press_hint, saved_pose, shows_far, supports, type_number, visit_mountain,
 }
 import ./rules/grid { Point, Pose }
 
@@ -100,4 +101,57 @@ test "changing mountains adds no step to Back" {
   visit_mountain(tab, "The Molehill")
   tab.back()
   expect shows_far(tab, :peak, 3)
+}
+
+test "a copied link gives a friend the same mountain, and none of the stack" {
+  set_time_limit(120s)
+  tab = open_link("/")
+  expect not tab.is_visible("Copy link")
+  for (size, number) in [("Hill", "5"), ("Peak", "40"), ("Fell", "12")] {
+    type_number(tab, size, number)
+  }
+
+  press_hint(tab, 2)
+  tab.click("Copy link")
+  expect tab.is_visible("The link to Fell 12 is copied.")
+  link = tab.copied() else panic("nothing was copied")
+  site = link.strip_suffix("/?mountain=fell-12") else panic("the link ends wrongly")
+  expect site.starts_with("http") and site.split('/').list().size == 3
+
+  friend = open_link(link[site.size..], browser: "friend")
+  expect shows_far(tab, :fell, 12) and shows_far(friend, :fell, 12)
+  expect loose_count(friend) == supports(friend).size
+  press_hint(friend, 2)
+  expect supports(friend) == supports(tab)
+  for index in [1, 2] {
+    expect saved_pose(friend, "fell-12", index) == saved_pose(tab, "fell-12", index)
+  }
+}
+
+data LockedClipboard {}
+
+LockedClipboard is Sharing {
+  fn copy_text(self, _text: Str) -> Sharing.copy_text { :refused }
+}
+
+test "Copy link says when the browser refuses" with Sharing = LockedClipboard {} {
+  tab = open_link("/?mountain=hill-1")
+  tab.click("Copy link")
+  expect tab.is_visible("Couldn't copy the link. It's in the address bar.")
+}
+
+test "a far mountain's header is no taller than the eight's, and has its name if there's room" {
+  set_time_limit(120s)
+  tab = open_blank_tab()
+  tab.set_reduced_motion(true)
+  if each(false, true) { tab.add_touch_screen() }
+  for (width, has_name) in [(1280, true), (1160, true), (920, false), (768, true), (390, false)] {
+    tab.resize(width, 800)
+    tab.store(:local, "progress", none)
+    tab.visit("/")
+    usual = tab.bounding_box(css(".desk > header"))
+    tab.visit("/?mountain=peak-8")
+    expect tab.bounding_box(css(".desk > header")) == usual
+    expect tab.is_visible(css(".far-name")) == has_name and tab.is_visible("Copy link")
+  }
 }

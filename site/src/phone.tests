@@ -167,6 +167,11 @@ test "the banner for the whole range leads to the far ranges" {
   expect is_on_screen(tab, css(".far-ranges"), width, height) and tab.is_focused(css(".far-ranges"))
   tab.tap("Peak 1")
   expect tab.texts(css(".signpost")) == ["Peak 1"] and tab.count(css(".postcard")) == 3
+  expect is_on_screen(tab, "Copy link", width, height)
+  tab.tap("Copy link")
+  expect tab.copied()?.ends_with("/?mountain=peak-1") == true
+  expect shows_with_model(tab, css(".share"))
+  tab.press("escape")
 
   // As on the eight, a bare mountain's advice takes two lines, and reaches into the picture's foot.
   expect shows_each_postcard(tab, tools: ".tools fieldset")

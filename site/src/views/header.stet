@@ -23,6 +23,11 @@ pub view Header() {
       }
       <Icon name={icons.chevron_down}/>
     </button>
+    if game.destination is :far(far) {
+      <button class="ghost share" on.click={game.copy_link(far)}>
+        <Icon name={icons.link}/>"Copy link"
+      </button>
+    }
     <div class="commands">
       <button
         class="ghost icon"
