@@ -2,6 +2,7 @@
 import json { Json }
 import storage
 import ./destination { Destination }
+import ./far/ranges { Far, FarSize }
 import ./rules/grid { Point, Pose, Turn }
 import ./rules/mountain { Mountain, Place }
 import ./rules/puzzle { Puzzle }
@@ -21,12 +22,16 @@ Progress is Json
 live saved = storage.slot("progress", Progress {}, on.outside_change: @outside_saves += 1)
 
 pub live latest = Destination.from_key(@saved.value.latest)
-live rebuilt_keys = Set.of(@saved.value.rebuilt)
 
 // This goes up whenever another tab saves.
 pub var outside_saves = 0
 
-pub fn is_rebuilt(destination: Destination) -> Bool { @rebuilt_keys.has(destination.key()) }
+pub fn is_rebuilt(destination: Destination) -> Bool { @saved.value.rebuilt.has(destination.key()) }
+
+pub fn rebuilt_numbers(size: FarSize) -> Set<Int> {
+  mountains = @saved.value.rebuilt.filter_map(key => Far.from_slug(key))
+  Set.of(mountains.filter(far => far.size == size).map(far => Int(far.number)))
+}
 
 fn packed(place: Place) -> SavedPlace {
   (at, turn) = (place.pose.at, place.pose.turn)

@@ -9,6 +9,8 @@
 import random
 import ../drawing/camera
 import ../rules/mountain { Mountain }
+import ../rules/moves
+import ../rules/postcard { is_won }
 import ../rules/puzzle { Puzzle }
 import ./drafts
 import ./mail
@@ -44,7 +46,8 @@ pub fn drafted_puzzle(far: Far, draft: Int, answer: Mountain) -> Puzzle? {
 }
 
 pub fn puzzle_at(far: Far) -> Puzzle {
-  claim result.can_be_won()
+  claim result.solved() is some(built) and is_won(built, result.postcards)
+  claim moves.is_answer(result.layers, result.answer)  // So hints reach it from any stack.
 
   draft = drafts.draft_of(far)
   answer = drafted_answer(far, draft) else panic("the draft has no answer")

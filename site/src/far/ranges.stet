@@ -17,10 +17,6 @@ pub fn Far.label(self) -> Text { "{@size.label} {@number}" }
 // What a link and a saved game know it by.
 pub fn Far.slug(self) -> Text { "{@size.name}-{@number}" }
 
-pub fn all_of(size: FarSize) -> List<Far> {
-  List.filled_by(last_number, index => Far { size, number: index + 1 })
-}
-
 pub fn read_number(digits: Str) -> Number? { Number.of(try digits.bytes.parse_digits(10)) }
 
 pub fn Far.from_slug(slug: Str) -> Far? {
@@ -31,12 +27,36 @@ pub fn Far.from_slug(slug: Str) -> Far? {
   if far.slug() == slug { far } else { none }
 }
 
-// The first mountain of this size, from `start` on and going round after the last, that's wanted.
-pub fn first_from(size: FarSize, start: Number, is_wanted: fn(Far) -> Bool) -> Far? {
+// How far `number` comes after `after`, going round. A number is a whole round from itself.
+spec fn steps_between(after: Int, number: Int) -> Int {
+  if after < number { number - after } else { last_number - after + number }
+}
+
+// The next number that isn't rebuilt, going round after the last.
+pub fn next_unbuilt(after: Number, rebuilt: Set<Int>) -> Number? {
+  claim if result is some(next) { not rebuilt.has(next) }
+  claim every number in 1..=last_number {
+    rebuilt.has(number)
+      or (result is some(next) and steps_between(after, next) <= steps_between(after, number))
+  }
+
   for step in 0..last_number {
-    far = Far { size, number: (start - 1 + step) % last_number + 1 }
-    if is_wanted(far) { return far }
+    invariant every number in 1..=last_number {
+      rebuilt.has(number) or steps_between(after, number) > step
+    }
+
+    next = (after + step) % last_number + 1
+    if not rebuilt.has(next) { return next }
   }
 
   none
+}
+
+pub fn lowest_unbuilt(rebuilt: Set<Int>) -> Number? {
+  claim if result is some(lowest) { not rebuilt.has(lowest) }
+  claim every number in 1..=last_number {
+    rebuilt.has(number) or (result is some(lowest) and lowest <= number)
+  }
+
+  next_unbuilt(last_number, rebuilt)
 }

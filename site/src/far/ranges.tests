@@ -35,10 +35,14 @@ test "any other text names no mountain" {
   expect Far.from_slug(slug) is none
 }
 
-test "a search for a mountain goes round after the last, and tries every number" {
-  (start, wanted, found) = each((5, 5, 5), (5, 9, 9), (5, 4, 700), (701, 4, 4), (999, 1, 1))
-  expect first_from(:fell, start, far => far.number == wanted or far.number == 700)
-    == Far { size: :fell, number: found }
-  expect first_from(:hill, 5, far => far.number == 4)?.number == 4
-  expect first_from(:hill, 5, _ => false) is none
+test "the next number skips those that are rebuilt, and goes round after the last" {
+  (after, next) = each((3, 4), (4, 7), (700, 701), (997, 998), (998, 2), (999, 2))
+  expect next_unbuilt(after, Set.of([1, 5, 6, 999])) == next
+}
+
+test "the last number that's left is found from anywhere" {
+  var rebuilt = Set.of(List.filled_by(last_number, index => index + 1))
+  expect next_unbuilt(5, rebuilt) is none and lowest_unbuilt(rebuilt) is none
+  _ = rebuilt.swap_remove(4)
+  expect next_unbuilt(each(3, 5, 999), rebuilt) == 4 and lowest_unbuilt(rebuilt) == 4
 }

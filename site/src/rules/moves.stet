@@ -265,7 +265,7 @@ pub fn hopped(mountain: Mountain, index: Int) -> Mountain? {
   })
 }
 
-spec fn as_places(answer: [Place]) -> [Place?] { answer.map(place => some(place)) }
+pub spec fn as_places(answer: [Place]) -> [Place?] { answer.map(place => some(place)) }
 
 // An answer is a stack of all the layers, which lists each one after its support.
 pub spec fn is_answer(layers: [Layer], answer: [Place]) -> Bool {

@@ -122,5 +122,9 @@ pub fn Outline.clears(self, center: Point, radius: Int) -> Bool {
 
 // Whether the whole of a circle is inside the outline.
 pub fn Outline.encloses(self, center: Point, radius: Int) -> Bool {
+  claim result
+    == (geometry.is_inside(@edges, center)
+      and every edge in @edges { not geometry.comes_within(edge, center, radius) })
+
   @surrounds(center) and not @edges.any(edge => edge.is_near(center, radius))
 }

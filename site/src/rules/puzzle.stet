@@ -27,12 +27,22 @@ pub fn Puzzle.lookouts(self) -> List<Landmark> {
   })
 }
 
+// The mountain as the answer has it, or none if that doesn't stand.
+pub fn Puzzle.solved(self) -> Mountain? {
+  claim if result is some(built) {
+    built.layers == @layers and built.places == moves.as_places(@answer)
+  }
+
+  if @layers.is_empty() { return none }
+  Mountain(@layers).arranged(@answer.map(place => some(place)))
+}
+
 // Whether the answer stands, wins, and is listed as hints need it to be.
 pub fn Puzzle.can_be_won(self) -> Bool {
   claim if result { moves.is_answer(@layers, @answer) }
+  claim if result { @solved() is some(built) and is_won(built, @postcards) }
 
-  if @layers.is_empty() { return false }
-  built = Mountain(@layers).arranged(@answer.map(place => some(place))) else return false
+  built = @solved() else return false
   for index in 1..@answer.size {
     if @answer[index].support >= index { return false }
   }

@@ -44,8 +44,8 @@ pub view FarRanges(on.choose: Far) {
 }
 
 view Offer(size: FarSize, on.choose: Far) {
-  live rebuilt = ranges.all_of(size).count(far => progress.is_rebuilt(:far(far)))
-  live lowest = ranges.first_from(size, 1, far => not progress.is_rebuilt(:far(far)))
+  live rebuilt = progress.rebuilt_numbers(size)
+  live lowest = ranges.lowest_unbuilt(@rebuilt).map(number => Far { size, number })
 
   <li>
     if @lowest is some(far) {
@@ -53,8 +53,8 @@ view Offer(size: FarSize, on.choose: Far) {
     } else {
       <strong>"None left"</strong>
     }
-    <small class="tally" class.rebuilt={@rebuilt > 0}>
-      "{@rebuilt.with_noun(size.name, "{size.name}s")} rebuilt"
+    <small class="tally" class.rebuilt={@rebuilt.size > 0}>
+      "{@rebuilt.size.with_noun(size.name, "{size.name}s")} rebuilt"
     </small>
     <small>"{size.loose_layers} loose layers"</small>
   </li>

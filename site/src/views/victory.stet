@@ -1,6 +1,6 @@
 // The banner that shows while every postcard is true.
 import ../destination { Destination }
-import ../far/ranges
+import ../far/ranges { Far }
 import ../game
 import ../progress
 import ../rules/atlas { puzzles }
@@ -14,13 +14,10 @@ fn next_destination() -> Destination? {
         List.filled_by(puzzles.size - 1, i => Destination.home((number + 1 + i) % puzzles.size))
       others.first_where(other => not progress.is_rebuilt(other))
     }
-    :far(far) => :far(
-      try ranges.first_from(
-        far.size,
-        far.number,
-        other => other != far and not progress.is_rebuilt(:far(other)),
-      )
-    )
+    :far(far) => {
+      number = try ranges.next_unbuilt(far.number, progress.rebuilt_numbers(far.size))
+      :far(Far { size: far.size, number })
+    }
   }
 }
 
