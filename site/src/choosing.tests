@@ -84,3 +84,14 @@ test "Next mountain goes round to the last hill that's left, and then says that 
   tab.click(css(".victory button", text: "The far ranges"))
   expect offers(tab) == ["Fell 1", "Peak 1"] and tallies(tab)[0] == "999 hills rebuilt"
 }
+
+test "Next mountain goes round from Peak 999 to Peak 1" {
+  set_time_limit(120s)
+  tab = open_link("/")
+  type_number(tab, "Peak", "999")
+  expect shows_far(tab, :peak, 999)
+  press_hint(tab, 6)
+  expect has_banner(tab)
+  tab.click("Next mountain")
+  expect shows_far(tab, :peak, 1) and loose_count(tab) == 6
+}
