@@ -180,3 +180,14 @@ test "the banner for the whole range leads to the far ranges" {
   press_hint(tab, 1)
   expect shows_each_postcard(tab)
 }
+
+test "a far mountain's postcards and skylines each show with the model and the banner" {
+  set_time_limit(180s)
+  tab = blank_phone()
+  tab.visit("/?mountain={each("hill-2", "fell-12", "peak-8")}")
+  while tab.is_enabled("Hint") { tab.click("Hint") }
+  expect shows_each_postcard(tab)
+  tab.tap(css(".postcard:last-of-type .stamp"))
+  wait(500ms)
+  expect shows_with_model(tab, css(".lookout")) and not tab.overflows_horizontally(css("html"))
+}

@@ -1,8 +1,10 @@
 import math { tau }
 import random
+import ../far/audit { drawn_far }
 import ../rules/atlas { puzzles }
 import ../rules/layer { Landmark }
 import ../rules/mountain { Mountain }
+import ../rules/puzzle { Puzzle }
 import ../rules/stacks { drawn_stack }
 import ./piece { pieces_of }
 import ./scene { Scene, Spot }
@@ -68,8 +70,7 @@ fn extremes(mountain: Mountain, size: Vector, camera: Camera) -> List<Vector> {
   pixels
 }
 
-test "any stack is inside the picture, from any side, from above and on the way there" (seed: u32) {
-  puzzle = puzzles[seed % puzzles.size]
+fn check_picture(puzzle: Puzzle, seed: u32) {
   mountain = drawn_stack(puzzle, seed)
   var rng = random.new(seed)
   for size in sizes {
@@ -89,4 +90,16 @@ test "any stack is inside the picture, from any side, from above and on the way 
       }
     }
   }
+}
+
+test "any stack is inside the picture, from any side, from above and on the way there" (seed: u32) {
+  check_picture(puzzles[seed % puzzles.size], seed)
+}
+
+test "so is any stack of a far mountain" (seed: u32) { check_picture(drawn_far(seed), seed) }
+
+test "a far mountain has room for the highest that any stack can reach" {
+  set_time_limit(120s)
+  puzzle = drawn_far(u32(each(0..9)))
+  expect F64(puzzle.headroom) >= highest_reach(puzzle.layers)
 }

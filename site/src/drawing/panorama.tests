@@ -1,4 +1,6 @@
+import ../far/audit { drawn_far }
 import ../rules/atlas { puzzles }
+import ../rules/puzzle { Puzzle }
 import ../rules/stacks { drawn_stack }
 
 test "a landmark is drawn above the skyline just when the rules say that it's seen" {
@@ -18,8 +20,7 @@ test "a landmark is drawn above the skyline just when the rules say that it's se
 // pixel.
 const chord_error = 0.00025
 
-test "on any stack, a landmark is above the skyline just when it's seen" (seed: u32) {
-  puzzle = puzzles[seed % puzzles.size]
+fn check_skylines(puzzle: Puzzle, seed: u32) {
   mountain = drawn_stack(puzzle, seed)
   standing = Landmark.all.filter(landmark => mountain.tip(landmark) is not none)
   for viewer in puzzle.lookouts() {
@@ -33,4 +34,12 @@ test "on any stack, a landmark is above the skyline just when it's seen" (seed: 
       expect if sight.is_seen { rise > -chord_error } else { rise < chord_error }
     }
   }
+}
+
+test "on any stack, a landmark is above the skyline just when it's seen" (seed: u32) {
+  check_skylines(puzzles[seed % puzzles.size], seed)
+}
+
+test "on a far mountain too, a landmark is above the skyline just when it's seen" (seed: u32) {
+  check_skylines(drawn_far(seed), seed)
 }
