@@ -43,7 +43,7 @@ fn has_side_by_side(puzzle: Puzzle) -> Bool {
 test "every far mountain can be won, is well made, and keeps its fingerprint" {
   set_time_limit(600s)
   (size, fingerprint) =
-    each((FarSize.hill, 2695895765), (FarSize.fell, 3341710209), (FarSize.peak, 676526119))
+    each((FarSize.hill, 3255212462), (FarSize.fell, 3567366893), (FarSize.peak, 4122676660))
   var hash: u32 = 0, shapes = Set<u64>(), layer_count = 0, twins = 0
   for number in 1..=last_number {
     puzzle = puzzle_at(Far { size, number })

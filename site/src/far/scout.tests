@@ -39,6 +39,16 @@ fn is_hard(puzzle: Puzzle, rivals: [Mountain], allowed_wins: Int) -> Bool {
     and puzzle.sightings().all(it => rivals.any(rival => it.verdict(rival) == :disagrees))
 }
 
+// Now and then the true outlines let far more stacks win than the rough ones did. They're slow, so
+// only the first mountains, which are played the most, get a long trial.
+fn stays_hard(far: Far, puzzle: Puzzle) -> Bool {
+  count = if far.number <= 30 { 300 } else { 25 }
+  allowed_wins = 1 + count / (if far.size == :hill { 40 } else { 100 })
+  tall = full_stacks(count, seed => drawn_stack(puzzle, seed))
+  flat = full_stacks(count, seed => even_stack(puzzle, seed))
+  [tall, flat].all(stacks => stacks.count(it => is_won(it, puzzle.postcards)) <= allowed_wins)
+}
+
 // Tries the drafts that share an answer. The slowest checks come last.
 fn first_good_draft(far: Far, start: Int) -> Int? {
   answer = try drafted_answer(far, start)
@@ -56,8 +66,8 @@ fn first_good_draft(far: Far, start: Int) -> Int? {
   if drafts.is_empty() { return none }
 
   flat = full_stacks(rival_count, seed => even_stack(rough, seed))
-  (draft, _) = try drafts.first_where(((_, it)) => is_hard(it, flat, allowed_wins))
-  if can_be_keyed(sample) { draft } else { none }
+  (draft, puzzle) = try drafts.first_where(((_, it)) => is_hard(it, flat, allowed_wins))
+  if can_be_keyed(puzzle) and stays_hard(far, puzzle) { draft } else { none }
 }
 
 pub fn scouted_draft(far: Far) -> Int {
