@@ -15,6 +15,7 @@ It's written in Stet, whose pages are experimental, and has only been tried in C
     stet prove          # proves the claims
     stet test           # runs the tests
     stet release        # writes the site to site/dist
+    slow/far_ranges.sh  # tries the moves on every far mountain, in about a quarter of an hour
 
 ## The rules
 
@@ -77,6 +78,9 @@ Proved:
 - **Landmarks.** A building's tip is its own height above its spot on its layer, and is missing only while that layer is loose. The cloud is over the pivot of the highest layer, or the last in the list if there's a tie.
 - **Sight.** A line is blocked just when it crosses an edge of a stacked layer, and is lower than that layer's top at the crossing. That holds for sloping lines too, and an edge blocks the same in both directions.
 - **Winning.** A sentence waits just when one of its tips is missing. A postcard is true just when each of its lines is as it says. The game's test for a win passes just when no layer is loose and every postcard is true.
+- **Far mountains.** Each is checked as it's made, and that check is proved to pass only if the answer stands, wins and is listed as hints need it. That it does pass is only tested, on all 2,997.
+- **Going on.** Given the numbers of a size that are rebuilt, the chooser's is the lowest that isn't, and Next mountain's is the next, going round. There's none only if they all are. Reading those numbers from the saved game is only tested.
+- **Saving.** Recording a stack under one key leaves every other key's stack and rebuilt mark as they were. That each mountain has a key of its own, and that the page saves under the right one, is only tested.
 
 Only tested:
 
@@ -90,7 +94,22 @@ Only tested:
 - That a skyline's cliffs are painted from far to near, on random stacks, and that nothing shows through them on screens of four densities.
 - That each key and each swivel makes its move or says why not, won or not. The banner's place is measured in four windows, and every postcard and its skyline at 390 by 800.
 - That a press takes the face or the building that's in plain sight, on random stacks from any side.
+- That each of the 2,997 far mountains has shapes of its own, keeps the rules for layers, yards and postcards, and is the mountain that it always was, by a fingerprint. slow/far_ranges.sh takes the fingerprints in JavaScript too.
+- That a far mountain's answer can be reached by dragging and by the keys, and not by the shelf's order. The gate tries nine, and slow/far_ranges.sh all of them.
+- Hints, skylines and the picture's edges, on random stacks of random far mountains. Their headroom is a simple bound, which is compared with the search on nine.
+- That far handwriting gives no clue. It's chosen from 36 messages, whatever the mountain, and a test only looks in them for telltale words.
+- Links, the address, Back, Copy link, the chooser and the banner, including old saved games and three tabs.
 - What the page draws, says and saves, and its dragging, keys and undo, including that each control makes the right move. Two tabs on one mountain, two fingers and void drags are tested too. The canvases are only checked at some of their pixels.
+
+The table counts the random full stacks that win, out of 400 of each kind on each of the first 30 mountains. A tall stack puts layers on the smaller ones more often, as a player would. In a flat one, every place where a layer fits is as likely as any other.
+
+| Size | Tall stacks that win | Flat stacks that win | The limit |
+|-|-|-|-|
+| Hill | 126 of 12,000, or 1 in 95 | 95 of 12,000, or 1 in 126 | 1 in 20 |
+| Fell | 27 of 12,000, or 1 in 444 | 32 of 12,000, or 1 in 375 | 1 in 50 |
+| Peak | 54 of 12,000, or 1 in 222 | 21 of 12,000, or 1 in 571 | 1 in 50 |
+
+The limits are for the 30 together. The easiest single hill was won by 16 of 400, and the easiest fell and peak by 11. Peak 356 takes the most work to make, and opened in about a quarter of a second in Chromium, which was measured by hand.
 
 The browser has no lock on its storage, so if two tabs save within a few milliseconds of each other, either save may be the one that's kept. The tab whose move was lost can get it back with Undo.
 
@@ -98,7 +117,9 @@ In a window that's only just wide enough for three columns, Walk round and From 
 
 ## The code
 
-In site/src, rules/ has no state and no drawing, rules/proofs/ has its lemmas, drawing/ paints the canvases, and views/ has the markup. The state is in game.stet, hand.stet (a drag), viewpoint.stet and progress.stet.
+In site/src, rules/ has no state and no drawing, rules/proofs/ has its lemmas, far/ makes the far mountains, drawing/ paints the canvases, and views/ has the markup. The state is in game.stet, hand.stet (a drag), viewpoint.stet, progress.stet and address.stet.
+
+A far mountain is drawn at random, from a seed that's made of its size, its number and a draft number. Most drafts are too easy or don't fit together, and finding a good one can take seconds. So far/scout.tests did that once, and far/drafts.stet lists the draft for each mountain. Links and saved games depend on that list, and on everything that's drawn in far/, so none of it may change.
 
 The page uses Stet's look, icons, dialog, tabs, tooltips, shortcuts and undo. It leaves out these parts:
 
