@@ -13,23 +13,42 @@ cp -R package.stet "$copy"
 cp -R site/src "$copy/site"
 cd "$copy"
 
-cat > site/src/far/everything.tests <<'END'
+# Only separate tests run side by side, so the work is shared out among several.
+{
+  cat <<END
 import ./audit { expect_playable, lucky_wins }
 import ./charts { puzzle_at }
 import ./ranges { Far, FarSize, last_number }
+END
 
-test "every answer can be reached by dragging and by the keys, and never by the shelf's order" {
-  set_time_limit(30m)
-  (size, first) = (each(FarSize.all), each(1..=4))
-  for number in first..=last_number by 4 { expect_playable(puzzle_at(Far { size, number })) }
-}
+  for size in peak fell hill; do
+    for first in 1 2 3 4; do
+      cat <<END
 
-test "the lucky wins among 12,000 stacks are those in README.md" {
+test "every fourth $size from $first can be won by dragging and by keys, and not by the shelf" {
   set_time_limit(30m)
-  (size, tall, flat) = each((FarSize.hill, 126, 95), (FarSize.fell, 27, 32), (FarSize.peak, 54, 21))
-  expect (lucky_wins(size, false, 400), lucky_wins(size, true, 400)) == (tall, flat)
+  for number in $first..=last_number by 4 {
+    expect_playable(puzzle_at(Far { size: FarSize.$size, number }))
+  }
 }
 END
+    done
+  done
+
+  while read -r size tall flat; do
+    cat <<END
+
+test "the lucky wins of a $size are those in README.md" {
+  set_time_limit(30m)
+  expect (lucky_wins(:$size, false, 400), lucky_wins(:$size, true, 400)) == ($tall, $flat)
+}
+END
+  done <<END
+peak 54 21
+fell 27 32
+hill 126 95
+END
+} > site/src/far/everything.tests
 
 stet test site/src/far/everything.tests --optimized
 stet test site/src/far/charts.tests --js --only fingerprint
