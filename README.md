@@ -6,6 +6,7 @@ A model mountain has come apart into flat layers, and all that's left to go by i
 - Sight lines follow as you drag. Green ones agree with a postcard, red ones don't, and a × marks where one first meets rock.
 - Press a building, or a postcard's stamp, to open its view as a skyline. Point at a postcard, or tab to its stamp, to see just its lines.
 - Drag the valley to spin the table, or look from above. Hint places one layer for you, and takes off any that are in its way.
+- Pin a layer that you're sure of, and it stays put.
 - Every move has a key too, which "How to play" lists. Your stacks are kept in the browser.
 - Copy link gives the address of a far mountain, to send to a friend.
 
@@ -41,6 +42,22 @@ These were decided here.
 - In a skyline, a nearer cliff hides the ground behind it.
 - On a phone that's held upright, the model, the tools and any banner stay at the top while the rest scrolls under them. At 390 by 800, any one postcard, or the open skyline, fits below. A shorter screen loses some sky instead. A finger that drags on the model never scrolls the page.
 - The knob, the × marks and the selected layer's outline shrink with a small model, down to half their size, but the knob takes a press over the same area.
+
+### Pins
+
+These two must always hold:
+
+- A layer never moves while it's pinned.
+- Pinning or unpinning moves no layer, and changes no sentence and no win.
+
+And these are the rest.
+
+- Pin, or the key P, pins the selected layer or takes its pin out, and the layer stays selected. Any number may be pinned. Each is a step for Undo, is saved with the stack, and shows in another tab as a move does. Start over takes every pin out.
+- A pinned layer has no knob. It shows a pin at the front of its rim, from whichever side it's seen, and its shelf button says "pinned". The pin takes no room, blocks no sight line and takes no press.
+- A press on a pinned layer selects it, and its buildings open their skylines. Dragging it on the model spins the table, and leaves the selection as it was.
+- Trying to turn, slide, hop or take off a pinned layer changes nothing, and says "The Meadow is pinned." Other layers come and go on it as usual.
+- A layer can't be moved or taken off while a pinned one is anywhere in its pile, since that would ride along. The refusal names the pinned one.
+- Hints still reach a win from any stack, so a hint takes the pin out of a layer that it has to move or take off, and says so. Undo brings both back. Every other pin stays in, and a pinned layer on the hinted one is left where it is if it can still stand there.
 
 ### The far ranges
 
