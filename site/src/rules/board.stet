@@ -1,6 +1,7 @@
 // A mountain with the player's pins in it. Sight lines and wins are judged on the mountain alone.
 import ./layer { Layer }
-import ./mountain { Mountain, is_in_pile, valley }
+import ./mountain { Mountain, Place, is_in_pile, valley }
+import ./moves { follows, is_answer }
 
 pub type Board {
   pub readonly mountain: Mountain,
@@ -73,4 +74,37 @@ pub fn Board.restacked(self, after: Mountain) -> Board? {
   }
 
   Board { mountain: after, pins: @pins }
+}
+
+// A hint has to reach a win from any stack, so a pin can't refuse one. The pin comes out instead.
+pub fn Board.hinted(self, answer: [Place]) -> (Int, Board)? {
+  // Whatever is pinned, there's a hint until the answer is built, and each gets farther.
+  claim if is_answer(@mountain.layers, answer) {
+    if result is some((index, after)) {
+      after.mountain.layers == @mountain.layers
+        and follows(@mountain, answer, index)
+        and not follows(@mountain, answer, index + 1)
+        and follows(after.mountain, answer, index + 1)
+    } else {
+      follows(@mountain, answer, answer.size)
+    }
+  }
+
+  // A layer is pinned afterward just if it was before, and hasn't moved.
+  claim if result is some((_, after)) {
+    every other, was_pinned in @pins {
+      after.pins[other] == (was_pinned and after.mountain.places[other] == @mountain.places[other])
+    }
+  }
+
+  (index, hint) = try moves.hinted(@mountain, answer)
+
+  // A pinned layer that was carried off goes back, if it can still stand where it was.
+  var stack = hint
+  for other in index + 1..@pins.size {
+    place = @mountain.places[other] else continue
+    if @pins[other] { stack = moves.moved(stack, other, place) else continue }
+  }
+
+  (index, Board(stack, other => @pins[other] and stack.places[other] == @mountain.places[other]))
 }

@@ -1,5 +1,9 @@
-import ./moves
+import ../far/audit { drawn_far }
+import ./atlas { puzzles }
+import ./mountain { valley_place }
+import ./postcard { is_won }
 import ./samples { built, knoll, on_ridge, on_valley, ridge }
+import ./stacks { drawn_stack }
 
 // The knoll is on the ridge.
 fn piled(pinned: [Int]) -> Board {
@@ -38,4 +42,53 @@ test "a stack is refused if a pinned layer has been moved, carried or taken off"
 test "a layer moves about on a pinned one, which keeps its pin" {
   after = built(on_valley(0, 0), each(on_ridge(0, 0), none))
   expect piled([ridge]).restacked(after) == Board(after, index => index == ridge)
+}
+
+fn after_hint(board: Board, ridge_goal: Place, knoll_goal: Place) -> Board? {
+  board.hinted([valley_place, ridge_goal, knoll_goal])?.1
+}
+
+test "a hint unpins the layer that it places, and not the one beneath" {
+  expect after_hint(piled([ridge, knoll]), on_valley(0, 0), on_ridge(0, 0))
+    == Board(built(on_valley(0, 0), on_ridge(0, 0)), index => index == ridge)
+}
+
+test "a hint unpins a layer that's in its way, and not one that's clear of it" {
+  (y, is_kept) = each((0, false), (200, true))
+  before = Board(built(none, on_valley(0, y)), _ => true)
+  expect after_hint(before, on_valley(0, 0), on_ridge(0, 0))
+    == Board(built(on_valley(0, 0), if is_kept { on_valley(0, y) } else { none }), i => i == knoll)
+}
+
+test "a hint leaves a pinned rider where it can still stand, and else unpins and carries it" {
+  expect after_hint(piled([knoll]), on_valley(40, 0), on_ridge(0, 0))
+    == Board(built(on_valley(40, 0), on_ridge(-80, 0)), index => index == knoll)
+  expect after_hint(piled([knoll]), on_valley(0, 200), on_ridge(0, 200))
+    == Board(built(on_valley(0, 200), on_ridge(-80, 200)), _ => false)
+}
+
+test "whatever is pinned, hints end in a win, and move no layer that keeps its pin" (
+  seed: u32,
+  is_far: Bool,
+  pin_bits: u8,
+) {
+  puzzle = if is_far { drawn_far(seed) } else { puzzles[seed % puzzles.size] }
+  var board = Board(drawn_stack(puzzle, seed), index => (Int(pin_bits) >> index) % 2 == 1)
+  for _ in 1..puzzle.layers.size {
+    (_, after) = board.hinted(puzzle.answer) else break
+    for index, was in board.mountain.places {
+      expect after.pins[index] == (board.pins[index] and after.mountain.places[index] == was)
+    }
+
+    board = after
+  }
+
+  expect is_won(board.mountain, puzzle.postcards)
+}
+
+test "with nothing pinned, a hint is as it is without a board" (seed: u32) {
+  puzzle = puzzles[seed % puzzles.size]
+  stack = drawn_stack(puzzle, seed)
+  expect Board(stack, _ => false).hinted(puzzle.answer)
+    == moves.hinted(stack, puzzle.answer).map(((index, after)) => (index, Board(after, _ => false)))
 }

@@ -274,7 +274,7 @@ pub spec fn is_answer(layers: [Layer], answer: [Place]) -> Bool {
   }
 }
 
-spec fn follows(mountain: Mountain, answer: [Place], count: Int) -> Bool {
+pub spec fn follows(mountain: Mountain, answer: [Place], count: Int) -> Bool {
   0 <= count <= min(answer.size, mountain.places.size)
     and every index in 0..count { mountain.places[index] == answer[index] }
 }
