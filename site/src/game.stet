@@ -5,6 +5,7 @@ import ./destination { Destination }
 import ./far/ranges { Far }
 import ./progress
 import ./rules/atlas { puzzles }
+import ./rules/board { Board }
 import ./rules/mountain { Mountain }
 import ./rules/moves
 import ./rules/postcard
@@ -13,17 +14,18 @@ import ./rules/vector { Vector }
 pub const no_room_to_turn = "There's no room to turn it here."
 
 pub var destination = Destination.home(0)
-pub var mountain = Mountain(puzzles[0].layers)
+pub var board = Board.bare(puzzles[0].layers)
 
 // Why the last command did nothing, or what a hint or Copy link did.
 pub var notice: Text? = none
 
-// This goes up whenever the mountain changes, even if it changes back.
+// This goes up whenever the mountain or a pin changes, even if it changes back.
 pub var version = 0
 
 var chosen: Int? = none
-var history = undo.History<Mountain>.new()
+var history = undo.History<Board>.new()
 
+pub live mountain = @board.mountain
 pub live puzzle = @destination.puzzle()
 pub live is_won = postcard.is_won(@mountain, @puzzle.postcards)
 pub live is_bare = @mountain.loose_count() == @mountain.places.size - 1
@@ -51,13 +53,17 @@ task follow_other_tabs {
   catch_up()
 }
 
+fn is_current(other: Board) -> Bool {
+  other.mountain.places == @mountain.places and other.pins == @board.pins
+}
+
 // Takes up a stack that another tab has saved, as a step that can be undone, and returns whether
 // there was one. A command is dropped if there was, since it was meant for the old stack.
 fn catch_up() -> ignorable Bool {
   saved = progress.load(@destination, @puzzle) else return false
-  if saved.places == @mountain.places { return false }
-  @history.record(@mountain)
-  @mountain = saved
+  if is_current(saved) { return false }
+  @history.record(@board)
+  @board = saved
   @version += 1
   @notice = "This mountain was changed in another tab."
   true
@@ -65,34 +71,39 @@ fn catch_up() -> ignorable Bool {
 
 fn note_change() {
   @version += 1
-  progress.save(@destination, @mountain, @is_won)
+  progress.save(@destination, @board, @is_won)
 }
 
 pub fn open(wanted: Destination) {
   select(none)
   @destination = wanted
-  @mountain = progress.load(@destination, @puzzle) else Mountain(@puzzle.layers)
+  @board = progress.load(@destination, @puzzle) else Board.bare(@puzzle.layers)
   @history.clear()
   @version += 1
   progress.note_visit(wanted)
   address.show(wanted)
 }
 
-// Makes a move, or says why it can't be made.
-pub fn play(after: read Mountain?, refusal: Str = "") {
+// Takes one step that can be undone.
+fn go_to(next: Board) {
   if catch_up() { return }
-  next = after else {
-    @notice = refusal
-    return
-  }
-
   @notice = none
-  if next.places == @mountain.places { return }
+  if is_current(next) { return }
   was_won = @is_won
-  @history.record(@mountain)
-  @mountain = next
+  @history.record(@board)
+  @board = next
   if @is_won and not was_won { @chosen = none }
   note_change()
+}
+
+pub fn refuse(reason: Str) {
+  if not catch_up() { @notice = reason }
+}
+
+// Makes a move, or says why it can't be made.
+pub fn play(after: read Mountain?, refusal: Str = "") {
+  next = after else return refuse(refusal)
+  go_to(@board.restacked(next) else panic("a move of a pinned layer is refused before this"))
 }
 
 pub fn select(index: Int?) {
@@ -110,7 +121,7 @@ pub fn choose(index: Int) {
   )
 }
 
-fn ask_for_layer() { play(none, refusal: "Press a layer first, to select it.") }
+fn ask_for_layer() { refuse("Press a layer first, to select it.") }
 
 pub fn turn(way: Int) {
   index = @selected else return ask_for_layer()
@@ -142,24 +153,24 @@ pub action copy_link(far: Far) {
   }
 }
 
-pub fn start_over() { play(Mountain(@puzzle.layers)) }
+pub fn start_over() { go_to(Board.bare(@puzzle.layers)) }
 
 pub fn hint() {
   if catch_up() or @is_won { return }
-  (index, after) = moves.hinted(@mountain, @puzzle.answer) else return
+  (index, after) = @board.hinted(@puzzle.answer) else return
   @chosen = index
-  play(after)
+  go_to(after)
   @notice = "The {@puzzle.layers[index].name} is now where the old survey has it."
 }
 
 pub fn step_back() {
   if catch_up() { return }
   @notice = none
-  if @history.undo(edit @mountain) { note_change() }
+  if @history.undo(edit @board) { note_change() }
 }
 
 pub fn step_forward() {
   if catch_up() { return }
   @notice = none
-  if @history.redo(edit @mountain) { note_change() }
+  if @history.redo(edit @board) { note_change() }
 }

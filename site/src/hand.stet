@@ -145,14 +145,11 @@ fn finish(held: Drag) {
   if not held.has_moved {
     tap(held)
   } else if is_stuck_swivel(held) {
-    game.play(none, refusal: game.no_room_to_turn)
+    game.refuse(game.no_room_to_turn)
   } else if @airborne.is_empty() or is_off_stage(held.pixel) {
     game.play(held.preview)
   } else {
-    game.play(
-      none,
-      refusal: "A layer has to rest wholly on the one beneath, clear of any building.",
-    )
+    game.refuse("A layer has to rest wholly on the one beneath, clear of any building.")
   }
 }
 

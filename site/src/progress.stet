@@ -3,13 +3,14 @@ import json { Json }
 import storage
 import ./destination { Destination }
 import ./far/ranges { Far, FarSize }
+import ./rules/board { Board }
 import ./rules/grid { Point, Pose, Turn }
 import ./rules/mountain { Mountain, Place }
 import ./rules/puzzle { Puzzle }
 
 // Saved text could hold anything, and these narrow types keep out numbers that would overflow.
-data SavedPlace { support: u8, level: u8, x: i16, y: i16, turn: Turn }
-SavedPlace is Json
+data SavedPlace { support: u8, level: u8, x: i16, y: i16, turn: Turn, is_pinned: Bool = false }
+SavedPlace is Json { omits_defaults = true }
 
 data Progress {
   latest: Text = "",
@@ -33,7 +34,7 @@ pub fn rebuilt_numbers(size: FarSize) -> Set<Int> {
   Set.of(mountains.filter(far => far.size == size).map(far => Int(far.number)))
 }
 
-fn packed(place: Place) -> SavedPlace {
+fn packed(place: Place, is_pinned: Bool = false) -> SavedPlace {
   (at, turn) = (place.pose.at, place.pose.turn)
   SavedPlace {
     support: u8(place.support),
@@ -41,6 +42,7 @@ fn packed(place: Place) -> SavedPlace {
     x: i16(at.x),
     y: i16(at.y),
     turn,
+    is_pinned,
   }
 }
 
@@ -67,14 +69,18 @@ fn Progress.record(edit self, key: Str, take stack: List<SavedPlace?>, is_won: B
 
 pub fn note_visit(destination: Destination) { @saved.change(it => it.latest = destination.key()) }
 
-pub fn save(destination: Destination, mountain: Mountain, is_won: Bool) {
-  stack = mountain.places.map(entry => entry.map(place => packed(place)))
+pub fn save(destination: Destination, board: Board, is_won: Bool) {
+  stack = List.filled_by(board.pins.size, index => {
+    board.mountain.places[index].map(place => packed(place, is_pinned: board.pins[index]))
+  })
+
   @saved.change(it => it.record(destination.key(), stack, is_won))
 }
 
 // Returns none for a stack that's missing, or that wouldn't stand.
-pub fn load(destination: Destination, puzzle: Puzzle) -> Mountain? {
+pub fn load(destination: Destination, puzzle: Puzzle) -> Board? {
   @saved.read_again()  // A tab that was frozen may have missed another's moves.
   stack = try @saved.value.stacks.get(destination.key())
-  Mountain(puzzle.layers).arranged(stack.map(entry => entry?.unpacked()))
+  mountain = try Mountain(puzzle.layers).arranged(stack.map(entry => entry?.unpacked()))
+  Board(mountain, index => stack[index]?.is_pinned == true)
 }

@@ -182,3 +182,15 @@ test "the stack that's shown outlasts storage that's full, or has been cleared" 
   tab.click("Turn left")
   expect supports(tab) == ["on Valley floor", "on Meadow"]
 }
+
+test "a saved pin is loaded and saved again, and a layer with none is saved as it always was" {
+  floor = `{"support":0,"level":0,"x":0,"y":0,"turn":0}`
+  meadow = `{"support":0,"level":1,"x":0,"y":0,"turn":0,"is_pinned":true}`
+  summit = `{"support":1,"level":2,"x":0,"y":80,"turn":1}`
+  tab = open_blank_tab()
+  tab.store(:local, "progress", `{"stacks":{"The Molehill":[` + "{floor},{meadow},null" + `]}}`)
+  tab.visit("/")
+  expect supports(tab) == ["on Valley floor pinned", "loose"]
+  tab.click("Summit")
+  expect tab.stored(:local, "progress")?.contains("[{floor},{meadow},{summit}]") == true
+}

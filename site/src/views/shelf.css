@@ -1,6 +1,7 @@
 .shelf { display: flex; flex-direction: column; gap: 0.4rem; padding: 3px; overflow: auto }
 
 .slice {
+  position: relative;
   display: grid;
   flex: none;
   justify-content: center;
@@ -23,6 +24,9 @@
 .slice.placed { border-style: dashed; border-color: #c4b596; background: none; box-shadow: none; cursor: pointer }
 .slice.placed canvas { opacity: 0.5 }
 .slice[aria-pressed="true"] { border: 1px solid var(--ink) }
+
+/* This lies over the picture, since another line would push the model down on a phone. */
+.pin { position: absolute; top: 0.2rem; right: 0.2rem; padding: 0 0.35rem; border-radius: 1rem; background: var(--ink); color: var(--paper) }
 
 @media (max-width: 900px) {
   .shelf { flex-direction: row }

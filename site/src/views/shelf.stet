@@ -33,6 +33,7 @@ view Slice(index: Int) {
     <strong>{layer.name}</strong>
     <small>
       if place is some(resting) { "on {game.puzzle.layers[resting.support].name}" } else { "loose" }
+      if game.board.pins[index] { " " <span class="pin">"pinned"</span> }
     </small>
   </button>
 }
