@@ -39,6 +39,8 @@ pub live selected: Int? = if @chosen is some(index) and @mountain.places[index] 
   none
 }
 
+pub live is_selected_pinned = @selected is some(index) and @board.pins[index]
+
 task resume {
   latest = progress.latest else :home(0)
   slug = address.named_mountain() else return open(latest)
@@ -123,24 +125,37 @@ pub fn choose(index: Int) {
 
 fn ask_for_layer() { refuse("Press a layer first, to select it.") }
 
-pub fn turn(way: Int) {
+// What to tell someone who tries to move this layer, if a pin holds it.
+pub fn pin_refusal(index: Int) -> Text? {
+  "The {@puzzle.layers[try @board.holder(index)].name} is pinned."
+}
+
+fn move_selected(move: fn(Int) -> Mountain?, refusal: Str = "") {
   index = @selected else return ask_for_layer()
-  play(moves.turned(@mountain, index, way), refusal: no_room_to_turn)
+  if pin_refusal(index) is some(reason) { return refuse(reason) }
+  play(move(index), refusal: refusal)
+}
+
+pub fn turn(way: Int) {
+  move_selected(index => moves.turned(@mountain, index, way), refusal: no_room_to_turn)
 }
 
 pub fn slide(direction: Vector) {
-  index = @selected else return ask_for_layer()
-  play(moves.slid(@mountain, index, direction), refusal: "It can't slide any farther that way.")
+  move_selected(
+    index => moves.slid(@mountain, index, direction),
+    refusal: "It can't slide any farther that way.",
+  )
 }
 
 pub fn hop() {
-  index = @selected else return ask_for_layer()
-  play(moves.hopped(@mountain, index), refusal: "No other layer has room for it.")
+  move_selected(index => moves.hopped(@mountain, index), refusal: "No other layer has room for it.")
 }
 
-pub fn take_off() {
+pub fn take_off() { move_selected(index => moves.taken_off(@mountain, index)) }
+
+pub fn toggle_pin() {
   index = @selected else return ask_for_layer()
-  play(moves.taken_off(@mountain, index))
+  go_to(@board.toggled(index))
 }
 
 pub action copy_link(far: Far) {
@@ -158,9 +173,14 @@ pub fn start_over() { go_to(Board.bare(@puzzle.layers)) }
 pub fn hint() {
   if catch_up() or @is_won { return }
   (index, after) = @board.hinted(@puzzle.answer) else return
+  var report = "The {@puzzle.layers[index].name} is now where the old survey has it."
+  for other, layer in @puzzle.layers {
+    if @board.pins[other] and not after.pins[other] { report.add(" The {layer.name} lost its pin.") }
+  }
+
   @chosen = index
   go_to(after)
-  @notice = "The {@puzzle.layers[index].name} is now where the old survey has it."
+  @notice = report
 }
 
 pub fn step_back() {

@@ -12,8 +12,9 @@ import ./viewpoint
 const tap_slack = 5.0  // A press that moves fewer pixels than this is a tap.
 const spin_per_pixel = 0.008
 
-// A carried layer's pivot is `offset` pixels from the pointer.
-type Grip = carry(layer: Int, offset: Vector) | swivel(layer: Int) | spin
+// A carried layer's pivot is `offset` pixels from the pointer. The table may be spun by a `pinned`
+// layer.
+type Grip = carry(layer: Int, offset: Vector) | swivel(layer: Int) | spin(pinned: Int?)
 
 data Drag {
   grip: Grip,
@@ -62,14 +63,23 @@ fn pixel_of(event: PointerEvent) -> Vector {
 
 fn grip_at(pixel: Vector) -> Grip {
   (camera, mountain) = (viewpoint.framing, game.mountain)
-  if game.selected is some(index) and mountain.places[index] is some(place) {
+  has_knob = not game.is_selected_pinned
+  if has_knob and game.selected is some(index) and mountain.places[index] is some(place) {
     knob = aim.knob_pixel(camera, mountain.layers[index], Piece(index, place))
     if (pixel - knob).length() < aim.knob_radius + tap_slack { return :swivel(index) }
   }
 
   index = aim.held_at(camera, mountain, pixel) else valley
-  place = mountain.places[index] else return :spin
-  if index == valley { :spin } else { :carry(index, aim.pivot_pixel(camera, place) - pixel) }
+  if game.board.pins[index] { return :spin(index) }
+  place = mountain.places[index] else return :spin(none)
+  if index == valley { :spin(none) } else { :carry(index, aim.pivot_pixel(camera, place) - pixel) }
+}
+
+fn pin_refusal(grip: Grip) -> Text? {
+  match grip {
+    :carry(layer, _) | :swivel(layer) => game.pin_refusal(layer)
+    :spin(_) => none
+  }
 }
 
 fn begin(event: PointerEvent, grip: Grip) {
@@ -104,7 +114,7 @@ pub fn move(event: PointerEvent) {
   pixel = pixel_of(event)
   if held.pointer_id != event.id { return }
   if not held.has_moved and not starts_drag(held.pixel, pixel) { return }
-  if held.grip == :spin { viewpoint.spin((pixel.x - held.pixel.x) * spin_per_pixel) }
+  if held.grip is :spin(_) { viewpoint.spin((pixel.x - held.pixel.x) * spin_per_pixel) }
   @pressed = Drag {
     ..held,
     pixel,
@@ -116,6 +126,7 @@ pub fn move(event: PointerEvent) {
 }
 
 fn preview_at(held: Drag, pixel: Vector) -> Mountain? {
+  if pin_refusal(held.grip) is not none { return none }
   (camera, before) = (viewpoint.framing, held.before)
   match held.grip {
     :carry(layer, _) if is_off_stage(pixel) => moves.taken_off(before, layer)
@@ -125,7 +136,7 @@ fn preview_at(held: Drag, pixel: Vector) -> Mountain? {
       turn = aim.turn_toward(camera, before.layers[layer], try before.places[layer], pixel)
       moves.turned_to(before, layer, turn)
     }
-    :spin => none
+    :spin(_) => none
   }
 }
 
@@ -144,6 +155,8 @@ pub fn release(event: PointerEvent) {
 fn finish(held: Drag) {
   if not held.has_moved {
     tap(held)
+  } else if pin_refusal(held.grip) is some(reason) {
+    game.refuse(reason)
   } else if is_stuck_swivel(held) {
     game.refuse(game.no_room_to_turn)
   } else if @airborne.is_empty() or is_off_stage(held.pixel) {
@@ -162,9 +175,10 @@ fn is_stuck_swivel(held: Drag) -> Bool {
 
 fn tap(held: Drag) {
   if held.grip is :swivel(_) { return game.turn(-1) }
+  if held.grip is :spin(some(layer)) { game.select(layer) }
   if aim.building_at(viewpoint.framing, held.before, held.pixel) is some((landmark, _)) {
     viewpoint.look_from(landmark)
-  } else if held.grip == :spin {
+  } else if held.grip == :spin(none) {
     game.select(none)
   }
 }

@@ -5,7 +5,7 @@ import ./hand
 import ./rules/vector { Vector }
 import ./viewpoint
 
-pub type Order = turn(Int) | slide(right: Int, away: Int) | hop | take_off | undo | redo | let_go
+pub type Order = turn(Int) | slide(right: Int, away: Int) | hop | take_off | pin | undo | redo | let_go
 
 pub const commands: List<Command<Order>> = [
   Command { id: Order.turn(1), label: "Turn left", keys: "q" },
@@ -16,6 +16,7 @@ pub const commands: List<Command<Order>> = [
   Command { id: Order.slide(0, -1), label: "Slide nearer", keys: "down" },
   Command { id: Order.hop, label: "Hop to another layer", keys: "h" },
   Command { id: Order.take_off, label: "Take off", keys: "x" },
+  Command { id: Order.pin, label: "Pin or unpin", keys: "p" },
   Command { id: Order.undo, label: "Undo", keys: "mod+z" },
   Command { id: Order.redo, label: "Redo", keys: "mod+shift+z" },
   Command { id: Order.let_go, label: "Let go", keys: "escape" },
@@ -34,6 +35,7 @@ pub fn press(event: KeyEvent) {
     :slide(right, away) => game.slide(Vector(F64(right), F64(away)).rotated(-viewpoint.framing.yaw))
     :hop => game.hop()
     :take_off => game.take_off()
+    :pin => game.toggle_pin()
     :undo => game.step_back()
     :redo => game.step_forward()
     :let_go => if hand.is_busy { hand.call_off() } else { game.select(none) }

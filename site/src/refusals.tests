@@ -45,7 +45,7 @@ test "each key makes its move or says why not, whether or not the mountain is wo
 // The arrow keys aren't moves then, and scroll the page.
 test "with no layer selected, each key says why it does nothing" {
   tab = hinted_sisters(each(true, false))
-  for key in ["q", "e", "h", "x"] {
+  for key in ["q", "e", "h", "x", "p"] {
     tab.press("escape")
     expect is_made_or_explained(tab, () => tab.press(key))
   }

@@ -5,7 +5,7 @@ import ./player { is_on_screen, model, supports, visit_mountain }
 with test_tabs
 
 const banner = "The Molehill, whole again"
-const tool_names = ["Turn left", "Turn right", "Hop", "Take off"]
+const tool_names = ["Turn left", "Turn right", "Hop", "Take off", "Pin"]
 
 fn won_molehill() -> BrowserTab {
   tab = open_tab("/")

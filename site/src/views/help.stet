@@ -26,7 +26,8 @@ pub view Help(on.close) {
           <li>
             "Drag a layer to move it, and its blue knob to swivel it. What's on top rides along."
           </li>
-          <li>"Drag the valley or the sky to spin the table."</li>
+          <li>"Pin a layer that you're sure of, and it stays put."</li>
+          <li>"Drag the valley, the sky or a pinned layer to spin the table."</li>
           <li>"Press a building or a postcard's stamp to see its skyline."</li>
           <li>"Point at a postcard, or tab to its stamp, to see just its lines."</li>
         </ul>

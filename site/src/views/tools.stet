@@ -22,6 +22,10 @@ pub view Tools() {
         <Icon name={icons.arrow_up_down}/>"Hop"
       </button>
       <button on.click={game.take_off()}><Icon name={icons.arrow_up_from_line}/>"Take off"</button>
+      <button class="pin" on.click={game.toggle_pin()}>
+        <Icon name={if game.is_selected_pinned { icons.pin_off } else { icons.pin }}/>
+        {if game.is_selected_pinned { "Unpin" } else { "Pin" }}
+      </button>
     </fieldset>
   </div>
 }

@@ -1,0 +1,212 @@
+// A layer never moves while it's pinned, whatever is tried on it.
+import test_tabs { BrowserTab, css, open_tab }
+import ./drawing/aim
+import ./drawing/piece { Piece }
+import ./player {
+  camera_of, color_at, drag_from_shelf, open_link, pixel_at, point, press_hint, pull, saved_pose,
+  supports,
+}
+import ./rules/atlas { puzzles }
+import ./rules/grid { Point, Pose, Turn }
+import ./rules/mountain { Place }
+import ./rules/vector { Vector }
+
+with test_tabs
+
+const molehill = "The Molehill"
+const meadow = 1
+const summit = 2
+const move_tools = ["Turn left", "Turn right", "Hop", "Take off"]
+const move_keys = ["q", "e", "h", "x", "left", "right", "up", "down"]
+
+fn pose(x: Int, y: Int, turn: Turn) -> Pose { Pose { at: Point(x, y), turn } }
+
+fn notice(tab: BrowserTab) -> Text { tab.texts(css(".notice")).join("") }
+
+// Presses these layers on The Molehill's shelf, and pins the last.
+fn pinned_after(names: [Str]) -> BrowserTab {
+  tab = open_link("/")
+  tab.resize(1280, 800)
+  for name in names { tab.click(name) }
+  tab.click("Pin")
+  tab
+}
+
+fn meadows_knob(tab: BrowserTab, turn: Turn) -> Vector {
+  place = Place { support: 0, level: 1, pose: pose(0, 0, turn) }
+  aim.knob_pixel(camera_of(tab), puzzles[0].layers[meadow], Piece(meadow, place))
+}
+
+// With the Meadow selected afresh, this attempt saves nothing, and gives this reason.
+fn expect_refused(tab: BrowserTab, reason: Str, attempt: fn()) {
+  tab.click("Meadow")
+  expect notice(tab) == ""
+  before = tab.stored(:local, "progress")
+  attempt()
+  expect notice(tab) == reason and tab.stored(:local, "progress") == before
+}
+
+test "no tool or key moves a pinned layer, until P takes its pin out" {
+  set_time_limit(120s)
+  tab = pinned_after(["Meadow"])
+  expect supports(tab) == ["on Valley floor pinned", "loose"]
+  expect tab.texts(css(".tools button")) == ["Turn left", "Turn right", "Hop", "Take off", "Unpin"]
+  for tool in move_tools {
+    expect_refused(tab, "The Meadow is pinned.", () => tab.click(tool))
+  }
+
+  for key in move_keys {
+    expect_refused(tab, "The Meadow is pinned.", () => tab.press(key))
+  }
+
+  expect saved_pose(tab, molehill, meadow) == pose(0, 0, 0)
+
+  tab.press("p")
+  tab.press("q")
+  expect saved_pose(tab, molehill, meadow) == pose(0, 0, 1)
+  expect supports(tab) == ["on Valley floor", "loose"] and tab.is_enabled("Pin")
+}
+
+test "dragging a pinned layer spins the table, and from the shelf is refused" {
+  tab = pinned_after(["Meadow"])
+  camera = camera_of(tab)
+  (middle, before) = (pixel_at(camera, 0, 0, 120), tab.stored(:local, "progress"))
+  hut = puzzles[0].layers[0].buildings[0].at
+  wall = pixel_at(camera, hut.x, hut.y, 90)
+  red = color_at(tab, wall)
+  pull(tab, middle, middle + Vector(100.0, 0.0))
+  tab.pointer_up()
+  expect color_at(tab, wall) != red and tab.stored(:local, "progress") == before
+
+  // The same drag of the sky, the other way, brings the red hut back.
+  pull(tab, Vector(140.0, 40.0), Vector(40.0, 40.0))
+  tab.pointer_up()
+  expect color_at(tab, wall) == red
+
+  to = pixel_at(camera, each(0, 80), 0, 120)
+  expect_refused(tab, "The Meadow is pinned.", () => drag_from_shelf(tab, "Meadow", to))
+}
+
+test "another layer is set on a pinned one, turned there and taken off" {
+  tab = pinned_after(["Meadow"])
+  tab.click("Summit")
+  expect supports(tab) == ["on Valley floor pinned", "on Meadow"] and tab.is_enabled("Pin")
+  expect saved_pose(tab, molehill, summit) == pose(0, 80, 1)
+  tab.press("q")
+  expect saved_pose(tab, molehill, summit) == pose(-40, 120, 2)
+  tab.press("x")
+  expect supports(tab) == ["on Valley floor pinned", "loose"]
+  expect saved_pose(tab, molehill, meadow) == pose(0, 0, 0)
+}
+
+test "a press selects a pinned layer, by its rock or its building, and a spin doesn't" {
+  tab = pinned_after(["Meadow"])
+  camera = camera_of(tab)
+  hut = puzzles[0].layers[meadow].buildings[1].at
+  for (pixel, skylines) in [
+    (pixel_at(camera, 0, 0, 120), 0),
+    (pixel_at(camera, hut.x, hut.y, 146), 1),
+  ] {
+    tab.press("escape")
+    point(tab, pixel)
+    tab.pointer_down()
+    tab.pointer_up()
+    expect tab.attribute("Meadow", "aria-pressed") == "true"
+    expect tab.count(css(".lookout")) == skylines
+  }
+
+  tab.click("Close the view")
+  tab.click("Summit")
+  edge = pixel_at(camera_of(tab), 0, -160, 120)
+  pull(tab, edge, edge + Vector(100.0, 0.0))
+  tab.pointer_up()
+  expect tab.attribute("Summit", "aria-pressed") == "true" and notice(tab) == ""
+  expect saved_pose(tab, molehill, meadow) == pose(0, 0, 0)
+}
+
+test "a pinned layer has no knob to press" {
+  tab = pinned_after(["Meadow"])
+  point(tab, meadows_knob(tab, 0))
+  tab.pointer_down()
+  tab.pointer_up()
+  expect notice(tab) == "" and saved_pose(tab, molehill, meadow) == pose(0, 0, 0)
+}
+
+test "nothing moves the layer under a pinned one, even while a drag is held" {
+  set_time_limit(120s)
+  tab = pinned_after(["Meadow", "Summit"])
+  reason = "The Summit is pinned."
+  for tool in move_tools { expect_refused(tab, reason, () => tab.click(tool)) }
+  for key in move_keys { expect_refused(tab, reason, () => tab.press(key)) }
+
+  camera = camera_of(tab)
+  (edge, peak) = (pixel_at(camera, 0, -160, 120), pixel_at(camera, 0, 80, 180))
+  knob = meadows_knob(tab, 0)
+  expect_refused(tab, reason, () => drag_from_shelf(tab, "Meadow", edge))
+  for (from, to) in [
+    (edge, edge + Vector(60.0, 0.0)),
+    (edge, Vector(-60.0, 100.0)),
+    (knob, meadows_knob(tab, 2)),
+    (knob, knob),
+  ] {
+    expect_refused(tab, reason, () => {
+      seen = color_at(tab, peak)
+      pull(tab, from, to)
+      expect color_at(tab, peak) == seen
+      expect supports(tab) == ["on Valley floor", "on Meadow pinned"]
+      tab.pointer_up()
+    })
+  }
+}
+
+test "pinning a layer in the middle of a drag ends the drag" {
+  tab = open_link("/")
+  camera = camera_of(tab)
+  tab.click("Summit")
+  before = saved_pose(tab, molehill, summit)
+  pull(tab, pixel_at(camera, 0, 0, 120), pixel_at(camera, 120, 0, 120))
+  tab.press("p")
+  point(tab, pixel_at(camera, 160, 0, 120))
+  tab.pointer_up()
+  expect supports(tab) == ["loose", "on Valley floor pinned"]
+  expect saved_pose(tab, molehill, summit) == before
+}
+
+test "hints work round the pins in layers that they've placed" {
+  tab = open_link("/?mountain=hill-1")
+  for step in ["Hint", "Pin", "Hint", "Pin", "Hint"] { tab.click(step) }
+  expect tab.is_visible(css(".victory"))
+  expect tab.texts(css(".slice:has(.pin) strong")) == ["Lea", "Ledge"]
+  expect tab.texts(css(".slice:not(:has(.pin)) strong")) == ["Bonnet"]
+}
+
+test "a hint says which pins it took out, and Undo puts them back" {
+  tab = pinned_after(["Meadow"])
+  for step in ["Summit", "Pin", "Hint"] { tab.click(step) }
+  expect notice(tab)
+    == "The Meadow is now where the old survey has it. The Meadow lost its pin."
+      + " The Summit lost its pin."
+  expect supports(tab) == ["on Valley floor", "on Meadow"]
+  tab.click("Undo")
+  expect supports(tab) == ["on Valley floor pinned", "on Meadow pinned"]
+  expect saved_pose(tab, molehill, meadow) == pose(0, 0, 0)
+  tab.click("Hint")
+  expect tab.is_visible(css(".victory"))
+}
+
+test "pinning and unpinning leave a win and its sentences as they were" {
+  tab = open_tab("/")
+  press_hint(tab, 2)
+  tab.click("Summit")
+  for tool in ["Pin", "Unpin"] {
+    tab.click(tool)
+    expect tab.is_visible("The Molehill, whole again") and tab.count(css(".sighting.agrees")) == 3
+    expect tab.attribute("Summit", "aria-pressed") == "true"
+  }
+}
+
+test "How to play lists the key" {
+  tab = open_tab("/")
+  tab.click("How to play")
+  expect tab.has_text(css("dialog"), "Pin or unpin") and tab.texts(css("dialog kbd")).has("P")
+}
