@@ -175,7 +175,9 @@ pub fn hint() {
   (index, after) = @board.hinted(@puzzle.answer) else return
   var report = "The {@puzzle.layers[index].name} is now where the old survey has it."
   for other, layer in @puzzle.layers {
-    if @board.pins[other] and not after.pins[other] { report.add(" The {layer.name} lost its pin.") }
+    if @board.pins[other] and not after.pins[other] {
+      report.add(" The {layer.name} lost its pin.")
+    }
   }
 
   @chosen = index

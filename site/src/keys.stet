@@ -5,7 +5,15 @@ import ./hand
 import ./rules/vector { Vector }
 import ./viewpoint
 
-pub type Order = turn(Int) | slide(right: Int, away: Int) | hop | take_off | pin | undo | redo | let_go
+pub type Order =
+  | turn(Int)
+  | slide(right: Int, away: Int)
+  | hop
+  | take_off
+  | pin
+  | undo
+  | redo
+  | let_go
 
 pub const commands: List<Command<Order>> = [
   Command { id: Order.turn(1), label: "Turn left", keys: "q" },

@@ -4,7 +4,8 @@ import ./drawing/aim
 import ./drawing/camera { Camera }
 import ./drawing/piece { Piece }
 import ./drawing/scene { Spot, thread_for }
-import ./player { camera_of, model, point, saved_pose, visit_mountain }
+import ./drawing/slabs
+import ./player { camera_of, color_at, model, point, saved_pose, visit_mountain }
 import ./rules/atlas { puzzles }
 import ./rules/mountain { Mountain }
 import ./rules/vector { Vector }
@@ -12,6 +13,7 @@ import ./rules/vector { Vector }
 with test_tabs
 
 const knob_blue = TestColor { r: 53, g: 88, b: 184, a: 255 }
+const pin_black = TestColor { r: 51, g: 48, b: 46, a: 255 }
 const old_king = 7
 const jester = 5
 
@@ -80,4 +82,28 @@ test "at any size, the knob takes a press up to 18 pixels from its middle" {
     expect (saved_pose(tab, puzzles[old_king].title, jester).turn != turn) == is_taken
     tab.press("ctrl+z")
   }
+}
+
+fn shows_pin(tab: BrowserTab, camera: Camera, layer: Int) -> Bool {
+  puzzle = puzzles[old_king]
+  point = slabs.front(camera, puzzle.layers[layer], Piece(layer, puzzle.answer[layer]))
+  color_at(tab, point + Vector(5.0, -13.0) * camera.mark_scale()) == pin_black
+}
+
+test "a pinned layer shows a pin, selected or not, and has no knob until it's unpinned" {
+  set_time_limit(120s)
+  tab = with_jester_selected(each(1280, 390))
+  camera = camera_of(tab, number: old_king)
+  knob = jesters_knob(camera)
+  tab.click("Pin")
+  expect shows_pin(tab, camera, jester) and radius_of(tab, knob, knob_blue) == 0
+  expect not shows_pin(tab, camera, 1)
+
+  tab.click("High moor")
+  tab.click("Pin")
+  expect shows_pin(tab, camera, jester) and shows_pin(tab, camera, 1)
+
+  tab.click("Jester")
+  tab.click("Unpin")
+  expect not shows_pin(tab, camera, jester) and radius_of(tab, knob, knob_blue) >= 4
 }

@@ -11,6 +11,7 @@ import ./backdrop
 import ./brush { Pen }
 import ./camera { plinth_radius }
 import ./figures
+import ./piece { Piece }
 import ./scene { Scene, Spot }
 import ./slabs { Wall }
 import ./threads { Strand }
@@ -34,6 +35,10 @@ pub fn draw(canvas: HTMLCanvasElement, scene: Scene) {
   for (_, landmark) in landmarks { draw_landmark(pen, scene, landmark) }
   pen.global_alpha = 1
   draw_cloud(pen, scene)
+  for piece in scene.pieces {
+    if scene.is_pinned(piece.layer) { draw_pin(pen, scene, piece) }
+  }
+
   for thread in scene.threads { threads.draw_trace(pen, scene, thread) }
   draw_knob(pen, scene)
 }
@@ -117,9 +122,26 @@ fn draw_landmark(pen: Pen, scene: Scene, landmark: Landmark) {
   figures.draw(pen, landmark, scene.figure_origin(landmark, tip), scene.figure_scale())
 }
 
+// A thumbtack, which is stuck in the rim.
+fn draw_pin(pen: Pen, scene: Scene, piece: Piece) {
+  point = slabs.front(scene.camera, scene.layers[piece.layer], piece)
+  pen.save()
+  pen.translate(point.x, point.y)
+  pen.scale(scene.camera.mark_scale(), scene.camera.mark_scale())
+  pen.rotate(0.35)
+  needle = [Vector(0.0, 4.0), Vector(0.0, -6.0)]
+  brush.line(pen, needle, brush.paper, 5.0)
+  half = [Vector(8.0, -5.0), Vector(4.0, -11.0), Vector(4.0, -17.0), Vector(7.0, -22.0)]
+  brush.polygon(pen, half + half.reversed().map(it => Vector(-it.x, it.y)), brush.ink)
+  brush.edge(pen, brush.paper, 1.6)
+  brush.line(pen, needle, brush.ink, 2.0)
+  pen.restore()
+}
+
 // A round handle with a curled arrow on it. It takes a press over the same area at any size.
 fn draw_knob(pen: Pen, scene: Scene) {
   piece = scene.piece(scene.selected else return) else return
+  if scene.is_pinned(piece.layer) { return }
   knob = aim.knob_pixel(scene.camera, scene.layers[piece.layer], piece)
   pen.save()
   pen.translate(knob.x, knob.y)

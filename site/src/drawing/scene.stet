@@ -46,6 +46,7 @@ pub data Scene {
   cloud: Spot,
   threads: List<Thread>,
   selected: Int?,
+  pins: List<Bool> = [],
 }
 
 pub fn Scene.pixel(self, spot: Spot) -> Vector { @camera.project(spot.ground, spot.height) }
@@ -53,6 +54,8 @@ pub fn Scene.pixel(self, spot: Spot) -> Vector { @camera.project(spot.ground, sp
 pub fn Scene.piece(self, layer: Int) -> Piece? {
   @pieces.first_where(piece => piece.layer == layer)
 }
+
+pub fn Scene.is_pinned(self, layer: Int) -> Bool { @pins.get(layer) == true }
 
 pub fn Scene.tip(self, landmark: Landmark) -> Spot? {
   if landmark == :cloud { return @cloud }

@@ -14,6 +14,21 @@ pub fn rim(camera: Camera, layer: Layer, piece: Piece, height: F64) -> List<Vect
   layer.outline.edges.map(edge => camera.project(piece.ground(edge.from), height))
 }
 
+// The point of the rim that's straight in front of the pivot. Nothing on the layer can hide it.
+pub fn front(camera: Camera, layer: Layer, piece: Piece) -> Vector {
+  corners = rim(camera, layer, piece, piece.top)
+  pivot = camera.project(piece.at, piece.top)
+  var nearest = pivot
+  for index, left in corners {
+    right = corners[(index + 1) % corners.size]
+    if not left.x <= pivot.x < right.x { continue }
+    crossing = left.toward(right, (pivot.x - left.x) / (right.x - left.x))
+    if crossing.y > nearest.y { nearest = crossing }
+  }
+
+  nearest
+}
+
 pub fn draw_shadow(pen: Pen, camera: Camera, layer: Layer, piece: Piece) {
   brush.path(pen, rim(camera, layer, piece, piece.top - thickness))
   pen.close_path()

@@ -22,6 +22,7 @@ live wanted = Scene {
   cloud: Spot(hand.shown.cloud()),
   threads: viewpoint.sightings.filter_map(sighting => thread_for(sighting, hand.shown)),
   selected: game.selected,
+  pins: game.board.pins,
 }
 
 var painted: Scene? = none
