@@ -191,3 +191,38 @@ test "a far mountain's postcards and skylines each show with the model and the b
   wait(500ms)
   expect shows_with_model(tab, css(".lookout")) and not tab.overflows_horizontally(css("html"))
 }
+
+test "a pin moves nothing on the page, and each postcard shows with the model and five tools" {
+  set_time_limit(120s)
+  tab = blank_phone()
+  tab.visit("/?mountain=peak-1")
+  tab.tap("Hint")
+  parts = [model(), css(".tools fieldset"), "Downs"]
+  boxes = parts.map(part => tab.bounding_box(part))
+  tab.tap("Pin")
+  expect parts.map(part => tab.bounding_box(part)) == boxes
+
+  badge = tab.bounding_box(css(".slice .pin"))
+  expect tab.texts(css(".slice small"))[0] == "on Valley floor pinned"
+  expect boxes[2].x < badge.x and boxes[2].y < badge.y and not tab.overflows_horizontally("Downs")
+  expect not badge.overlaps(tab.bounding_box(css(".slice strong", text: "Downs")))
+  expect tab.count(css(".postcard")) == 3 and shows_each_postcard(tab)
+  for tool in ["Turn left", "Turn right", "Hop", "Take off", "Unpin"] {
+    expect is_on_screen(tab, tool, width, height)
+  }
+}
+
+test "at any width, the five tools fit in one row, clear of the model" {
+  set_time_limit(120s)
+  tab = on_phone("The Molehill", 1)
+  tab.tap("Pin")
+  for across in [320, 360, 385, 390, 481, 521, 901, 975, 1280] {
+    tab.resize(across, height)
+    wait(100ms)
+    (room, first, last) =
+      (tab.bounding_box(css(".tools")), tab.bounding_box("Turn left"), tab.bounding_box("Unpin"))
+    expect room.x <= first.x and last.x + last.width <= room.x + room.width and first.y == last.y
+    expect not tab.overflows_horizontally(css(".tools fieldset"))
+    expect not last.overlaps(tab.bounding_box(model()))
+  }
+}
