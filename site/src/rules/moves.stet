@@ -293,6 +293,8 @@ pub fn hinted(mountain: Mountain, answer: [Place]) -> (Int, Mountain)? {
     }
   }
 
+  claim if result is some((index, after)) { index >= 0 and after.layers == mountain.layers }
+
   for index, place in answer {
     invariant if is_answer(mountain.layers, answer) { follows(mountain, answer, index) }
 
