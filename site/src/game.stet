@@ -173,16 +173,24 @@ pub fn start_over() { go_to(Board.bare(@puzzle.layers)) }
 pub fn hint() {
   if catch_up() or @is_won { return }
   (index, after) = @board.hinted(@puzzle.answer) else return
-  var report = "The {@puzzle.layers[index].name} is now where the old survey has it."
-  for other, layer in @puzzle.layers {
-    if @board.pins[other] and not after.pins[other] {
-      report.add(" The {layer.name} lost its pin.")
-    }
-  }
-
+  unpinned = report_lost_pins(after)
   @chosen = index
   go_to(after)
-  @notice = report
+  @notice = "The {@puzzle.layers[index].name} is now where the old survey has it.{unpinned}"
+}
+
+// Several are only counted, since a long notice would cover the model on a phone.
+fn report_lost_pins(after: Board) -> Text {
+  var names = List<Text>()
+  for index, layer in @puzzle.layers {
+    if @board.pins[index] and not after.pins[index] { names.push(layer.name) }
+  }
+
+  match names {
+    [] => ""
+    [name] => " The {name} lost its pin."
+    else => " {names.size} layers lost their pins."
+  }
 }
 
 pub fn step_back() {

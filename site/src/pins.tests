@@ -180,12 +180,17 @@ test "hints work round the pins in layers that they've placed" {
   expect tab.texts(css(".slice:not(:has(.pin)) strong")) == ["Bonnet"]
 }
 
-test "a hint says which pins it took out, and Undo puts them back" {
+test "a hint names the one layer that it has unpinned" {
+  name = each("Meadow", "Summit")
+  tab = pinned_after(["Meadow", name])
+  tab.click("Hint")
+  expect notice(tab) == "The Meadow is now where the old survey has it. The {name} lost its pin."
+}
+
+test "a hint counts the pins that it took out, and Undo puts them back" {
   tab = pinned_after(["Meadow"])
   for step in ["Summit", "Pin", "Hint"] { tab.click(step) }
-  expect notice(tab)
-    == "The Meadow is now where the old survey has it. The Meadow lost its pin."
-      + " The Summit lost its pin."
+  expect notice(tab) == "The Meadow is now where the old survey has it. 2 layers lost their pins."
   expect supports(tab) == ["on Valley floor", "on Meadow"]
   tab.click("Undo")
   expect supports(tab) == ["on Valley floor pinned", "on Meadow pinned"]
