@@ -43,7 +43,7 @@ pub fn press(event: KeyEvent) {
     :slide(right, away) => game.slide(Vector(F64(right), F64(away)).rotated(-viewpoint.framing.yaw))
     :hop => game.hop()
     :take_off => game.take_off()
-    :pin => game.toggle_pin()
+    :pin => if not event.repeat { game.toggle_pin() }
     :undo => game.step_back()
     :redo => game.step_forward()
     :let_go => if hand.is_busy { hand.call_off() } else { game.select(none) }

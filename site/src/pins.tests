@@ -210,6 +210,15 @@ test "pinning and unpinning leave a win and its sentences as they were" {
   }
 }
 
+test "holding P down pins a layer once" {
+  tab = open_tab("/")
+  tab.click("Meadow")
+  tab.key_down("p")
+  tab.key_repeat("p")
+  tab.key_up("p")
+  expect supports(tab) == ["on Valley floor pinned", "loose"]
+}
+
 test "How to play lists the key" {
   tab = open_tab("/")
   tab.click("How to play")
