@@ -41,7 +41,7 @@ These were decided here.
 - Every layer, every building and the whole cloud are inside the picture, for any stack that stands, from every side and from above. The picture holds still while a stack is built, and one of the eight is drawn smaller only where its tallest stack wouldn't fit. A far mountain may leave more sky than it needs.
 - In a skyline, a nearer cliff hides the ground behind it.
 - On a phone that's held upright, the model, the tools and any banner stay at the top while the rest scrolls under them. At 390 by 800, any one postcard, or the open skyline, fits below. A shorter screen loses some sky instead. A finger that drags on the model never scrolls the page.
-- The knob, the × marks and the selected layer's outline shrink with a small model, down to half their size, but the knob takes a press over the same area.
+- The knob, the pins, the × marks and the selected layer's outline shrink with a small model, down to half their size, but the knob takes a press over the same area.
 
 ### Pins
 
@@ -53,11 +53,12 @@ These two must always hold:
 And these are the rest.
 
 - Pin, or the key P, pins the selected layer or takes its pin out, and the layer stays selected. Any number may be pinned. Each is a step for Undo, is saved with the stack, and shows in another tab as a move does. Start over takes every pin out.
+- Holding P down counts as one press. Where the five tools wouldn't fit in a row with their icons, they show only their words.
 - A pinned layer has no knob. It shows a pin at the front of its rim, from whichever side it's seen, and its shelf button says "pinned". The pin takes no room, blocks no sight line and takes no press.
 - A press on a pinned layer selects it, and its buildings open their skylines. Dragging it on the model spins the table, and leaves the selection as it was.
 - Trying to turn, slide, hop or take off a pinned layer changes nothing, and says "The Meadow is pinned." Other layers come and go on it as usual.
 - A layer can't be moved or taken off while a pinned one is anywhere in its pile, since that would ride along. The refusal names the pinned one.
-- Hints still reach a win from any stack, so a hint takes the pin out of a layer that it has to move or take off, and says so. Undo brings both back. Every other pin stays in, and a pinned layer on the hinted one is left where it is if it can still stand there.
+- Hints still reach a win from any stack, so a hint takes the pin out of a layer that it has to move or take off, and names it, or counts them if there are several. Undo brings them back. Every other pin stays in, and a pinned layer on the hinted one is left where it is if it can still stand there.
 
 ### The far ranges
 
@@ -92,6 +93,8 @@ Proved:
 - **Moves.** Stacking, sliding, turning, hopping or landing a layer changes only that layer and its pile, however tall that is, and makes nothing loose. Riders keep their supports and never slip. A slide keeps the layer's support and its angle, and a turn keeps its support. A turn is by exact sixths, and never stretches a layer.
 - **Taking off** removes just that pile, and is refused only for the valley floor.
 - **Hints.** Given an answer that stands and lists each layer after its support, there's a hint from any stack but that answer. It places the first misplaced layer, and leaves the earlier ones where they are.
+- **Pins.** Only a stacked layer can have one. Pinning or unpinning changes just that pin, and leaves the mountain, which is all that postcards are judged on. Every move is checked against the pins, and that check is proved to pass just when each pinned layer is exactly where it was. A layer with no pin in its pile always passes.
+- **Hints with pins.** What's proved of hints holds whatever is pinned. After a hint, a layer is pinned just if it was before and hasn't moved.
 - **Landmarks.** A building's tip is its own height above its spot on its layer, and is missing only while that layer is loose. The cloud is over the pivot of the highest layer, or the last in the list if there's a tie.
 - **Sight.** A line is blocked just when it crosses an edge of a stacked layer, and is lower than that layer's top at the crossing. That holds for sloping lines too, and an edge blocks the same in both directions.
 - **Winning.** A sentence waits just when one of its tips is missing. A postcard is true just when each of its lines is as it says. The game's test for a win passes just when no layer is loose and every postcard is true.
@@ -115,6 +118,7 @@ Only tested:
 - That a far mountain's answer can be reached by dragging and by the keys, and not by the shelf's order. The gate tries nine, and slow/far_ranges.sh all of them.
 - Hints, skylines and the picture's edges, on random stacks of random far mountains. Their headroom is a simple bound, which is compared with the search on nine.
 - That far handwriting gives no clue. It's chosen from 36 messages, whatever the mountain, and a test only looks in them for telltale words.
+- That each tool, key and drag goes through the pins' check, and names the layer that's pinned. That a hint leaves a pinned rider where it can still stand. Pins in Undo, saved games and other tabs, where a pin is drawn, and that the five tools fit at nine widths.
 - Links, the address, Back, Copy link, the chooser and the banner, including old saved games and three tabs.
 - What the page draws, says and saves, and its dragging, keys and undo, including that each control makes the right move. Two tabs on one mountain, two fingers and void drags are tested too. The canvases are only checked at some of their pixels.
 
