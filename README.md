@@ -83,24 +83,26 @@ And these are the rest.
 
 ## What's proved, and what's only tested
 
-The rules are in site/src/rules, and are judged in whole numbers on a triangular grid, where a slide or a turn needs no rounding. The claims are stated in the terms of geometry.stet, which says what it means for edges to cross, for a point to be inside an outline and for an edge to come near a point. The proofs cover calls that return, and don't rule out a panic. They say what a move may change, and not that it's ever allowed, except for taking off and hints.
+The rules are in site/src/rules, and are judged in whole numbers on a triangular grid, where a slide or a turn needs no rounding. The claims are stated in the terms of geometry.stet, which says what it means for edges to cross, for a point to be inside an outline and for an edge to come near a point. The proofs cover calls that return, and don't rule out a panic. They say what a move may change, and not that it's ever allowed, except for taking off and hints. They're about the rules, so it's only tested that the page's controls use the right rule and show its result.
+
+Below, a layer's *support* is the one that it rests on, and its *pile* is that layer and everything on top of it. A mountain's *answer* is the winning stack that hints lead to.
 
 Proved:
 
 - **Stacking.** No code can make a mountain that breaks the rules of stacking, and any arrangement that keeps them can be made. They're checked on every move and every saved game, and that check is proved to be exact.
 - **What follows from that.** No layer floats. Every point of the grid that's inside a layer is inside its support, and their edges never cross, so no gully is bridged. Two layers at the same height share no point of the grid, and their edges never cross. No layer covers a point of the grid in a yard on its support.
 - **Every layer once.** A mountain has exactly one entry for each layer, so none can be lost or doubled.
-- **Moves.** Stacking, sliding, turning, hopping or landing a layer changes only that layer and its pile, however tall that is, and makes nothing loose. Riders keep their supports and never slip. A slide keeps the layer's support and its angle, and a turn keeps its support. A turn is by exact sixths, and never stretches a layer.
-- **Taking off** removes just that pile, and is refused only for the valley floor.
-- **Hints.** Given an answer that stands and lists each layer after its support, there's a hint from any stack but that answer. It places the first misplaced layer, and leaves the earlier ones where they are.
-- **Pins.** Only a stacked layer can have one. Pinning or unpinning changes just that pin, and leaves the mountain, which is all that postcards are judged on. Every move is checked against the pins, and that check is proved to pass just when each pinned layer is exactly where it was. A layer with no pin in its pile always passes.
-- **Hints with pins.** What's proved of hints holds whatever is pinned. After a hint, a layer is pinned just if it was before and hasn't moved.
+- **Moves.** Stacking, sliding, turning, hopping or landing a layer changes only that layer and its pile, however tall that is, and makes nothing loose. The layers on top keep their supports and never slip. A slide keeps the layer's support and its angle, and a turn keeps its support. A turn is by exact sixths, and never stretches a layer.
+- **Taking off** removes just that pile. Unless a pin holds it, any layer but the valley floor can be taken off.
+- **Hints.** Given an answer that stands and lists each layer after its support, there's a hint from any stack but that answer. It places the first misplaced layer in the shelf's order, and leaves the earlier ones where they are. That holds whatever is pinned. What it does to the later layers isn't proved.
+- **Pins.** Only a stacked layer can have one. Pinning or unpinning changes just that pin and moves no layer, so it changes no sentence and no win. A move by a tool, a key or a drag is checked against the pins, and that check is proved to pass just when each pinned layer is exactly where it was. So a pin never stops a move of a pile that it isn't in. Hint, Undo, Redo and Start over aren't checked, and can take a pin out.
+- **Hints with pins.** A hint adds no pin, and takes one out just when it moves that layer or takes it off. It isn't proved to move a pinned layer only when it has to, and today it doesn't keep that rule: see [REVIEWS.md](REVIEWS.md).
 - **Landmarks.** A building's tip is its own height above its spot on its layer, and is missing only while that layer is loose. The cloud is over the pivot of the highest layer, or the last in the list if there's a tie.
 - **Sight.** A line is blocked just when it crosses an edge of a stacked layer, and is lower than that layer's top at the crossing. That holds for sloping lines too, and an edge blocks the same in both directions.
 - **Winning.** A sentence waits just when one of its tips is missing. A postcard is true just when each of its lines is as it says. The game's test for a win passes just when no layer is loose and every postcard is true.
 - **Far mountains.** Each is checked as it's made, and that check is proved to pass only if the answer stands, wins and is listed as hints need it. That it does pass is only tested, on all 2,997.
 - **Going on.** Given the numbers of a size that are rebuilt, the chooser's is the lowest that isn't, and Next mountain's is the next, going round. There's none only if they all are. Reading those numbers from the saved game is only tested.
-- **Saving.** Recording a stack under one key leaves every other key's stack and rebuilt mark as they were. That each mountain has a key of its own, and that the page saves under the right one, is only tested.
+- **Saving.** Putting one mountain's stack in the saved game leaves every other mountain's stack and rebuilt mark as they were. That each mountain is saved under a name of its own is only tested. Keeping the saved game in the browser isn't proved, and the end of this section has two ways to lose some of it.
 
 Only tested:
 
@@ -118,7 +120,7 @@ Only tested:
 - That a far mountain's answer can be reached by dragging and by the keys, and not by the shelf's order. The gate tries nine, and slow/far_ranges.sh all of them.
 - Hints, skylines and the picture's edges, on random stacks of random far mountains. Their headroom is a simple bound, which is compared with the search on nine.
 - That far handwriting gives no clue. It's chosen from 36 messages, whatever the mountain, and a test only looks in them for telltale words.
-- That each tool, key and drag goes through the pins' check, and names the layer that's pinned. That a hint leaves a pinned rider where it can still stand. Pins in Undo, saved games and other tabs, where a pin is drawn, and that the five tools fit at nine widths.
+- That each tool, key and drag goes through the pins' check, and names the layer that's pinned. That a hint leaves a pinned layer where it can still stand, but only when it's the one layer on top of the hinted one. Pins in Undo, saved games and other tabs, where a pin is drawn, and that the five tools fit at nine widths.
 - Links, the address, Back, Copy link, the chooser and the banner, including old saved games and three tabs.
 - What the page draws, says and saves, and its dragging, keys and undo, including that each control makes the right move. Two tabs on one mountain, two fingers and void drags are tested too. The canvases are only checked at some of their pixels.
 
@@ -132,7 +134,7 @@ The table counts the random full stacks that win, out of 400 of each kind on eac
 
 The limits are for the 30 together. The easiest single hill was won by 16 of 400, and the easiest fell and peak by 11. Peak 356 takes the most work to make, and opened in about a quarter of a second in Chromium, which was measured by hand.
 
-The browser has no lock on its storage, so if two tabs save within a few milliseconds of each other, either save may be the one that's kept. The tab whose move was lost can get it back with Undo.
+The browser has no lock on its storage, so if two tabs save within a few milliseconds of each other, either save may be the one that's kept, even if they're on different mountains. The tab whose move was lost can get it back with Undo. And if the saved game is damaged so that it can't be read, the page starts a new one without saying so.
 
 In a window that's only just wide enough for three columns, Walk round and From above can lie over the cloud of a tall stack at the back.
 
