@@ -1,0 +1,77 @@
+// A slip of the hand never takes a layer off the one that it rests on.
+import test_tabs { BrowserTab, css, open_blank_tab, wait }
+import ./drawing/aim
+import ./drawing/camera { Camera, side_pitch }
+import ./far/charts { puzzle_at }
+import ./far/ranges { Far }
+import ./player {
+  model, open_link, pixel_at, press_hint, pull, saved_pose, supports, visit_mountain,
+}
+import ./rules/atlas { puzzles }
+import ./rules/grid { Point }
+import ./rules/puzzle { Puzzle }
+import ./rules/vector { Vector }
+
+with test_tabs
+
+const old_king = 7
+const top_layer = 6
+
+fn camera_for(tab: BrowserTab, puzzle: Puzzle) -> Camera {
+  wait(500ms)
+  box = tab.bounding_box(model())
+  Camera.framing(puzzle.layers, puzzle.headroom, Vector(box.width, box.height), 0.0, side_pitch)
+}
+
+// Wins by hints, and gives the pixel at the middle of the top layer.
+fn win(tab: BrowserTab, puzzle: Puzzle) -> Vector {
+  press_hint(tab, 6)
+  expect tab.is_visible(css(".victory"))
+  aim.pivot_pixel(camera_for(tab, puzzle), puzzle.answer[top_layer])
+}
+
+test "the Crown stays on the King when it's dragged a little way" {
+  set_time_limit(120s)
+  tab = open_link("/")
+  tab.resize(1280, 800)
+  visit_mountain(tab, "The Old King")
+  middle = win(tab, puzzles[old_king])
+  pull(tab, middle, middle + each(Vector(0.0, 10.0), Vector(0.0, 19.0), Vector(-15.0, 0.0)))
+  tab.pointer_up()
+  expect tab.attribute("Crown", "aria-pressed") == "true" and supports(tab).last() == "on King"
+  expect tab.count(css(".notice")) == 0
+}
+
+test "the Crown stays on the King when a finger slips" {
+  set_time_limit(120s)
+  tab = open_blank_tab()
+  tab.add_touch_screen()
+  tab.set_reduced_motion(true)
+  tab.resize(390, 800)
+  tab.visit("/")
+  visit_mountain(tab, "The Old King")
+  middle = win(tab, puzzles[old_king])
+  tab.finger_down(model(), middle.x, middle.y)
+  tab.finger_move(model(), middle.x, middle.y + 7.0)
+  tab.finger_up()
+  expect tab.attribute("Crown", "aria-pressed") == "true" and supports(tab).last() == "on King"
+}
+
+test "the Nub stays on the Horn whichever way it's nudged, and a long drag takes it to the Downs" {
+  set_time_limit(120s)
+  puzzle = puzzle_at(Far { size: :peak, number: 12 })
+  tab = open_link("/?mountain=peak-12")
+  tab.resize(1280, 800)
+  middle = win(tab, puzzle)
+  for (x, y) in [(-10.0, 0.0), (10.0, 0.0), (0.0, -10.0), (0.0, 10.0)] {
+    pull(tab, middle, middle + Vector(x, y))
+    tab.pointer_up()
+    expect tab.attribute("Nub", "aria-pressed") == "true" and supports(tab).last() == "on Horn"
+    if saved_pose(tab, "peak-12", top_layer) != puzzle.answer[top_layer].pose { tab.click("Undo") }
+  }
+
+  pull(tab, middle, pixel_at(camera_for(tab, puzzle), 560, -320, 180))
+  tab.pointer_up()
+  expect supports(tab).last() == "on Downs"
+  expect saved_pose(tab, "peak-12", top_layer).at == Point(560, -320)
+}
