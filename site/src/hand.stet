@@ -10,21 +10,28 @@ import ./rules/vector { Vector }
 import ./viewpoint
 
 const tap_slack = 5.0  // A press that moves fewer pixels than this is a tap.
+const nudge_reach = 20.0  // A drag that's within this many pixels of where it began is a nudge.
 const spin_per_pixel = 0.008
 
 // A carried layer's pivot is `offset` pixels from the pointer. The table may be spun by a `pinned`
 // layer.
 type Grip = carry(layer: Int, offset: Vector) | swivel(layer: Int) | spin(pinned: Int?)
 
-data Drag {
+type Drag {
   grip: Grip,
   pointer_id: Int,
   version: Int,
   before: Mountain,
   preview: Mountain,
+  start: Vector,
   pixel: Vector,
   has_moved: Bool = false,
 }
+  // The preview is what's played if the drag ends here.
+  claim if is_nudge(@start, @pixel) { moves.has_same_supports(@before, @preview) }
+
+// This goes by whole pixels, since the browser's positions aren't exact.
+fn is_nudge(start: Vector, pixel: Vector) -> Bool { (pixel - start).length().round() <= nudge_reach }
 
 var pressed: Drag? = none
 
@@ -86,13 +93,15 @@ fn begin(event: PointerEvent, grip: Grip) {
   is_second_finger = @drag is some(other) and other.pointer_id != event.id
   if event.button != 0 or is_second_finger { return }
   @ignores_click = false
+  (before, pixel) = (game.mountain, pixel_of(event))
   @pressed = Drag {
     grip,
     pointer_id: event.id,
     version: game.version,
-    before: game.mountain,
-    preview: game.mountain,
-    pixel: pixel_of(event),
+    before,
+    preview: before,
+    start: pixel,
+    pixel,
   }
 
   if grip is :carry(layer, _) { game.select(layer) }

@@ -1,15 +1,19 @@
 // A slip of the hand never takes a layer off the one that it rests on.
+import math { tau }
+import random
 import test_tabs { BrowserTab, css, open_blank_tab, wait }
 import ./drawing/aim
 import ./drawing/camera { Camera, side_pitch }
 import ./far/charts { puzzle_at }
 import ./far/ranges { Far }
 import ./player {
-  model, open_link, pixel_at, press_hint, pull, saved_pose, supports, visit_mountain,
+  model, open_link, open_saved, pixel_at, point, press_hint, pull, saved_pose, supports,
+  visit_mountain,
 }
 import ./rules/atlas { puzzles }
 import ./rules/grid { Point }
 import ./rules/puzzle { Puzzle }
+import ./rules/stacks { drawn_stack }
 import ./rules/vector { Vector }
 
 with test_tabs
@@ -74,4 +78,44 @@ test "the Nub stays on the Horn whichever way it's nudged, and a long drag takes
   tab.pointer_up()
   expect supports(tab).last() == "on Downs"
   expect saved_pose(tab, "peak-12", top_layer).at == Point(560, -320)
+}
+
+test "on any stack, a drag that ends within 20 pixels changes nothing's support" {
+  set_time_limit(180s)
+  (number, width, height) = each((3, 1280, 800), (4, 320, 560), (7, 390, 800))
+  puzzle = puzzles[number]
+  places = drawn_stack(puzzle, u32(number)).places
+  tab = open_saved(number, places)
+  tab.resize(width, height)
+  (camera, before) = (camera_for(tab, puzzle), supports(tab))
+  var rng = random.new(number), slides = 0
+  for entry in places[1..] {
+    from = aim.pivot_pixel(camera, entry else continue)
+    for length in [6.0 + 14.0 * rng.float(), 20.0] {
+      // The way there doesn't matter, even if it's out of the picture.
+      pull(tab, from, if rng.below(2) == 0 { from } else { Vector(-5.0, from.y) })
+      point(tab, from + Vector(length, 0.0).rotated(tau * rng.float()))
+      tab.pointer_up()
+      expect supports(tab) == before and tab.count(css(".notice")) == 0
+      if tab.is_disabled("Undo") { continue }
+      tab.click("Undo")
+      slides += 1
+    }
+  }
+
+  expect slides > 0
+}
+
+test "a short drag over the picture's edge doesn't take a layer off, and a longer one does" {
+  (length, expected) = each((20.0, "on Valley floor"), (22.0, "loose"))
+  tab = open_link("/")
+  tab.click("Meadow")
+  (slice, picture) = (tab.bounding_box("Meadow"), tab.bounding_box(model()))
+  from = Vector(slice.x + slice.width - 2.0 - picture.x, slice.y + 40.0 - picture.y)
+  tab.point_at("Meadow", slice.width - 2.0, 40.0)
+  tab.pointer_down()
+  point(tab, Vector(1.0, from.y))
+  point(tab, from - Vector(length, 0.0))
+  tab.pointer_up()
+  expect supports(tab) == [expected, "loose"]
 }

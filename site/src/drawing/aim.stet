@@ -64,6 +64,16 @@ pub fn held_at(camera: Camera, mountain: Mountain, pixel: Vector) -> Int? {
   building.layer
 }
 
+// Whether a stacked layer would be over its support, with its pivot at this pixel. The pivot may be
+// straight above the support, or just be drawn on its face.
+fn is_over_support(camera: Camera, mountain: Mountain, index: Int, pixel: Vector) -> Bool {
+  place = mountain.places[index] else return false
+  beneath = mountain.places[place.support] else panic("no layer floats")
+  rim = mountain.layers[place.support].outline.posed(beneath.pose)
+  rim.surrounds(camera.ground_at(pixel, F64(place.top())).to_grid())
+    or rim.surrounds(camera.ground_at(pixel, F64(beneath.top())).to_grid())
+}
+
 // Sets a layer down with its pivot as near to this pixel as it fits. It's only turned to fit if
 // it's coming to a new support, since a turn that someone has chosen shouldn't be lost in a slide.
 pub fn landing(camera: Camera, mountain: Mountain, index: Int, pixel: Vector) -> Mountain? {
@@ -71,6 +81,7 @@ pub fn landing(camera: Camera, mountain: Mountain, index: Int, pixel: Vector) ->
   claim if result is some(after) and mountain.places[index] is some(was) {
     after.places[index] is some(now)
       and (now.support != was.support or now.pose.turn == was.pose.turn)
+      and (now.level >= was.level or not is_over_support(camera, mountain, index, pixel))
   }
 
   from = mountain.places[index]

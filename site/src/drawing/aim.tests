@@ -1,5 +1,6 @@
 import math { tau }
 import random
+import ../far/audit { drawn_far }
 import ../rules/atlas { puzzles }
 import ../rules/layer { layer_thickness }
 import ../rules/puzzle { Puzzle }
@@ -133,5 +134,29 @@ test "on any stack, a press on a building that's in plain sight finds it" (seed:
       expect building_at(camera, mountain, pixel)?.0 == figure.landmark
       expect held_at(camera, mountain, pixel) == figure.layer
     }
+  }
+}
+
+test "on any stack, a layer never lands lower while its middle is over its support" (
+  seed: u32,
+  is_far: Bool,
+) {
+  puzzle = if is_far { drawn_far(seed) } else { puzzles[seed % puzzles.size] }
+  mountain = drawn_stack(puzzle, seed)
+  var rng = random.new(seed)
+  camera = drawn_camera(puzzle, edit rng)
+  for index, entry in mountain.places {
+    was = entry else continue
+    beneath = mountain.places[was.support] else panic("the layer floats")
+    if was.level < 2 { continue }
+
+    // The middle is either straight above a spot on the support, or else drawn right on it.
+    rim = Rim(mountain.layers[was.support], beneath.pose)
+    corner = rim.corners[rng.below(rim.corners.size)]
+    spot = corner.toward(Vector.from_grid(was.pose.at), rng.float())
+    if not rim.holds(spot) or rim.distance_to(spot) < 2.0 { continue }
+    pixel = camera.project(spot, F64(if rng.below(2) == 0 { was.top() } else { beneath.top() }))
+    after = landing(camera, mountain, index, pixel) else continue
+    expect after.places[index] is some(now) and now.level >= was.level
   }
 }

@@ -45,6 +45,12 @@ pub spec fn moves_only_its_pile(before: Mountain, after: Mountain, index: Int) -
     }
 }
 
+// Each layer rests on the one that it did, or is still loose.
+pub spec fn has_same_supports(before: Mountain, after: Mountain) -> Bool {
+  after.places.size == before.places.size
+    and every index, was in before.places { after.places[index]?.support == was?.support }
+}
+
 // Whatever was stacked still is, and nothing but this layer has come off the shelf.
 pub proof fn moving_loosens_nothing(before: Mountain, after: Mountain, index: Int, other: Int) {
   require moves_only_its_pile(before, after, index) and 0 <= other < before.places.size
