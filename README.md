@@ -36,6 +36,7 @@ These were decided here.
 - A sentence about a building on a loose layer is neither true nor false yet, even one that says "cannot see".
 - Only a postcard's marked sentences are judged. Its handwriting is for color, and on the eight is sometimes a nudge.
 - Undo lasts until you change mountains or reload. Two tabs on the same mountain show each other's moves, and either can undo them. A tab that has missed a save shows it at the next command, and drops that command.
+- A dragged layer never drops to a lower one while its middle is over the layer that it started on, whether it's straight above that or just drawn on its face. A drag that ends within 20 pixels of where it began changes nothing's support, even if it ends outside the picture.
 - A press on the shelf becomes a drag only when it reaches the model. A drag is void for good once the mountain changes under it, and another finger may then start one.
 - A move that's refused says why, whether or not the mountain is won, and so does a key that needs a selected layer. With none selected, the arrow keys scroll the page. A won mountain keeps its tools and every message, except the advice to slide and turn. Its banner covers neither the tools nor the model, and doesn't move or resize the model. The move that wins lets go of its layer, but one from a win to another win doesn't.
 - Every layer, every building and the whole cloud are inside the picture, for any stack that stands, from every side and from above. The picture holds still while a stack is built, and one of the eight is drawn smaller only where its tallest stack wouldn't fit. A far mountain may leave more sky than it needs.
@@ -93,6 +94,7 @@ Proved:
 - **What follows from that.** No layer floats. Every point of the grid that's inside a layer is inside its support, and their edges never cross, so no gully is bridged. Two layers at the same height share no point of the grid, and their edges never cross. No layer covers a point of the grid in a yard on its support.
 - **Every layer once.** A mountain has exactly one entry for each layer, so none can be lost or doubled.
 - **Moves.** Stacking, sliding, turning, hopping or landing a layer changes only that layer and its pile, however tall that is, and makes nothing loose. The layers on top keep their supports and never slip. A slide keeps the layer's support and its angle, and a turn keeps its support. A turn is by exact sixths, and never stretches a layer.
+- **Drags.** While a drag is within 20 pixels of where it began, the stack that it would play has every layer on the support that it had. A landing is never lower than where the layer started, if its middle is found to be over its support. Finding that is only tested.
 - **Taking off** removes just that pile. Unless a pin holds it, any layer but the valley floor can be taken off.
 - **Hints.** Given an answer that stands and lists each layer after its support, there's a hint from any stack but that answer. It places the first misplaced layer in the shelf's order, and leaves the earlier ones where they are. That holds whatever is pinned. What it does to the later layers isn't proved.
 - **Pins.** Only a stacked layer can have one. Pinning or unpinning changes just that pin and moves no layer, so it changes no sentence and no win. A move by a tool, a key or a drag is checked against the pins, and that check is proved to pass just when each pinned layer is exactly where it was. So a pin never stops a move of a pile that it isn't in. Hint, Undo, Redo and Start over aren't checked, and can take a pin out.

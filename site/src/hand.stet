@@ -9,7 +9,7 @@ import ./rules/moves
 import ./rules/vector { Vector }
 import ./viewpoint
 
-const tap_slack = 5.0  // A press that moves fewer pixels than this is a tap.
+const tap_slack = 5.0     // A press that moves fewer pixels than this is a tap.
 const nudge_reach = 20.0  // A drag that's within this many pixels of where it began is a nudge.
 const spin_per_pixel = 0.008
 
@@ -27,11 +27,15 @@ type Drag {
   pixel: Vector,
   has_moved: Bool = false,
 }
-  // The preview is what's played if the drag ends here.
-  claim if is_nudge(@start, @pixel) { moves.has_same_supports(@before, @preview) }
+  // The preview is what's played if the drag ends here. Only a long carry changes a support.
+  claim if @grip is not :carry(_, _) or is_nudge(@start, @pixel) {
+    moves.has_same_supports(@before, @preview)
+  }
 
 // This goes by whole pixels, since the browser's positions aren't exact.
-fn is_nudge(start: Vector, pixel: Vector) -> Bool { (pixel - start).length().round() <= nudge_reach }
+fn is_nudge(start: Vector, pixel: Vector) -> Bool {
+  (pixel - start).length().round() <= nudge_reach
+}
 
 var pressed: Drag? = none
 
@@ -135,9 +139,11 @@ pub fn move(event: PointerEvent) {
 }
 
 fn preview_at(held: Drag, pixel: Vector) -> Mountain? {
-  if pin_refusal(held.grip) is not none { return none }
+  if pin_refusal(held.grip) is not none { return held.before }
   (camera, before) = (viewpoint.framing, held.before)
   match held.grip {
+    :carry(layer, offset) if is_nudge(held.start, pixel) =>
+      aim.nudged(camera, before, layer, pixel + offset)
     :carry(layer, _) if is_off_stage(pixel) => moves.taken_off(before, layer)
     :carry(layer, offset) =>
       aim.landing(camera, before, layer, pixel + offset) else moves.taken_off(before, layer)

@@ -74,6 +74,12 @@ fn is_over_support(camera: Camera, mountain: Mountain, index: Int, pixel: Vector
     or rim.surrounds(camera.ground_at(pixel, F64(beneath.top())).to_grid())
 }
 
+// How far a place is drawn from this pixel, or none if that's too far for a layer to settle there.
+fn miss(camera: Camera, place: Place, pixel: Vector) -> F64? {
+  distance = (pivot_pixel(camera, place) - pixel).length() / camera.scale
+  if distance > snap_distance { none } else { distance }
+}
+
 // Sets a layer down with its pivot as near to this pixel as it fits. It's only turned to fit if
 // it's coming to a new support, since a turn that someone has chosen shouldn't be lost in a slide.
 pub fn landing(camera: Camera, mountain: Mountain, index: Int, pixel: Vector) -> Mountain? {
@@ -86,12 +92,26 @@ pub fn landing(camera: Camera, mountain: Mountain, index: Int, pixel: Vector) ->
 
   from = mountain.places[index]
   turn = from?.pose.turn else 0
+
+  // Low ground behind the support is drawn at the same pixels, and may be the nearer.
+  lowest = if is_over_support(camera, mountain, index, pixel) { from?.level else 0 } else { 0 }
   moves.cheapest(mountain, index, place => {
     twist = moves.turns_between(place.pose.turn, turn)
-    if twist > 0 and from?.support == place.support { return none }
-    miss = (pivot_pixel(camera, place) - pixel).length() / camera.scale
-    if miss > snap_distance { none } else { miss + twist_cost * F64(twist) }
+    if place.level < lowest or (twist > 0 and from?.support == place.support) { return none }
+    (try miss(camera, place, pixel)) + twist_cost * F64(twist)
   })
+}
+
+// Slides a layer toward this pixel on its own support, or leaves it be if there's no room there.
+pub fn nudged(camera: Camera, mountain: Mountain, index: Int, pixel: Vector) -> Mountain {
+  claim moves.has_same_supports(mountain, result)
+  claim result == mountain or moves.moves_only_its_pile(mountain, result, index)
+
+  from = mountain.places[index] else return mountain
+  moves.cheapest(mountain, index, place => {
+    if place.support != from.support or place.pose.turn != from.pose.turn { return none }
+    miss(camera, place, pixel)
+  }) else mountain
 }
 
 // The knob is fixed to a corner that starts out at the front right.
