@@ -3,12 +3,12 @@ import test_tabs { BrowserTab, css, open_tab }
 import ./drawing/aim
 import ./drawing/piece { Piece }
 import ./player {
-  camera_of, color_at, drag_from_shelf, open_link, pixel_at, point, press_hint, pull, saved_pose,
-  supports,
+  camera_of, color_at, drag_from_shelf, open_link, open_saved, pixel_at, point, press_hint, pull,
+  saved_pose, supports, visit_mountain,
 }
 import ./rules/atlas { puzzles }
 import ./rules/grid { Point, Pose, Turn }
-import ./rules/mountain { Place }
+import ./rules/mountain { Place, valley_place }
 import ./rules/vector { Vector }
 
 with test_tabs
@@ -197,6 +197,49 @@ test "a hint counts the pins that it took out, and Undo puts them back" {
   expect saved_pose(tab, molehill, meadow) == pose(0, 0, 0)
   tab.click("Hint")
   expect tab.is_visible(css(".victory"))
+}
+
+const two_sisters = "The Two Sisters"
+const saddle_is_placed = "The Saddle is now where the old survey has it."
+
+fn on(support: Int, x: Int, y: Int, turn: Turn = 0) -> Place? {
+  Place { support, level: support + 1, pose: pose(x, y, turn) }
+}
+
+fn sisters_poses(tab: BrowserTab, layers: [Int]) -> List<Pose> {
+  layers.map(index => saved_pose(tab, two_sisters, index))
+}
+
+test "a hint leaves two pinned layers side by side, where both can still stand" {
+  tab = open_link("/")
+  visit_mountain(tab, two_sisters)
+  for name in ["Saddle", "Big sister"] { tab.click(name) }
+  for key in ["left", "p"] { tab.press(key) }
+  tab.click("Little sister")
+  for key in ["h", "p"] { tab.press(key) }
+  expect sisters_poses(tab, [1, 2, 3]) == [pose(40, 0, 1), pose(0, 0, 0), pose(320, -160, 0)]
+  tab.click("Hint")
+  expect notice(tab) == saddle_is_placed
+  expect sisters_poses(tab, [1, 2, 3]) == [pose(40, 80, 0), pose(0, 0, 0), pose(320, -160, 0)]
+  expect supports(tab) == ["on Valley floor", "on Saddle pinned", "on Saddle pinned", "loose"]
+}
+
+test "a hint leaves an unpinned layer where it is, if there's a pinned one on it" {
+  stack = [valley_place, on(0, 40, 0, turn: 1), on(1, 0, 0), on(1, 320, -160), on(2, 0, 0)]
+  tab = open_saved(3, stack, pinned: [4])
+  tab.click("Hint")
+  expect notice(tab) == saddle_is_placed
+  expect sisters_poses(tab, [1, 2, 4]) == [pose(40, 80, 0), pose(0, 0, 0), pose(0, 0, 0)]
+  expect supports(tab) == ["on Valley floor", "on Saddle", "on Saddle", "on Big sister pinned"]
+}
+
+test "a hint unpins a layer that can't stand where it was, and not its neighbor" {
+  stack = [valley_place, on(0, 40, 0, turn: 1), on(1, 0, 0), on(1, 360, -80), none]
+  tab = open_saved(3, stack, pinned: [2, 3])
+  tab.click("Hint")
+  expect notice(tab) == "{saddle_is_placed} The Little sister lost its pin."
+  expect sisters_poses(tab, [1, 2]) == [pose(40, 80, 0), pose(0, 0, 0)]
+  expect tab.texts(css(".slice:has(.pin) strong")) == ["Big sister"]
 }
 
 test "pinning and unpinning leave a win and its sentences as they were" {
