@@ -1,7 +1,7 @@
 // A mountain with the player's pins in it. Sight lines and wins are judged on the mountain alone.
 import ./layer { Layer }
 import ./mountain { Mountain, Place, is_in_pile, valley }
-import ./moves { follows, is_answer, moves_only_its_pile }
+import ./moves { can_stay, follows, is_answer, moves_only_its_pile }
 
 pub type Board {
   pub readonly mountain: Mountain,
@@ -114,6 +114,15 @@ pub fn Board.hinted(self, answer: [Place]) -> (Int, Board)? {
   claim if result is some((_, after)) {
     every other, was_pinned in @pins {
       after.pins[other] == (was_pinned and after.mountain.places[other] == @mountain.places[other])
+    }
+  }
+
+  // No pin comes out that could have stayed.
+  claim if is_answer(@mountain.layers, answer) and result is some((index, after)) {
+    every other, was_pinned in @pins {
+      if was_pinned and other != index and can_stay(@mountain, answer, index, other) {
+        after.pins[other]
+      }
     }
   }
 

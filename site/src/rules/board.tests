@@ -1,9 +1,11 @@
+import random
 import ../far/audit { drawn_far }
 import ./atlas { puzzles }
 import ./mountain { valley_place }
 import ./postcard { is_won }
+import ./puzzle { Puzzle }
 import ./samples { built, knoll, on_ridge, on_valley, ridge }
-import ./stacks { drawn_stack }
+import ./stacks { drawn_stack, even_stack }
 
 // The knoll is on the ridge.
 fn piled(pinned: [Int]) -> Board {
@@ -84,6 +86,38 @@ test "whatever is pinned, hints end in a win, and move no layer that keeps its p
   }
 
   expect is_won(board.mountain, puzzle.postcards)
+}
+
+// Works down from the layer, and leaves each one there until it comes to the hints' work.
+fn could_stay(before: Mountain, puzzle: Puzzle, hinted: Int, layer: Int) -> Bool {
+  var places = List<Place?>(), lower = layer
+  for index, place in puzzle.answer {
+    places.push(if index <= hinted { place } else { none })
+  }
+
+  while lower > hinted {
+    places[lower] = before.places[lower]
+    lower = before.places[lower]?.support else panic("a pinned layer floats")
+  }
+
+  before.arranged(places) is not none
+}
+
+test "on any stack, a hint takes out no pin that could have stayed" (seed: u32, is_far: Bool) {
+  puzzle = if is_far { drawn_far(seed) } else { puzzles[seed % puzzles.size] }
+  var rng = random.new(seed)
+  stack = if rng.below(2) == 0 { drawn_stack(puzzle, seed) } else { even_stack(puzzle, seed) }
+  wanted = List.filled_by(puzzle.layers.size, _ => rng.below(3) > 0)
+  var board = Board(stack, index => wanted[index])
+  while board.hinted(puzzle.answer) is some((hinted, after)) {
+    for layer, is_pinned in board.pins {
+      if not is_pinned or layer == hinted { continue }
+      if not could_stay(board.mountain, puzzle, hinted, layer) { continue }
+      expect after.pins[layer] and after.mountain.places[layer] == board.mountain.places[layer]
+    }
+
+    board = after
+  }
 }
 
 test "with nothing pinned, a hint is as it is without a board" (seed: u32) {

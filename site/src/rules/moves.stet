@@ -285,6 +285,24 @@ pub spec fn follows(mountain: Mountain, answer: [Place], count: Int) -> Bool {
     and every index in 0..count { mountain.places[index] == answer[index] }
 }
 
+// Whether a layer can stand where it is once the answer is built as far as `hinted`, if the other
+// layers beneath it are left unmoved and all the rest make way.
+pub spec fn can_stay(mountain: Mountain, answer: [Place], hinted: Int, layer: Int) -> Bool {
+  require answer.size == mountain.places.size and 0 <= layer < answer.size
+
+  places = range_list(0, answer.size).map(index => {
+    if index <= hinted {
+      some(answer[index])
+    } else if is_in_pile(mountain.places, index, layer) {
+      mountain.places[index]
+    } else {
+      none
+    }
+  })
+
+  every index in 1..places.size { stands(mountain.layers, places, index) }
+}
+
 // Puts the first misplaced layer where `answer` has it, and takes off any pile that's in the way.
 pub fn hinted(mountain: Mountain, answer: [Place]) -> (Int, Mountain)? {
   // There's always a hint until the answer is built, and each gets at least one layer farther.
