@@ -46,9 +46,10 @@ These were decided here.
 
 ### Pins
 
-These two must always hold:
+These three must always hold:
 
 - A layer never moves while it's pinned.
+- Hints reach a win from any stack, and take out no pin that could have stayed.
 - Pinning or unpinning moves no layer, and changes no sentence and no win.
 
 And these are the rest.
@@ -59,7 +60,8 @@ And these are the rest.
 - A press on a pinned layer selects it, and its buildings open their skylines. Dragging it on the model spins the table, and leaves the selection as it was.
 - Trying to turn, slide, hop or take off a pinned layer changes nothing, and says "The Meadow is pinned." Other layers come and go on it as usual.
 - A layer can't be moved or taken off while a pinned one is anywhere in its pile, since that would ride along. The refusal names the pinned one.
-- Hints still reach a win from any stack, so a hint takes the pin out of a layer that it has to move or take off, and names it, or counts them if there are several. Undo brings them back. Every other pin stays in, and a pinned layer on the hinted one is left where it is if it can still stand there.
+- A hint takes the pin out of a layer that it has to move or take off, and names it, or counts them if there are several. Undo brings them back. Every other pin stays in.
+- Apart from the hinted layer, each pinned one stays if it can stand where it is, once the hinted layer is placed and the other layers beneath it are left unmoved. Unpinned layers stay beneath it or make way. One that would be carried into it stays where it was if it can, and otherwise comes off. A pinned layer also stays if its support has to be carried and still bears it, but it never passes to another support.
 
 ### The far ranges
 
@@ -96,9 +98,9 @@ Proved:
 - **Moves.** Stacking, sliding, turning, hopping or landing a layer changes only that layer and its pile, however tall that is, and makes nothing loose. The layers on top keep their supports and never slip. A slide keeps the layer's support and its angle, and a turn keeps its support. A turn is by exact sixths, and never stretches a layer.
 - **Drags.** While a drag is within 20 pixels of where it began, the stack that it would play has every layer on the support that it had. A landing is never lower than where the layer started, if its middle is found to be over its support. Finding that is only tested.
 - **Taking off** removes just that pile. Unless a pin holds it, any layer but the valley floor can be taken off.
-- **Hints.** Given an answer that stands and lists each layer after its support, there's a hint from any stack but that answer. It places the first misplaced layer in the shelf's order, and leaves the earlier ones where they are. That holds whatever is pinned. What it does to the later layers isn't proved.
+- **Hints.** Given an answer that stands and lists each layer after its support, there's a hint from any stack but that answer. It places the first misplaced layer in the shelf's order, and leaves the earlier ones where they are. That holds whatever is pinned. What it does to the later, unpinned layers isn't proved.
 - **Pins.** Only a stacked layer can have one. Pinning or unpinning changes just that pin and moves no layer, so it changes no sentence and no win. A move by a tool, a key or a drag is checked against the pins, and that check is proved to pass just when each pinned layer is exactly where it was. So a pin never stops a move of a pile that it isn't in. Hint, Undo, Redo and Start over aren't checked, and can take a pin out.
-- **Hints with pins.** A hint adds no pin, and takes one out just when it moves that layer or takes it off. It isn't proved to move a pinned layer only when it has to, and today it doesn't keep that rule: see [REVIEWS.md](REVIEWS.md).
+- **Hints with pins.** A hint adds no pin, and takes one out just when it moves that layer or takes it off. Given such an answer, a pinned layer other than the hinted one keeps its pin whenever it can stand where it is, with the hinted layer placed and the others beneath it unmoved.
 - **Landmarks.** A building's tip is its own height above its spot on its layer, and is missing only while that layer is loose. The cloud is over the pivot of the highest layer, or the last in the list if there's a tie.
 - **Sight.** A line is blocked just when it crosses an edge of a stacked layer, and is lower than that layer's top at the crossing. That holds for sloping lines too, and an edge blocks the same in both directions.
 - **Winning.** A sentence waits just when one of its tips is missing. A postcard is true just when each of its lines is as it says. The game's test for a win passes just when no layer is loose and every postcard is true.
@@ -122,7 +124,7 @@ Only tested:
 - That a far mountain's answer can be reached by dragging and by the keys, and not by the shelf's order. The gate tries nine, and slow/far_ranges.sh all of them.
 - Hints, skylines and the picture's edges, on random stacks of random far mountains. Their headroom is a simple bound, which is compared with the search on nine.
 - That far handwriting gives no clue. It's chosen from 36 messages, whatever the mountain, and a test only looks in them for telltale words.
-- That each tool, key and drag goes through the pins' check, and names the layer that's pinned. That a hint leaves a pinned layer where it can still stand, but only when it's the one layer on top of the hinted one. Pins in Undo, saved games and other tabs, where a pin is drawn, and that the five tools fit at nine widths.
+- That each tool, key and drag goes through the pins' check, and names the layer that's pinned. How unpinned layers make way for a pinned one in a hint, and that a pinned layer stays on a support that's carried, on random stacks. Pins in Undo, saved games and other tabs, where a pin is drawn, and that the five tools fit at nine widths.
 - Links, the address, Back, Copy link, the chooser and the banner, including old saved games and three tabs.
 - What the page draws, says and saves, and its dragging, keys and undo, including that each control makes the right move. Two tabs on one mountain, two fingers and void drags are tested too. The canvases are only checked at some of their pixels.
 

@@ -133,7 +133,12 @@ pub fn saved_pose(tab: BrowserTab, title: Str, index: Int) -> Pose {
 }
 
 // Opens a saved game that has this stack, with nothing animated.
-pub fn open_saved(number: Int, places: [Place?], pixel_ratio: F64 = 1.0, pinned: [Int] = []) -> BrowserTab {
+pub fn open_saved(
+  number: Int,
+  places: [Place?],
+  pixel_ratio: F64 = 1.0,
+  pinned: [Int] = [],
+) -> BrowserTab {
   entries: List<Text> = List.filled_by(places.size, index => {
     place = places[index] else return "null"
     (at, turn) = (place.pose.at, place.pose.turn)

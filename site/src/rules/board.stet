@@ -84,18 +84,6 @@ pub proof fn pins_hold_nothing_else(board: Board, index: Int, after: Mountain) {
   claim board.restacked(after) is not none
 }
 
-// A layer that hints have placed isn't in the pile of any that's listed after it.
-proof fn rests_on_earlier(mountain: Mountain, answer: [Place], placed: Int, later: Int) {
-  decreases placed
-  require is_answer(mountain.layers, answer) and follows(mountain, answer, placed + 1)
-  require 0 <= placed < later
-  claim not is_in_pile(mountain.places, later, placed)
-
-  if placed != valley {
-    rests_on_earlier(mountain, answer, answer[placed].support, later)
-  }
-}
-
 // A hint has to reach a win from any stack, so a pin can't refuse one. The pin comes out instead.
 pub fn Board.hinted(self, answer: [Place]) -> (Int, Board)? {
   // Whatever is pinned, there's a hint until the answer is built, and each gets farther.
@@ -126,23 +114,6 @@ pub fn Board.hinted(self, answer: [Place]) -> (Int, Board)? {
     }
   }
 
-  (index, hint) = try moves.hinted(@mountain, answer)
-
-  // A pinned layer that was carried off goes back, if it can still stand where it was.
-  var stack = hint
-  for other in index + 1..@pins.size {
-    invariant stack.layers == @mountain.layers
-    invariant if is_answer(@mountain.layers, answer) { follows(stack, answer, index + 1) }
-
-    prove every placed in 0..=index {
-      if is_answer(@mountain.layers, answer) { not is_in_pile(stack.places, other, placed) }
-    } by {
-      if is_answer(@mountain.layers, answer) { rests_on_earlier(stack, answer, placed, other) }
-    }
-
-    place = @mountain.places[other] else continue
-    if @pins[other] { stack = moves.moved(stack, other, place) else continue }
-  }
-
+  (index, stack) = try moves.hinted(@mountain, answer, pins: @pins)
   (index, Board(stack, other => @pins[other] and stack.places[other] == @mountain.places[other]))
 }

@@ -103,12 +103,16 @@ fn could_stay(before: Mountain, puzzle: Puzzle, hinted: Int, layer: Int) -> Bool
   before.arranged(places) is not none
 }
 
-test "on any stack, a hint takes out no pin that could have stayed" (seed: u32, is_far: Bool) {
-  puzzle = if is_far { drawn_far(seed) } else { puzzles[seed % puzzles.size] }
+fn drawn_board(puzzle: Puzzle, seed: u32) -> Board {
   var rng = random.new(seed)
   stack = if rng.below(2) == 0 { drawn_stack(puzzle, seed) } else { even_stack(puzzle, seed) }
   wanted = List.filled_by(puzzle.layers.size, _ => rng.below(3) > 0)
-  var board = Board(stack, index => wanted[index])
+  Board(stack, index => wanted[index])
+}
+
+test "on any stack, a hint takes out no pin that could have stayed" (seed: u32, is_far: Bool) {
+  puzzle = if is_far { drawn_far(seed) } else { puzzles[seed % puzzles.size] }
+  var board = drawn_board(puzzle, seed)
   while board.hinted(puzzle.answer) is some((hinted, after)) {
     for layer, is_pinned in board.pins {
       if not is_pinned or layer == hinted { continue }
@@ -117,6 +121,26 @@ test "on any stack, a hint takes out no pin that could have stayed" (seed: u32, 
     }
 
     board = after
+  }
+}
+
+test "whatever is pinned, a layer that a hint disturbs goes with its support, or has no room" (
+  seed: u32,
+) {
+  puzzle = puzzles[seed % puzzles.size]
+  before = drawn_board(puzzle, seed)
+  (hinted, after) = before.hinted(puzzle.answer) else return
+  for layer in hinted + 1..puzzle.layers.size {
+    (was, now) = (before.mountain.places[layer], after.mountain.places[layer])
+    if now == was { continue }
+    place = was else panic("a loose layer was stacked")
+    from = before.mountain.places[place.support] else panic("the layer floated")
+    to = after.mountain.places[place.support] else continue
+    expect now is none or (to != from and now?.pose == place.pose.carried(from.pose, to.pose))
+    if now is none or before.pins[layer] {
+      cleared = moves.taken_off(after.mountain, layer) else panic("it doesn't come off")
+      expect moves.moved(cleared, layer, place) is none
+    }
   }
 }
 
