@@ -119,6 +119,16 @@ pub fn shows_far(tab: BrowserTab, size: FarSize, number: Int) -> Bool {
     and tab.texts(css(".sighting")) == sentences
 }
 
+// Everything that the page has kept in the browser.
+pub fn saved_game(tab: BrowserTab) -> Map<Text, Text?> {
+  Map.of(tab.stored_keys(:local), name => (name, tab.stored(:local, name)))
+}
+
+// Stores these texts as another tab would. A frozen tab doesn't hear of them.
+pub fn store_game(tab: BrowserTab, game: Map<Text, Text?>, is_heard: Bool = true) {
+  for name, text in game { tab.store(:local, name, text, is_heard: is_heard) }
+}
+
 data SavedPose { x: Int, y: Int, turn: Turn }
 SavedPose is Json
 data Saved { stacks: Map<Text, List<SavedPose?>> }

@@ -1,0 +1,106 @@
+// Nothing that happens to one mountain in the saved game costs anything of another.
+import test_tabs { BrowserTab, css, open_blank_tab }
+import ./far/charts { puzzle_at }
+import ./far/ranges { Far }
+import ./player { loose_count, open_link, press_hint, saved_game, store_game, visit_mountain }
+import ./rules/atlas { puzzles }
+import ./rules/mountain { Place }
+
+with test_tabs
+
+const changed_elsewhere = "This mountain was changed in another tab."
+const unreadable = "Your saved game couldn't be read."
+
+fn open_game(game: Map<Text, Text?>, address: Str, browser: Str = "tab") -> BrowserTab {
+  tab = open_blank_tab(browser: browser)
+  tab.set_reduced_motion(true)
+  store_game(tab, game)
+  tab.visit(address)
+  tab
+}
+
+// A tab that's busy goes by what it last heard, and its saves reach the others late. So a test
+// runs it in a browser of its own, and passes these on afterward.
+fn saves_since(tab: BrowserTab, before: Map<Text, Text?>) -> Map<Text, Text?> {
+  var saves = saved_game(tab)
+  for name, _ in before { _ = saves.get_or_insert(name, none) }
+  saves.retain((name, text) => before.get(name) != some(text))
+  saves
+}
+
+fn is_won(tab: BrowserTab) -> Bool { tab.count(css(".victory")) == 1 }
+
+// How many of the eight are rebuilt, and then how many hills, fells and peaks.
+fn marks(tab: BrowserTab) -> List<Int> {
+  tab.click(css(".signpost"))
+  var counts: List<Int> = [tab.count(css(".peak .rebuilt"))]
+  for tally in tab.texts(css(".tally")) {
+    counts.push(tally.cut(' ').0.to_int() else panic("a tally starts with a number"))
+  }
+
+  tab.click("Close")
+  counts
+}
+
+test "a win is kept, though another tab was loading a link at that moment" {
+  set_time_limit(120s)
+  first = open_link("/")
+  press_hint(first, 1)
+  before = saved_game(first)
+  loading = open_game(before, "/?mountain=peak-356", browser: "busy")
+  press_hint(first, 1)
+  (win, visit) = (saves_since(first, before), saves_since(loading, before))
+  store_game(loading, win)
+  store_game(first, visit)
+  expect is_won(first) and marks(first) == [1, 0, 0, 0]
+  for tab in [first, loading] {
+    expect not tab.is_visible(changed_elsewhere)
+    tab.reload()
+    visit_mountain(tab, "The Molehill")
+    expect is_won(tab) and marks(tab) == [1, 0, 0, 0]
+  }
+}
+
+fn stack_text(places: [Place]) -> Text {
+  entries: List<Text> = places.map(place => {
+    pose = "\"x\":{place.pose.at.x},\"y\":{place.pose.at.y},\"turn\":{place.pose.turn}"
+    "\{\"support\":{place.support},\"level\":{place.level},{pose}}"
+  })
+
+  "[{entries.join(",")}]"
+}
+
+fn hill_2_won() -> Text { stack_text(puzzle_at(Far { size: :hill, number: 2 }).answer) }
+
+// The page used to save everything in one text. Here The Molehill is won, and Hill 2 is rebuilt.
+fn old_text(hill_2: Str) -> Text {
+  stacks = "\{\"The Molehill\":{stack_text(puzzles[0].answer)},\"hill-2\":{hill_2}}"
+  "\{\"latest\":\"hill-2\",\"stacks\":{stacks},\"rebuilt\":[\"The Molehill\",\"hill-2\"]}"
+}
+
+fn old_game(text: Text) -> Map<Text, Text?> { Map.of([text], it => ("progress", some(it))) }
+
+fn with_turn_of_7(stack: Str) -> Text { stack.replace(`"turn":0}`, `"turn":7}`) }
+
+test "a turn of 7 in Hill 2's stack costs just that stack" {
+  set_time_limit(120s)
+  tab = open_game(old_game(old_text(with_turn_of_7(hill_2_won()))), "/?mountain=fell-12")
+  loose = loose_count(tab)
+  expect tab.count(css(".notice")) == 0
+  press_hint(tab, 1)
+  tab.reload()
+  expect loose_count(tab) == loose - 1 and marks(tab) == [1, 1, 0, 0]
+  visit_mountain(tab, "The Molehill")
+  expect is_won(tab)
+  tab.visit("/?mountain=hill-2")
+  expect loose_count(tab) == 3 and marks(tab) == [1, 1, 0, 0]
+}
+
+test "a saved game with its last byte cut off starts anew, and says so once" {
+  text = old_text(hill_2_won())
+  tab = open_game(old_game(text[..text.size - 1]), "/")
+  expect tab.texts(css(".signpost")) == ["1 of 8 The Molehill"] and loose_count(tab) == 2
+  expect tab.is_visible(unreadable)
+  tab.reload()
+  expect not tab.is_visible(unreadable) and marks(tab) == [0, 0, 0, 0]
+}
