@@ -1,8 +1,11 @@
 // Nothing that happens to one mountain in the saved game costs anything of another.
+import random
 import test_tabs { BrowserTab, css, open_blank_tab }
 import ./far/charts { puzzle_at }
 import ./far/ranges { Far }
-import ./player { loose_count, open_link, press_hint, saved_game, store_game, visit_mountain }
+import ./player {
+  loose_count, open_link, press_hint, saved_game, store_game, supports, visit_mountain,
+}
 import ./rules/atlas { puzzles }
 import ./rules/mountain { Place }
 
@@ -103,4 +106,98 @@ test "a saved game with its last byte cut off starts anew, and says so once" {
   expect tab.is_visible(unreadable)
   tab.reload()
   expect not tab.is_visible(unreadable) and marks(tab) == [0, 0, 0, 0]
+}
+
+// Opens a mountain, makes a few moves or none, and may go on to win.
+fn play(tab: BrowserTab, slug: Str, edit rng: random.Rng) {
+  tab.visit("/?mountain={slug}")
+  for _ in 0..rng.below(3) {
+    tab.click(tab.texts(css(".slice strong"))[rng.below(3)])
+    tab.press(["p", "q", "x", "ctrl+z"][rng.below(4)])
+  }
+
+  if rng.below(2) == 0 { return }
+  while tab.is_enabled("Hint") { tab.click("Hint") }
+}
+
+test "tabs that play different mountains at once keep all of it, whoever's saves land last" {
+  set_time_limit(180s)
+  round = each(0..4)
+  var rng = random.new(round)
+  (game, rebuilt) = if round % 2 == 0 { (Map(), 0) } else { (old_game(old_text(hill_2_won())), 1) }
+  var slugs: List<Text> = ["hill-1", "hill-12", "fell-12"], tabs = List<BrowserTab>()
+  rng.shuffle(edit slugs)
+  last = open_game(game, "/")
+  before = saved_game(last)
+  var expected: List<Int> = [rebuilt, rebuilt, 0, 0]
+  for slug in slugs {
+    tab = open_game(before, "/", browser: slug)
+    play(tab, slug, edit rng)
+    if is_won(tab) {
+      expected[if slug == "fell-12" { 2 } else { 1 }] += 1
+    }
+
+    store_game(last, saves_since(tab, before))
+    tabs.push(tab)
+  }
+
+  expect marks(last) == expected
+  for index, slug in slugs {
+    last.visit("/?mountain={slug}")
+    expect supports(last) == supports(tabs[index]) and is_won(last) == is_won(tabs[index])
+  }
+
+  visit_mountain(last, "The Molehill")
+  expect is_won(last) == (rebuilt == 1) and marks(last) == expected
+}
+
+// The Molehill and Hill 2 are won, either in the old text or by playing them.
+fn two_wins(is_old: Bool) -> Map<Text, Text?> {
+  if is_old { return old_game(old_text(hill_2_won())) }
+  tab = open_link("/", browser: "earlier")
+  press_hint(tab, 2)
+  tab.visit("/?mountain=hill-2")
+  press_hint(tab, 3)
+  saved_game(tab)
+}
+
+test "however a stack is spoiled, its mountain opens bare and keeps its mark, and the rest stay" {
+  set_time_limit(180s)
+  (whole, stack) = (two_wins(each(true, false)), hill_2_won())
+  tab = open_blank_tab()
+  tab.set_reduced_motion(true)
+  for spoiled in [
+    with_turn_of_7(stack),
+    stack.replace(`"x":0`, `"x":1e99`),
+    stack.replace(`"level":0,`, ""),
+    stack.replace(`"support":0`, `"support":200`),
+    "[]",
+    "null",
+    `"scree"`,
+  ] {
+    var game = copy whole
+    for name, text in whole { game[name] = text?.replace(stack, spoiled) }
+    store_game(tab, game)
+    tab.visit("/")
+    expect tab.address() == "/?mountain=hill-2" and loose_count(tab) == 3
+    expect tab.count(css(".notice")) == 0 and marks(tab) == [1, 1, 0, 0]
+    visit_mountain(tab, "The Molehill")
+    expect is_won(tab)
+    tab.visit("/?mountain=hill-2")
+  }
+}
+
+test "whatever has made all of a saved game unreadable, the page says so once, and saves anew" {
+  set_time_limit(180s)
+  (is_old, address) = each((true, "/?mountain=hill-2"), (false, "/"))
+  junk = each("", "[]", `{"latest":7,"stacks":{"hill-2":7},"rebuilt":7}`)
+  var game = two_wins(is_old)
+  for name in game.keys() { game[name] = junk }
+  tab = open_game(game, address)
+  expect tab.is_visible(unreadable) and loose_count(tab) == supports(tab).size
+  tab.reload()
+  expect not tab.is_visible(unreadable)
+  press_hint(tab, 1)
+  tab.reload()
+  expect not tab.is_visible(unreadable) and loose_count(tab) == supports(tab).size - 1
 }
