@@ -1,6 +1,6 @@
 // Whatever happens in the middle of a drag, the drag counts in full or not at all.
 import test_tabs { BrowserTab, open_tab }
-import ./player { camera_of, model, pixel_at, point, saved_pose }
+import ./player { camera_of, model, pixel_at, point, saved_game, saved_pose }
 import ./rules/grid { Point }
 
 with test_tabs
@@ -31,7 +31,7 @@ test "a drag is called off by Escape or by a change, and never by another pointe
   tab.set_reduced_motion(true)
   camera = camera_of(tab)
   tab.click(if is_from_shelf { "Meadow" } else { "Summit" })
-  before = tab.stored(:local, "progress")
+  before = saved_game(tab)
   top = if is_from_shelf { 180 } else { 120 }
 
   if is_from_shelf { tab.hover("Summit") } else { point(tab, pixel_at(camera, 0, 0, top)) }
@@ -42,7 +42,7 @@ test "a drag is called off by Escape or by a change, and never by another pointe
   tab.pointer_up()
 
   if how.calls_it_off {
-    expect tab.stored(:local, "progress") == before
+    expect saved_game(tab) == before
   } else {
     expect saved_pose(tab, "The Molehill", 2).at == Point(-40, 120)
   }

@@ -1,6 +1,8 @@
 // Pins go wherever the stack does: through Undo, into the saved game and on to other tabs.
 import test_tabs { BrowserTab, css, becomes_true, open_blank_tab }
-import ./player { loose_count, open_link, saved_pose, supports, type_number }
+import ./player {
+  loose_count, open_link, saved_game, saved_pose, store_game, supports, type_number,
+}
 import ./rules/grid { Point, Pose }
 
 with test_tabs
@@ -53,10 +55,10 @@ test "a tab that has missed a pin shows it, and doesn't move the layer" {
   (tab, other) = (open_link("/"), open_link("/", browser: "other"))
   for it in [tab, other] { it.click("Meadow") }
   other.click("Pin")
-  missed = other.stored(:local, "progress")
-  tab.store(:local, "progress", missed, is_heard: false)
+  missed = saved_game(other)
+  store_game(tab, missed, is_heard: false)
   tab.click(each("Turn left", "Take off", "Pin", "Hint", "Undo"))
-  expect tab.stored(:local, "progress") == missed and pinned(tab) == ["Meadow"]
+  expect saved_game(tab) == missed and pinned(tab) == ["Meadow"]
 }
 
 test "a game that was saved before there were pins opens as it was, and can then keep one" {

@@ -4,7 +4,8 @@ import ./address { Sharing }
 import ./far/charts { puzzle_at }
 import ./far/ranges { Far }
 import ./player {
-  loose_count, open_link, press_hint, saved_pose, shows_far, supports, type_number, visit_mountain,
+  clear_storage, loose_count, open_link, press_hint, saved_pose, shows_far, supports, type_number,
+  visit_mountain,
 }
 import ./rules/grid { Point, Pose }
 
@@ -147,7 +148,7 @@ test "a far mountain's header is no taller than the eight's, and has its name if
   if each(false, true) { tab.add_touch_screen() }
   for (width, has_name) in [(1280, true), (1160, true), (920, false), (768, true), (390, false)] {
     tab.resize(width, 800)
-    tab.store(:local, "progress", none)
+    clear_storage(tab)
     tab.visit("/")
     usual = tab.bounding_box(css(".desk > header"))
     tab.visit("/?mountain=peak-8")

@@ -4,7 +4,7 @@ import ./drawing/aim
 import ./drawing/piece { Piece }
 import ./player {
   camera_of, color_at, drag_from_shelf, open_link, open_saved, pixel_at, point, press_hint, pull,
-  saved_pose, supports, visit_mountain,
+  saved_game, saved_pose, supports, visit_mountain,
 }
 import ./rules/atlas { puzzles }
 import ./rules/grid { Point, Pose, Turn }
@@ -41,9 +41,9 @@ fn meadows_knob(tab: BrowserTab, turn: Turn) -> Vector {
 fn expect_refused(tab: BrowserTab, reason: Str, attempt: fn()) {
   tab.click("Meadow")
   expect notice(tab) == ""
-  before = tab.stored(:local, "progress")
+  before = saved_game(tab)
   attempt()
-  expect notice(tab) == reason and tab.stored(:local, "progress") == before
+  expect notice(tab) == reason and saved_game(tab) == before
 }
 
 test "no tool or key moves a pinned layer, until P takes its pin out" {
@@ -70,13 +70,13 @@ test "no tool or key moves a pinned layer, until P takes its pin out" {
 test "dragging a pinned layer spins the table, and from the shelf is refused" {
   tab = pinned_after(["Meadow"])
   camera = camera_of(tab)
-  (middle, before) = (pixel_at(camera, 0, 0, 120), tab.stored(:local, "progress"))
+  (middle, before) = (pixel_at(camera, 0, 0, 120), saved_game(tab))
   hut = puzzles[0].layers[0].buildings[0].at
   wall = pixel_at(camera, hut.x, hut.y, 90)
   red = color_at(tab, wall)
   pull(tab, middle, middle + Vector(100.0, 0.0))
   tab.pointer_up()
-  expect color_at(tab, wall) != red and tab.stored(:local, "progress") == before
+  expect color_at(tab, wall) != red and saved_game(tab) == before
 
   // The same drag of the sky, the other way, brings the red hut back.
   pull(tab, Vector(140.0, 40.0), Vector(40.0, 40.0))

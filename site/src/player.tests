@@ -129,6 +129,10 @@ pub fn store_game(tab: BrowserTab, game: Map<Text, Text?>, is_heard: Bool = true
   for name, text in game { tab.store(:local, name, text, is_heard: is_heard) }
 }
 
+pub fn clear_storage(tab: BrowserTab) {
+  for name in tab.stored_keys(:local) { tab.store(:local, name, none) }
+}
+
 data SavedPose { x: Int, y: Int, turn: Turn }
 SavedPose is Json
 data Saved { stacks: Map<Text, List<SavedPose?>> }

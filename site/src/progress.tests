@@ -1,5 +1,5 @@
 import test_tabs { css, open_blank_tab, open_tab }
-import ./player { supports, visit_mountain }
+import ./player { clear_storage, saved_game, store_game, supports, visit_mountain }
 import ./rules/atlas { puzzles }
 import ./rules/stacks { drawn_stack }
 
@@ -131,7 +131,7 @@ test "a tab that makes no move doesn't save over another tab's" {
   idle.reload()
   idle.click("Meadow")
   busy.click("Summit")
-  idle.store(:local, "progress", busy.stored(:local, "progress"), is_heard: false)
+  store_game(idle, saved_game(busy), is_heard: false)
   idle.press(each("ctrl+z", "ctrl+shift+z", "h", "escape"))
   idle.reload()
   expect supports(idle) == ["loose", "on Valley floor"]
@@ -141,7 +141,7 @@ test "opening a mountain keeps a move that this tab hasn't heard of yet" {
   (tab, other) = (open_tab("/"), open_tab("/", browser: "other"))
   visit_mountain(tab, "Cowbell Hill")
   other.click("Summit")
-  tab.store(:local, "progress", other.stored(:local, "progress"), is_heard: false)
+  store_game(tab, saved_game(other), is_heard: false)
   visit_mountain(tab, "The Molehill")
   expect supports(tab) == ["loose", "on Valley floor"]
   tab.reload()
@@ -177,10 +177,32 @@ test "a saved stack that this version can't load isn't erased just by opening th
 test "the stack that's shown outlasts storage that's full, or has been cleared" {
   tab = open_tab("/")
   tab.click("Meadow")
-  if each(true, false) { tab.set_storage_full(true) } else { tab.store(:local, "progress", none) }
+  if each(true, false) { tab.set_storage_full(true) } else { clear_storage(tab) }
   tab.click("Summit")
   tab.click("Turn left")
   expect supports(tab) == ["on Valley floor", "on Meadow"]
+}
+
+test "a win that can't be saved is reported and kept, and goes in with the next save that works" {
+  set_time_limit(120s)
+  refused = "Your changes couldn't be saved on this device."
+  tab = open_tab("/")
+  tab.click("Hint")
+  expect not tab.is_visible(refused)
+  tab.set_storage_full(true)
+  tab.click("Hint")
+  expect tab.is_visible(refused)
+  tab.click("Dismiss")
+  visit_mountain(tab, "Cowbell Hill")
+  visit_mountain(tab, "The Molehill")
+  expect tab.is_visible("The Molehill, whole again") and not tab.is_visible(refused)
+  tab.click("Next mountain")
+  tab.set_storage_full(false)
+  tab.click("Hint")
+  tab.reload()
+  tab.click(css(".signpost"))
+  tab.click(css(".peak", text: "The Molehill Rebuilt"))
+  expect tab.is_visible("The Molehill, whole again")
 }
 
 test "a saved pin is loaded and saved again, and a layer with none is saved as it always was" {

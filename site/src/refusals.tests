@@ -2,7 +2,7 @@
 import test_tabs { BrowserTab, css, open_tab }
 import ./drawing/aim
 import ./drawing/piece { Piece }
-import ./player { camera_of, pull, visit_mountain }
+import ./player { camera_of, pull, saved_game, visit_mountain }
 import ./rules/atlas { puzzles }
 import ./rules/grid { Pose }
 import ./rules/mountain { Place }
@@ -24,9 +24,9 @@ fn hinted_sisters(is_won: Bool) -> BrowserTab {
 // A move that's made is undone again, so that each is tried on the same stack.
 fn is_made_or_explained(tab: BrowserTab, move: fn()) -> Bool {
   expect tab.count(css(".notice")) == 0
-  before = tab.stored(:local, "progress")
+  before = saved_game(tab)
   move()
-  if tab.stored(:local, "progress") == before { return tab.is_visible(css(".notice")) }
+  if saved_game(tab) == before { return tab.is_visible(css(".notice")) }
   tab.click("Undo")
   true
 }

@@ -1,7 +1,7 @@
 // Several tabs share one saved game, and none may lose what another has built.
 import random
 import test_tabs { BrowserTab, open_tab }
-import ./player { camera_of, pixel_at, pull, supports, visit_mountain }
+import ./player { camera_of, pixel_at, pull, saved_game, store_game, supports, visit_mountain }
 
 with test_tabs
 
@@ -25,7 +25,7 @@ test "moves that are shared between two tabs build what they would in one" {
       tab.press(key)
     }
 
-    expect tabs[0].stored(:local, "progress") == alone.stored(:local, "progress")
+    expect saved_game(tabs[0]) == saved_game(alone)
     expect supports(tabs[0]) == supports(alone) and supports(tabs[1]) == supports(alone)
   }
 }
@@ -39,10 +39,10 @@ test "whatever a tab does first after missing a save, it shows that stack and ke
   tab.click("Turn left")
   tab.click("Undo")
   other.click("Summit")
-  missed = other.stored(:local, "progress")
-  tab.store(:local, "progress", missed, is_heard: false)
+  missed = saved_game(other)
+  store_game(tab, missed, is_heard: false)
   tab.click(each("Summit", "Turn right", "Take off", "Hint", "Start over", "Undo", "Redo"))
-  expect tab.stored(:local, "progress") == missed
+  expect saved_game(tab) == missed
   expect supports(tab) == supports(other)
 }
 
