@@ -35,7 +35,7 @@ These were decided here.
 - The summit cloud hangs over the highest layer, or the smallest if there's a tie.
 - A sentence about a building on a loose layer is neither true nor false yet, even one that says "cannot see".
 - Only a postcard's marked sentences are judged. Its handwriting is for color, and on the eight is sometimes a nudge.
-- Undo lasts until you change mountains or reload. Two tabs on the same mountain show each other's moves, and either can undo them. A tab that has missed a save shows it at the next command, and drops that command.
+- Undo keeps the last 1,000 steps, until you change mountains or reload. Two tabs on the same mountain show each other's moves, and either can undo them. A tab that has missed a save shows it at the next command, and drops that command.
 - A dragged layer never drops to a lower one while its middle is over the layer that it started on, whether it's straight above that or just drawn on its face. A drag that ends within 20 pixels of where it began changes nothing's support, even if it ends outside the picture.
 - A press on the shelf becomes a drag only when it reaches the model. A drag is void for good once the mountain changes under it, and another finger may then start one.
 - A move that's refused says why, whether or not the mountain is won, and so does a key that needs a selected layer. With none selected, the arrow keys scroll the page. A won mountain keeps its tools and every message, except the advice to slide and turn. Its banner covers neither the tools nor the model, and doesn't move or resize the model. The move that wins lets go of its layer, but one from a win to another win doesn't.
@@ -63,13 +63,25 @@ And these are the rest.
 - A hint takes the pin out of a layer that it has to move or take off, and names it, or counts them if there are several. Undo brings them back. Every other pin stays in.
 - Apart from the hinted layer, each pinned one stays if it can stand where it is, once the hinted layer is placed and the other layers beneath it are left unmoved. Unpinned layers stay beneath it or make way. One that would be carried into it stays where it was if it can, and otherwise comes off. A pinned layer also stays if its support has to be carried and still bears it, but it never passes to another support.
 
+### The saved game
+
+This must always hold, whatever the timing:
+
+- Playing one mountain, or opening a link, never changes another mountain's stack or rebuilt mark.
+
+And these are the rest.
+
+- A stack that can't be read costs only that stack. Its mountain opens bare, and keeps its rebuilt mark.
+- If nothing of a saved game can be read, the page starts anew and says once, "Your saved game couldn't be read."
+- Each stack and each mark is stored by itself. A game from when they were all one text still opens, with its stacks, pins, marks and latest mountain. That text is only read, and a mountain's next move takes the place of its stack there. If none of it can be read, the page says so as above, and keeps whatever has been saved since.
+- If the browser refuses a save, the page says so, keeps the stack until it's closed, and tries again at the next save.
+
 ### The far ranges
 
-Every rule above holds here too. These three must always hold:
+Every rule above holds here too. These two must always hold:
 
 - Every far mountain can be won. It has a stack that stands and makes every postcard true, and hints reach a win from any stack.
 - A size and a number always give the same mountain, on any device and any day, whatever was played before.
-- Playing one mountain, or opening a link, never changes another mountain's stack or rebuilt mark.
 
 And these are the rest.
 
@@ -106,7 +118,7 @@ Proved:
 - **Winning.** A sentence waits just when one of its tips is missing. A postcard is true just when each of its lines is as it says. The game's test for a win passes just when no layer is loose and every postcard is true.
 - **Far mountains.** Each is checked as it's made, and that check is proved to pass only if the answer stands, wins and is listed as hints need it. That it does pass is only tested, on all 2,997.
 - **Going on.** Given the numbers of a size that are rebuilt, the chooser's is the lowest that isn't, and Next mountain's is the next, going round. There's none only if they all are. Reading those numbers from the saved game is only tested.
-- **Saving.** Putting one mountain's stack in the saved game leaves every other mountain's stack and rebuilt mark as they were. That each mountain is saved under a name of its own is only tested. Keeping the saved game in the browser isn't proved, and the end of this section has two ways to lose some of it.
+- **Saving.** Saving a move asks to store only that mountain's stack and mark, and which mountain is the latest. Opening a mountain asks to store only the last of those. No two of these entries share a name in the browser. That each mountain has a key of its own is only tested, as are storing what's asked for, trying a refused save again, and reading it all back.
 
 Only tested:
 
@@ -125,6 +137,7 @@ Only tested:
 - Hints, skylines and the picture's edges, on random stacks of random far mountains. Their headroom is a simple bound, which is compared with the search on nine.
 - That far handwriting gives no clue. It's chosen from 36 messages, whatever the mountain, and a test only looks in them for telltale words.
 - That each tool, key and drag goes through the pins' check, and names the layer that's pinned. How unpinned layers make way for a pinned one in a hint, and that a pinned layer stays on a support that's carried, on random stacks. Pins in Undo, saved games and other tabs, where a pin is drawn, and that the five tools fit at nine widths.
+- Tabs that play different mountains from the same stale copy of the saved game, damaged stacks, unreadable games and full storage.
 - Links, the address, Back, Copy link, the chooser and the banner, including old saved games and three tabs.
 - What the page draws, says and saves, and its dragging, keys and undo, including that each control makes the right move. Two tabs on one mountain, two fingers and void drags are tested too. The canvases are only checked at some of their pixels.
 
@@ -138,18 +151,19 @@ The table counts the random full stacks that win, out of 400 of each kind on eac
 
 The limits are for the 30 together. The easiest single hill was won by 16 of 400, and the easiest fell and peak by 11. Peak 356 takes the most work to make, and opened in about a quarter of a second in Chromium, which was measured by hand.
 
-The browser has no lock on its storage, so if two tabs save within a few milliseconds of each other, either save may be the one that's kept, even if they're on different mountains. The tab whose move was lost can get it back with Undo. And if the saved game is damaged so that it can't be read, the page starts a new one without saying so.
+The browser has no lock on its storage, so if two tabs move at once on the same mountain, either move may be the one that's kept. The tab whose move was lost can get it back with Undo.
 
 In a window that's only just wide enough for three columns, Walk round and From above can lie over the cloud of a tall stack at the back.
 
 ## The code
 
-In site/src, rules/ has no state and no drawing, rules/proofs/ has its lemmas, far/ makes the far mountains, drawing/ paints the canvases, and views/ has the markup. The state is in game.stet, hand.stet (a drag), viewpoint.stet, progress.stet and address.stet.
+In site/src, rules/ has no state and no drawing, rules/proofs/ has its lemmas, far/ makes the far mountains, drawing/ paints the canvases, and views/ has the markup. The state is in game.stet, hand.stet (a drag), viewpoint.stet, progress.stet, locker.stet (the browser's storage) and address.stet.
 
 A far mountain is drawn at random, from a seed that's made of its size, its number and a draft number. Most drafts are too easy or don't fit together, and finding a good one can take seconds. So far/scout.tests did that once, and far/drafts.stet lists the draft for each mountain. Links and saved games depend on that list, and on everything that's drawn in far/, so none of it may change.
 
-The page uses Stet's look, icons, dialog, tabs, tooltips, shortcuts and undo. It leaves out these parts:
+The page uses Stet's look, icons, dialog, tabs, toasts, tooltips, shortcuts and undo. It leaves out these parts:
 
 - extra/sortable, since layers go to places on a canvas and not in a list.
 - extra/zoomable and extra/gestures, since the model is scaled to its frame, and a drag moves a layer.
-- Toasts, since a refusal belongs beside the model, and a held arrow key would pile them up.
+- Toasts for a refused move, since that belongs beside the model, and a held arrow key would pile them up.
+- storage.records, since it loads after the page opens, and a tab that has missed a save has to read it before the next command.

@@ -1,8 +1,11 @@
 // A puzzle in which contour layers are stacked until hikers' postcards come true.
+import widgets/toasts
 import widgets/tooltips
 import ./address { ByClipboard, Sharing }
 import ./hand
 import ./keys
+import ./locker
+import ./progress
 import ./viewpoint
 import ./views/header { Header }
 import ./views/lookout { Lookout }
@@ -10,6 +13,9 @@ import ./views/postcards { Postcards }
 import ./views/shelf { Shelf }
 import ./views/stage { Stage }
 import ./views/victory { Victory }
+
+// Nothing else writes to the browser's storage.
+claim never uses Storage.set except [locker.put, progress.give_up_if_unreadable]
 
 with Sharing = ByClipboard {}
 
@@ -25,6 +31,7 @@ view Page() {
       if hand.shows_win { <Victory/> }
       <Postcards/>
     </main>
+    <toasts.ToastList/>
     <tooltips.Tooltips/>
   </div>
 }

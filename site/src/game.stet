@@ -3,6 +3,7 @@ import extra/undo
 import ./address { Sharing }
 import ./destination { Destination }
 import ./far/ranges { Far }
+import ./locker
 import ./progress
 import ./rules/atlas { puzzles }
 import ./rules/board { Board }
@@ -42,15 +43,21 @@ pub live selected: Int? = if @chosen is some(index) and @mountain.places[index] 
 pub live is_selected_pinned = @selected is some(index) and @board.pins[index]
 
 task resume {
-  latest = progress.latest else :home(0)
-  slug = address.named_mountain() else return open(latest)
-  if Far.from_slug(slug) is some(far) { return open(:far(far)) }
-  open(latest)
-  @notice = "There's no such mountain."
+  var problems = List<Text>()
+  if progress.give_up_if_unreadable() { problems.push("Your saved game couldn't be read.") }
+  slug = address.named_mountain()
+  if slug is some(it) and Far.from_slug(it) is some(far) {
+    open(:far(far))
+  } else {
+    open(progress.latest() else :home(0))
+    if slug is not none { problems.push("There's no such mountain.") }
+  }
+
+  if not problems.is_empty() { @notice = problems.join(" ") }
 }
 
 task follow_other_tabs {
-  restart on progress.outside_saves
+  restart on locker.outside_saves
 
   catch_up()
 }
@@ -77,6 +84,9 @@ fn note_change() {
 }
 
 pub fn open(wanted: Destination) {
+  // Opening a mountain saves no stack and no mark, not even its own.
+  claim before locker.put(entry, _) { entry is :latest }
+
   select(none)
   @destination = wanted
   @board = progress.load(@destination, @puzzle) else Board.bare(@puzzle.layers)

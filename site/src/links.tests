@@ -90,7 +90,7 @@ test "two far mountains that share a name keep their own stacks and marks" {
   press_hint(tab, 1)
   tab.visit("/?mountain=hill-2")
   expect tab.count(css(".victory")) == 1
-  expect tab.stored(:local, "progress")?.contains(`"rebuilt":["hill-2"]`) == true
+  expect tab.stored_keys(:local).filter(it => it.contains("rebuilt")) == ["progress/rebuilt/hill-2"]
 }
 
 test "changing mountains adds no step to Back" {

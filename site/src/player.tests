@@ -135,13 +135,17 @@ pub fn clear_storage(tab: BrowserTab) {
 
 data SavedPose { x: Int, y: Int, turn: Turn }
 SavedPose is Json
-data Saved { stacks: Map<Text, List<SavedPose?>> }
-Saved is Json
+
+pub fn saved_stack(tab: BrowserTab, title: Str) -> Text? {
+  if tab.stored(:local, "progress/stack/{title}") is some(text) { return text }
+  old_game = try json.parse_object(try tab.stored(:local, "progress"))
+  old_game.at("stacks").get(title)?.json()
+}
 
 // A test can't see shapes on a canvas, so this asks the saved game where a layer is.
 pub fn saved_pose(tab: BrowserTab, title: Str, index: Int) -> Pose {
-  saved = json.decode<Saved>(tab.stored(:local, "progress") else panic("nothing is saved"))
-  stack = saved.stacks.get(title) else panic("the mountain isn't saved")
+  text = saved_stack(tab, title) else panic("the mountain isn't saved")
+  stack = json.decode<List<SavedPose?>>(text)
   pose = stack[index] else panic("the layer didn't land")
   Pose { at: Point(pose.x, pose.y), turn: pose.turn }
 }

@@ -1,5 +1,5 @@
 import test_tabs { css, open_blank_tab, open_tab }
-import ./player { clear_storage, saved_game, store_game, supports, visit_mountain }
+import ./player { clear_storage, saved_game, saved_stack, store_game, supports, visit_mountain }
 import ./rules/atlas { puzzles }
 import ./rules/stacks { drawn_stack }
 
@@ -66,7 +66,7 @@ test "a drawn stack is loaded as it was saved, and Hint wins from there" {
   puzzle = puzzles[number]
   places = drawn_stack(puzzle, u32(number)).places
   stack = places.map(entry => entry.map(place => packed(place)))
-  progress = Progress { latest: puzzle.title, stacks: Map.of([stack], it => (puzzle.title, it)) }
+  progress = OldGame { latest: puzzle.title, stacks: Map.of([stack], it => (puzzle.title, it)) }
   tab = open_blank_tab()
   tab.set_reduced_motion(true)
   tab.store(:local, "progress", json.encode(progress))
@@ -214,5 +214,5 @@ test "a saved pin is loaded and saved again, and a layer with none is saved as i
   tab.visit("/")
   expect supports(tab) == ["on Valley floor pinned", "loose"]
   tab.click("Summit")
-  expect tab.stored(:local, "progress")?.contains("[{floor},{meadow},{summit}]") == true
+  expect saved_stack(tab, "The Molehill") == "[{floor},{meadow},{summit}]"
 }

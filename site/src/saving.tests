@@ -201,3 +201,23 @@ test "whatever has made all of a saved game unreadable, the page says so once, a
   tab.reload()
   expect not tab.is_visible(unreadable) and loose_count(tab) == supports(tab).size - 1
 }
+
+test "a move that couldn't be saved never replaces a later one from another tab" {
+  set_time_limit(120s)
+  (tab, other) = (open_link("/"), open_link("/", browser: "other"))
+  tab.set_storage_full(true)
+  tab.click("Summit")
+  visit_mountain(tab, "Cowbell Hill")
+  tab.set_storage_full(false)
+  press_hint(other, 2)
+  store_game(tab, saved_game(other))
+  press_hint(tab, 1)
+  visit_mountain(tab, "The Molehill")
+  expect is_won(tab)
+}
+
+test "an unreadable game and an address that names no mountain are both reported" {
+  tab = open_game(old_game("scree"), "/?mountain=alp-3")
+  expect tab.is_visible("{unreadable} There's no such mountain.")
+  expect tab.stored(:local, "progress.unread") == "scree"
+}
