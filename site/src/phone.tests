@@ -10,11 +10,11 @@ with test_tabs
 const width = 390
 const height = 800
 
-fn blank_phone() -> BrowserTab {
+fn blank_phone(across: Int = width, down: Int = height) -> BrowserTab {
   tab = open_blank_tab()
   tab.add_touch_screen()
   tab.set_reduced_motion(true)
-  tab.resize(width, height)
+  tab.resize(across, down)
   tab
 }
 
@@ -27,18 +27,24 @@ fn on_phone(title: Str, hints: Int) -> BrowserTab {
 }
 
 // Scrolls until the target is just above the bottom of the screen, or as near as it goes.
-fn scroll_to(tab: BrowserTab, target: Str) {
+fn scroll_to(tab: BrowserTab, target: Str, down: Int = height) {
   box = tab.bounding_box(target)
-  tab.scroll_by(model(), 0.0, box.y + box.height + 4.0 - F64(height))
+  tab.scroll_by(model(), 0.0, box.y + box.height + 4.0 - F64(down))
   wait(500ms)
 }
 
 // The model, the tools, any banner and the target are all on the screen, and none covers another.
-fn shows_with_model(tab: BrowserTab, target: Str, tools: Str = ".tools") -> Bool {
+fn shows_with_model(
+  tab: BrowserTab,
+  target: Str,
+  tools: Str = ".tools",
+  across: Int = width,
+  down: Int = height,
+) -> Bool {
   var parts: List<Text> = [model(), css(tools), target]
   if tab.count(css(".victory")) == 1 and target != css(".victory") { parts.push(css(".victory")) }
   boxes = parts.map(part => tab.bounding_box(part))
-  parts.all(part => is_on_screen(tab, part, width, height))
+  parts.all(part => is_on_screen(tab, part, across, down))
     and boxes.all(box => boxes.count(other => other.overlaps(box)) == 1)
 }
 
@@ -225,4 +231,26 @@ test "at any width, the five tools fit in one row, clear of the model" {
     expect not tab.overflows_horizontally(css(".tools fieldset"))
     expect not last.overlaps(tab.bounding_box(model()))
   }
+}
+
+// Everything that's built is inside the picture, as drawing/camera.tests shows.
+fn shows_sentences(tab: BrowserTab, number: Int, across: Int, down: Int) -> Bool {
+  sentences = css(".postcard:nth-of-type({number}) ul")
+  scroll_to(tab, sentences, down: down)
+  shows_with_model(tab, sentences, across: across, down: down)
+}
+
+test "a short phone shows the whole model, the tools and the banner over a postcard's sentences" {
+  set_time_limit(120s)
+  (title, hints, button, presses) = each(
+    ("Corkscrew Peak", 4, "Walk round", 0),
+    ("Corkscrew Peak", 4, "Walk round", 4),
+    ("The Old King", 6, "From above", 1),
+  )
+  tab = blank_phone(across: 375, down: 553)
+  tab.visit("/")
+  visit_mountain(tab, title)
+  press_hint(tab, hints)
+  for _ in 0..presses { tab.tap(button) }
+  expect tab.is_visible(css(".victory")) and shows_sentences(tab, 1, 375, 553)
 }
