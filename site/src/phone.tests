@@ -254,3 +254,33 @@ test "a short phone shows the whole model, the tools and the banner over a postc
   for _ in 0..presses { tab.tap(button) }
   expect tab.is_visible(css(".victory")) and shows_sentences(tab, 1, 375, 553)
 }
+
+// Peak 1 has a postcard of four sentences, and the Marmot has the longest title for the banner.
+test "on any phone from 375 by 553 up, the model keeps its size and stays whole on the screen" {
+  set_time_limit(300s)
+  (across, down) = each((375, 553), (375, 620), (390, 664), (430, 700), (540, 553), (768, 1024))
+  latest = each("peak-1", "The Sleeping Marmot")
+  tab = blank_phone(across: across, down: down)
+  peaks: List<Text> = List.filled_by(999, index => "peak-{index + 1}")
+  store_rebuilt(tab, latest, if across == 375 { puzzles.map(it => it.title) + peaks } else { [] })
+  tab.visit("/")
+  press_hint(tab, 1)
+  picture = tab.bounding_box(model())
+  for is_won in [false, true] {
+    while is_won and tab.is_enabled("Hint") { tab.click("Hint") }
+    for number in 1..=tab.count(css(".postcard")) {
+      expect shows_sentences(tab, number, across, down)
+    }
+
+    tab.scroll_by(model(), 0.0, 2000.0)
+    wait(500ms)
+    now = tab.bounding_box(model())
+    expect is_on_screen(tab, model(), across, down)
+    expect (now.width, now.height) == (picture.width, picture.height)
+  }
+}
+
+test "at 390 by 800 the picture is as large as it ever was" {
+  picture = on_phone("The Molehill", 0).bounding_box(model())
+  expect (picture.width, picture.height) == (366.0, 341.5)
+}
