@@ -64,8 +64,10 @@ dialog h2 { font: 700 1.5rem var(--font-heading) }
   /* The picture has a row of buttons above it, and the tools below. */
   .desk > main {
     --button-height: 2rem;
-    --picture-height: clamp(14.75rem, min(105vw, 80svh) - 4.25rem, 31.75rem);
-    --stage-height: calc(var(--picture-height) + 2 * var(--button-height) + 2.95rem);
+    --controls-height: calc(2 * var(--button-height) + 2.95rem);
+    --usual-height: clamp(14.75rem, min(105vw, 80svh) - 4.25rem, 31.75rem);
+    --picture-height: var(--usual-height);
+    --stage-height: calc(var(--picture-height) + var(--controls-height));
   }
 }
 
@@ -81,7 +83,14 @@ dialog h2 { font: 700 1.5rem var(--font-heading) }
 /* The stage and the banner stay at the top, and the skyline and the postcards scroll under them. */
 @media (max-width: 900px) and (orientation: portrait) {
   .desk > main {
-    --stage-bottom: min(var(--stage-height), 100svh - 15rem);  /* This leaves room for a postcard. */
+    /* The stage shrinks to leave room for the banner and a postcard's sentences. Only a screen
+       that's too short for the smallest stage loses the top of it. */
+    --stage-room: calc(100svh - 13rem);
+    --stage-height: clamp(20rem, var(--stage-room), var(--usual-height) + var(--controls-height));
+    --stage-bottom: min(var(--stage-height), var(--stage-room));
+
+    /* A model that has shrunk fills its picture, so a notice's second line needs its own 1rem. */
+    --picture-height: min(var(--usual-height), max(20rem, var(--stage-room)) - var(--controls-height) - 1rem);
     --covered: calc(var(--stage-bottom) + 0.75rem);
     overflow-anchor: none;
   }

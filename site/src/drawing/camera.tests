@@ -11,11 +11,12 @@ import ./scene { Scene, Spot }
 import ./slabs
 import ./summits { cloud_crest, highest_reach, roof_crest }
 
-// The picture on a laptop, with and without a view open, on a phone, and in two odd windows.
+// The picture on a laptop, with and without a view open, on two phones, and in two odd windows.
 const sizes = [
   Vector(775.0, 418.0),
   Vector(775.0, 666.0),
   Vector(366.0, 342.0),
+  Vector(351.0, 194.0),
   Vector(1900.0, 230.0),
   Vector(296.0, 900.0),
 ]
