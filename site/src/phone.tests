@@ -1,5 +1,5 @@
 // On a phone the page is one column, and the model stays in sight while the rest scrolls.
-import test_tabs { BrowserTab, css, open_blank_tab, wait }
+import test_tabs { BrowserTab, css, open_blank_tab, role, wait }
 import ./player {
   camera_of, is_on_screen, model, pixel_at, press_hint, saved_pose, store_rebuilt, visit_mountain,
 }
@@ -283,4 +283,35 @@ test "on any phone from 375 by 553 up, the model keeps its size and stays whole 
 test "at 390 by 800 the picture is as large as it ever was" {
   picture = on_phone("The Molehill", 0).bounding_box(model())
   expect (picture.width, picture.height) == (366.0, 341.5)
+}
+
+// The name is wholly inside its bar and the screen, and nothing lies over it.
+fn shows_name(tab: BrowserTab, name: Str, across: Int, down: Int) -> Bool {
+  target = role(:tab, name: name)
+  (box, bar) = (tab.bounding_box(target), tab.bounding_box(css("[role=tablist]")))
+  covers = tab.bounding_boxes(css(".stage, .victory, .bar > button"))
+  bar.x <= box.x <= bar.x + bar.width - box.width + 0.1
+    and is_on_screen(tab, target, across, down)
+    and not tab.overflows_horizontally(target)
+    and not covers.any(cover => cover.overlaps(box))
+}
+
+fn marked_names(tab: BrowserTab) -> List<Text> { tab.texts(css("[role=tab][aria-selected=true]")) }
+
+test "a phone shows that a skyline is the lone pine's, and then the red hut's" {
+  set_time_limit(120s)
+  across = each(390, 320)
+  tab = blank_phone(across: across)
+  tab.visit("/")
+  visit_mountain(tab, "Corkscrew Peak")
+  press_hint(tab, 1)
+  for (target, name) in [
+    (css(".postcard:first-of-type .stamp"), "lone pine"),
+    (role(:tab, name: "red hut"), "red hut"),
+  ] {
+    tab.tap(target)
+    wait(500ms)
+    expect marked_names(tab) == [name] and shows_name(tab, name, across, height)
+    expect shows_with_model(tab, css(".lookout"), across: across)
+  }
 }
