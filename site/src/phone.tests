@@ -1,9 +1,11 @@
 // On a phone the page is one column, and the model stays in sight while the rest scrolls.
 import test_tabs { BrowserTab, css, open_blank_tab, role, wait }
 import ./player {
-  camera_of, is_on_screen, model, pixel_at, press_hint, saved_pose, store_rebuilt, visit_mountain,
+  camera_of, is_on_screen, model, open_link, pixel_at, press_hint, saved_pose, store_rebuilt,
+  visit_mountain,
 }
 import ./rules/atlas { puzzles }
+import ./rules/layer { Landmark }
 
 with test_tabs
 
@@ -313,5 +315,26 @@ test "a phone shows that a skyline is the lone pine's, and then the red hut's" {
     wait(500ms)
     expect marked_names(tab) == [name] and shows_name(tab, name, across, height)
     expect shows_with_model(tab, css(".lookout"), across: across)
+  }
+}
+
+test "at any width from 320, a skyline shows every building's name, and marks its own" {
+  set_time_limit(300s)
+  (is_touch, hints) = each((true, 4), (false, 1))
+  tab = if is_touch { blank_phone() } else { open_link("/") }
+  tab.visit("/")
+  visit_mountain(tab, "Corkscrew Peak")
+  press_hint(tab, hints)
+  names = puzzles[4].lookouts().map(landmark => landmark.label)
+  expect names.size == Landmark.all.size - 1
+  for index, across in [320, 345, 375, 430, 500, 540, 601, 660, 720, 901, 1000, 1100, 1280] {
+    down = if across == 375 { 553 } else { height }
+    tab.resize(across, down)
+    viewer = puzzles[4].postcards[index % puzzles[4].postcards.size].viewer
+    tab.press_in("See the view from the {viewer.label}", "enter")
+    wait(500ms)
+    expect marked_names(tab) == [viewer.label]
+    for name in names { expect shows_name(tab, name, across, down) }
+    tab.click("Close the view")
   }
 }
