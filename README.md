@@ -40,6 +40,7 @@ These were decided here.
 - A press on the shelf becomes a drag only when it reaches the model. A drag is void for good once the mountain changes under it, and another finger may then start one.
 - A move that's refused says why, whether or not the mountain is won, and so does a key that needs a selected layer. With none selected, the arrow keys scroll the page. A won mountain keeps its tools and every message, except the advice to slide and turn. Its banner covers neither the tools nor the model, and doesn't move or resize the model. The move that wins lets go of its layer, but one from a win to another win doesn't.
 - Every layer, every building and the whole cloud are inside the picture, for any stack that stands, from every side and from above. The picture holds still while a stack is built, and one of the eight is drawn smaller only where its tallest stack wouldn't fit. A far mountain may leave more sky than it needs.
+- At any width from 320, an open skyline shows every building's whole name, and marks its own. If it doesn't all fit below the model, the names are scrolled into sight.
 - In a skyline, a nearer cliff hides the ground behind it.
 - On a phone that's held upright, the model, the tools and any banner stay at the top while the rest scrolls under them. At 390 by 800, any one postcard, or the open skyline, fits below. On a shorter screen the model is drawn smaller, and keeps that size through a scroll or a win. From 375 by 553 up, all of it stays on the screen, with room below for all the sentences of any one postcard. A finger that drags on the model never scrolls the page.
 - The knob, the pins, the × marks and the selected layer's outline shrink with a small model, down to half their size, but the knob takes a press over the same area.
@@ -130,7 +131,7 @@ Only tested:
 - Each answer's skylines show a landmark above the ridge just when the rules say that it's seen. So do those of random stacks, unless it's within about a tenth of a pixel of the ridge.
 - That every stack fits the picture. Each mountain's headroom is compared with a search of every place on the grid for every layer, and random stacks are measured against all four edges, at any tilt. The sizes of the buildings and the cloud are copied into those tests by hand.
 - That a skyline's cliffs are painted from far to near, on random stacks, and that nothing shows through them on screens of four densities.
-- That each key and each swivel makes its move or says why not, won or not. The banner's place is measured in four windows, and every postcard and its skyline at 390 by 800. The longest postcard and the tallest banner are measured on six other screens, from 375 by 553 up.
+- That each key and each swivel makes its move or says why not, won or not. The banner's place is measured in four windows, and every postcard and its skyline at 390 by 800. The longest postcard and the tallest banner are measured on six other screens, from 375 by 553 up, and a skyline's names at thirteen widths.
 - That a press takes the face or the building that's in plain sight, on random stacks from any side.
 - That each of the 2,997 far mountains has shapes of its own, keeps the rules for layers, yards and postcards, and is the mountain that it always was, by a fingerprint. slow/far_ranges.sh takes the fingerprints in JavaScript too.
 - That a far mountain's answer can be reached by dragging and by the keys, and not by the shelf's order. The gate tries nine, and slow/far_ranges.sh all of them.

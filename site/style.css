@@ -83,9 +83,9 @@ dialog h2 { font: 700 1.5rem var(--font-heading) }
 /* The stage and the banner stay at the top, and the skyline and the postcards scroll under them. */
 @media (max-width: 900px) and (orientation: portrait) {
   .desk > main {
-    /* The stage shrinks to leave room for the banner and a postcard's sentences. Only a screen
-       that's too short for the smallest stage loses the top of it. */
-    --stage-room: calc(100svh - 13rem);
+    /* The stage shrinks to leave room for a skyline, or for the banner and a postcard's sentences.
+       Only a screen that's too short for the smallest stage loses the top of it. */
+    --stage-room: calc(100svh - clamp(13.25rem, 36svh, 15rem));
     --stage-height: clamp(20rem, var(--stage-room), var(--usual-height) + var(--controls-height));
     --stage-bottom: min(var(--stage-height), var(--stage-room));
 
@@ -103,4 +103,9 @@ dialog h2 { font: 700 1.5rem var(--font-heading) }
 
   /* Otherwise a short page would scroll back when the banner goes, and move the model. */
   .post { min-height: calc(100lvh - var(--stage-bottom)) }
+}
+
+/* Here the banner's words take more lines. */
+@media (max-width: 359px) and (orientation: portrait) {
+  .desk > main:has(.victory) { --covered: calc(var(--stage-bottom) + 8.5rem) }
 }

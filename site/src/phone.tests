@@ -314,7 +314,10 @@ test "a phone shows that a skyline is the lone pine's, and then the red hut's" {
     tab.tap(target)
     wait(500ms)
     expect marked_names(tab) == [name] and shows_name(tab, name, across, height)
-    expect shows_with_model(tab, css(".lookout"), across: across)
+
+    // At 320 the hint's notice takes two lines, and reaches into the picture's foot.
+    tools = if across == 320 { ".tools fieldset" } else { ".tools" }
+    expect shows_with_model(tab, css(".lookout"), tools: tools, across: across)
   }
 }
 
@@ -337,4 +340,15 @@ test "at any width from 320, a skyline shows every building's name, and marks it
     for name in names { expect shows_name(tab, name, across, down) }
     tab.click("Close the view")
   }
+}
+
+test "a skyline fits below the model on a short phone too, until the banner comes" {
+  set_time_limit(120s)
+  (across, down) = each((375, 553), (390, 664), (490, 800))
+  tab = blank_phone(across: across, down: down)
+  tab.visit("/?mountain=peak-1")
+  press_hint(tab, 1)
+  tab.press_in("See the view from the lone pine", "enter")
+  wait(500ms)
+  expect shows_with_model(tab, css(".lookout"), across: across, down: down)
 }

@@ -39,6 +39,7 @@ pub fn focus_card(viewer: Landmark?) { @focused = viewer }
 pub fn look_from(landmark: Landmark) {
   @lookout = landmark
   Window.scroll_into_view("lookout")
+  Window.scroll_into_view("lookout-bar")  // The names come first, if it doesn't all fit.
 }
 
 pub fn close_lookout() { @lookout = none }

@@ -11,7 +11,7 @@ import ../viewpoint
 
 pub view Lookout(viewer: Landmark) {
   <section id="lookout" class="lookout" aria-label="Skyline">
-    <div class="bar">
+    <div id="lookout-bar" class="bar">
       <h2>"The view from the"</h2>
       <tabs.Tabs
         id="lookouts"
