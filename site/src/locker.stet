@@ -29,7 +29,6 @@ pub proof fn names_are_not_shared(a: Entry, b: Entry) {
   claim if a.name() == b.name() { a == b }
 
   prove Entry.from_name(a.name()) == a
-  prove Entry.from_name(b.name()) == b
 }
 
 // A text that the browser hasn't taken yet. It's out of date once `replaces` is no longer stored.

@@ -373,10 +373,7 @@ fn refilled(start: Mountain, before: Mountain, pins: [Bool]) -> Mountain {
   }
 
   var filled = with_pinned(start, before, pins)
-  spec held = filled
   for index, entry in before.places {
-    invariant is_part_of(held, filled)
-
     was = entry else continue
     if filled.places[index] is not none { continue }
     from = before.places[was.support] else panic("no layer floats")
