@@ -74,8 +74,8 @@ And these are the rest.
 
 - A stack that can't be read costs only that stack. Its mountain opens bare, and keeps its rebuilt mark.
 - If nothing of a saved game can be read, the page starts anew and says once, "Your saved game couldn't be read."
-- Each stack and each mark is stored by itself. A game from when they were all one text still opens, with its stacks, pins, marks and latest mountain. That text is only read, and a mountain's next move takes the place of its stack there. If none of it can be read, the page says so as above, and keeps whatever has been saved since.
-- If the browser refuses a save, the page says so, keeps the stack until it's closed, and tries again at the next save.
+- Each stack and each mark is stored by itself. A game from when they were all one text still opens, with its stacks, pins, marks and latest mountain. That text is never rewritten, and gives a mountain's stack until its next move. If none of it can be read, the page sets it aside, says so as above, and keeps whatever has been saved since.
+- If the browser refuses a save, the page says so, keeps the stack until it's closed or reloaded, and tries again at the next save.
 
 ### The far ranges
 
@@ -99,7 +99,7 @@ And these are the rest.
 
 ## What's proved, and what's only tested
 
-The rules are in site/src/rules, and are judged in whole numbers on a triangular grid, where a slide or a turn needs no rounding. The claims are stated in the terms of geometry.stet, which says what it means for edges to cross, for a point to be inside an outline and for an edge to come near a point. The proofs cover calls that return, and don't rule out a panic. They say what a move may change, and not that it's ever allowed, except for taking off and hints. They're about the rules, so it's only tested that the page's controls use the right rule and show its result.
+The rules are in site/src/rules, and are judged in whole numbers on a triangular grid, where a slide or a turn needs no rounding. The claims are stated in the terms of geometry.stet, which says what it means for edges to cross, for a point to be inside an outline and for an edge to come near a point. The proofs cover calls that return, and don't rule out a panic. They say what a move may change, and not that it's ever allowed, except for taking off and hints. Nearly all are about the rules, so it's only tested that the page's controls use the right rule and show its result.
 
 Below, a layer's *support* is the one that it rests on, and its *pile* is that layer and everything on top of it. A mountain's *answer* is the winning stack that hints lead to.
 
@@ -109,7 +109,7 @@ Proved:
 - **What follows from that.** No layer floats. Every point of the grid that's inside a layer is inside its support, and their edges never cross, so no gully is bridged. Two layers at the same height share no point of the grid, and their edges never cross. No layer covers a point of the grid in a yard on its support.
 - **Every layer once.** A mountain has exactly one entry for each layer, so none can be lost or doubled.
 - **Moves.** Stacking, sliding, turning, hopping or landing a layer changes only that layer and its pile, however tall that is, and makes nothing loose. The layers on top keep their supports and never slip. A slide keeps the layer's support and its angle, and a turn keeps its support. A turn is by exact sixths, and never stretches a layer.
-- **Drags.** While a drag is within 20 pixels of where it began, the stack that it would play has every layer on the support that it had. A landing is never lower than where the layer started, if its middle is found to be over its support. Finding that is only tested.
+- **Drags.** While a drag is within 20 pixels of where it began, the stack that it would play has every layer on the support that it had. A landing is never lower than where the layer started, if its middle is found to be over its support. Finding that, and measuring the 20 pixels, are only tested.
 - **Taking off** removes just that pile. Unless a pin holds it, any layer but the valley floor can be taken off.
 - **Hints.** Given an answer that stands and lists each layer after its support, there's a hint from any stack but that answer. It places the first misplaced layer in the shelf's order, and leaves the earlier ones where they are. That holds whatever is pinned. What it does to the later, unpinned layers isn't proved.
 - **Pins.** Only a stacked layer can have one. Pinning or unpinning changes just that pin and moves no layer, so it changes no sentence and no win. A move by a tool, a key or a drag is checked against the pins, and that check is proved to pass just when each pinned layer is exactly where it was. So a pin never stops a move of a pile that it isn't in. Hint, Undo, Redo and Start over aren't checked, and can take a pin out.

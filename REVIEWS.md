@@ -1,5 +1,7 @@
 # Reviews
 
+Each describes the page as it was then. The five bugs here have since been fixed, as have the two ways to lose a saved game.
+
 ## 2027-01-09, at bec5ed8
 
 I read the rules, their claims and the page's code, and played the page in Chromium:
