@@ -1,6 +1,6 @@
-import test_tabs { BrowserTab, css, open_tab }
+import test_tabs { css, open_tab }
 import ./player { camera_of, color_at, pixel_at, supports, visit_mountain }
-import ./rules/atlas { puzzles }
+import ./rules/atlas { molehill }
 
 with test_tabs
 
@@ -82,7 +82,7 @@ test "a sight line is drawn between its landmarks, in red if its postcard disagr
   tab.click("Summit")
 
   // The Meadow lands unturned in the middle, so both huts are where the atlas lists them.
-  (red, blue) = (puzzles[0].layers[0].buildings[0].at, puzzles[0].layers[1].buildings[1].at)
+  (red, blue) = (molehill.layers[0].buildings[0].at, molehill.layers[1].buildings[1].at)
   start = pixel_at(camera, red.x, red.y, 112)
   on_line = start.toward(pixel_at(camera, blue.x, blue.y, 172), 0.8)
 

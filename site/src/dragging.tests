@@ -5,7 +5,7 @@ import ./player {
   camera_of, color_at, drag_from_shelf, grass, model, pixel_at, point, pull, saved_pose, snow,
   supports, visit_mountain,
 }
-import ./rules/atlas { puzzles }
+import ./rules/atlas { corkscrew_peak, puzzles }
 import ./rules/mountain { Place }
 import ./rules/vector { Vector }
 
@@ -13,12 +13,11 @@ with test_tabs
 
 test "every mountain can be won by dragging and swiveling alone" {
   set_time_limit(300s)
-  number = each(0..puzzles.size)
-  puzzle = puzzles[number]
+  puzzle = puzzles[each(0..puzzles.size)]
   tab = open_tab("/")
   tab.set_reduced_motion(true)
   visit_mountain(tab, puzzle.title)
-  camera = camera_of(tab, number: number)
+  camera = camera_of(tab, puzzle: puzzle)
   for index in 1..puzzle.layers.size {
     (layer, goal) = (puzzle.layers[index], puzzle.answer[index])
     drag_from_shelf(tab, layer.name, aim.pivot_pixel(camera, goal))
@@ -182,10 +181,10 @@ test "a layer can be picked up where a building is hidden behind it" {
   visit_mountain(tab, "Corkscrew Peak")
   for _ in 0..3 { tab.click("Hint") }
   tab.press("escape")
-  pine = puzzles[4].layers[0].buildings[0].at
+  pine = corkscrew_peak.layers[0].buildings[0].at
 
   // This is just east of the trunk, to be clear of the yellow hut.
-  point(tab, pixel_at(camera_of(tab, number: 4), pine.x + 25, pine.y, 70))
+  point(tab, pixel_at(camera_of(tab, puzzle: corkscrew_peak), pine.x + 25, pine.y, 70))
   tab.pointer_down()
   expect tab.texts(css(".slice[aria-pressed=true] strong")) == ["Scree"]
 }

@@ -2,8 +2,9 @@
 import test_tabs { BrowserTab, TestColor, css, open_tab, wait }
 import ./drawing/scene { Spot }
 import ./player { camera_of, model, visit_mountain }
-import ./rules/atlas { puzzles }
-import ./rules/mountain { Mountain }
+import ./rules/atlas { cloven_horn, two_sisters }
+import ./rules/puzzle { Puzzle }
+import ./rules/stacks { answer_of }
 import ./rules/vector { Vector }
 
 with test_tabs
@@ -18,10 +19,8 @@ test "each tooltip that the focus can't reach is in the legend" {
 }
 
 // A pixel halfway along each of a finished mountain's sight lines.
-fn line_pixels(tab: BrowserTab, number: Int) -> List<Vector> {
-  (puzzle, camera) = (puzzles[number], camera_of(tab, number: number))
-  mountain = Mountain(puzzle.layers).arranged(puzzle.answer.map(place => some(place)))
-    else panic("the answer doesn't stand")
+fn line_pixels(tab: BrowserTab, puzzle: Puzzle) -> List<Vector> {
+  (mountain, camera) = (answer_of(puzzle), camera_of(tab, puzzle: puzzle))
   puzzle.sightings().map(it => {
     (some(from), some(to)) =
       (mountain.tip(it.viewer), mountain.tip(it.target)) else panic("a landmark is loose")
@@ -37,17 +36,17 @@ fn colors_at(tab: BrowserTab, pixels: [Vector]) -> List<TestColor> {
 
 test "the focus picks out each postcard's lines as the pointer does, and a press doesn't" {
   set_time_limit(120s)
-  number = each(3, 6)
+  puzzle = each(two_sisters, cloven_horn)
   tab = open_tab("/")
   tab.set_reduced_motion(true)
-  visit_mountain(tab, puzzles[number].title)
+  visit_mountain(tab, puzzle.title)
   while tab.is_enabled("Hint") { tab.click("Hint") }
   tab.click("See the view from the red hut")
   tab.hover(css("h1"))
-  pixels = line_pixels(tab, number)
+  pixels = line_pixels(tab, puzzle)
   every_line = colors_at(tab, pixels)
 
-  for card in puzzles[number].postcards {
+  for card in puzzle.postcards {
     stamp = "See the view from the {card.viewer.label}"
     tab.hover(stamp)
     own_lines = colors_at(tab, pixels)

@@ -1,8 +1,8 @@
 import math { tau }
 import test_tabs { BrowserTab, css, open_tab }
 import ./drawing/camera { Camera, overhead_pitch }
-import ./player { camera_of, color_at, model, pixel_at, pull, saved_pose, visit_mountain }
-import ./rules/atlas { puzzles }
+import ./player { camera_of, color_at, pixel_at, pull, saved_pose, visit_mountain }
+import ./rules/atlas { echo_pass, molehill }
 import ./rules/vector { Vector }
 
 with test_tabs
@@ -19,7 +19,7 @@ const blue_paint = (6, 12, 20)
 test "Turn left carries a hut counterclockwise, and Turn right carries it back" {
   tab = open_tab("/")
   camera = camera_of(tab)
-  hut = puzzles[0].layers[1].buildings[1].at
+  hut = molehill.layers[1].buildings[1].at
   tab.click("Meadow")
   tab.click("Turn left")
   pose = saved_pose(tab, "The Molehill", 1)
@@ -32,7 +32,7 @@ test "Turn left carries a hut counterclockwise, and Turn right carries it back" 
 test "the table turns by a drag or a button, and the arrow keys follow the view" {
   tab = open_tab("/")
   camera = camera_of(tab)
-  hut = puzzles[0].layers[0].buildings[0].at
+  hut = molehill.layers[0].buildings[0].at
   tab.click("Summit")
   for _ in 0..4 { tab.click("Walk round") }
   tab.press("right")
@@ -47,14 +47,7 @@ test "a layer can be dragged from above" {
   tab = open_tab("/")
   tab.click("Summit")
   tab.click("From above")
-  box = tab.bounding_box(model())
-  camera = Camera.framing(
-    puzzles[0].layers,
-    puzzles[0].headroom,
-    Vector(box.width, box.height),
-    0.0,
-    overhead_pitch,
-  )
+  camera = camera_of(tab, pitch: overhead_pitch)
   pull(tab, pixel_at(camera, 0, 0, 0), pixel_at(camera, 0, 160, 0))
   tab.pointer_up()
   at = saved_pose(tab, "The Molehill", 2).at
@@ -64,8 +57,8 @@ test "a layer can be dragged from above" {
 test "pointing at a postcard hides the other postcards' lines" {
   tab = open_tab("/")
   visit_mountain(tab, "Echo Pass")
-  camera = camera_of(tab, number: 5)
-  (hut, tower) = (puzzles[5].layers[0].buildings[0].at, puzzles[5].layers[0].buildings[1].at)
+  camera = camera_of(tab, puzzle: echo_pass)
+  (hut, tower) = (echo_pass.layers[0].buildings[0].at, echo_pass.layers[0].buildings[1].at)
   on_line = pixel_at(camera, hut.x, hut.y, 112).toward(pixel_at(camera, tower.x, tower.y, 172), 0.5)
   with_line = color_at(tab, on_line)
   tab.hover(css(".postcard", showing: "Yuki"))
@@ -86,8 +79,8 @@ test "Slide nearer takes back Slide away" {
 test "tabbing to a postcard hides the other postcards' lines" {
   tab = open_tab("/")
   visit_mountain(tab, "Echo Pass")
-  camera = camera_of(tab, number: 5)
-  (hut, tower) = (puzzles[5].layers[0].buildings[0].at, puzzles[5].layers[0].buildings[1].at)
+  camera = camera_of(tab, puzzle: echo_pass)
+  (hut, tower) = (echo_pass.layers[0].buildings[0].at, echo_pass.layers[0].buildings[1].at)
   on_line = pixel_at(camera, hut.x, hut.y, 112).toward(pixel_at(camera, tower.x, tower.y, 172), 0.5)
   with_line = color_at(tab, on_line)
   tab.press_in("See the view from the red hut", "tab")

@@ -1,16 +1,15 @@
 // A slip of the hand never takes a layer off the one that it rests on.
 import math { tau }
 import random
-import test_tabs { BrowserTab, css, open_blank_tab, wait }
+import test_tabs { BrowserTab, css, open_blank_tab }
 import ./drawing/aim
-import ./drawing/camera { Camera, side_pitch }
 import ./far/charts { puzzle_at }
 import ./far/ranges { Far }
 import ./player {
-  model, open_link, open_saved, pixel_at, point, press_hint, pull, saved_pose, supports,
+  camera_of, model, open_link, open_saved, pixel_at, point, press_hint, pull, saved_pose, supports,
   visit_mountain,
 }
-import ./rules/atlas { puzzles }
+import ./rules/atlas { corkscrew_peak, old_king, two_sisters }
 import ./rules/grid { Point }
 import ./rules/puzzle { Puzzle }
 import ./rules/stacks { drawn_stack }
@@ -18,20 +17,13 @@ import ./rules/vector { Vector }
 
 with test_tabs
 
-const old_king = 7
 const top_layer = 6
-
-fn camera_for(tab: BrowserTab, puzzle: Puzzle) -> Camera {
-  wait(500ms)
-  box = tab.bounding_box(model())
-  Camera.framing(puzzle.layers, puzzle.headroom, Vector(box.width, box.height), 0.0, side_pitch)
-}
 
 // Wins by hints, and gives the pixel at the middle of the top layer.
 fn win(tab: BrowserTab, puzzle: Puzzle) -> Vector {
   press_hint(tab, 6)
   expect tab.is_visible(css(".victory"))
-  aim.pivot_pixel(camera_for(tab, puzzle), puzzle.answer[top_layer])
+  aim.pivot_pixel(camera_of(tab, puzzle: puzzle), puzzle.answer[top_layer])
 }
 
 test "the Crown stays on the King when it's dragged a little way" {
@@ -39,7 +31,7 @@ test "the Crown stays on the King when it's dragged a little way" {
   tab = open_link("/")
   tab.resize(1280, 800)
   visit_mountain(tab, "The Old King")
-  middle = win(tab, puzzles[old_king])
+  middle = win(tab, old_king)
   pull(tab, middle, middle + each(Vector(0.0, 10.0), Vector(0.0, 19.0), Vector(-15.0, 0.0)))
   tab.pointer_up()
   expect tab.attribute("Crown", "aria-pressed") == "true" and supports(tab).last() == "on King"
@@ -54,7 +46,7 @@ test "the Crown stays on the King when a finger slips" {
   tab.resize(390, 800)
   tab.visit("/")
   visit_mountain(tab, "The Old King")
-  middle = win(tab, puzzles[old_king])
+  middle = win(tab, old_king)
   tab.finger_down(model(), middle.x, middle.y)
   tab.finger_move(model(), middle.x, middle.y + 7.0)
   tab.finger_up()
@@ -74,7 +66,7 @@ test "the Nub stays on the Horn whichever way it's nudged, and a long drag takes
     if saved_pose(tab, "peak-12", top_layer) != puzzle.answer[top_layer].pose { tab.click("Undo") }
   }
 
-  pull(tab, middle, pixel_at(camera_for(tab, puzzle), 560, -320, 180))
+  pull(tab, middle, pixel_at(camera_of(tab, puzzle: puzzle), 560, -320, 180))
   tab.pointer_up()
   expect supports(tab).last() == "on Downs"
   expect saved_pose(tab, "peak-12", top_layer).at == Point(560, -320)
@@ -82,13 +74,13 @@ test "the Nub stays on the Horn whichever way it's nudged, and a long drag takes
 
 test "on any stack, a drag that ends within 20 pixels changes nothing's support" {
   set_time_limit(180s)
-  (number, width, height) = each((3, 1280, 800), (4, 320, 560), (7, 390, 800))
-  puzzle = puzzles[number]
-  places = drawn_stack(puzzle, u32(number)).places
-  tab = open_saved(number, places)
+  (puzzle, seed, width, height) =
+    each((two_sisters, 3, 1280, 800), (corkscrew_peak, 4, 320, 560), (old_king, 7, 390, 800))
+  places = drawn_stack(puzzle, u32(seed)).places
+  tab = open_saved(puzzle, places)
   tab.resize(width, height)
-  (camera, before) = (camera_for(tab, puzzle), supports(tab))
-  var rng = random.new(number), slides = 0
+  (camera, before) = (camera_of(tab, puzzle: puzzle), supports(tab))
+  var rng = random.new(seed), slides = 0
   for entry in places[1..] {
     from = aim.pivot_pixel(camera, entry else continue)
     for length in [6.0 + 14.0 * rng.float(), 20.0] {

@@ -4,7 +4,7 @@ import ./player {
   camera_of, is_on_screen, model, open_link, pixel_at, press_hint, saved_pose, store_rebuilt,
   visit_mountain,
 }
-import ./rules/atlas { puzzles }
+import ./rules/atlas { corkscrew_peak, old_king, puzzles }
 import ./rules/layer { Landmark }
 
 with test_tabs
@@ -120,7 +120,7 @@ test "a finger on the model drags a layer, and never scrolls the page" {
   tab = on_phone("The Old King", 0)
   tab.tap("Crown")
   scroll_to(tab, css(".postcard", showing: "Mo and Jo"))
-  (camera, card) = (camera_of(tab, number: 7), tab.bounding_box(css(".goal")))
+  (camera, card) = (camera_of(tab, puzzle: old_king), tab.bounding_box(css(".goal")))
   (from, to) = (pixel_at(camera, 0, 0, 120), pixel_at(camera, -160, 320, 120))
   tab.finger_down(model(), from.x - 5.0, from.y)
   tab.finger_move(model(), to.x - 5.0, to.y)
@@ -328,12 +328,12 @@ test "at any width from 320, a skyline shows every building's name, and marks it
   tab.visit("/")
   visit_mountain(tab, "Corkscrew Peak")
   press_hint(tab, hints)
-  names = puzzles[4].lookouts().map(landmark => landmark.label)
+  names = corkscrew_peak.lookouts().map(landmark => landmark.label)
   expect names.size == Landmark.all.size - 1
   for index, across in [320, 345, 375, 430, 500, 540, 601, 660, 720, 901, 1000, 1100, 1280] {
     down = if across == 375 { 553 } else { height }
     tab.resize(across, down)
-    viewer = puzzles[4].postcards[index % puzzles[4].postcards.size].viewer
+    viewer = corkscrew_peak.postcards[index % corkscrew_peak.postcards.size].viewer
     tab.press_in("See the view from the {viewer.label}", "enter")
     wait(500ms)
     expect marked_names(tab) == [viewer.label]

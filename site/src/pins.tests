@@ -6,14 +6,13 @@ import ./player {
   camera_of, color_at, drag_from_shelf, open_link, open_saved, pixel_at, point, press_hint, pull,
   saved_game, saved_pose, supports, visit_mountain,
 }
-import ./rules/atlas { puzzles }
+import ./rules/atlas { molehill, two_sisters }
 import ./rules/grid { Point, Pose, Turn }
 import ./rules/mountain { Place, valley_place }
 import ./rules/vector { Vector }
 
 with test_tabs
 
-const molehill = "The Molehill"
 const meadow = 1
 const summit = 2
 const move_tools = ["Turn left", "Turn right", "Hop", "Take off"]
@@ -34,7 +33,7 @@ fn pinned_after(names: [Str]) -> BrowserTab {
 
 fn meadows_knob(tab: BrowserTab, turn: Turn) -> Vector {
   place = Place { support: 0, level: 1, pose: pose(0, 0, turn) }
-  aim.knob_pixel(camera_of(tab), puzzles[0].layers[meadow], Piece(meadow, place))
+  aim.knob_pixel(camera_of(tab), molehill.layers[meadow], Piece(meadow, place))
 }
 
 // With the Meadow selected afresh, this attempt saves nothing, and gives this reason.
@@ -59,11 +58,11 @@ test "no tool or key moves a pinned layer, until P takes its pin out" {
     expect_refused(tab, "The Meadow is pinned.", () => tab.press(key))
   }
 
-  expect saved_pose(tab, molehill, meadow) == pose(0, 0, 0)
+  expect saved_pose(tab, molehill.title, meadow) == pose(0, 0, 0)
 
   tab.press("p")
   tab.press("q")
-  expect saved_pose(tab, molehill, meadow) == pose(0, 0, 1)
+  expect saved_pose(tab, molehill.title, meadow) == pose(0, 0, 1)
   expect supports(tab) == ["on Valley floor", "loose"] and tab.is_enabled("Pin")
 }
 
@@ -71,7 +70,7 @@ test "dragging a pinned layer spins the table, and from the shelf is refused" {
   tab = pinned_after(["Meadow"])
   camera = camera_of(tab)
   (middle, before) = (pixel_at(camera, 0, 0, 120), saved_game(tab))
-  hut = puzzles[0].layers[0].buildings[0].at
+  hut = molehill.layers[0].buildings[0].at
   wall = pixel_at(camera, hut.x, hut.y, 90)
   red = color_at(tab, wall)
   pull(tab, middle, middle + Vector(100.0, 0.0))
@@ -91,18 +90,18 @@ test "another layer is set on a pinned one, turned there and taken off" {
   tab = pinned_after(["Meadow"])
   tab.click("Summit")
   expect supports(tab) == ["on Valley floor pinned", "on Meadow"] and tab.is_enabled("Pin")
-  expect saved_pose(tab, molehill, summit) == pose(0, 80, 1)
+  expect saved_pose(tab, molehill.title, summit) == pose(0, 80, 1)
   tab.press("q")
-  expect saved_pose(tab, molehill, summit) == pose(-40, 120, 2)
+  expect saved_pose(tab, molehill.title, summit) == pose(-40, 120, 2)
   tab.press("x")
   expect supports(tab) == ["on Valley floor pinned", "loose"]
-  expect saved_pose(tab, molehill, meadow) == pose(0, 0, 0)
+  expect saved_pose(tab, molehill.title, meadow) == pose(0, 0, 0)
 }
 
 test "a press selects a pinned layer, by its rock or its building, and a spin doesn't" {
   tab = pinned_after(["Meadow"])
   camera = camera_of(tab)
-  hut = puzzles[0].layers[meadow].buildings[1].at
+  hut = molehill.layers[meadow].buildings[1].at
   for (pixel, skylines) in [
     (pixel_at(camera, 0, 0, 120), 0),
     (pixel_at(camera, hut.x, hut.y, 146), 1),
@@ -121,7 +120,7 @@ test "a press selects a pinned layer, by its rock or its building, and a spin do
   pull(tab, edge, edge + Vector(100.0, 0.0))
   tab.pointer_up()
   expect tab.attribute("Summit", "aria-pressed") == "true" and notice(tab) == ""
-  expect saved_pose(tab, molehill, meadow) == pose(0, 0, 0)
+  expect saved_pose(tab, molehill.title, meadow) == pose(0, 0, 0)
 }
 
 test "a pinned layer has no knob to press" {
@@ -129,7 +128,7 @@ test "a pinned layer has no knob to press" {
   point(tab, meadows_knob(tab, 0))
   tab.pointer_down()
   tab.pointer_up()
-  expect notice(tab) == "" and saved_pose(tab, molehill, meadow) == pose(0, 0, 0)
+  expect notice(tab) == "" and saved_pose(tab, molehill.title, meadow) == pose(0, 0, 0)
 }
 
 test "nothing moves the layer under a pinned one, even while a drag is held" {
@@ -163,13 +162,13 @@ test "pinning a layer in the middle of a drag ends the drag" {
   tab = open_link("/")
   camera = camera_of(tab)
   tab.click("Summit")
-  before = saved_pose(tab, molehill, summit)
+  before = saved_pose(tab, molehill.title, summit)
   pull(tab, pixel_at(camera, 0, 0, 120), pixel_at(camera, 120, 0, 120))
   tab.press("p")
   point(tab, pixel_at(camera, 160, 0, 120))
   tab.pointer_up()
   expect supports(tab) == ["loose", "on Valley floor pinned"]
-  expect saved_pose(tab, molehill, summit) == before
+  expect saved_pose(tab, molehill.title, summit) == before
 }
 
 test "hints work round the pins in layers that they've placed" {
@@ -194,12 +193,11 @@ test "a hint counts the pins that it took out, and Undo puts them back" {
   expect supports(tab) == ["on Valley floor", "on Meadow"]
   tab.click("Undo")
   expect supports(tab) == ["on Valley floor pinned", "on Meadow pinned"]
-  expect saved_pose(tab, molehill, meadow) == pose(0, 0, 0)
+  expect saved_pose(tab, molehill.title, meadow) == pose(0, 0, 0)
   tab.click("Hint")
   expect tab.is_visible(css(".victory"))
 }
 
-const two_sisters = "The Two Sisters"
 const saddle_is_placed = "The Saddle is now where the old survey has it."
 
 fn on(support: Int, x: Int, y: Int, turn: Turn = 0) -> Place? {
@@ -207,12 +205,12 @@ fn on(support: Int, x: Int, y: Int, turn: Turn = 0) -> Place? {
 }
 
 fn sisters_poses(tab: BrowserTab, layers: [Int]) -> List<Pose> {
-  layers.map(index => saved_pose(tab, two_sisters, index))
+  layers.map(index => saved_pose(tab, two_sisters.title, index))
 }
 
 test "a hint leaves two pinned layers side by side, where both can still stand" {
   tab = open_link("/")
-  visit_mountain(tab, two_sisters)
+  visit_mountain(tab, two_sisters.title)
   for name in ["Saddle", "Big sister"] { tab.click(name) }
   for key in ["left", "p"] { tab.press(key) }
   tab.click("Little sister")
@@ -226,7 +224,7 @@ test "a hint leaves two pinned layers side by side, where both can still stand" 
 
 test "a hint leaves an unpinned layer where it is, if there's a pinned one on it" {
   stack = [valley_place, on(0, 40, 0, turn: 1), on(1, 0, 0), on(1, 320, -160), on(2, 0, 0)]
-  tab = open_saved(3, stack, pinned: [4])
+  tab = open_saved(two_sisters, stack, pinned: [4])
   tab.click("Hint")
   expect notice(tab) == saddle_is_placed
   expect sisters_poses(tab, [1, 2, 4]) == [pose(40, 80, 0), pose(0, 0, 0), pose(0, 0, 0)]
@@ -235,7 +233,7 @@ test "a hint leaves an unpinned layer where it is, if there's a pinned one on it
 
 test "a hint unpins a layer that can't stand where it was, and not its neighbor" {
   stack = [valley_place, on(0, 40, 0, turn: 1), on(1, 0, 0), on(1, 360, -80), none]
-  tab = open_saved(3, stack, pinned: [2, 3])
+  tab = open_saved(two_sisters, stack, pinned: [2, 3])
   tab.click("Hint")
   expect notice(tab) == "{saddle_is_placed} The Little sister lost its pin."
   expect sisters_poses(tab, [1, 2]) == [pose(40, 80, 0), pose(0, 0, 0)]

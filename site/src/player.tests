@@ -5,9 +5,10 @@ import ./drawing/camera { Camera, side_pitch }
 import ./drawing/tint
 import ./far/charts { puzzle_at }
 import ./far/ranges { Far, FarSize }
-import ./rules/atlas { puzzles }
+import ./rules/atlas { molehill }
 import ./rules/grid { Point, Pose, Turn }
 import ./rules/mountain { Place }
+import ./rules/puzzle { Puzzle }
 import ./rules/vector { Vector }
 
 pub fn model() -> Text { css("#model") }
@@ -15,17 +16,11 @@ pub fn model() -> Text { css("#model") }
 // What the shelf says that each layer rests on.
 pub fn supports(tab: BrowserTab) -> List<Text> { tab.texts(css(".slice small")) }
 
-// Waits for the picture to settle, and gives the camera that a mountain starts with.
-pub fn camera_of(tab: BrowserTab, number: Int = 0) -> Camera {
+// Waits for the picture to settle, and gives the camera for a table that hasn't been spun.
+pub fn camera_of(tab: BrowserTab, puzzle: Puzzle = molehill, pitch: F64 = side_pitch) -> Camera {
   wait(500ms)
   box = tab.bounding_box(model())
-  Camera.framing(
-    puzzles[number].layers,
-    puzzles[number].headroom,
-    Vector(box.width, box.height),
-    0.0,
-    side_pitch,
-  )
+  Camera.framing(puzzle.layers, puzzle.headroom, Vector(box.width, box.height), 0.0, pitch)
 }
 
 pub fn pixel_at(camera: Camera, x: Int, y: Int, height: Int) -> Vector {
@@ -152,7 +147,7 @@ pub fn saved_pose(tab: BrowserTab, title: Str, index: Int) -> Pose {
 
 // Opens a saved game that has this stack, with nothing animated.
 pub fn open_saved(
-  number: Int,
+  puzzle: Puzzle,
   places: [Place?],
   pixel_ratio: F64 = 1.0,
   pinned: [Int] = [],
@@ -164,7 +159,7 @@ pub fn open_saved(
     "\{\"support\":{place.support},\"level\":{place.level},{pose},\"is_pinned\":{pinned.has(index)}}"
   })
 
-  (title, stack) = (puzzles[number].title, entries.join(","))
+  (title, stack) = (puzzle.title, entries.join(","))
   tab = open_blank_tab()
   tab.set_reduced_motion(true)
   tab.resize(1280, 800, pixel_ratio: pixel_ratio)

@@ -1,6 +1,6 @@
 import test_tabs { css, open_blank_tab, open_tab }
 import ./player { clear_storage, saved_game, saved_stack, store_game, supports, visit_mountain }
-import ./rules/atlas { puzzles }
+import ./rules/atlas { echo_pass, old_king, two_sisters }
 import ./rules/stacks { drawn_stack }
 
 with test_tabs
@@ -62,9 +62,8 @@ test "a saved stack is only loaded if it stands" {
 
 test "a drawn stack is loaded as it was saved, and Hint wins from there" {
   set_time_limit(120s)
-  number = each(3, 5, 7)
-  puzzle = puzzles[number]
-  places = drawn_stack(puzzle, u32(number)).places
+  (puzzle, seed) = each((two_sisters, 3), (echo_pass, 5), (old_king, 7))
+  places = drawn_stack(puzzle, u32(seed)).places
   stack = places.map(entry => entry.map(place => packed(place)))
   progress = OldGame { latest: puzzle.title, stacks: Map.of([stack], it => (puzzle.title, it)) }
   tab = open_blank_tab()

@@ -3,18 +3,17 @@ import test_tabs { BrowserTab, css, open_tab }
 import ./drawing/aim
 import ./drawing/piece { Piece }
 import ./player { camera_of, pull, saved_game, visit_mountain }
-import ./rules/atlas { puzzles }
+import ./rules/atlas { two_sisters }
 import ./rules/grid { Pose }
 import ./rules/mountain { Place }
 
 with test_tabs
 
-const two_sisters = 3  // Its Saddle has no room at two of its six angles.
-
+// The Saddle has no room at two of its six angles.
 fn hinted_sisters(is_won: Bool) -> BrowserTab {
   tab = open_tab("/")
   tab.set_reduced_motion(true)
-  visit_mountain(tab, puzzles[two_sisters].title)
+  visit_mountain(tab, two_sisters.title)
   for _ in 0..3 { tab.click("Hint") }
   if is_won { tab.click("Hint") }
   expect tab.is_disabled("Hint") == is_won
@@ -54,8 +53,8 @@ test "with no layer selected, each key says why it does nothing" {
 test "a swivel to any angle is made, or says why not" {
   set_time_limit(120s)
   tab = hinted_sisters(each(true, false))
-  camera = camera_of(tab, number: two_sisters)
-  (layer, place) = (puzzles[two_sisters].layers[1], puzzles[two_sisters].answer[1])
+  camera = camera_of(tab, puzzle: two_sisters)
+  (layer, place) = (two_sisters.layers[1], two_sisters.answer[1])
   knobs = List.filled_by(6, turn => {
     aim.knob_pixel(camera, layer, Piece(1, Place { ..place, pose: Pose { ..place.pose, turn } }))
   })

@@ -6,7 +6,7 @@ import ./far/ranges { Far }
 import ./player {
   loose_count, open_link, press_hint, saved_game, store_game, supports, visit_mountain,
 }
-import ./rules/atlas { puzzles }
+import ./rules/atlas { molehill }
 import ./rules/mountain { Place }
 
 with test_tabs
@@ -77,7 +77,7 @@ fn hill_2_won() -> Text { stack_text(puzzle_at(Far { size: :hill, number: 2 }).a
 
 // The page used to save everything in one text. Here The Molehill is won, and Hill 2 is rebuilt.
 fn old_text(hill_2: Str) -> Text {
-  stacks = "\{\"The Molehill\":{stack_text(puzzles[0].answer)},\"hill-2\":{hill_2}}"
+  stacks = "\{\"The Molehill\":{stack_text(molehill.answer)},\"hill-2\":{hill_2}}"
   "\{\"latest\":\"hill-2\",\"stacks\":{stacks},\"rebuilt\":[\"The Molehill\",\"hill-2\"]}"
 }
 

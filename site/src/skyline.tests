@@ -1,6 +1,6 @@
 import test_tabs { TestColor, css, open_tab, role, wait }
 import ./player { camera_of, grass, is_cliff_of, pixel_at, point, visit_mountain }
-import ./rules/atlas { puzzles }
+import ./rules/atlas { molehill, old_king }
 
 with test_tabs
 
@@ -22,7 +22,7 @@ test "a stamp opens its hut's view, which follows the model" {
 
 test "tapping a hut opens its view, and a building on a loose layer has none" {
   tab = open_tab("/")
-  hut = puzzles[0].layers[0].buildings[0].at
+  hut = molehill.layers[0].buildings[0].at
   point(tab, pixel_at(camera_of(tab), hut.x, hut.y, 85))
   tab.pointer_down()
   tab.pointer_up()
@@ -46,11 +46,11 @@ test "from the tower of The Old King, the Throne's cliff has no streaks of groun
   tab = open_tab("/")
   tab.set_reduced_motion(true)
   visit_mountain(tab, "The Old King")
-  for layer in puzzles[7].layers[1..] { tab.click(layer.name) }
+  for layer in old_king.layers[1..] { tab.click(layer.name) }
   tab.click("See the view from the tower")
   expect tab.is_visible("In sight: red hut, lone pine, summit cloud, yellow hut. Hidden: blue hut.")
   wait(100ms)
   for x in 325..375 {
-    expect is_cliff_of(tab.color_at(css("#skyline"), F64(x), 150.0), 2, puzzles[7].layers.size)
+    expect is_cliff_of(tab.color_at(css("#skyline"), F64(x), 150.0), 2, old_king.layers.size)
   }
 }

@@ -1,12 +1,12 @@
 import math { tau }
 import random
 import ../far/audit { drawn_far }
-import ../rules/atlas { puzzles }
+import ../rules/atlas { old_king, puzzles }
 import ../rules/layer { layer_thickness }
 import ../rules/puzzle { Puzzle }
 import ../rules/routes { can_be_dragged }
 import ../rules/samples { built, knoll, on_valley }
-import ../rules/stacks { drawn_stack }
+import ../rules/stacks { answer_of, drawn_stack }
 import ../rules/survey { Rim }
 import ./camera { overhead_pitch }
 import ./scene { Spot }
@@ -24,9 +24,8 @@ test "a press on a layer's face doesn't find the wall that it hides" {
 }
 
 test "a press on a hut doesn't find the tower that's behind it" {
-  puzzle = puzzles[7]
-  mountain = Mountain(puzzle.layers).arranged(puzzle.answer.map(place => some(place)))
-    else panic("the answer doesn't stand")
+  puzzle = old_king
+  mountain = answer_of(puzzle)
   camera = Camera.framing(puzzle.layers, puzzle.headroom, canvas_size, tau * 3.0 / 8.0, side_pitch)
   tip = mountain.tip(:red_hut) else panic("the hut is loose")
   middle = camera.project(Vector.from_grid(tip.at), F64(tip.height) - 26.0)

@@ -1,12 +1,11 @@
 import ../far/audit { drawn_far }
 import ../rules/atlas { puzzles }
 import ../rules/puzzle { Puzzle }
-import ../rules/stacks { drawn_stack }
+import ../rules/stacks { answer_of, drawn_stack }
 
 test "a landmark is drawn above the skyline just when the rules say that it's seen" {
   puzzle = puzzles[each(0..puzzles.size)]
-  mountain = Mountain(puzzle.layers).arranged(puzzle.answer.map(place => some(place)))
-    else panic("the answer doesn't stand")
+  mountain = answer_of(puzzle)
   for viewer in puzzle.lookouts() {
     panorama = seen_from(mountain, viewer) else panic("the viewer is loose")
     for sight in panorama.sights {

@@ -1,6 +1,6 @@
 import test_tabs { css, role, wait }
 import ../player { is_cliff_of, open_saved }
-import ../rules/atlas { puzzles }
+import ../rules/atlas { cloven_horn, corkscrew_peak, echo_pass, old_king, puzzles }
 import ../rules/layer { Landmark, layer_thickness }
 import ../rules/stacks { drawn_stack }
 import ../rules/survey { Rim }
@@ -61,12 +61,17 @@ fn cliff_in(sides: [Met], elevation: F64) -> Int? {
 // A screen's own pixels needn't line up with those of CSS.
 test "on any screen, nothing that's behind a cliff shows through it" with test_tabs {
   set_time_limit(180s)
-  (number, pixel_ratio) = each((7, 1.0), (6, 1.25), (5, 1.5), (4, 2.625))
-  mountain = drawn_stack(puzzles[number], u32(number))
-  viewer = puzzles[number].layers[0].buildings[0].landmark
+  (puzzle, seed, pixel_ratio) = each(
+    (old_king, 7, 1.0),
+    (cloven_horn, 6, 1.25),
+    (echo_pass, 5, 1.5),
+    (corkscrew_peak, 4, 2.625),
+  )
+  mountain = drawn_stack(puzzle, u32(seed))
+  viewer = puzzle.layers[0].buildings[0].landmark
   around = seen_from(mountain, viewer) else panic("the valley is never loose")
-  tab = open_saved(number, mountain.places, pixel_ratio: pixel_ratio)
-  tab.click("See the view from the {puzzles[number].postcards[0].viewer.label}")
+  tab = open_saved(puzzle, mountain.places, pixel_ratio: pixel_ratio)
+  tab.click("See the view from the {puzzle.postcards[0].viewer.label}")
   tab.click(role(:tab, name: viewer.label))
   wait(100ms)
 

@@ -1,15 +1,12 @@
-import ../rules/atlas { puzzles }
+import ../rules/atlas { puzzles, sleeping_marmot }
 import ../rules/layer { Landmark }
-import ../rules/mountain { Mountain }
 import ../rules/postcard { Sighting }
-import ../rules/stacks { drawn_stack }
+import ../rules/stacks { answer_of, drawn_stack }
 import ../rules/survey { Rim, hair }
 import ./scene { thread_for }
 
 test "a line that comes down onto a layer's face has its × there, and not where it comes out" {
-  puzzle = puzzles[2]
-  mountain = Mountain(puzzle.layers).arranged(puzzle.answer.map(place => some(place)))
-    else panic("the answer doesn't stand")
+  mountain = answer_of(sleeping_marmot)
   thread = thread_for(Sighting { viewer: :pine, target: :red_hut, is_seen: false }, mountain)
     else panic("a landmark is loose")
 

@@ -1,4 +1,5 @@
-import ../rules/atlas { puzzles }
+import ../rules/atlas { cloven_horn, corkscrew_peak, echo_pass, old_king }
+import ../rules/stacks { answer_of }
 
 // The ticket's rules for a set of postcards.
 pub fn expect_fair(cards: [Postcard], buildings: [Landmark]) {
@@ -21,9 +22,8 @@ pub fn expect_fair(cards: [Postcard], buildings: [Landmark]) {
 }
 
 test "postcards that are dealt are fair, and true of their mountain" (seed: u32) {
-  puzzle = puzzles[4 + seed % 4]
-  answer = Mountain(puzzle.layers).arranged(puzzle.answer.map(place => some(place)))
-    else panic("the answer doesn't stand")
+  puzzle = [corkscrew_peak, echo_pass, cloven_horn, old_king][seed % 4]
+  answer = answer_of(puzzle)
   var rng = random.new(seed)
   deals = List.filled_by(20, _ => dealt(answer, 3, edit rng)).filter_map(cards => cards)
   expect not deals.is_empty()

@@ -18,7 +18,7 @@ pub const puzzles: List<Puzzle> = [
   old_king,
 ]
 
-const molehill = Puzzle {
+pub const molehill = Puzzle {
   title: "The Molehill",
   layers: [
     cut(
@@ -50,7 +50,7 @@ const molehill = Puzzle {
   headroom: 532,
 }
 
-const cowbell_hill = Puzzle {
+pub const cowbell_hill = Puzzle {
   title: "Cowbell Hill",
   layers: [
     cut(
@@ -93,7 +93,7 @@ const cowbell_hill = Puzzle {
   headroom: 670,
 }
 
-const sleeping_marmot = Puzzle {
+pub const sleeping_marmot = Puzzle {
   title: "The Sleeping Marmot",
   layers: [
     cut(
@@ -138,7 +138,7 @@ const sleeping_marmot = Puzzle {
   headroom: 667,
 }
 
-const two_sisters = Puzzle {
+pub const two_sisters = Puzzle {
   title: "The Two Sisters",
   layers: [
     cut(
@@ -185,7 +185,7 @@ const two_sisters = Puzzle {
   headroom: 769,
 }
 
-const corkscrew_peak = Puzzle {
+pub const corkscrew_peak = Puzzle {
   title: "Corkscrew Peak",
   layers: [
     cut(
@@ -243,7 +243,7 @@ const corkscrew_peak = Puzzle {
   headroom: 769,
 }
 
-const echo_pass = Puzzle {
+pub const echo_pass = Puzzle {
   title: "Echo Pass",
   layers: [
     cut(
@@ -300,7 +300,7 @@ const echo_pass = Puzzle {
   headroom: 818,
 }
 
-const cloven_horn = Puzzle {
+pub const cloven_horn = Puzzle {
   title: "The Cloven Horn",
   layers: [
     cut(
@@ -358,7 +358,7 @@ const cloven_horn = Puzzle {
   headroom: 885,
 }
 
-const old_king = Puzzle {
+pub const old_king = Puzzle {
   title: "The Old King",
   layers: [
     cut(

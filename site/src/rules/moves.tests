@@ -1,9 +1,9 @@
 import math { tau }
-import ./atlas { puzzles }
+import ./atlas { old_king, puzzles, two_sisters }
 import ./layer { Layer }
 import ./mountain { valley, valley_place }
 import ./samples { bare_valley, block, built, knoll, on_ridge, on_valley, ridge }
-import ./stacks { drawn_stack }
+import ./stacks { answer_of, drawn_stack }
 import ./survey { Rim, hair, located }
 
 test "a layer carries its riders as it slides and turns" {
@@ -98,16 +98,11 @@ test "no run of moves leaves a corner of the knoll off its support" (steps: List
 }
 
 // The High moor bears two piles: the Throne, King and Crown, and the Footstool and Jester.
-fn old_king() -> Mountain {
-  puzzle = puzzles[7]
-  Mountain(puzzle.layers).arranged(puzzle.answer.map(place => some(place)))
-    else panic("the answer doesn't stand")
-}
-
 test "taking a layer off takes its riders' riders too, and leaves the pile beside it" {
   (index, loose) = each((1, "123456"), (2, "246"), (3, "35"), (4, "46"), (6, "6"))
-  after = taken_off(old_king(), index) else panic("it doesn't come off")
-  for other, was in old_king().places {
+  before = answer_of(old_king)
+  after = taken_off(before, index) else panic("it doesn't come off")
+  for other, was in before.places {
     expect after.places[other] == if loose.contains("{other}") { none } else { was }
   }
 }
@@ -187,7 +182,7 @@ test "the search for a place never skips one where the layer fits" (seed: u32) {
 
 test "a hint leaves a layer that isn't in its way" {
   // The Big sister is loose, and the Little sister stands on her ground.
-  puzzle = puzzles[3]
+  puzzle = two_sisters
   saddle = Mountain(puzzle.layers).arranged([valley_place, puzzle.answer[1], none, none, none])
     else panic("the Saddle doesn't stand")
   crowded = moved(saddle, 3, puzzle.answer[2]) else panic("the Little sister doesn't fit")

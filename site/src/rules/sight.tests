@@ -35,9 +35,9 @@ test "there's no line to a building whose layer is loose" {
 fn goes_underground(mountain: Mountain, line: SightLine) -> Bool {
   steps = 4000
   for slab in mountain.slabs() {
-    enlarged = Outline.through(slab.outline.edges.map(edge => scaled(edge.from, steps)))
+    enlarged = Outline.through(slab.outline.edges.map(edge => edge.from.times(steps)))
     for step in 0..=steps {
-      at = scaled(line.from.at, steps - step).plus(scaled(line.to.at, step))
+      at = line.from.at.times(steps - step).plus(line.to.at.times(step))
       height = line.from.height * (steps - step) + line.to.height * step
       if height < slab.top * steps and enlarged.surrounds(at) { return true }
     }
@@ -45,8 +45,6 @@ fn goes_underground(mountain: Mountain, line: SightLine) -> Bool {
 
   false
 }
-
-fn scaled(point: Point, factor: Int) -> Point { Point(point.x * factor, point.y * factor) }
 
 test "sight lines agree with a walk along them" {
   turn = each(0..6)

@@ -1,10 +1,14 @@
-// Stacks of the real mountains, drawn at random, for tests that shouldn't only see the answers.
+// Stacks of the real mountains: their answers, and others that are drawn at random.
 import random
 import ./atlas { puzzles }
 import ./grid { Point, Pose }
 import ./mountain { Mountain, Place, is_sound }
 import ./moves { peg_spacing }
 import ./puzzle { Puzzle }
+
+pub fn answer_of(puzzle: Puzzle) -> Mountain {
+  puzzle.solved() else panic("the answer doesn't stand")
+}
 
 // A place on some stacked layer, up to eight pegs from its pivot. Nothing need fit there.
 pub fn drawn_place(mountain: Mountain, edit rng: random.Rng) -> Place {
