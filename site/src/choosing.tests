@@ -1,16 +1,14 @@
 // Choosing a far mountain, and going on from one.
 import test_tabs { BrowserTab, css, open_blank_tab }
-import ./player { loose_count, open_link, press_hint, shows_far, store_rebuilt, type_number }
+import ./player {
+  has_banner, loose_count, open_link, press_hint, shows_far, store_rebuilt, tallies, type_number,
+}
 
 with test_tabs
 
 const refusal = "Pick a number from 1 to 999."
 
 fn offers(tab: BrowserTab) -> List<Text> { tab.texts(css(".far-ranges li button")) }
-
-fn tallies(tab: BrowserTab) -> List<Text> { tab.texts(css(".tally")) }
-
-fn has_banner(tab: BrowserTab) -> Bool { tab.count(css(".victory")) == 1 }
 
 test "the far ranges are open from the start, and are counted apart from the eight" {
   set_time_limit(120s)

@@ -2,8 +2,8 @@ import test_tabs { BrowserTab, css, open_tab }
 import ./drawing/aim
 import ./drawing/piece { Piece }
 import ./player {
-  camera_of, color_at, drag_from_shelf, grass, model, pixel_at, point, pull, saved_pose, snow,
-  supports, visit_mountain,
+  camera_of, color_at, drag_from_shelf, grass, has_banner, model, pixel_at, point, press_hint, pull,
+  saved_pose, snow, supports, visit_mountain,
 }
 import ./rules/atlas { corkscrew_peak, puzzles }
 import ./rules/mountain { Place }
@@ -25,7 +25,7 @@ test "every mountain can be won by dragging and swiveling alone" {
     turned = Piece { ..dropped, angle: Piece(index, goal).angle }
 
     // Other stacks win too, so the last layer may not need its swivel.
-    if turned == dropped or tab.count(css(".victory")) == 1 { continue }
+    if turned == dropped or has_banner(tab) { continue }
 
     pull(tab, aim.knob_pixel(camera, layer, dropped), aim.knob_pixel(camera, layer, turned))
     tab.pointer_up()
@@ -179,7 +179,7 @@ test "a layer can be picked up where a building is hidden behind it" {
   tab = open_tab("/")
   tab.set_reduced_motion(true)
   visit_mountain(tab, "Corkscrew Peak")
-  for _ in 0..3 { tab.click("Hint") }
+  press_hint(tab, 3)
   tab.press("escape")
   pine = corkscrew_peak.layers[0].buildings[0].at
 

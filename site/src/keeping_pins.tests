@@ -1,13 +1,11 @@
 // Pins go wherever the stack does: through Undo, into the saved game and on to other tabs.
-import test_tabs { BrowserTab, css, becomes_true, open_blank_tab }
+import test_tabs { becomes_true, css, open_blank_tab }
 import ./player {
-  loose_count, open_link, saved_game, saved_pose, store_game, supports, type_number,
+  loose_count, open_link, pinned, saved_game, saved_pose, store_game, supports, type_number,
 }
 import ./rules/grid { Point, Pose }
 
 with test_tabs
-
-fn pinned(tab: BrowserTab) -> List<Text> { tab.texts(css(".slice:has(.pin) strong")) }
 
 test "pinning and unpinning are steps for Undo and Redo, and Start over takes pins out" {
   tab = open_link("/?mountain=hill-1")

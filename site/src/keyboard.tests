@@ -1,7 +1,7 @@
 // Whatever resting the pointer shows, someone with only a keyboard can see too.
 import test_tabs { BrowserTab, TestColor, css, open_tab, wait }
 import ./drawing/scene { Spot }
-import ./player { camera_of, model, visit_mountain }
+import ./player { camera_of, model, visit_mountain, win_by_hints }
 import ./rules/atlas { cloven_horn, two_sisters }
 import ./rules/puzzle { Puzzle }
 import ./rules/stacks { answer_of }
@@ -40,7 +40,7 @@ test "the focus picks out each postcard's lines as the pointer does, and a press
   tab = open_tab("/")
   tab.set_reduced_motion(true)
   visit_mountain(tab, puzzle.title)
-  while tab.is_enabled("Hint") { tab.click("Hint") }
+  win_by_hints(tab)
   tab.click("See the view from the red hut")
   tab.hover(css("h1"))
   pixels = line_pixels(tab, puzzle)

@@ -4,8 +4,8 @@ import ./address { Sharing }
 import ./far/charts { puzzle_at }
 import ./far/ranges { Far }
 import ./player {
-  clear_storage, loose_count, open_link, press_hint, saved_pose, shows_far, supports, type_number,
-  visit_mountain,
+  clear_storage, has_banner, loose_count, open_link, press_hint, saved_pose, shows_far, supports,
+  type_number, visit_mountain,
 }
 import ./rules/grid { Point, Pose }
 
@@ -89,7 +89,7 @@ test "two far mountains that share a name keep their own stacks and marks" {
   expect loose_count(tab) == 6
   press_hint(tab, 1)
   tab.visit("/?mountain=hill-2")
-  expect tab.count(css(".victory")) == 1
+  expect has_banner(tab)
   expect tab.stored_keys(:local).filter(it => it.contains("rebuilt")) == ["progress/rebuilt/hill-2"]
 }
 

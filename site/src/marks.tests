@@ -5,7 +5,9 @@ import ./drawing/camera { Camera }
 import ./drawing/piece { Piece }
 import ./drawing/scene { Spot, thread_for }
 import ./drawing/slabs
-import ./player { camera_of, color_at, model, point, saved_pose, visit_mountain }
+import ./player {
+  camera_of, color_at, model, point, press_at, press_hint, saved_pose, visit_mountain,
+}
 import ./rules/atlas { old_king }
 import ./rules/mountain { Mountain }
 import ./rules/vector { Vector }
@@ -21,7 +23,7 @@ fn with_jester_selected(width: Int) -> BrowserTab {
   tab.set_reduced_motion(true)
   tab.resize(width, 800)
   visit_mountain(tab, old_king.title)
-  for _ in 0..jester { tab.click("Hint") }
+  press_hint(tab, jester)
   tab
 }
 
@@ -77,9 +79,7 @@ test "at any size, the knob takes a press up to 18 pixels from its middle" {
     (Vector(17.0, 0.0), true), (Vector(0.0, 17.0), true), (Vector(0.0, -17.0), true),
     (Vector(-17.0, 0.0), true), (Vector(-19.0, 0.0), false),
   ] {
-    point(tab, knob + offset)
-    tab.pointer_down()
-    tab.pointer_up()
+    press_at(tab, knob + offset)
     expect (saved_pose(tab, old_king.title, jester).turn != turn) == is_taken
     tab.press("ctrl+z")
   }

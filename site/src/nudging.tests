@@ -1,13 +1,13 @@
 // A slip of the hand never takes a layer off the one that it rests on.
 import math { tau }
 import random
-import test_tabs { BrowserTab, css, open_blank_tab }
+import test_tabs { BrowserTab, css }
 import ./drawing/aim
 import ./far/charts { puzzle_at }
 import ./far/ranges { Far }
 import ./player {
-  camera_of, model, open_link, open_saved, pixel_at, point, press_hint, pull, saved_pose, supports,
-  visit_mountain,
+  blank_phone, camera_of, model, open_link, open_saved, pixel_at, point, press_hint, pull,
+  saved_pose, supports, visit_mountain,
 }
 import ./rules/atlas { corkscrew_peak, old_king, two_sisters }
 import ./rules/grid { Point }
@@ -40,10 +40,7 @@ test "the Crown stays on the King when it's dragged a little way" {
 
 test "the Crown stays on the King when a finger slips" {
   set_time_limit(120s)
-  tab = open_blank_tab()
-  tab.add_touch_screen()
-  tab.set_reduced_motion(true)
-  tab.resize(390, 800)
+  tab = blank_phone()
   tab.visit("/")
   visit_mountain(tab, "The Old King")
   middle = win(tab, old_king)

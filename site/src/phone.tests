@@ -1,30 +1,23 @@
 // On a phone the page is one column, and the model stays in sight while the rest scrolls.
-import test_tabs { BrowserTab, css, open_blank_tab, role, wait }
+import test_tabs { BrowserTab, css, role, wait }
 import ./player {
-  camera_of, is_on_screen, model, open_link, pixel_at, press_hint, saved_pose, store_rebuilt,
-  visit_mountain,
+  blank_phone, camera_of, has_banner, is_on_screen, model, open_link, pixel_at, press_hint,
+  saved_pose, store_rebuilt, visit_mountain, win_by_hints,
 }
 import ./rules/atlas { corkscrew_peak, old_king, puzzles }
 import ./rules/layer { Landmark }
 
 with test_tabs
 
+// This is the size of `blank_phone`, unless it's given another.
 const width = 390
 const height = 800
-
-fn blank_phone(across: Int = width, down: Int = height) -> BrowserTab {
-  tab = open_blank_tab()
-  tab.add_touch_screen()
-  tab.set_reduced_motion(true)
-  tab.resize(across, down)
-  tab
-}
 
 fn on_phone(title: Str, hints: Int) -> BrowserTab {
   tab = blank_phone()
   tab.visit("/")
   visit_mountain(tab, title)
-  for _ in 0..hints { tab.click("Hint") }
+  press_hint(tab, hints)
   tab
 }
 
@@ -44,7 +37,7 @@ fn shows_with_model(
   down: Int = height,
 ) -> Bool {
   var parts: List<Text> = [model(), css(tools), target]
-  if tab.count(css(".victory")) == 1 and target != css(".victory") { parts.push(css(".victory")) }
+  if has_banner(tab) and target != css(".victory") { parts.push(css(".victory")) }
   boxes = parts.map(part => tab.bounding_box(part))
   parts.all(part => is_on_screen(tab, part, across, down))
     and boxes.all(box => boxes.count(other => other.overlaps(box)) == 1)
@@ -72,7 +65,7 @@ test "each postcard, and the skyline that its stamp opens, shows with the model,
   puzzle = puzzles[each(0..puzzles.size)]
   tab = on_phone(puzzle.title, 1)
   for is_won in [false, true] {
-    while is_won and tab.is_enabled("Hint") { tab.click("Hint") }
+    if is_won { win_by_hints(tab) }
     for card in puzzle.postcards {
       postcard = css(".postcard", showing: card.sender)
       scroll_to(tab, postcard)
@@ -155,7 +148,7 @@ fn after_whole_range(title: Str) -> BrowserTab {
   tab = blank_phone()
   store_rebuilt(tab, title, puzzles.map(puzzle => puzzle.title).filter(it => it != title))
   tab.visit("/")
-  while tab.is_enabled("Hint") { tab.click("Hint") }
+  win_by_hints(tab)
   tab
 }
 
@@ -193,7 +186,7 @@ test "a far mountain's postcards and skylines each show with the model and the b
   set_time_limit(180s)
   tab = blank_phone()
   tab.visit("/?mountain={each("hill-2", "fell-12", "peak-8")}")
-  while tab.is_enabled("Hint") { tab.click("Hint") }
+  win_by_hints(tab)
   expect shows_each_postcard(tab)
   tab.tap(css(".postcard:last-of-type .stamp"))
   wait(500ms)
@@ -269,7 +262,7 @@ test "on any phone from 375 by 553 up, the model keeps its size and stays whole 
   press_hint(tab, 1)
   picture = tab.bounding_box(model())
   for is_won in [false, true] {
-    while is_won and tab.is_enabled("Hint") { tab.click("Hint") }
+    if is_won { win_by_hints(tab) }
     for number in 1..=tab.count(css(".postcard")) {
       expect shows_sentences(tab, number, across, down)
     }

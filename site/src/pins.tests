@@ -3,8 +3,8 @@ import test_tabs { BrowserTab, css, open_tab }
 import ./drawing/aim
 import ./drawing/piece { Piece }
 import ./player {
-  camera_of, color_at, drag_from_shelf, open_link, open_saved, pixel_at, point, press_hint, pull,
-  saved_game, saved_pose, supports, visit_mountain,
+  camera_of, color_at, drag_from_shelf, notice, open_link, open_saved, pinned, pixel_at, point,
+  press_at, press_hint, pull, saved_game, saved_pose, supports, visit_mountain,
 }
 import ./rules/atlas { molehill, two_sisters }
 import ./rules/grid { Point, Pose, Turn }
@@ -19,8 +19,6 @@ const move_tools = ["Turn left", "Turn right", "Hop", "Take off"]
 const move_keys = ["q", "e", "h", "x", "left", "right", "up", "down"]
 
 fn pose(x: Int, y: Int, turn: Turn) -> Pose { Pose { at: Point(x, y), turn } }
-
-fn notice(tab: BrowserTab) -> Text { tab.texts(css(".notice")).join("") }
 
 // Presses these layers on The Molehill's shelf, and pins the last.
 fn pinned_after(names: [Str]) -> BrowserTab {
@@ -107,9 +105,7 @@ test "a press selects a pinned layer, by its rock or its building, and a spin do
     (pixel_at(camera, hut.x, hut.y, 146), 1),
   ] {
     tab.press("escape")
-    point(tab, pixel)
-    tab.pointer_down()
-    tab.pointer_up()
+    press_at(tab, pixel)
     expect tab.attribute("Meadow", "aria-pressed") == "true"
     expect tab.count(css(".lookout")) == skylines
   }
@@ -125,9 +121,7 @@ test "a press selects a pinned layer, by its rock or its building, and a spin do
 
 test "a pinned layer has no knob to press" {
   tab = pinned_after(["Meadow"])
-  point(tab, meadows_knob(tab, 0))
-  tab.pointer_down()
-  tab.pointer_up()
+  press_at(tab, meadows_knob(tab, 0))
   expect notice(tab) == "" and saved_pose(tab, molehill.title, meadow) == pose(0, 0, 0)
 }
 
@@ -175,7 +169,7 @@ test "hints work round the pins in layers that they've placed" {
   tab = open_link("/?mountain=hill-1")
   for step in ["Hint", "Pin", "Hint", "Pin", "Hint"] { tab.click(step) }
   expect tab.is_visible(css(".victory"))
-  expect tab.texts(css(".slice:has(.pin) strong")) == ["Lea", "Ledge"]
+  expect pinned(tab) == ["Lea", "Ledge"]
   expect tab.texts(css(".slice:not(:has(.pin)) strong")) == ["Bonnet"]
 }
 
@@ -237,7 +231,7 @@ test "a hint unpins a layer that can't stand where it was, and not its neighbor"
   tab.click("Hint")
   expect notice(tab) == "{saddle_is_placed} The Little sister lost its pin."
   expect sisters_poses(tab, [1, 2]) == [pose(40, 80, 0), pose(0, 0, 0)]
-  expect tab.texts(css(".slice:has(.pin) strong")) == ["Big sister"]
+  expect pinned(tab) == ["Big sister"]
 }
 
 test "pinning and unpinning leave a win and its sentences as they were" {

@@ -29,6 +29,12 @@ pub fn pixel_at(camera: Camera, x: Int, y: Int, height: Int) -> Vector {
 
 pub fn point(tab: BrowserTab, pixel: Vector) { tab.point_at(model(), pixel.x, pixel.y) }
 
+pub fn press_at(tab: BrowserTab, pixel: Vector) {
+  point(tab, pixel)
+  tab.pointer_down()
+  tab.pointer_up()
+}
+
 // This leaves the button down.
 pub fn pull(tab: BrowserTab, from: Vector, to: Vector) {
   point(tab, from)
@@ -79,6 +85,14 @@ pub fn open_link(address: Str, browser: Str = "tab") -> BrowserTab {
   tab
 }
 
+pub fn blank_phone(across: Int = 390, down: Int = 800) -> BrowserTab {
+  tab = open_blank_tab()
+  tab.add_touch_screen()
+  tab.set_reduced_motion(true)
+  tab.resize(across, down)
+  tab
+}
+
 // A saved game in which these mountains are rebuilt, though none has a stack.
 pub fn store_rebuilt(tab: BrowserTab, latest: Str, keys: List<Text>) {
   tab.store(:local, "progress", "\{\"latest\":\"{latest}\",\"rebuilt\":{json.encode(keys)}}")
@@ -95,6 +109,24 @@ pub fn type_number(tab: BrowserTab, size: Str, digits: Str) {
 pub fn press_hint(tab: BrowserTab, times: Int) {
   for _ in 0..times { tab.click("Hint") }
 }
+
+// No mountain needs more hints than it has layers.
+pub fn win_by_hints(tab: BrowserTab) {
+  for _ in supports(tab) {
+    if tab.is_enabled("Hint") { tab.click("Hint") }
+  }
+
+  expect has_banner(tab)
+}
+
+pub fn has_banner(tab: BrowserTab) -> Bool { tab.count(css(".victory")) == 1 }
+
+pub fn notice(tab: BrowserTab) -> Text { tab.texts(css(".notice")).join("") }
+
+pub fn pinned(tab: BrowserTab) -> List<Text> { tab.texts(css(".slice:has(.pin) strong")) }
+
+// What the open chooser says is rebuilt in the far ranges.
+pub fn tallies(tab: BrowserTab) -> List<Text> { tab.texts(css(".tally")) }
 
 pub fn loose_count(tab: BrowserTab) -> Int { supports(tab).count(it => it == "loose") }
 

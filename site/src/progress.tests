@@ -1,5 +1,8 @@
 import test_tabs { css, open_blank_tab, open_tab }
-import ./player { clear_storage, saved_game, saved_stack, store_game, supports, visit_mountain }
+import ./player {
+  clear_storage, press_hint, saved_game, saved_stack, store_game, supports, visit_mountain,
+  win_by_hints,
+}
 import ./rules/atlas { echo_pass, old_king, two_sisters }
 import ./rules/stacks { drawn_stack }
 
@@ -74,10 +77,7 @@ test "a drawn stack is loaded as it was saved, and Hint wins from there" {
     == places[1..].map(entry => entry.map(it => "on {puzzle.layers[it.support].name}") else "loose")
   expect tab.stored(:local, "progress") == json.encode(progress)
 
-  for _ in 1..puzzle.layers.size {
-    if tab.is_enabled("Hint") { tab.click("Hint") }
-  }
-
+  win_by_hints(tab)
   expect tab.is_visible("{puzzle.title}, whole again")
 }
 
@@ -92,9 +92,9 @@ test "what's undone stays undone after a reload" {
 
 test "Next mountain goes round to one that's still in pieces" {
   tab = open_tab("/")
-  for _ in 0..2 { tab.click("Hint") }
+  press_hint(tab, 2)
   visit_mountain(tab, "The Old King")
-  for _ in 0..6 { tab.click("Hint") }
+  press_hint(tab, 6)
   expect tab.is_visible("Postcards: 3 of 3 true")
   tab.click("Next mountain")
   expect tab.texts(css(".signpost")) == ["2 of 8 Cowbell Hill"]
@@ -149,7 +149,7 @@ test "opening a mountain keeps a move that this tab hasn't heard of yet" {
 
 test "a win in one tab is remembered, whatever the other does next" {
   (winner, other) = (open_tab("/"), open_tab("/"))
-  for _ in 0..2 { winner.click("Hint") }
+  press_hint(winner, 2)
   other.click("Summit")
   other.click(css(".signpost"))
   expect other.is_visible("You've rebuilt 1 of 8.")

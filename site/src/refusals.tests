@@ -2,7 +2,7 @@
 import test_tabs { BrowserTab, css, open_tab }
 import ./drawing/aim
 import ./drawing/piece { Piece }
-import ./player { camera_of, pull, saved_game, visit_mountain }
+import ./player { camera_of, press_hint, pull, saved_game, visit_mountain }
 import ./rules/atlas { two_sisters }
 import ./rules/grid { Pose }
 import ./rules/mountain { Place }
@@ -14,7 +14,7 @@ fn hinted_sisters(is_won: Bool) -> BrowserTab {
   tab = open_tab("/")
   tab.set_reduced_motion(true)
   visit_mountain(tab, two_sisters.title)
-  for _ in 0..3 { tab.click("Hint") }
+  press_hint(tab, 3)
   if is_won { tab.click("Hint") }
   expect tab.is_disabled("Hint") == is_won
   tab

@@ -4,7 +4,8 @@ import test_tabs { BrowserTab, css, open_blank_tab }
 import ./far/charts { puzzle_at }
 import ./far/ranges { Far }
 import ./player {
-  loose_count, open_link, press_hint, saved_game, store_game, supports, visit_mountain,
+  has_banner, loose_count, open_link, press_hint, saved_game, store_game, supports, tallies,
+  visit_mountain, win_by_hints,
 }
 import ./rules/atlas { molehill }
 import ./rules/mountain { Place }
@@ -31,13 +32,11 @@ fn saves_since(tab: BrowserTab, before: Map<Text, Text?>) -> Map<Text, Text?> {
   saves
 }
 
-fn is_won(tab: BrowserTab) -> Bool { tab.count(css(".victory")) == 1 }
-
 // How many of the eight are rebuilt, and then how many hills, fells and peaks.
 fn marks(tab: BrowserTab) -> List<Int> {
   tab.click(css(".signpost"))
   var counts: List<Int> = [tab.count(css(".peak .rebuilt"))]
-  for tally in tab.texts(css(".tally")) {
+  for tally in tallies(tab) {
     counts.push(tally.cut(' ').0.to_int() else panic("a tally starts with a number"))
   }
 
@@ -55,12 +54,12 @@ test "a win is kept, though another tab was loading a link at that moment" {
   (win, visit) = (saves_since(first, before), saves_since(loading, before))
   store_game(loading, win)
   store_game(first, visit)
-  expect is_won(first) and marks(first) == [1, 0, 0, 0]
+  expect has_banner(first) and marks(first) == [1, 0, 0, 0]
   for tab in [first, loading] {
     expect not tab.is_visible(changed_elsewhere)
     tab.reload()
     visit_mountain(tab, "The Molehill")
-    expect is_won(tab) and marks(tab) == [1, 0, 0, 0]
+    expect has_banner(tab) and marks(tab) == [1, 0, 0, 0]
   }
 }
 
@@ -94,7 +93,7 @@ test "a turn of 7 in Hill 2's stack costs just that stack" {
   tab.reload()
   expect loose_count(tab) == loose - 1 and marks(tab) == [1, 1, 0, 0]
   visit_mountain(tab, "The Molehill")
-  expect is_won(tab)
+  expect has_banner(tab)
   tab.visit("/?mountain=hill-2")
   expect loose_count(tab) == 3 and marks(tab) == [1, 1, 0, 0]
 }
@@ -117,7 +116,7 @@ fn play(tab: BrowserTab, slug: Str, edit rng: random.Rng) {
   }
 
   if rng.below(2) == 0 { return }
-  while tab.is_enabled("Hint") { tab.click("Hint") }
+  win_by_hints(tab)
 }
 
 test "tabs that play different mountains at once keep all of it, whoever's saves land last" {
@@ -133,7 +132,7 @@ test "tabs that play different mountains at once keep all of it, whoever's saves
   for slug in slugs {
     tab = open_game(before, "/", browser: slug)
     play(tab, slug, edit rng)
-    if is_won(tab) {
+    if has_banner(tab) {
       expected[if slug == "fell-12" { 2 } else { 1 }] += 1
     }
 
@@ -144,11 +143,11 @@ test "tabs that play different mountains at once keep all of it, whoever's saves
   expect marks(last) == expected
   for index, slug in slugs {
     last.visit("/?mountain={slug}")
-    expect supports(last) == supports(tabs[index]) and is_won(last) == is_won(tabs[index])
+    expect supports(last) == supports(tabs[index]) and has_banner(last) == has_banner(tabs[index])
   }
 
   visit_mountain(last, "The Molehill")
-  expect is_won(last) == (rebuilt == 1) and marks(last) == expected
+  expect has_banner(last) == (rebuilt == 1) and marks(last) == expected
 }
 
 // The Molehill and Hill 2 are won, either in the old text or by playing them.
@@ -182,7 +181,7 @@ test "however a stack is spoiled, its mountain opens bare and keeps its mark, an
     expect tab.address() == "/?mountain=hill-2" and loose_count(tab) == 3
     expect tab.count(css(".notice")) == 0 and marks(tab) == [1, 1, 0, 0]
     visit_mountain(tab, "The Molehill")
-    expect is_won(tab)
+    expect has_banner(tab)
     tab.visit("/?mountain=hill-2")
   }
 }
@@ -213,7 +212,7 @@ test "a move that couldn't be saved never replaces a later one from another tab"
   store_game(tab, saved_game(other))
   press_hint(tab, 1)
   visit_mountain(tab, "The Molehill")
-  expect is_won(tab)
+  expect has_banner(tab)
 }
 
 test "an unreadable game and an address that names no mountain are both reported" {

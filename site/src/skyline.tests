@@ -1,5 +1,5 @@
 import test_tabs { TestColor, css, open_tab, role, wait }
-import ./player { camera_of, grass, is_cliff_of, pixel_at, point, visit_mountain }
+import ./player { camera_of, grass, is_cliff_of, pixel_at, press_at, press_hint, visit_mountain }
 import ./rules/atlas { molehill, old_king }
 
 with test_tabs
@@ -11,8 +11,7 @@ test "a stamp opens its hut's view, which follows the model" {
   box = tab.bounding_box(css("#skyline"))
   expect tab.color_at(css("#skyline"), box.width / 2.0 - 60.0, box.height * 0.8) == grass
 
-  tab.click("Hint")
-  tab.click("Hint")
+  press_hint(tab, 2)
   expect tab.is_visible("In sight: tower, summit cloud. Hidden: blue hut.")
   meadow_cliff = TestColor { r: 179, g: 160, b: 119, a: 255 }
   expect tab.color_at(css("#skyline"), box.width / 2.0 - 60.0, box.height * 0.75) == meadow_cliff
@@ -23,9 +22,7 @@ test "a stamp opens its hut's view, which follows the model" {
 test "tapping a hut opens its view, and a building on a loose layer has none" {
   tab = open_tab("/")
   hut = molehill.layers[0].buildings[0].at
-  point(tab, pixel_at(camera_of(tab), hut.x, hut.y, 85))
-  tab.pointer_down()
-  tab.pointer_up()
+  press_at(tab, pixel_at(camera_of(tab), hut.x, hut.y, 85))
   expect tab.is_visible("In sight: summit cloud. Hidden: nothing.")
   tab.click(role(:tab, name: "tower"))
   expect tab.is_visible("The tower is on a loose layer. Stack that to see its view.")

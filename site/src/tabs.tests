@@ -1,6 +1,6 @@
 // Several tabs share one saved game, and none may lose what another has built.
 import random
-import test_tabs { BrowserTab, open_tab }
+import test_tabs { open_tab }
 import ./player { camera_of, pixel_at, pull, saved_game, store_game, supports, visit_mountain }
 
 with test_tabs

@@ -1,6 +1,8 @@
 // Any stack may win, so players go on to try others.
 import test_tabs { BrowserTab, css, open_tab }
-import ./player { is_on_screen, model, supports, visit_mountain }
+import ./player {
+  has_banner, is_on_screen, model, press_hint, supports, visit_mountain, win_by_hints,
+}
 
 with test_tabs
 
@@ -9,7 +11,7 @@ const tool_names = ["Turn left", "Turn right", "Hop", "Take off", "Pin"]
 
 fn won_molehill() -> BrowserTab {
   tab = open_tab("/")
-  for _ in 0..2 { tab.click("Hint") }
+  press_hint(tab, 2)
   tab
 }
 
@@ -61,7 +63,7 @@ test "the banner covers nothing, and the model holds still as it comes and goes"
   if each(false, true) { tab.click("See the view from the lone pine") }
   tab.click("Hint")
   before = tab.bounding_box(model())
-  while tab.is_enabled("Hint") { tab.click("Hint") }
+  win_by_hints(tab)
   expect tab.bounding_box(model()) == before
 
   victory = tab.bounding_box(css(".victory"))
@@ -72,5 +74,5 @@ test "the banner covers nothing, and the model holds still as it comes and goes"
   }
 
   tab.click("Undo")
-  expect tab.count(css(".victory")) == 0 and tab.bounding_box(model()) == before
+  expect not has_banner(tab) and tab.bounding_box(model()) == before
 }

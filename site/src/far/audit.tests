@@ -1,6 +1,6 @@
 // What the ticket asks of each far mountain, for the tests here and in slow/.
-import ../rules/grid { origin, side }
-import ../rules/layer { Layer, yard_radius }
+import ../rules/atlas { area }
+import ../rules/layer { yard_radius }
 import ../rules/mountain { valley_place }
 import ../rules/postcard { is_won }
 import ../rules/puzzle { Puzzle }
@@ -14,10 +14,6 @@ import ./scout { piled_up }
 
 pub fn drawn_far(seed: u32) -> Puzzle {
   puzzle_at(Far { size: FarSize.all[seed % 3], number: 1 + Int(seed) / 3 % last_number })
-}
-
-fn area(layer: Layer) -> Int {
-  layer.outline.edges.sum(edge => side(origin, edge.from, edge.to))
 }
 
 // The cloud's rule and the claims on stacking rely on the order of the layers and on the yards.

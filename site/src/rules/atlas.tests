@@ -59,7 +59,7 @@ test "from any stack, hints end in a win, and never place a layer twice" (seed: 
   }
 }
 
-fn area(layer: Layer) -> Int {
+pub fn area(layer: Layer) -> Int {
   layer.outline.edges.sum(edge => side(origin, edge.from, edge.to))
 }
 
