@@ -1,8 +1,7 @@
 // Choosing a far mountain, and going on from one.
-import test_tabs { BrowserTab, css, open_blank_tab }
-import ./player {
-  has_banner, loose_count, open_link, press_hint, shows_far, store_rebuilt, tallies, type_number,
-}
+import test_tabs { BrowserTab, css }
+import ./player { has_banner, loose_count, open_link, press_hint, shows_far, tallies, type_number }
+import ./stored { Form, Game, open_game }
 
 with test_tabs
 
@@ -66,14 +65,9 @@ test "choosing the mountain that's open keeps its Undo, and choosing another doe
 
 test "Next mountain goes round to the last hill that's left, and then says that there are none" {
   set_time_limit(120s)
-  tab = open_blank_tab()
-  tab.set_reduced_motion(true)
-  store_rebuilt(
-    tab,
-    "hill-5",
-    List.filled_by(999, i => "hill-{i + 1}").filter(it => it != "hill-4"),
-  )
-  tab.visit("/")
+  hills: List<Text> = List.filled_by(999, i => "hill-{i + 1}")
+  game = Game { latest: "hill-5", rebuilt: hills.filter(it => it != "hill-4") }
+  tab = open_game(game.stored(form: each(Form.all)))
   press_hint(tab, 3)
   tab.click("Next mountain")
   expect shows_far(tab, :hill, 4)

@@ -3,11 +3,12 @@ import ./drawing/aim
 import ./drawing/piece { Piece }
 import ./player {
   camera_of, color_at, drag_from_shelf, grass, has_banner, model, pixel_at, point, press_hint, pull,
-  saved_pose, snow, supports, visit_mountain,
+  snow, supports, visit_mountain,
 }
 import ./rules/atlas { corkscrew_peak, puzzles }
 import ./rules/mountain { Place }
 import ./rules/vector { Vector }
+import ./stored { saved_pose }
 
 with test_tabs
 

@@ -1,12 +1,13 @@
 // The picture has room for whatever is built in it.
 import test_tabs { BrowserTab, open_tab, wait }
 import ./drawing/camera { Camera }
-import ./player { camera_of, model, open_saved, pixel_at, point, pull }
+import ./player { camera_of, model, pixel_at, point, pull }
 import ./rules/atlas { cowbell_hill, sleeping_marmot }
 import ./rules/grid { Point, Pose }
 import ./rules/mountain { Place, valley_place }
 import ./rules/puzzle { Puzzle }
 import ./rules/vector { Vector }
+import ./stored { open_saved }
 
 with test_tabs
 

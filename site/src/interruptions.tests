@@ -1,7 +1,8 @@
 // Whatever happens in the middle of a drag, the drag counts in full or not at all.
 import test_tabs { BrowserTab, open_tab }
-import ./player { camera_of, model, pixel_at, point, saved_game, saved_pose }
+import ./player { camera_of, model, pixel_at, point }
 import ./rules/grid { Point }
+import ./stored { saved_game, saved_pose }
 
 with test_tabs
 

@@ -1,9 +1,8 @@
 // Pins go wherever the stack does: through Undo, into the saved game and on to other tabs.
-import test_tabs { becomes_true, css, open_blank_tab }
-import ./player {
-  loose_count, open_link, pinned, saved_game, saved_pose, store_game, supports, type_number,
-}
+import test_tabs { becomes_true, css }
+import ./player { loose_count, open_link, pinned, supports, type_number }
 import ./rules/grid { Point, Pose }
+import ./stored { cowbell_begun, open_game, saved_game, saved_pose, store_game }
 
 with test_tabs
 
@@ -60,16 +59,7 @@ test "a tab that has missed a pin shows it, and doesn't move the layer" {
 }
 
 test "a game that was saved before there were pins opens as it was, and can then keep one" {
-  floor = `{"support":0,"level":0,"x":0,"y":0,"turn":0}`
-  meadow = `{"support":0,"level":1,"x":80,"y":-40,"turn":5}`
-  stacks = `"stacks":{"Cowbell Hill":[` + "{floor},{meadow},null,null" + `]}`
-  tab = open_blank_tab()
-  tab.store(
-    :local,
-    "progress",
-    `{"latest":"Cowbell Hill",` + stacks + `,"rebuilt":["The Molehill"]}`,
-  )
-  tab.visit("/")
+  tab = open_game(cowbell_begun().stored(form: :old_text))
   expect supports(tab) == ["on Valley floor", "loose", "loose"]
   tab.press("p")
   expect tab.is_visible("Press a layer first, to select it.")

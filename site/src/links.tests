@@ -4,48 +4,31 @@ import ./address { Sharing }
 import ./far/charts { puzzle_at }
 import ./far/ranges { Far }
 import ./player {
-  clear_storage, has_banner, loose_count, open_link, press_hint, saved_pose, shows_far, supports,
-  type_number, visit_mountain,
+  has_banner, loose_count, open_link, press_hint, shows_far, supports, type_number, visit_mountain,
 }
 import ./rules/grid { Point, Pose }
+import ./stored { Form, clear_storage, cowbell_begun, open_game, saved_pose }
 
 with test_tabs
 
 const no_such_mountain = "There's no such mountain."
-const meadow_pose = Pose { at: Point(80, -40), turn: 5 }
 
-// This is as the page saved it before there were far ranges.
-fn with_old_game(address: Str) -> BrowserTab {
-  floor = `{"support":0,"level":0,"x":0,"y":0,"turn":0}`
-  meadow = `{"support":0,"level":1,"x":80,"y":-40,"turn":5}`
-  stacks = `"stacks":{"Cowbell Hill":[` + "{floor},{meadow}" + `,null,null]}`
-  tab = open_blank_tab()
-  tab.set_reduced_motion(true)
-  tab.store(
-    :local,
-    "progress",
-    `{"latest":"Cowbell Hill",` + stacks + `,"rebuilt":["The Molehill"]}`,
-  )
-  tab.visit(address)
-  tab
-}
-
-fn shows_old_cowbell_hill(tab: BrowserTab) -> Bool {
+fn shows_cowbell_begun(tab: BrowserTab) -> Bool {
   tab.texts(css(".signpost")) == ["2 of 8 Cowbell Hill"]
     and supports(tab) == ["on Valley floor", "loose", "loose"]
-    and saved_pose(tab, "Cowbell Hill", 1) == meadow_pose
+    and saved_pose(tab, "Cowbell Hill", 1) == Pose { at: Point(80, -40), turn: 5 }
     and tab.address() == "/"
 }
 
-test "a link's mountain becomes the latest, and leaves an old saved game as it was" {
-  tab = with_old_game("/?mountain=peak-7")
+test "a link's mountain becomes the latest, and leaves a saved game as it was" {
+  tab = open_game(cowbell_begun().stored(form: each(Form.all)), address: "/?mountain=peak-7")
   expect shows_far(tab, :peak, 7) and loose_count(tab) == 6
   press_hint(tab, 1)
   tab.visit("/")
   expect shows_far(tab, :peak, 7) and loose_count(tab) == 5
   expect not tab.is_visible(no_such_mountain)
   visit_mountain(tab, "Cowbell Hill")
-  expect shows_old_cowbell_hill(tab)
+  expect shows_cowbell_begun(tab)
   tab.click(css(".signpost"))
   expect tab.is_visible("You've rebuilt 1 of 8.")
 }
@@ -53,8 +36,8 @@ test "a link's mountain becomes the latest, and leaves an old saved game as it w
 test "an address that names no real mountain opens the latest, and says so" {
   set_time_limit(120s)
   slug = each("fell-0", "fell-1000", "alp-3", "fell-99999999999999999999", "")
-  tab = with_old_game("/?mountain={slug}")
-  expect shows_old_cowbell_hill(tab) and tab.is_visible(no_such_mountain)
+  tab = open_game(cowbell_begun().stored(form: each(Form.all)), address: "/?mountain={slug}")
+  expect shows_cowbell_begun(tab) and tab.is_visible(no_such_mountain)
 }
 
 test "a bad address gives way to that of the latest mountain, if that's a far one" {

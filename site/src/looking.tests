@@ -1,9 +1,10 @@
 import math { tau }
 import test_tabs { BrowserTab, css, open_tab }
 import ./drawing/camera { Camera, overhead_pitch }
-import ./player { camera_of, color_at, pixel_at, pull, saved_pose, visit_mountain }
+import ./player { camera_of, color_at, pixel_at, pull, visit_mountain }
 import ./rules/atlas { echo_pass, molehill }
 import ./rules/vector { Vector }
+import ./stored { saved_pose }
 
 with test_tabs
 

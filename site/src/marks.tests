@@ -5,12 +5,11 @@ import ./drawing/camera { Camera }
 import ./drawing/piece { Piece }
 import ./drawing/scene { Spot, thread_for }
 import ./drawing/slabs
-import ./player {
-  camera_of, color_at, model, point, press_at, press_hint, saved_pose, visit_mountain,
-}
+import ./player { camera_of, color_at, model, point, press_at, press_hint, visit_mountain }
 import ./rules/atlas { old_king }
 import ./rules/mountain { Mountain }
 import ./rules/vector { Vector }
+import ./stored { saved_pose }
 
 with test_tabs
 

@@ -6,14 +6,15 @@ import ./drawing/aim
 import ./far/charts { puzzle_at }
 import ./far/ranges { Far }
 import ./player {
-  blank_phone, camera_of, model, open_link, open_saved, pixel_at, point, press_hint, pull,
-  saved_pose, supports, visit_mountain,
+  blank_phone, camera_of, model, open_link, pixel_at, point, press_hint, pull, supports,
+  visit_mountain,
 }
 import ./rules/atlas { corkscrew_peak, old_king, two_sisters }
 import ./rules/grid { Point }
 import ./rules/puzzle { Puzzle }
 import ./rules/stacks { drawn_stack }
 import ./rules/vector { Vector }
+import ./stored { open_saved, saved_pose }
 
 with test_tabs
 

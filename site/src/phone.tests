@@ -2,10 +2,11 @@
 import test_tabs { BrowserTab, css, role, wait }
 import ./player {
   blank_phone, camera_of, has_banner, is_on_screen, model, open_link, pixel_at, press_hint,
-  saved_pose, store_rebuilt, visit_mountain, win_by_hints,
+  visit_mountain, win_by_hints,
 }
 import ./rules/atlas { corkscrew_peak, old_king, puzzles }
 import ./rules/layer { Landmark }
+import ./stored { Game, saved_pose, store_game }
 
 with test_tabs
 
@@ -146,7 +147,8 @@ fn shows_each_postcard(tab: BrowserTab, tools: Str = ".tools") -> Bool {
 // Wins this mountain, with the other seven rebuilt.
 fn after_whole_range(title: Str) -> BrowserTab {
   tab = blank_phone()
-  store_rebuilt(tab, title, puzzles.map(puzzle => puzzle.title).filter(it => it != title))
+  others = puzzles.map(puzzle => puzzle.title).filter(it => it != title)
+  store_game(tab, Game { latest: title, rebuilt: others }.stored())
   tab.visit("/")
   win_by_hints(tab)
   tab
@@ -257,7 +259,8 @@ test "on any phone from 375 by 553 up, the model keeps its size and stays whole 
   latest = each("peak-1", "The Sleeping Marmot")
   tab = blank_phone(across: across, down: down)
   peaks: List<Text> = List.filled_by(999, index => "peak-{index + 1}")
-  store_rebuilt(tab, latest, if across == 375 { puzzles.map(it => it.title) + peaks } else { [] })
+  rebuilt: List<Text> = if across == 375 { puzzles.map(it => it.title) + peaks } else { [] }
+  store_game(tab, Game { latest, rebuilt }.stored())
   tab.visit("/")
   press_hint(tab, 1)
   picture = tab.bounding_box(model())

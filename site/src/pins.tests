@@ -3,13 +3,14 @@ import test_tabs { BrowserTab, css, open_tab }
 import ./drawing/aim
 import ./drawing/piece { Piece }
 import ./player {
-  camera_of, color_at, drag_from_shelf, notice, open_link, open_saved, pinned, pixel_at, point,
-  press_at, press_hint, pull, saved_game, saved_pose, supports, visit_mountain,
+  camera_of, color_at, drag_from_shelf, notice, open_link, pinned, pixel_at, point, press_at,
+  press_hint, pull, supports, visit_mountain,
 }
 import ./rules/atlas { molehill, two_sisters }
 import ./rules/grid { Point, Pose, Turn }
 import ./rules/mountain { Place, valley_place }
 import ./rules/vector { Vector }
+import ./stored { on, open_saved, saved_game, saved_pose }
 
 with test_tabs
 
@@ -193,10 +194,6 @@ test "a hint counts the pins that it took out, and Undo puts them back" {
 }
 
 const saddle_is_placed = "The Saddle is now where the old survey has it."
-
-fn on(support: Int, x: Int, y: Int, turn: Turn = 0) -> Place? {
-  Place { support, level: support + 1, pose: pose(x, y, turn) }
-}
 
 fn sisters_poses(tab: BrowserTab, layers: [Int]) -> List<Pose> {
   layers.map(index => saved_pose(tab, two_sisters.title, index))

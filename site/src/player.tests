@@ -1,13 +1,11 @@
-// Steps and questions that the page tests share.
-import json { Json }
+// Steps and questions that the page tests share. Those about saved games are in stored.tests.
 import test_tabs { BrowserTab, TestColor, css, open_blank_tab, wait }
 import ./drawing/camera { Camera, side_pitch }
 import ./drawing/tint
 import ./far/charts { puzzle_at }
 import ./far/ranges { Far, FarSize }
 import ./rules/atlas { molehill }
-import ./rules/grid { Point, Pose, Turn }
-import ./rules/mountain { Place }
+import ./rules/grid { Point }
 import ./rules/puzzle { Puzzle }
 import ./rules/vector { Vector }
 
@@ -93,11 +91,6 @@ pub fn blank_phone(across: Int = 390, down: Int = 800) -> BrowserTab {
   tab
 }
 
-// A saved game in which these mountains are rebuilt, though none has a stack.
-pub fn store_rebuilt(tab: BrowserTab, latest: Str, keys: List<Text>) {
-  tab.store(:local, "progress", "\{\"latest\":\"{latest}\",\"rebuilt\":{json.encode(keys)}}")
-}
-
 // This leaves the chooser open if the number is refused.
 pub fn type_number(tab: BrowserTab, size: Str, digits: Str) {
   if tab.count(css(".chooser")) == 0 { tab.click(css(".signpost")) }
@@ -144,58 +137,4 @@ pub fn shows_far(tab: BrowserTab, size: FarSize, number: Int) -> Bool {
     and tab.texts(css(".slice strong")) == puzzle.layers[1..].map(layer => layer.name)
     and tab.texts(css(".postcard p")) == puzzle.postcards.map(it => "{it.message} — {it.sender}")
     and tab.texts(css(".sighting")) == sentences
-}
-
-// Everything that the page has kept in the browser.
-pub fn saved_game(tab: BrowserTab) -> Map<Text, Text?> {
-  Map.of(tab.stored_keys(:local), name => (name, tab.stored(:local, name)))
-}
-
-// Stores these texts as another tab would. A frozen tab doesn't hear of them.
-pub fn store_game(tab: BrowserTab, game: Map<Text, Text?>, is_heard: Bool = true) {
-  for name, text in game { tab.store(:local, name, text, is_heard: is_heard) }
-}
-
-pub fn clear_storage(tab: BrowserTab) {
-  for name in tab.stored_keys(:local) { tab.store(:local, name, none) }
-}
-
-data SavedPose { x: Int, y: Int, turn: Turn }
-SavedPose is Json
-
-pub fn saved_stack(tab: BrowserTab, title: Str) -> Text? {
-  if tab.stored(:local, "progress/stack/{title}") is some(text) { return text }
-  old_game = try json.parse_object(try tab.stored(:local, "progress"))
-  old_game.at("stacks").get(title)?.json()
-}
-
-// A test can't see shapes on a canvas, so this asks the saved game where a layer is.
-pub fn saved_pose(tab: BrowserTab, title: Str, index: Int) -> Pose {
-  text = saved_stack(tab, title) else panic("the mountain isn't saved")
-  stack = json.decode<List<SavedPose?>>(text)
-  pose = stack[index] else panic("the layer didn't land")
-  Pose { at: Point(pose.x, pose.y), turn: pose.turn }
-}
-
-// Opens a saved game that has this stack, with nothing animated.
-pub fn open_saved(
-  puzzle: Puzzle,
-  places: [Place?],
-  pixel_ratio: F64 = 1.0,
-  pinned: [Int] = [],
-) -> BrowserTab {
-  entries: List<Text> = List.filled_by(places.size, index => {
-    place = places[index] else return "null"
-    (at, turn) = (place.pose.at, place.pose.turn)
-    pose = "\"x\":{at.x},\"y\":{at.y},\"turn\":{turn}"
-    "\{\"support\":{place.support},\"level\":{place.level},{pose},\"is_pinned\":{pinned.has(index)}}"
-  })
-
-  (title, stack) = (puzzle.title, entries.join(","))
-  tab = open_blank_tab()
-  tab.set_reduced_motion(true)
-  tab.resize(1280, 800, pixel_ratio: pixel_ratio)
-  tab.store(:local, "progress", "\{\"latest\":\"{title}\",\"stacks\":\{\"{title}\":[{stack}]}}")
-  tab.visit("/")
-  tab
 }

@@ -1,10 +1,11 @@
-import test_tabs { css, open_blank_tab, open_tab }
-import ./player {
-  clear_storage, press_hint, saved_game, saved_stack, store_game, supports, visit_mountain,
-  win_by_hints,
-}
+import test_tabs { css, open_tab }
+import ./player { press_hint, supports, visit_mountain, win_by_hints }
 import ./rules/atlas { echo_pass, old_king, two_sisters }
+import ./rules/mountain { valley_place }
 import ./rules/stacks { drawn_stack }
+import ./stored {
+  Form, Game, clear_storage, on, open_game, saved_game, saved_stack, stack_text, store_game,
+}
 
 with test_tabs
 
@@ -49,17 +50,10 @@ test "two tabs on different mountains keep each other's work" {
 }
 
 test "a saved stack is only loaded if it stands" {
-  (x, expected) =
-    each(("0", "on Valley floor"), ("32000", "loose"), ("9000000000000000000", "loose"))
-  floor = `{"support":0,"level":0,"x":0,"y":0,"turn":0}`
-  summit = `{"support":0,"level":1,"x":` + x + `,"y":0,"turn":0}`
-  tab = open_blank_tab()
-  tab.store(
-    :local,
-    "progress",
-    `{"latest":"Atlantis","stacks":{"The Molehill":[` + "{floor},null,{summit}" + `]}}`,
-  )
-  tab.visit("/")
+  (x, expected) = each((0, "on Valley floor"), (32000, "loose"), (9000000000000000000, "loose"))
+  stack = stack_text([valley_place, none, on(0, x, 0)])
+  game = Game { latest: "Atlantis", stacks: [("The Molehill", stack)] }
+  tab = open_game(game.stored(form: each(Form.all)))
   expect supports(tab) == ["loose", expected]
 }
 
@@ -67,15 +61,12 @@ test "a drawn stack is loaded as it was saved, and Hint wins from there" {
   set_time_limit(120s)
   (puzzle, seed) = each((two_sisters, 3), (echo_pass, 5), (old_king, 7))
   places = drawn_stack(puzzle, u32(seed)).places
-  stack = places.map(entry => entry.map(place => packed(place)))
-  progress = OldGame { latest: puzzle.title, stacks: Map.of([stack], it => (puzzle.title, it)) }
-  tab = open_blank_tab()
-  tab.set_reduced_motion(true)
-  tab.store(:local, "progress", json.encode(progress))
-  tab.visit("/")
+  game = Game { latest: puzzle.title, stacks: [(puzzle.title, stack_text(places))] }
+  texts = game.stored(form: each(Form.all))
+  tab = open_game(texts)
   expect supports(tab)
     == places[1..].map(entry => entry.map(it => "on {puzzle.layers[it.support].name}") else "loose")
-  expect tab.stored(:local, "progress") == json.encode(progress)
+  for name, text in texts { expect tab.stored(:local, name) == text }
 
   win_by_hints(tab)
   expect tab.is_visible("{puzzle.title}, whole again")
@@ -164,13 +155,11 @@ test "a move in a tab that was left open adds to what the other tab has built" {
 }
 
 test "a saved stack that this version can't load isn't erased just by opening the page" {
-  floor = `{"support":0,"level":0,"x":0,"y":0,"turn":0}`
-  stacks = `"stacks":{"The Molehill":[` + floor + `,null,null,null]}`
-  tab = open_blank_tab()
-  tab.store(:local, "progress", "\{{stacks}}")
-  tab.visit("/")
+  stack = stack_text([valley_place, none, none, none])  // This has a layer too many.
+  texts = Game { stacks: [("The Molehill", stack)] }.stored(form: each(Form.all))
+  tab = open_game(texts)
   expect supports(tab) == ["loose", "loose"]
-  expect tab.stored(:local, "progress")?.contains(stacks) == true
+  for name, text in texts { expect tab.stored(:local, name) == text }
 }
 
 test "the stack that's shown outlasts storage that's full, or has been cleared" {
@@ -205,13 +194,12 @@ test "a win that can't be saved is reported and kept, and goes in with the next 
 }
 
 test "a saved pin is loaded and saved again, and a layer with none is saved as it always was" {
-  floor = `{"support":0,"level":0,"x":0,"y":0,"turn":0}`
-  meadow = `{"support":0,"level":1,"x":0,"y":0,"turn":0,"is_pinned":true}`
-  summit = `{"support":1,"level":2,"x":0,"y":80,"turn":1}`
-  tab = open_blank_tab()
-  tab.store(:local, "progress", `{"stacks":{"The Molehill":[` + "{floor},{meadow},null" + `]}}`)
-  tab.visit("/")
+  stack = stack_text([valley_place, on(0, 0, 0), none], pinned: [1])
+  tab = open_game(Game { stacks: [("The Molehill", stack)] }.stored(form: each(Form.all)))
   expect supports(tab) == ["on Valley floor pinned", "loose"]
   tab.click("Summit")
-  expect saved_stack(tab, "The Molehill") == "[{floor},{meadow},{summit}]"
+  expect saved_stack(tab, "The Molehill")
+    == `[{"support":0,"level":0,"x":0,"y":0,"turn":0},`
+      + `{"support":0,"level":1,"x":0,"y":0,"turn":0,"is_pinned":true},`
+      + `{"support":1,"level":2,"x":0,"y":80,"turn":1}]`
 }

@@ -2,10 +2,11 @@
 import test_tabs { BrowserTab, css, open_tab }
 import ./drawing/aim
 import ./drawing/piece { Piece }
-import ./player { camera_of, press_hint, pull, saved_game, visit_mountain }
+import ./player { camera_of, press_hint, pull, visit_mountain }
 import ./rules/atlas { two_sisters }
 import ./rules/grid { Pose }
 import ./rules/mountain { Place }
+import ./stored { saved_game }
 
 with test_tabs
 

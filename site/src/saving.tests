@@ -4,24 +4,15 @@ import test_tabs { BrowserTab, css, open_blank_tab }
 import ./far/charts { puzzle_at }
 import ./far/ranges { Far }
 import ./player {
-  has_banner, loose_count, open_link, press_hint, saved_game, store_game, supports, tallies,
-  visit_mountain, win_by_hints,
+  has_banner, loose_count, open_link, press_hint, supports, tallies, visit_mountain, win_by_hints,
 }
 import ./rules/atlas { molehill }
-import ./rules/mountain { Place }
+import ./stored { Form, Game, answer_text, as_old_text, open_game, saved_game, store_game }
 
 with test_tabs
 
 const changed_elsewhere = "This mountain was changed in another tab."
 const unreadable = "Your saved game couldn't be read."
-
-fn open_game(game: Map<Text, Text?>, address: Str, browser: Str = "tab") -> BrowserTab {
-  tab = open_blank_tab(browser: browser)
-  tab.set_reduced_motion(true)
-  store_game(tab, game)
-  tab.visit(address)
-  tab
-}
 
 // A tab that's busy goes by what it last heard, and its saves reach the others late. So a test
 // runs it in a browser of its own, and passes these on afterward.
@@ -49,7 +40,7 @@ test "a win is kept, though another tab was loading a link at that moment" {
   first = open_link("/")
   press_hint(first, 1)
   before = saved_game(first)
-  loading = open_game(before, "/?mountain=peak-356", browser: "busy")
+  loading = open_game(before, address: "/?mountain=peak-356", browser: "busy")
   press_hint(first, 1)
   (win, visit) = (saves_since(first, before), saves_since(loading, before))
   store_game(loading, win)
@@ -63,30 +54,23 @@ test "a win is kept, though another tab was loading a link at that moment" {
   }
 }
 
-fn stack_text(places: [Place]) -> Text {
-  entries: List<Text> = places.map(place => {
-    pose = "\"x\":{place.pose.at.x},\"y\":{place.pose.at.y},\"turn\":{place.pose.turn}"
-    "\{\"support\":{place.support},\"level\":{place.level},{pose}}"
-  })
+fn hill_2_won() -> Text { answer_text(puzzle_at(Far { size: :hill, number: 2 })) }
 
-  "[{entries.join(",")}]"
+// The Molehill is won, and Hill 2 is rebuilt and has this stack.
+fn two_rebuilt(hill_2: Text) -> Game {
+  Game {
+    latest: "hill-2",
+    stacks: [("The Molehill", answer_text(molehill)), ("hill-2", hill_2)],
+    rebuilt: ["The Molehill", "hill-2"],
+  }
 }
-
-fn hill_2_won() -> Text { stack_text(puzzle_at(Far { size: :hill, number: 2 }).answer) }
-
-// The page used to save everything in one text. Here The Molehill is won, and Hill 2 is rebuilt.
-fn old_text(hill_2: Str) -> Text {
-  stacks = "\{\"The Molehill\":{stack_text(molehill.answer)},\"hill-2\":{hill_2}}"
-  "\{\"latest\":\"hill-2\",\"stacks\":{stacks},\"rebuilt\":[\"The Molehill\",\"hill-2\"]}"
-}
-
-fn old_game(text: Text) -> Map<Text, Text?> { Map.of([text], it => ("progress", some(it))) }
 
 fn with_turn_of_7(stack: Str) -> Text { stack.replace(`"turn":0}`, `"turn":7}`) }
 
 test "a turn of 7 in Hill 2's stack costs just that stack" {
   set_time_limit(120s)
-  tab = open_game(old_game(old_text(with_turn_of_7(hill_2_won()))), "/?mountain=fell-12")
+  game = two_rebuilt(with_turn_of_7(hill_2_won()))
+  tab = open_game(game.stored(form: :old_text), address: "/?mountain=fell-12")
   loose = loose_count(tab)
   expect tab.count(css(".notice")) == 0
   press_hint(tab, 1)
@@ -99,8 +83,8 @@ test "a turn of 7 in Hill 2's stack costs just that stack" {
 }
 
 test "a saved game with its last byte cut off starts anew, and says so once" {
-  text = old_text(hill_2_won())
-  tab = open_game(old_game(text[..text.size - 1]), "/")
+  text = two_rebuilt(hill_2_won()).old_text()
+  tab = open_game(as_old_text(text[..text.size - 1]))
   expect tab.texts(css(".signpost")) == ["1 of 8 The Molehill"] and loose_count(tab) == 2
   expect tab.is_visible(unreadable)
   tab.reload()
@@ -123,14 +107,14 @@ test "tabs that play different mountains at once keep all of it, whoever's saves
   set_time_limit(180s)
   round = each(0..4)
   var rng = random.new(round)
-  (game, rebuilt) = if round % 2 == 0 { (Map(), 0) } else { (old_game(old_text(hill_2_won())), 1) }
+  (game, rebuilt) = if round % 2 == 0 { (Map(), 0) } else { (two_wins(:old_text), 1) }
   var slugs: List<Text> = ["hill-1", "hill-12", "fell-12"], tabs = List<BrowserTab>()
   rng.shuffle(edit slugs)
-  last = open_game(game, "/")
+  last = open_game(game)
   before = saved_game(last)
   var expected: List<Int> = [rebuilt, rebuilt, 0, 0]
   for slug in slugs {
-    tab = open_game(before, "/", browser: slug)
+    tab = open_game(before, browser: slug)
     play(tab, slug, edit rng)
     if has_banner(tab) {
       expected[if slug == "fell-12" { 2 } else { 1 }] += 1
@@ -151,8 +135,8 @@ test "tabs that play different mountains at once keep all of it, whoever's saves
 }
 
 // The Molehill and Hill 2 are won, either in the old text or by playing them.
-fn two_wins(is_old: Bool) -> Map<Text, Text?> {
-  if is_old { return old_game(old_text(hill_2_won())) }
+fn two_wins(form: Form) -> Map<Text, Text?> {
+  if form == :old_text { return two_rebuilt(hill_2_won()).stored(form: form) }
   tab = open_link("/", browser: "earlier")
   press_hint(tab, 2)
   tab.visit("/?mountain=hill-2")
@@ -162,7 +146,7 @@ fn two_wins(is_old: Bool) -> Map<Text, Text?> {
 
 test "however a stack is spoiled, its mountain opens bare and keeps its mark, and the rest stay" {
   set_time_limit(180s)
-  (whole, stack) = (two_wins(each(true, false)), hill_2_won())
+  (whole, stack) = (two_wins(each(Form.all)), hill_2_won())
   tab = open_blank_tab()
   tab.set_reduced_motion(true)
   for spoiled in [
@@ -188,11 +172,11 @@ test "however a stack is spoiled, its mountain opens bare and keeps its mark, an
 
 test "whatever has made all of a saved game unreadable, the page says so once, and saves anew" {
   set_time_limit(180s)
-  (is_old, address) = each((true, "/?mountain=hill-2"), (false, "/"))
+  (form, address) = each((Form.old_text, "/?mountain=hill-2"), (Form.entries, "/"))
   junk = each("", "[]", `{"latest":7,"stacks":{"hill-2":7},"rebuilt":7}`)
-  var game = two_wins(is_old)
+  var game = two_wins(form)
   for name in game.keys() { game[name] = junk }
-  tab = open_game(game, address)
+  tab = open_game(game, address: address)
   expect tab.is_visible(unreadable) and loose_count(tab) == supports(tab).size
   tab.reload()
   expect not tab.is_visible(unreadable)
@@ -216,7 +200,7 @@ test "a move that couldn't be saved never replaces a later one from another tab"
 }
 
 test "an unreadable game and an address that names no mountain are both reported" {
-  tab = open_game(old_game("scree"), "/?mountain=alp-3")
+  tab = open_game(as_old_text("scree"), address: "/?mountain=alp-3")
   expect tab.is_visible("{unreadable} There's no such mountain.")
   expect tab.stored(:local, "progress.unread") == "scree"
 }

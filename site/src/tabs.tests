@@ -1,7 +1,8 @@
 // Several tabs share one saved game, and none may lose what another has built.
 import random
 import test_tabs { open_tab }
-import ./player { camera_of, pixel_at, pull, saved_game, store_game, supports, visit_mountain }
+import ./player { camera_of, pixel_at, pull, supports, visit_mountain }
+import ./stored { saved_game, store_game }
 
 with test_tabs
 

@@ -1,9 +1,10 @@
 import test_tabs { css, role, wait }
-import ../player { is_cliff_of, open_saved }
+import ../player { is_cliff_of }
 import ../rules/atlas { cloven_horn, corkscrew_peak, echo_pass, old_king, puzzles }
 import ../rules/layer { Landmark, layer_thickness }
 import ../rules/stacks { drawn_stack }
 import ../rules/survey { Rim }
+import ../stored { open_saved }
 import ./panorama { seen_from }
 import ./scene { Spot }
 
