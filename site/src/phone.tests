@@ -6,7 +6,7 @@ import ./player {
 }
 import ./rules/atlas { corkscrew_peak, old_king, puzzles }
 import ./rules/layer { Landmark }
-import ./stored { Game, saved_pose, store_game }
+import ./stored { Game, saved_pose, start_game }
 
 with test_tabs
 
@@ -148,8 +148,7 @@ fn shows_each_postcard(tab: BrowserTab, tools: Str = ".tools") -> Bool {
 fn after_whole_range(title: Str) -> BrowserTab {
   tab = blank_phone()
   others = puzzles.map(puzzle => puzzle.title).filter(it => it != title)
-  store_game(tab, Game { latest: title, rebuilt: others }.stored())
-  tab.visit("/")
+  start_game(tab, Game { latest: title, rebuilt: others }.stored())
   win_by_hints(tab)
   tab
 }
@@ -260,8 +259,7 @@ test "on any phone from 375 by 553 up, the model keeps its size and stays whole 
   tab = blank_phone(across: across, down: down)
   peaks: List<Text> = List.filled_by(999, index => "peak-{index + 1}")
   rebuilt: List<Text> = if across == 375 { puzzles.map(it => it.title) + peaks } else { [] }
-  store_game(tab, Game { latest, rebuilt }.stored())
-  tab.visit("/")
+  start_game(tab, Game { latest, rebuilt }.stored())
   press_hint(tab, 1)
   picture = tab.bounding_box(model())
   for is_won in [false, true] {

@@ -70,12 +70,17 @@ pub fn clear_storage(tab: BrowserTab) {
   for name in tab.stored_keys(:local) { tab.store(:local, name, none) }
 }
 
+// A blank tab has no page to tell of each text, and telling it is slow when there are hundreds.
+pub fn start_game(blank_tab: BrowserTab, game: Map<Text, Text?>, address: Str = "/") {
+  store_game(blank_tab, game, is_heard: false)
+  blank_tab.visit(address)
+}
+
 // Opens the page on these stored texts, with nothing animated.
 pub fn open_game(game: Map<Text, Text?>, address: Str = "/", browser: Str = "tab") -> BrowserTab {
   tab = open_blank_tab(browser: browser)
   tab.set_reduced_motion(true)
-  store_game(tab, game)
-  tab.visit(address)
+  start_game(tab, game, address: address)
   tab
 }
 
@@ -90,8 +95,7 @@ pub fn open_saved(
   tab = open_blank_tab()
   tab.set_reduced_motion(true)
   tab.resize(1280, 800, pixel_ratio: pixel_ratio)
-  store_game(tab, game.stored())
-  tab.visit("/")
+  start_game(tab, game.stored())
   tab
 }
 
