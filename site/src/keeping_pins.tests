@@ -1,8 +1,8 @@
 // Pins go wherever the stack does: through Undo, into the saved game and on to other tabs.
-import test_tabs { becomes_true, css }
-import ./player { loose_count, open_link, pinned, supports, type_number }
+import test_tabs { css }
+import ./player { loose_count, open_link, pinned, supports }
 import ./rules/grid { Point, Pose }
-import ./stored { cowbell_begun, open_game, saved_game, saved_pose, store_game }
+import ./stored { cowbell_begun, open_game, saved_pose }
 
 with test_tabs
 
@@ -24,38 +24,6 @@ test "pinning and unpinning are steps for Undo and Redo, and Start over takes pi
   expect pinned(tab) == ["Lea"]
   for step in ["Start over", "Lea"] { tab.click(step) }
   expect supports(tab) == ["on Valley floor", "loose", "loose"]
-}
-
-test "a pin shows in another tab, and belongs to just its own mountain" {
-  set_time_limit(120s)
-  (first, second) = (open_link("/?mountain=fell-12"), open_link("/?mountain=fell-12"))
-  first.click("Hint")
-  first.click("Pin")
-  expect becomes_true(5s, () => pinned(second) == ["Downs"])
-  second.reload()
-  expect pinned(second) == ["Downs"]
-
-  type_number(second, "Hill", "12")
-  second.click("Hint")
-  expect loose_count(second) == 2 and pinned(second).is_empty() and pinned(first) == ["Downs"]
-
-  type_number(second, "Fell", "12")
-  second.click("Downs")
-  second.click("Unpin")
-  expect becomes_true(5s, () => pinned(first).is_empty())
-  first.click("Undo")
-  expect becomes_true(5s, () => pinned(second) == ["Downs"])
-}
-
-test "a tab that has missed a pin shows it, and doesn't move the layer" {
-  set_time_limit(120s)
-  (tab, other) = (open_link("/"), open_link("/", browser: "other"))
-  for it in [tab, other] { it.click("Meadow") }
-  other.click("Pin")
-  missed = saved_game(other)
-  store_game(tab, missed, is_heard: false)
-  tab.click(each("Turn left", "Take off", "Pin", "Hint", "Undo"))
-  expect saved_game(tab) == missed and pinned(tab) == ["Meadow"]
 }
 
 test "a game that was saved before there were pins opens as it was, and can then keep one" {

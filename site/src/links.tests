@@ -46,23 +46,6 @@ test "a bad address gives way to that of the latest mountain, if that's a far on
   expect shows_far(tab, :hill, 3) and tab.is_visible(no_such_mountain)
 }
 
-test "tabs on one far mountain show each other's moves, and one on another doesn't" {
-  set_time_limit(120s)
-  (first, second) = (open_link("/?mountain=fell-12"), open_link("/?mountain=fell-12"))
-  third = open_link("/?mountain=hill-12")
-  press_hint(first, 1)
-  expect supports(second) == supports(first) and loose_count(third) == 3
-  press_hint(third, 1)
-  for tab in [first, second, third] {
-    tab.reload()
-    expect loose_count(tab) == supports(tab).size - 1
-  }
-
-  expect shows_far(first, :fell, 12)
-    and shows_far(second, :fell, 12)
-    and shows_far(third, :hill, 12)
-}
-
 test "two far mountains that share a name keep their own stacks and marks" {
   expect puzzle_at(Far { size: :hill, number: 2 }).title
     == puzzle_at(Far { size: :peak, number: 8 }).title

@@ -121,6 +121,18 @@ pub fn pinned(tab: BrowserTab) -> List<Text> { tab.texts(css(".slice:has(.pin) s
 // What the open chooser says is rebuilt in the far ranges.
 pub fn tallies(tab: BrowserTab) -> List<Text> { tab.texts(css(".tally")) }
 
+// How many of the eight are rebuilt, and then how many hills, fells and peaks.
+pub fn marks(tab: BrowserTab) -> List<Int> {
+  tab.click(css(".signpost"))
+  var counts: List<Int> = [tab.count(css(".peak .rebuilt"))]
+  for tally in tallies(tab) {
+    counts.push(tally.cut(' ').0.to_int() else panic("a tally starts with a number"))
+  }
+
+  tab.click("Close")
+  counts
+}
+
 pub fn loose_count(tab: BrowserTab) -> Int { supports(tab).count(it => it == "loose") }
 
 // Whether the header, the shelf and the postcards are this far mountain's, and the address names

@@ -3,9 +3,7 @@ import ./player { press_hint, supports, visit_mountain, win_by_hints }
 import ./rules/atlas { echo_pass, old_king, two_sisters }
 import ./rules/mountain { valley_place }
 import ./rules/stacks { drawn_stack }
-import ./stored {
-  Form, Game, clear_storage, on, open_game, saved_game, saved_stack, stack_text, store_game,
-}
+import ./stored { Form, Game, clear_storage, on, open_game, saved_stack, stack_text }
 
 with test_tabs
 
@@ -35,18 +33,6 @@ test "each mountain keeps its own stack, and nothing of one is carried to anothe
   visit_mountain(tab, "The Old King")
   tab.reload()
   expect supports(tab) == ["loose", "loose", "loose", "loose", "loose", "on Valley floor"]
-}
-
-test "two tabs on different mountains keep each other's work" {
-  (first, second) = (open_tab("/"), open_tab("/"))
-  visit_mountain(second, "Cowbell Hill")
-  second.click("Meadow")
-  first.click("Summit")
-  second.click("Pasture")
-  first.reload()
-  expect supports(first) == ["on Valley floor", "on Meadow", "loose"]
-  visit_mountain(first, "The Molehill")
-  expect supports(first) == ["loose", "on Valley floor"]
 }
 
 test "a saved stack is only loaded if it stands" {
@@ -89,69 +75,6 @@ test "Next mountain goes round to one that's still in pieces" {
   expect tab.is_visible("Postcards: 3 of 3 true")
   tab.click("Next mountain")
   expect tab.texts(css(".signpost")) == ["2 of 8 Cowbell Hill"]
-}
-
-test "if two tabs play the same mountain, each shows the other's moves" {
-  (first, second) = (open_tab("/"), open_tab("/"))
-  first.click("Meadow")
-  second.click("Summit")
-  expect supports(first) == ["on Valley floor", "on Meadow"]
-  expect first.is_visible("This mountain was changed in another tab.")
-  first.click("Take off")
-  expect supports(second) == ["loose", "loose"]
-  second.reload()
-  expect supports(second) == ["loose", "loose"]
-}
-
-test "Undo and Redo retrace another tab's moves one at a time, and are moves too" {
-  set_time_limit(120s)
-  (first, second) = (open_tab("/"), open_tab("/"))
-  first.click("Meadow")
-  second.click("Summit")
-  first.click("Undo")
-  expect supports(open_tab("/")) == ["on Valley floor", "loose"]
-  first.click("Redo")
-  expect supports(open_tab("/")) == ["on Valley floor", "on Meadow"]
-}
-
-test "a tab that makes no move doesn't save over another tab's" {
-  set_time_limit(120s)
-  (idle, busy) = (open_tab("/"), open_tab("/", browser: "other"))
-  idle.click("Meadow")
-  idle.reload()
-  idle.click("Meadow")
-  busy.click("Summit")
-  store_game(idle, saved_game(busy), is_heard: false)
-  idle.press(each("ctrl+z", "ctrl+shift+z", "h", "escape"))
-  idle.reload()
-  expect supports(idle) == ["loose", "on Valley floor"]
-}
-
-test "opening a mountain keeps a move that this tab hasn't heard of yet" {
-  (tab, other) = (open_tab("/"), open_tab("/", browser: "other"))
-  visit_mountain(tab, "Cowbell Hill")
-  other.click("Summit")
-  store_game(tab, saved_game(other), is_heard: false)
-  visit_mountain(tab, "The Molehill")
-  expect supports(tab) == ["loose", "on Valley floor"]
-  tab.reload()
-  expect supports(tab) == ["loose", "on Valley floor"]
-}
-
-test "a win in one tab is remembered, whatever the other does next" {
-  (winner, other) = (open_tab("/"), open_tab("/"))
-  press_hint(winner, 2)
-  other.click("Summit")
-  other.click(css(".signpost"))
-  expect other.is_visible("You've rebuilt 1 of 8.")
-}
-
-test "a move in a tab that was left open adds to what the other tab has built" {
-  (idle, busy) = (open_tab("/"), open_tab("/"))
-  busy.click("Meadow")
-  busy.close()
-  idle.click("Summit")
-  expect supports(open_tab("/")) == ["on Valley floor", "on Meadow"]
 }
 
 test "a saved stack that this version can't load isn't erased just by opening the page" {

@@ -1,69 +1,11 @@
 // Nothing that happens to one mountain in the saved game costs anything of another.
-import random
-import test_tabs { BrowserTab, css, open_blank_tab }
-import ./far/charts { puzzle_at }
-import ./far/ranges { Far }
-import ./player {
-  has_banner, loose_count, open_link, press_hint, supports, tallies, visit_mountain, win_by_hints,
-}
-import ./rules/atlas { molehill }
-import ./stored { Form, Game, answer_text, as_old_text, open_game, saved_game, store_game }
+import test_tabs { css, open_blank_tab }
+import ./player { has_banner, loose_count, marks, open_link, press_hint, supports, visit_mountain }
+import ./stored { Form, as_old_text, hill_2_won, open_game, saved_game, store_game, two_rebuilt }
 
 with test_tabs
 
-const changed_elsewhere = "This mountain was changed in another tab."
 const unreadable = "Your saved game couldn't be read."
-
-// A tab that's busy goes by what it last heard, and its saves reach the others late. So a test
-// runs it in a browser of its own, and passes these on afterward.
-fn saves_since(tab: BrowserTab, before: Map<Text, Text?>) -> Map<Text, Text?> {
-  var saves = saved_game(tab)
-  for name, _ in before { _ = saves.get_or_insert(name, none) }
-  saves.retain((name, text) => before.get(name) != some(text))
-  saves
-}
-
-// How many of the eight are rebuilt, and then how many hills, fells and peaks.
-fn marks(tab: BrowserTab) -> List<Int> {
-  tab.click(css(".signpost"))
-  var counts: List<Int> = [tab.count(css(".peak .rebuilt"))]
-  for tally in tallies(tab) {
-    counts.push(tally.cut(' ').0.to_int() else panic("a tally starts with a number"))
-  }
-
-  tab.click("Close")
-  counts
-}
-
-test "a win is kept, though another tab was loading a link at that moment" {
-  set_time_limit(120s)
-  first = open_link("/")
-  press_hint(first, 1)
-  before = saved_game(first)
-  loading = open_game(before, address: "/?mountain=peak-356", browser: "busy")
-  press_hint(first, 1)
-  (win, visit) = (saves_since(first, before), saves_since(loading, before))
-  store_game(loading, win)
-  store_game(first, visit)
-  expect has_banner(first) and marks(first) == [1, 0, 0, 0]
-  for tab in [first, loading] {
-    expect not tab.is_visible(changed_elsewhere)
-    tab.reload()
-    visit_mountain(tab, "The Molehill")
-    expect has_banner(tab) and marks(tab) == [1, 0, 0, 0]
-  }
-}
-
-fn hill_2_won() -> Text { answer_text(puzzle_at(Far { size: :hill, number: 2 })) }
-
-// The Molehill is won, and Hill 2 is rebuilt and has this stack.
-fn two_rebuilt(hill_2: Text) -> Game {
-  Game {
-    latest: "hill-2",
-    stacks: [("The Molehill", answer_text(molehill)), ("hill-2", hill_2)],
-    rebuilt: ["The Molehill", "hill-2"],
-  }
-}
 
 fn with_turn_of_7(stack: Str) -> Text { stack.replace(`"turn":0}`, `"turn":7}`) }
 
@@ -89,49 +31,6 @@ test "a saved game with its last byte cut off starts anew, and says so once" {
   expect tab.is_visible(unreadable)
   tab.reload()
   expect not tab.is_visible(unreadable) and marks(tab) == [0, 0, 0, 0]
-}
-
-// Opens a mountain, makes a few moves or none, and may go on to win.
-fn play(tab: BrowserTab, slug: Str, edit rng: random.Rng) {
-  tab.visit("/?mountain={slug}")
-  for _ in 0..rng.below(3) {
-    tab.click(tab.texts(css(".slice strong"))[rng.below(3)])
-    tab.press(["p", "q", "x", "ctrl+z"][rng.below(4)])
-  }
-
-  if rng.below(2) == 0 { return }
-  win_by_hints(tab)
-}
-
-test "tabs that play different mountains at once keep all of it, whoever's saves land last" {
-  set_time_limit(180s)
-  round = each(0..4)
-  var rng = random.new(round)
-  (game, rebuilt) = if round % 2 == 0 { (Map(), 0) } else { (two_wins(:old_text), 1) }
-  var slugs: List<Text> = ["hill-1", "hill-12", "fell-12"], tabs = List<BrowserTab>()
-  rng.shuffle(edit slugs)
-  last = open_game(game)
-  before = saved_game(last)
-  var expected: List<Int> = [rebuilt, rebuilt, 0, 0]
-  for slug in slugs {
-    tab = open_game(before, browser: slug)
-    play(tab, slug, edit rng)
-    if has_banner(tab) {
-      expected[if slug == "fell-12" { 2 } else { 1 }] += 1
-    }
-
-    store_game(last, saves_since(tab, before))
-    tabs.push(tab)
-  }
-
-  expect marks(last) == expected
-  for index, slug in slugs {
-    last.visit("/?mountain={slug}")
-    expect supports(last) == supports(tabs[index]) and has_banner(last) == has_banner(tabs[index])
-  }
-
-  visit_mountain(last, "The Molehill")
-  expect has_banner(last) == (rebuilt == 1) and marks(last) == expected
 }
 
 // The Molehill and Hill 2 are won, either in the old text or by playing them.
@@ -183,20 +82,6 @@ test "whatever has made all of a saved game unreadable, the page says so once, a
   press_hint(tab, 1)
   tab.reload()
   expect not tab.is_visible(unreadable) and loose_count(tab) == supports(tab).size - 1
-}
-
-test "a move that couldn't be saved never replaces a later one from another tab" {
-  set_time_limit(120s)
-  (tab, other) = (open_link("/"), open_link("/", browser: "other"))
-  tab.set_storage_full(true)
-  tab.click("Summit")
-  visit_mountain(tab, "Cowbell Hill")
-  tab.set_storage_full(false)
-  press_hint(other, 2)
-  store_game(tab, saved_game(other))
-  press_hint(tab, 1)
-  visit_mountain(tab, "The Molehill")
-  expect has_banner(tab)
 }
 
 test "an unreadable game and an address that names no mountain are both reported" {

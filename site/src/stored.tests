@@ -2,6 +2,9 @@
 // written out here without the page's own types, so that a change to those fails a test.
 import json { Json }
 import test_tabs { BrowserTab, open_blank_tab }
+import ./far/charts { puzzle_at }
+import ./far/ranges { Far }
+import ./rules/atlas { molehill }
 import ./rules/grid { Point, Pose, Turn }
 import ./rules/mountain { Place, valley_place }
 import ./rules/puzzle { Puzzle }
@@ -58,6 +61,17 @@ pub fn cowbell_begun() -> Game {
     latest: "Cowbell Hill",
     stacks: [("Cowbell Hill", stack_text([valley_place, on(0, 80, -40, turn: 5), none, none]))],
     rebuilt: ["The Molehill"],
+  }
+}
+
+pub fn hill_2_won() -> Text { answer_text(puzzle_at(Far { size: :hill, number: 2 })) }
+
+// The Molehill is won, and Hill 2 is rebuilt and has this stack.
+pub fn two_rebuilt(hill_2: Text) -> Game {
+  Game {
+    latest: "hill-2",
+    stacks: [("The Molehill", answer_text(molehill)), ("hill-2", hill_2)],
+    rebuilt: ["The Molehill", "hill-2"],
   }
 }
 
