@@ -1,5 +1,5 @@
 import test_tabs { css, open_tab }
-import ./player { camera_of, color_at, pixel_at, supports, visit_mountain }
+import ./player { camera_of, color_at, pixel_at, supports }
 import ./rules/atlas { molehill }
 
 with test_tabs
@@ -89,14 +89,6 @@ test "a sight line is drawn between its landmarks, in red if its postcard disagr
   // A see-through copy of the line lies over it, and blending rounds each channel by up to one.
   color = color_at(tab, on_line)
   expect [color.r - 217, color.g - 47, color.b - 38].all(error => error.abs() <= 1)
-}
-
-test "the largest mountain fits a phone, with a skyline open" {
-  tab = open_tab("/")
-  tab.resize(360, 740)
-  visit_mountain(tab, "The Old King")
-  tab.click("See the view from the lone pine")
-  expect not tab.overflows_horizontally(css("html"))
 }
 
 test "random play never breaks the page" {

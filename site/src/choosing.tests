@@ -1,6 +1,8 @@
-// Choosing a far mountain, and going on from one.
-import test_tabs { BrowserTab, css }
-import ./player { has_banner, loose_count, open_link, press_hint, shows_far, tallies, type_number }
+// The chooser, and Next mountain.
+import test_tabs { BrowserTab, css, open_tab }
+import ./player {
+  has_banner, loose_count, open_link, press_hint, shows_far, tallies, type_number, visit_mountain,
+}
 import ./stored { Form, Game, open_game }
 
 with test_tabs
@@ -61,6 +63,16 @@ test "choosing the mountain that's open keeps its Undo, and choosing another doe
   tab.click(css(".signpost"))
   tab.click("Fell 1")
   expect shows_far(tab, :fell, 1) and tab.is_disabled("Undo")
+}
+
+test "Next mountain goes round to one that's still in pieces" {
+  tab = open_tab("/")
+  press_hint(tab, 2)
+  visit_mountain(tab, "The Old King")
+  press_hint(tab, 6)
+  expect tab.is_visible("Postcards: 3 of 3 true")
+  tab.click("Next mountain")
+  expect tab.texts(css(".signpost")) == ["2 of 8 Cowbell Hill"]
 }
 
 test "Next mountain goes round to the last hill that's left, and then says that there are none" {

@@ -1,5 +1,5 @@
 // On a phone the page is one column, and the model stays in sight while the rest scrolls.
-import test_tabs { BrowserTab, css, role, wait }
+import test_tabs { BrowserTab, css, open_tab, role, wait }
 import ./player {
   blank_phone, camera_of, has_banner, is_on_screen, model, open_link, pixel_at, press_hint,
   visit_mountain, win_by_hints,
@@ -77,6 +77,14 @@ test "each postcard, and the skyline that its stamp opens, shows with the model,
     }
   }
 
+  expect not tab.overflows_horizontally(css("html"))
+}
+
+test "the largest mountain fits a phone, with a skyline open" {
+  tab = open_tab("/")
+  tab.resize(360, 740)
+  visit_mountain(tab, "The Old King")
+  tab.click("See the view from the lone pine")
   expect not tab.overflows_horizontally(css("html"))
 }
 

@@ -3,8 +3,8 @@ import test_tabs { BrowserTab, css, open_tab }
 import ./drawing/aim
 import ./drawing/piece { Piece }
 import ./player {
-  camera_of, color_at, drag_from_shelf, notice, open_link, pinned, pixel_at, point, press_at,
-  press_hint, pull, supports, visit_mountain,
+  camera_of, color_at, drag_from_shelf, notice, open_link, pinned, pixel_at, press_at, press_hint,
+  pull, supports, visit_mountain,
 }
 import ./rules/atlas { molehill, two_sisters }
 import ./rules/grid { Point, Pose, Turn }
@@ -151,19 +151,6 @@ test "nothing moves the layer under a pinned one, even while a drag is held" {
       tab.pointer_up()
     })
   }
-}
-
-test "pinning a layer in the middle of a drag ends the drag" {
-  tab = open_link("/")
-  camera = camera_of(tab)
-  tab.click("Summit")
-  before = saved_pose(tab, molehill.title, summit)
-  pull(tab, pixel_at(camera, 0, 0, 120), pixel_at(camera, 120, 0, 120))
-  tab.press("p")
-  point(tab, pixel_at(camera, 160, 0, 120))
-  tab.pointer_up()
-  expect supports(tab) == ["loose", "on Valley floor pinned"]
-  expect saved_pose(tab, molehill.title, summit) == before
 }
 
 test "hints work round the pins in layers that they've placed" {

@@ -1,5 +1,5 @@
 import test_tabs { css, open_tab }
-import ./player { press_hint, supports, visit_mountain, win_by_hints }
+import ./player { supports, visit_mountain, win_by_hints }
 import ./rules/atlas { echo_pass, old_king, two_sisters }
 import ./rules/mountain { valley_place }
 import ./rules/stacks { drawn_stack }
@@ -65,16 +65,6 @@ test "what's undone stays undone after a reload" {
   tab.click("Undo")
   tab.reload()
   expect supports(tab) == ["on Valley floor", "loose"]
-}
-
-test "Next mountain goes round to one that's still in pieces" {
-  tab = open_tab("/")
-  press_hint(tab, 2)
-  visit_mountain(tab, "The Old King")
-  press_hint(tab, 6)
-  expect tab.is_visible("Postcards: 3 of 3 true")
-  tab.click("Next mountain")
-  expect tab.texts(css(".signpost")) == ["2 of 8 Cowbell Hill"]
 }
 
 test "a saved stack that this version can't load isn't erased just by opening the page" {

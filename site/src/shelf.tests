@@ -55,12 +55,13 @@ test "a press that leaves its button, and never reaches the model, moves nothing
   expect supports(tab) == ["on Valley floor", "loose"]
 }
 
-test "a press on the shelf that Escape has called off doesn't stack its layer" {
-  tab = half_built()
-  tab.hover("Summit")
+test "a press on the shelf that slips a few pixels doesn't take the pile off" {
+  tab = open_tab("/")
+  tab.click("Meadow")
+  tab.click("Summit")
+  tab.point_at("Meadow", 40.0, 40.0)
   tab.pointer_down()
-  tab.press("escape")
-  tab.hover(css("#model"))
+  tab.point_at("Meadow", 46.0, 40.0)
   tab.pointer_up()
-  expect supports(tab) == ["on Valley floor", "loose"]
+  expect supports(tab) == ["on Valley floor", "on Meadow"]
 }
