@@ -1,3 +1,4 @@
+// The page's plainest uses. README.md says where the other page tests are.
 import test_tabs { css, open_tab }
 import ./player { camera_of, color_at, pixel_at, supports }
 import ./rules/atlas { molehill }

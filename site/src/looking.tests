@@ -1,3 +1,4 @@
+// Turning the table, looking from above, and picking out one postcard's lines.
 import math { tau }
 import test_tabs { BrowserTab, css, open_tab }
 import ./drawing/camera { Camera, overhead_pitch }

@@ -3,8 +3,8 @@ import test_tabs { BrowserTab, css, open_tab }
 import ./drawing/aim
 import ./drawing/piece { Piece }
 import ./player {
-  camera_of, color_at, drag_from_shelf, notice, open_link, pinned, pixel_at, press_at, press_hint,
-  pull, supports, visit_mountain,
+  camera_of, color_at, drag_from_shelf, loose_count, notice, open_link, pinned, pixel_at, press_at,
+  press_hint, pull, supports, visit_mountain,
 }
 import ./rules/atlas { molehill, two_sisters }
 import ./rules/grid { Point, Pose, Turn }
@@ -227,6 +227,26 @@ test "pinning and unpinning leave a win and its sentences as they were" {
     expect tab.is_visible("The Molehill, whole again") and tab.count(css(".sighting.agrees")) == 3
     expect tab.attribute("Summit", "aria-pressed") == "true"
   }
+}
+
+test "pinning and unpinning are steps for Undo and Redo, and Start over takes pins out" {
+  tab = open_link("/?mountain=hill-1")
+  for step in ["Hint", "Pin", "Undo"] { tab.click(step) }
+  expect supports(tab) == ["on Valley floor", "loose", "loose"]
+  tab.click("Undo")
+  expect loose_count(tab) == 3
+  for _ in 0..2 { tab.click("Redo") }
+  expect pinned(tab) == ["Lea"]
+  tab.click("Start over")
+  expect supports(tab) == ["loose", "loose", "loose"]
+  tab.click("Undo")
+  expect pinned(tab) == ["Lea"]
+  expect saved_pose(tab, "hill-1", 1) == Pose { at: Point(0, -40), turn: 2 }
+
+  for step in ["Lea", "Unpin", "Undo"] { tab.click(step) }
+  expect pinned(tab) == ["Lea"]
+  for step in ["Start over", "Lea"] { tab.click(step) }
+  expect supports(tab) == ["on Valley floor", "loose", "loose"]
 }
 
 test "holding P down pins a layer once" {

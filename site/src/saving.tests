@@ -1,36 +1,95 @@
-// Nothing that happens to one mountain in the saved game costs anything of another.
-import test_tabs { css, open_blank_tab }
-import ./player { has_banner, loose_count, marks, open_link, press_hint, supports, visit_mountain }
-import ./stored { Form, as_old_text, hill_2_won, open_game, saved_game, store_game, two_rebuilt }
+// What one tab saves and opens again, even if the saved game is damaged or the storage is full.
+import test_tabs { css, open_blank_tab, open_tab }
+import ./player {
+  has_banner, loose_count, marks, open_link, press_hint, supports, visit_mountain, win_by_hints,
+}
+import ./rules/atlas { echo_pass, old_king, two_sisters }
+import ./rules/mountain { valley_place }
+import ./rules/stacks { drawn_stack }
+import ./stored {
+  Form, Game, clear_storage, hill_2_won, on, open_game, saved_game, saved_stack, stack_text,
+  store_game, two_rebuilt, unreadable, with_turn_of_7,
+}
 
 with test_tabs
 
-const unreadable = "Your saved game couldn't be read."
-
-fn with_turn_of_7(stack: Str) -> Text { stack.replace(`"turn":0}`, `"turn":7}`) }
-
-test "a turn of 7 in Hill 2's stack costs just that stack" {
-  set_time_limit(120s)
-  game = two_rebuilt(with_turn_of_7(hill_2_won()))
-  tab = open_game(game.stored(form: :old_text), address: "/?mountain=fell-12")
-  loose = loose_count(tab)
-  expect tab.count(css(".notice")) == 0
-  press_hint(tab, 1)
+test "a win is remembered, even once the mountain is taken apart" {
+  tab = open_tab("/")
+  tab.click("Hint")
+  expect not tab.is_visible("The Molehill, whole again")
+  tab.click("Hint")
+  expect tab.is_visible("The Molehill, whole again")
+  tab.click("Start over")
+  expect not tab.is_visible("The Molehill, whole again")
   tab.reload()
-  expect loose_count(tab) == loose - 1 and marks(tab) == [1, 1, 0, 0]
-  visit_mountain(tab, "The Molehill")
-  expect has_banner(tab)
-  tab.visit("/?mountain=hill-2")
-  expect loose_count(tab) == 3 and marks(tab) == [1, 1, 0, 0]
+  tab.click(css(".signpost"))
+  expect tab.is_visible("You've rebuilt 1 of 8.")
+  expect tab.texts(css(".peak"))[..2] == ["The Molehill Rebuilt", "Cowbell Hill 3 loose layers"]
 }
 
-test "a saved game with its last byte cut off starts anew, and says so once" {
-  text = two_rebuilt(hill_2_won()).old_text()
-  tab = open_game(as_old_text(text[..text.size - 1]))
-  expect tab.texts(css(".signpost")) == ["1 of 8 The Molehill"] and loose_count(tab) == 2
-  expect tab.is_visible(unreadable)
+test "each mountain keeps its own stack, and nothing of one is carried to another" {
+  tab = open_tab("/")
+  tab.click("Meadow")
+  visit_mountain(tab, "The Old King")
+  tab.click("Crown")
+  tab.click("See the view from the lone pine")
+  visit_mountain(tab, "The Molehill")
+  expect supports(tab) == ["on Valley floor", "loose"]
+  expect tab.is_disabled("Undo") and tab.is_disabled("Take off") and tab.count(css(".lookout")) == 0
+  visit_mountain(tab, "The Old King")
   tab.reload()
-  expect not tab.is_visible(unreadable) and marks(tab) == [0, 0, 0, 0]
+  expect supports(tab) == ["loose", "loose", "loose", "loose", "loose", "on Valley floor"]
+}
+
+test "what's undone stays undone after a reload" {
+  tab = open_tab("/")
+  tab.click("Meadow")
+  tab.click("Summit")
+  tab.click("Undo")
+  tab.reload()
+  expect supports(tab) == ["on Valley floor", "loose"]
+}
+
+test "a saved pin is loaded and saved again, and a layer with none is saved as it always was" {
+  stack = stack_text([valley_place, on(0, 0, 0), none], pinned: [1])
+  tab = open_game(Game { stacks: [("The Molehill", stack)] }.stored(form: each(Form.all)))
+  expect supports(tab) == ["on Valley floor pinned", "loose"]
+  tab.click("Summit")
+  expect saved_stack(tab, "The Molehill")
+    == `[{"support":0,"level":0,"x":0,"y":0,"turn":0},`
+      + `{"support":0,"level":1,"x":0,"y":0,"turn":0,"is_pinned":true},`
+      + `{"support":1,"level":2,"x":0,"y":80,"turn":1}]`
+}
+
+test "a drawn stack is loaded as it was saved, and Hint wins from there" {
+  set_time_limit(120s)
+  (puzzle, seed) = each((two_sisters, 3), (echo_pass, 5), (old_king, 7))
+  places = drawn_stack(puzzle, u32(seed)).places
+  game = Game { latest: puzzle.title, stacks: [(puzzle.title, stack_text(places))] }
+  texts = game.stored(form: each(Form.all))
+  tab = open_game(texts)
+  expect supports(tab)
+    == places[1..].map(entry => entry.map(it => "on {puzzle.layers[it.support].name}") else "loose")
+  for name, text in texts { expect tab.stored(:local, name) == text }
+
+  win_by_hints(tab)
+  expect tab.is_visible("{puzzle.title}, whole again")
+}
+
+test "a saved stack is only loaded if it stands" {
+  (x, expected) = each((0, "on Valley floor"), (32000, "loose"), (9000000000000000000, "loose"))
+  stack = stack_text([valley_place, none, on(0, x, 0)])
+  game = Game { latest: "Atlantis", stacks: [("The Molehill", stack)] }
+  tab = open_game(game.stored(form: each(Form.all)))
+  expect supports(tab) == ["loose", expected]
+}
+
+test "a saved stack that this version can't load isn't erased just by opening the page" {
+  stack = stack_text([valley_place, none, none, none])  // This has a layer too many.
+  texts = Game { stacks: [("The Molehill", stack)] }.stored(form: each(Form.all))
+  tab = open_game(texts)
+  expect supports(tab) == ["loose", "loose"]
+  for name, text in texts { expect tab.stored(:local, name) == text }
 }
 
 // The Molehill and Hill 2 are won, either in the old text or by playing them.
@@ -84,8 +143,33 @@ test "whatever has made all of a saved game unreadable, the page says so once, a
   expect not tab.is_visible(unreadable) and loose_count(tab) == supports(tab).size - 1
 }
 
-test "an unreadable game and an address that names no mountain are both reported" {
-  tab = open_game(as_old_text("scree"), address: "/?mountain=alp-3")
-  expect tab.is_visible("{unreadable} There's no such mountain.")
-  expect tab.stored(:local, "progress.unread") == "scree"
+test "the stack that's shown outlasts storage that's full, or has been cleared" {
+  tab = open_tab("/")
+  tab.click("Meadow")
+  if each(true, false) { tab.set_storage_full(true) } else { clear_storage(tab) }
+  tab.click("Summit")
+  tab.click("Turn left")
+  expect supports(tab) == ["on Valley floor", "on Meadow"]
+}
+
+test "a win that can't be saved is reported and kept, and goes in with the next save that works" {
+  set_time_limit(120s)
+  refused = "Your changes couldn't be saved on this device."
+  tab = open_tab("/")
+  tab.click("Hint")
+  expect not tab.is_visible(refused)
+  tab.set_storage_full(true)
+  tab.click("Hint")
+  expect tab.is_visible(refused)
+  tab.click("Dismiss")
+  visit_mountain(tab, "Cowbell Hill")
+  visit_mountain(tab, "The Molehill")
+  expect tab.is_visible("The Molehill, whole again") and not tab.is_visible(refused)
+  tab.click("Next mountain")
+  tab.set_storage_full(false)
+  tab.click("Hint")
+  tab.reload()
+  tab.click(css(".signpost"))
+  tab.click(css(".peak", text: "The Molehill Rebuilt"))
+  expect tab.is_visible("The Molehill, whole again")
 }

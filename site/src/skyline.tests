@@ -1,3 +1,4 @@
+// Opening a building's view, and what it shows.
 import test_tabs { TestColor, css, open_tab, role, wait }
 import ./player { camera_of, grass, is_cliff_of, pixel_at, press_at, press_hint, visit_mountain }
 import ./rules/atlas { molehill, old_king }

@@ -9,6 +9,8 @@ import ./rules/grid { Point, Pose, Turn }
 import ./rules/mountain { Place, valley_place }
 import ./rules/puzzle { Puzzle }
 
+pub const unreadable = "Your saved game couldn't be read."
+
 data StoredPlace { support: Int, level: Int, x: Int, y: Int, turn: Turn, is_pinned: Bool = false }
 StoredPlace is Json { omits_defaults = true }
 
@@ -65,6 +67,8 @@ pub fn cowbell_begun() -> Game {
 }
 
 pub fn hill_2_won() -> Text { answer_text(puzzle_at(Far { size: :hill, number: 2 })) }
+
+pub fn with_turn_of_7(stack: Str) -> Text { stack.replace(`"turn":0}`, `"turn":7}`) }
 
 // The Molehill is won, and Hill 2 is rebuilt and has this stack.
 pub fn two_rebuilt(hill_2: Text) -> Game {
