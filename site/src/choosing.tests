@@ -3,7 +3,8 @@ import test_tabs { BrowserTab, css, open_tab }
 import ./player {
   has_banner, loose_count, open_link, press_hint, shows_far, tallies, type_number, visit_mountain,
 }
-import ./stored { Form, Game, open_game }
+import ./rules/grid { Point }
+import ./stored { Form, Game, open_game, saved_pose }
 
 with test_tabs
 
@@ -98,4 +99,21 @@ test "Next mountain goes round from Peak 999 to Peak 1" {
   expect has_banner(tab)
   tab.click("Next mountain")
   expect shows_far(tab, :peak, 1) and loose_count(tab) == 6
+}
+
+test "choosing a mountain closes the skyline and turns the table back, but keeps From above" {
+  tab = open_link("/")
+  for step in ["From above", "Walk round", "Walk round", "See the view from the red hut"] {
+    tab.click(step)
+  }
+
+  expect tab.count(css(".lookout")) == 1
+  visit_mountain(tab, "Cowbell Hill")
+  expect tab.attribute("From above", "aria-pressed") == "true" and tab.count(css(".lookout")) == 0
+  tab.click("Summit")
+  expect saved_pose(tab, "Cowbell Hill", 3).at == Point(0, 0)
+  tab.press("right")
+  expect saved_pose(tab, "Cowbell Hill", 3).at == Point(40, 0)
+  tab.reload()
+  expect tab.attribute("From above", "aria-pressed") == "false"
 }

@@ -4,12 +4,13 @@ import test_tabs { css, open_tab }
 import ./drawing/aim
 import ./drawing/piece { Piece }
 import ./player {
-  camera_of, color_at, drag_from_shelf, grass, has_banner, model, pixel_at, point, press_hint, pull,
-  snow, supports, visit_mountain,
+  camera_of, color_at, drag_from_shelf, grass, has_banner, model, open_link, pixel_at, point,
+  press_at, press_hint, pull, selected, snow, supports, visit_mountain,
 }
-import ./rules/atlas { corkscrew_peak, puzzles }
+import ./rules/atlas { corkscrew_peak, molehill, puzzles }
 import ./rules/mountain { Place }
-import ./stored { saved_pose }
+import ./rules/vector { Vector }
+import ./stored { pose, saved_pose }
 
 with test_tabs
 
@@ -82,5 +83,22 @@ test "a layer can be picked up where a building is hidden behind it" {
   // This is just east of the trunk, to be clear of the yellow hut.
   point(tab, pixel_at(camera_of(tab, puzzle: corkscrew_peak), pine.x + 25, pine.y, 70))
   tab.pointer_down()
-  expect tab.texts(css(".slice[aria-pressed=true] strong")) == ["Scree"]
+  expect selected(tab) == ["Scree"]
+}
+
+test "a press on the knob turns a layer right, and only a press on the sky lets go of it" {
+  tab = open_link("/")
+  tab.resize(1280, 800)
+  tab.click("Meadow")
+  place = Place { support: 0, level: 1, pose: pose(0, 0, 0) }
+  expect saved_pose(tab, "The Molehill", 1) == place.pose
+  press_at(tab, aim.knob_pixel(camera_of(tab), molehill.layers[1], Piece(1, place)))
+  expect saved_pose(tab, "The Molehill", 1) == pose(40, -40, 5) and selected(tab) == ["Meadow"]
+  pull(tab, Vector(40.0, 40.0), Vector(140.0, 40.0))
+  tab.pointer_up()
+  expect selected(tab) == ["Meadow"]
+  press_at(tab, Vector(40.0, 40.0))
+  expect selected(tab).is_empty()
+  tab.click("Undo")
+  expect saved_pose(tab, "The Molehill", 1) == place.pose
 }

@@ -1,7 +1,9 @@
 // Whatever happens in the middle of a drag, the drag counts in full or not at all. A drag that
 // another tab interrupts is in tabs.tests.
 import test_tabs { BrowserTab, css, open_tab }
-import ./player { camera_of, model, open_link, pixel_at, point, pull, supports, visit_mountain }
+import ./player {
+  camera_of, model, open_link, pixel_at, point, pull, selected, supports, visit_mountain,
+}
 import ./rules/grid { Point }
 import ./rules/vector { Vector }
 import ./stored { saved_game, saved_pose }
@@ -62,6 +64,19 @@ test "postcards follow a drag before it's let go, and Escape calls it off" {
   tab.pointer_up()
   expect tab.count(css(".sighting.waiting")) == 2
   expect supports(tab) == ["loose", "loose"] and tab.is_disabled("Undo")
+}
+
+test "Escape calls off a drag and keeps its layer selected, and a second Escape lets go" {
+  tab = open_link("/")
+  tab.resize(1280, 800)
+  tab.click("Meadow")
+  middle = pixel_at(camera_of(tab), 0, 0, 120)
+  pull(tab, middle, middle + Vector(60.0, 0.0))
+  tab.press("escape")
+  tab.pointer_up()
+  expect saved_pose(tab, "The Molehill", 1).at == Point(0, 0) and selected(tab) == ["Meadow"]
+  tab.press("escape")
+  expect selected(tab).is_empty()
 }
 
 test "a press on the shelf that Escape has called off doesn't stack its layer" {

@@ -53,3 +53,36 @@ test "an unreadable game and an address that names no mountain are both reported
   expect tab.is_visible("{unreadable} There's no such mountain.")
   expect tab.stored(:local, "progress.unread") == "scree"
 }
+
+test "a stack that's started over stays bare and rebuilt, and the old text stays as it was" {
+  text = `{"latest":"The Molehill","stacks":{"The Molehill":[`
+    + `{"support":0,"level":0,"x":0,"y":0,"turn":0},`
+    + `{"support":0,"level":1,"x":80,"y":0,"turn":1,"is_pinned":false},`
+    + `{"support":1,"level":2,"x":-80,"y":40,"turn":1}]},"rebuilt":["The Molehill"]}`
+  tab = open_game(as_old_text(text))
+  expect has_banner(tab)
+  tab.click("Start over")
+  tab.visit("/?mountain=hill-1")
+  visit_mountain(tab, "The Molehill")
+  expect supports(tab) == ["loose", "loose"] and marks(tab) == [1, 0, 0, 0]
+  expect tab.stored(:local, "progress") == text
+}
+
+test "a spoiled entry hides the old text's stack and latest mountain, but not its mark" {
+  var texts = two_rebuilt(hill_2_won()).stored(form: :old_text)
+  for name in ["latest", "stack/The Molehill", "rebuilt/The Molehill"] {
+    texts["progress/{name}"] = "scree"
+  }
+
+  tab = open_game(texts)
+  expect tab.address() == "/" and supports(tab) == ["loose", "loose"]
+  expect tab.count(css(".notice")) == 0 and marks(tab) == [1, 1, 0, 0]
+}
+
+test "an old text that can't be read is set aside, and what's been saved since is kept" {
+  var texts = two_rebuilt(hill_2_won()).stored()
+  texts["progress"] = "scree"
+  tab = open_game(texts)
+  expect tab.is_visible(unreadable) and has_banner(tab) and marks(tab) == [1, 1, 0, 0]
+  expect tab.stored(:local, "progress") is none and tab.stored(:local, "progress.unread") == "scree"
+}

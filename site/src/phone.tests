@@ -289,6 +289,23 @@ test "at 390 by 800 the picture is as large as it ever was" {
   expect (picture.width, picture.height) == (366.0, 341.5)
 }
 
+test "the picture is sized for its screen, and stays at the top only if that's upright" {
+  set_time_limit(120s)
+  (across, down, size) = each(
+    (375, 553, (351.0, 190.0)),
+    (390, 664, (366.0, 274.0)),
+    (768, 1024, (744.0, 508.0)),
+    (844, 390, (820.0, 244.0)),
+  )
+  tab = blank_phone(across: across, down: down)
+  tab.visit("/")
+  tab.scroll_by(css("h1"), 0.0, 2000.0)
+  wait(500ms)
+  picture = tab.bounding_box(model())
+  expect (picture.width.round(), picture.height.round()) == size
+  expect if across < down { picture.y.round() == 55.0 } else { picture.y < 0.0 }
+}
+
 // The name is wholly inside its bar and the screen, and nothing lies over it.
 fn shows_name(tab: BrowserTab, name: Str, across: Int, down: Int) -> Bool {
   target = role(:tab, name: name)

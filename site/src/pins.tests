@@ -6,11 +6,11 @@ import ./player {
   camera_of, color_at, drag_from_shelf, loose_count, notice, open_link, pinned, pixel_at, press_at,
   press_hint, pull, supports, visit_mountain,
 }
-import ./rules/atlas { molehill, two_sisters }
+import ./rules/atlas { cowbell_hill, molehill, two_sisters }
 import ./rules/grid { Point, Pose, Turn }
 import ./rules/mountain { Place, valley_place }
 import ./rules/vector { Vector }
-import ./stored { on, open_saved, saved_game, saved_pose }
+import ./stored { on, open_saved, pose, saved_game, saved_pose }
 
 with test_tabs
 
@@ -18,8 +18,6 @@ const meadow = 1
 const summit = 2
 const move_tools = ["Turn left", "Turn right", "Hop", "Take off"]
 const move_keys = ["q", "e", "h", "x", "left", "right", "up", "down"]
-
-fn pose(x: Int, y: Int, turn: Turn) -> Pose { Pose { at: Point(x, y), turn } }
 
 // Presses these layers on The Molehill's shelf, and pins the last.
 fn pinned_after(names: [Str]) -> BrowserTab {
@@ -216,6 +214,18 @@ test "a hint unpins a layer that can't stand where it was, and not its neighbor"
   expect notice(tab) == "{saddle_is_placed} The Little sister lost its pin."
   expect sisters_poses(tab, [1, 2]) == [pose(40, 80, 0), pose(0, 0, 0)]
   expect pinned(tab) == ["Big sister"]
+}
+
+test "a pinned layer stays where it is on a support that a hint carries" {
+  (is_pinned, summit_pose) = each((true, pose(-120, 160, 5)), (false, pose(-40, 80, 5)))
+  pins: List<Int> = if is_pinned { [3] } else { [] }
+  stack = [valley_place, on(0, 0, 40, turn: 5), on(1, -80, 80, turn: 5), on(2, -120, 160, turn: 5)]
+  tab = open_saved(cowbell_hill, stack, pinned: pins)
+  tab.click("Hint")
+  expect notice(tab) == "The Meadow is now where the old survey has it."
+  expect [1, 2, 3].map(index => saved_pose(tab, cowbell_hill.title, index))
+    == [pose(80, -40, 5), pose(0, 0, 5), summit_pose]
+  expect pinned(tab) == pins.map(index => cowbell_hill.layers[index].name)
 }
 
 test "pinning and unpinning leave a win and its sentences as they were" {

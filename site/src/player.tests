@@ -116,6 +116,10 @@ pub fn has_banner(tab: BrowserTab) -> Bool { tab.count(css(".victory")) == 1 }
 
 pub fn notice(tab: BrowserTab) -> Text { tab.texts(css(".notice")).join("") }
 
+pub fn selected(tab: BrowserTab) -> List<Text> {
+  tab.texts(css(".slice[aria-pressed=true] strong"))
+}
+
 pub fn pinned(tab: BrowserTab) -> List<Text> { tab.texts(css(".slice:has(.pin) strong")) }
 
 // What the open chooser says is rebuilt in the far ranges.

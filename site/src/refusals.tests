@@ -2,10 +2,11 @@
 import test_tabs { BrowserTab, css, open_tab }
 import ./drawing/aim
 import ./drawing/piece { Piece }
-import ./player { camera_of, press_hint, pull, visit_mountain }
+import ./player { camera_of, notice, press_hint, pull, visit_mountain }
 import ./rules/atlas { two_sisters }
 import ./rules/grid { Pose }
 import ./rules/mountain { Place }
+import ./rules/vector { Vector }
 import ./stored { saved_game }
 
 with test_tabs
@@ -68,4 +69,13 @@ test "a swivel to any angle is made, or says why not" {
       tab.pointer_up()
     })
   }
+}
+
+test "spinning the table clears a refusal" {
+  tab = open_tab("/")
+  tab.press("q")
+  pull(tab, Vector(40.0, 40.0), Vector(140.0, 40.0))
+  expect notice(tab) == "Press a layer first, to select it."
+  tab.pointer_up()
+  expect notice(tab) == ""
 }

@@ -13,6 +13,31 @@ import ./stored {
 
 with test_tabs
 
+const molehill_won = `[{"support":0,"level":0,"x":0,"y":0,"turn":0},`
+  + `{"support":0,"level":1,"x":80,"y":0,"turn":1},`
+  + `{"support":1,"level":2,"x":-80,"y":40,"turn":1}]`
+
+test "a win stores just three entries: the latest mountain, its mark and its stack" {
+  tab = open_tab("/")
+  press_hint(tab, 2)
+  expect tab.stored_keys(:local).size == 3
+  expect tab.stored(:local, "progress/latest") == "The Molehill"
+  expect tab.stored(:local, "progress/rebuilt/The Molehill") == "true"
+  expect tab.stored(:local, "progress/stack/The Molehill") == molehill_won
+}
+
+test "a latest mountain that isn't real gives way to The Molehill, with no notice" {
+  game = Game {
+    latest: "Atlantis",
+    stacks: [("The Molehill", molehill_won)],
+    rebuilt: ["The Molehill"],
+  }
+
+  tab = open_game(game.stored(form: each(Form.all)))
+  expect tab.is_visible("The Molehill, whole again") and tab.count(css(".notice")) == 0
+  expect marks(tab) == [1, 0, 0, 0] and tab.stored(:local, "progress/latest") == "The Molehill"
+}
+
 test "a win is remembered, even once the mountain is taken apart" {
   tab = open_tab("/")
   tab.click("Hint")

@@ -14,16 +14,19 @@ pub const unreadable = "Your saved game couldn't be read."
 data StoredPlace { support: Int, level: Int, x: Int, y: Int, turn: Turn, is_pinned: Bool = false }
 StoredPlace is Json { omits_defaults = true }
 
+pub fn pose(x: Int, y: Int, turn: Turn) -> Pose { Pose { at: Point(x, y), turn } }
+
 // A layer's place on a support that has as many layers under it as its index.
 pub fn on(support: Int, x: Int, y: Int, turn: Turn = 0) -> Place? {
-  Place { support, level: support + 1, pose: Pose { at: Point(x, y), turn } }
+  Place { support, level: support + 1, pose: pose(x, y, turn) }
 }
 
 pub fn stack_text(places: [Place?], pinned: [Int] = []) -> Text {
   json.encode(List.filled_by(places.size, index => {
-    Place { support, level, pose } = try places[index]
-    (x, y, is_pinned) = (pose.at.x, pose.at.y, pinned.has(index))
-    some(StoredPlace { support, level, x, y, turn: pose.turn, is_pinned })
+    place = try places[index]
+    (support, level, turn) = (place.support, place.level, place.pose.turn)
+    (x, y) = (place.pose.at.x, place.pose.at.y)
+    some(StoredPlace { support, level, x, y, turn, is_pinned: pinned.has(index) })
   }))
 }
 
@@ -132,6 +135,6 @@ pub fn saved_stack(tab: BrowserTab, title: Str) -> Text? {
 pub fn saved_pose(tab: BrowserTab, title: Str, index: Int) -> Pose {
   text = saved_stack(tab, title) else panic("the mountain isn't saved")
   stack = json.decode<List<StoredPlace?>>(text)
-  pose = stack[index] else panic("the layer didn't land")
-  Pose { at: Point(pose.x, pose.y), turn: pose.turn }
+  place = stack[index] else panic("the layer didn't land")
+  pose(place.x, place.y, place.turn)
 }

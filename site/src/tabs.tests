@@ -5,7 +5,7 @@ import ./player {
   camera_of, has_banner, loose_count, marks, open_link, pinned, pixel_at, press_hint, pull,
   shows_far, supports, type_number, visit_mountain, win_by_hints,
 }
-import ./stored { hill_2_won, open_game, saved_game, store_game, two_rebuilt }
+import ./stored { Game, hill_2_won, open_game, saved_game, store_game, two_rebuilt }
 
 with test_tabs
 
@@ -174,6 +174,15 @@ test "opening a mountain keeps a move that this tab hasn't heard of yet" {
   expect supports(tab) == ["loose", "on Valley floor"]
   tab.reload()
   expect supports(tab) == ["loose", "on Valley floor"]
+}
+
+test "a tab that has missed a win on another mountain counts it after its next command" {
+  set_time_limit(120s)
+  tab = open_link("/")
+  store_game(tab, Game { rebuilt: ["hill-2"] }.stored(), is_heard: false)
+  expect marks(tab) == [0, 0, 0, 0]
+  if each(true, false) { tab.click("Meadow") } else { visit_mountain(tab, "Cowbell Hill") }
+  expect marks(tab) == [0, 1, 0, 0]
 }
 
 // Last come tabs on different mountains.
