@@ -5,7 +5,6 @@ import ./address { ByClipboard, Sharing }
 import ./hand
 import ./keys
 import ./locker
-import ./progress
 import ./viewpoint
 import ./views/header { Header }
 import ./views/lookout { Lookout }
@@ -15,7 +14,7 @@ import ./views/stage { Stage }
 import ./views/victory { Victory }
 
 // Nothing else writes to the browser's storage.
-claim never uses Storage.set except [locker.put, progress.give_up_if_unreadable]
+claim never uses Storage.set except [locker.put, locker.set_aside]
 
 with Sharing = ByClipboard {}
 

@@ -4,6 +4,7 @@ import ./address { Sharing }
 import ./destination { Destination }
 import ./far/ranges { Far }
 import ./locker
+import ./old_game
 import ./progress
 import ./rules/atlas { puzzles }
 import ./rules/board { Board }
@@ -11,6 +12,7 @@ import ./rules/mountain { Mountain }
 import ./rules/moves
 import ./rules/postcard
 import ./rules/vector { Vector }
+import ./saves
 
 pub const no_room_to_turn = "There's no room to turn it here."
 
@@ -44,7 +46,12 @@ pub live is_selected_pinned = @selected is some(index) and @board.pins[index]
 
 task resume {
   var problems = List<Text>()
-  if progress.give_up_if_unreadable() { problems.push("Your saved game couldn't be read.") }
+
+  // The next visit won't say this again. By then an old text that can't be read has been set aside,
+  // and `open` has saved the latest mountain, which is an entry that can.
+  if progress.is_lost() { problems.push("Your saved game couldn't be read.") }
+  old_game.set_aside_if_unreadable()
+
   slug = address.named_mountain()
   if slug is some(it) and Far.from_slug(it) is some(far) {
     open(:far(far))
@@ -69,6 +76,7 @@ fn is_current(other: Board) -> Bool {
 // Takes up a stack that another tab has saved, as a step that can be undone, and returns whether
 // there was one. A command is dropped if there was, since it was meant for the old stack.
 fn catch_up() -> ignorable Bool {
+  saves.refresh_marks()
   saved = progress.load(@destination, @puzzle) else return false
   if is_current(saved) { return false }
   @history.record(@board)
@@ -80,7 +88,7 @@ fn catch_up() -> ignorable Bool {
 
 fn note_change() {
   @version += 1
-  progress.save(@destination, @board, @is_won)
+  saves.save(@destination, @board, @is_won)
 }
 
 pub fn open(wanted: Destination) {
@@ -89,10 +97,11 @@ pub fn open(wanted: Destination) {
 
   select(none)
   @destination = wanted
+  saves.refresh_marks()
   @board = progress.load(@destination, @puzzle) else Board.bare(@puzzle.layers)
   @history.clear()
   @version += 1
-  progress.note_visit(wanted)
+  saves.note_visit(wanted)
   address.show(wanted)
 }
 

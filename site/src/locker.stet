@@ -64,3 +64,12 @@ pub fn put(entry: Entry, text: Str) {
   )
   @unsaved = waiting
 }
+
+// Moves a text that can't be read to another name, where someone could still mend it by hand.
+pub fn set_aside(name: Str) {
+  proved require not name.starts_with(prefix)  // It isn't an entry.
+
+  text = Storage.get(:local, name)
+  _ = Storage.set(:local, name, none)
+  _ = Storage.set(:local, "{name}.unread", text)
+}
