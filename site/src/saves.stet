@@ -48,12 +48,30 @@ pub fn board_from(stack: [SavedPlace?], puzzle: Puzzle) -> Board? {
 
 pub fn note_visit(destination: Destination) { locker.put(:latest, destination.key()) }
 
+// Whether this text reads back as every layer's place and pin.
+spec fn is_record_of(text: Str, board: Board) -> Bool {
+  any stack: List<SavedPlace?> {
+    json.spells(text, stack) and stack.size == board.pins.size and every index, entry in stack {
+      entry?.unpacked() == board.mountain.places[index]
+        and (entry?.is_pinned == true) == board.pins[index]
+    }
+  }
+}
+
 pub fn save(destination: Destination, board: Board, is_won: Bool) {
-  // No other mountain's stack or mark is written, and a mark is only ever given for a win.
+  // The stack is always saved, and a win always gets its mark.
+  claim locker.put(Entry.stack(destination.key())) called
+  claim if is_won { locker.put(Entry.mark(destination.key())) called }
+  claim every key: Text {
+    @marks.has(key) == ((old @marks).has(key) or (is_won and key == destination.key()))
+  }
+
+  // What's saved is this board. No other mountain's stack or mark is written, and a mark is only
+  // ever given for a win.
   claim before locker.put(entry, text) {
     match entry {
       :latest => true
-      :stack(key) => key == destination.key()
+      :stack(key) => key == destination.key() and is_record_of(text, board)
       :mark(key) => key == destination.key() and is_won and text == mark_text
     }
   }
