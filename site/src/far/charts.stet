@@ -8,8 +8,8 @@
 // which order, puts other mountains behind them, and charts.tests has fingerprints to catch that.
 import random
 import ../drawing/camera
+import ../rules/hints
 import ../rules/mountain { Mountain }
-import ../rules/moves
 import ../rules/postcard { is_won }
 import ../rules/puzzle { Puzzle }
 import ./drafts
@@ -47,7 +47,7 @@ pub fn drafted_puzzle(far: Far, draft: Int, answer: Mountain) -> Puzzle? {
 
 pub fn puzzle_at(far: Far) -> Puzzle {
   claim result.solved() is some(built) and is_won(built, result.postcards)
-  claim moves.is_answer(result.layers, result.answer)  // So hints reach it from any stack.
+  claim hints.is_answer(result.layers, result.answer)  // So hints reach it from any stack.
 
   draft = drafts.draft_of(far)
   answer = drafted_answer(far, draft) else panic("the draft has no answer")

@@ -78,7 +78,7 @@ test "from any stack of a far mountain, hints end in a win" (seed: u32) {
   puzzle = drawn_far(seed)
   var mountain = drawn_stack(puzzle, seed)
   for _ in 1..puzzle.layers.size {
-    if moves.hinted(mountain, puzzle.answer) is some((_, after)) { mountain = after }
+    if hints.hinted(mountain, puzzle.answer) is some((_, after)) { mountain = after }
   }
 
   expect is_won(mountain, puzzle.postcards)

@@ -1,4 +1,5 @@
 import ./grid { origin, side }
+import ./hints
 import ./layer { Layer, yard_radius }
 import ./mountain { Mountain }
 import ./moves
@@ -35,7 +36,7 @@ test "piling the layers up in the middle uses them all, but never wins" {
 
   // From there, one hint for each layer is enough.
   for _ in 1..puzzle.layers.size {
-    if moves.hinted(mountain, puzzle.answer) is some(hint) { mountain = hint.1 }
+    if hints.hinted(mountain, puzzle.answer) is some(hint) { mountain = hint.1 }
   }
 
   expect is_won(mountain, puzzle.postcards)
@@ -52,7 +53,7 @@ test "from any stack, hints end in a win, and never place a layer twice" (seed: 
   puzzle = puzzles[seed % puzzles.size]
   var mountain = drawn_stack(puzzle, seed), last_placed = 0
   while not is_won(mountain, puzzle.postcards) {
-    (index, after) = moves.hinted(mountain, puzzle.answer) else panic("there's no hint")
+    (index, after) = hints.hinted(mountain, puzzle.answer) else panic("there's no hint")
     expect index > last_placed and after.places[index] == puzzle.answer[index]
     last_placed = index
     mountain = after

@@ -1,7 +1,8 @@
 // A mountain with the player's pins in it. Sight lines and wins are judged on the mountain alone.
+import ./hints { can_stay, follows, is_answer }
 import ./layer { Layer }
 import ./mountain { Mountain, Place, is_in_pile, valley }
-import ./moves { can_stay, follows, is_answer, moves_only_its_pile }
+import ./moves { moves_only_its_pile }
 
 pub type Board {
   pub readonly mountain: Mountain,
@@ -114,6 +115,6 @@ pub fn Board.hinted(self, answer: [Place]) -> (Int, Board)? {
     }
   }
 
-  (index, stack) = try moves.hinted(@mountain, answer, pins: @pins)
+  (index, stack) = try hints.hinted(@mountain, answer, pins: @pins)
   (index, Board(stack, other => @pins[other] and stack.places[other] == @mountain.places[other]))
 }

@@ -148,5 +148,5 @@ test "with nothing pinned, a hint is as it is without a board" (seed: u32) {
   puzzle = puzzles[seed % puzzles.size]
   stack = drawn_stack(puzzle, seed)
   expect Board(stack, _ => false).hinted(puzzle.answer)
-    == moves.hinted(stack, puzzle.answer).map(((index, after)) => (index, Board(after, _ => false)))
+    == hints.hinted(stack, puzzle.answer).map(((index, after)) => (index, Board(after, _ => false)))
 }

@@ -1,10 +1,10 @@
 import math { tau }
-import ./atlas { old_king, puzzles, two_sisters }
+import ./atlas { old_king, puzzles }
 import ./layer { Layer }
 import ./mountain { valley, valley_place }
 import ./samples { bare_valley, block, built, knoll, on_ridge, on_valley, ridge }
 import ./stacks { answer_of, drawn_stack }
-import ./survey { Rim, hair, located }
+import ./survey { hair, located }
 
 test "a layer carries its riders as it slides and turns" {
   after = moved(built(on_valley(0, 0), on_ridge(-80, 0)), ridge, on_valley(40, 0, turn: 1))
@@ -64,12 +64,6 @@ test "a layer hops to another support, but never onto its own rider" {
   expect hopped(mountain, ridge) is none
 }
 
-test "a hint clears what's in its way" {
-  answer = [valley_place, on_valley(0, 0), on_ridge(0, 0)]
-  expect hinted(built(none, on_valley(0, 0)), answer) == some((ridge, built(on_valley(0, 0), none)))
-  expect hinted(built(on_valley(0, 0), on_ridge(0, 0)), answer) is none
-}
-
 type Step = stack | turn | slide(u8) | hop | take_off
 
 fn after_step(mountain: Mountain, index: Int, step: Step) -> Mountain? {
@@ -127,7 +121,7 @@ test "a rider's rider is carried round, and down a level, with the layer under t
 }
 
 // This works upward from the layer, where `carries` works down from the rider.
-fn pile_on(mountain: Mountain, index: Int) -> List<Int> {
+pub fn pile_on(mountain: Mountain, index: Int) -> List<Int> {
   var pile: List<Int> = [index]
   for other in 1..mountain.places.size {
     if mountain.places[other]?.support == index { pile.append(pile_on(mountain, other)) }
@@ -137,7 +131,7 @@ fn pile_on(mountain: Mountain, index: Int) -> List<Int> {
 }
 
 // Where a corner of the rider is, measured from the carrier's pivot and along its own axes.
-fn seat(mountain: Mountain, carrier: Int, rider: Int) -> Vector {
+pub fn seat(mountain: Mountain, carrier: Int, rider: Int) -> Vector {
   beneath = mountain.places[carrier] else panic("the carrier is loose")
   above = mountain.places[rider] else panic("the rider is loose")
   pivot = located(Point(0, 0), beneath.pose)
@@ -177,49 +171,5 @@ test "the search for a place never skips one where the layer fits" (seed: u32) {
     goal = mountain.places[index] else continue
     found = cheapest(mountain, index, place => if place == goal { some(0.0) } else { none })
     expect found?.places == mountain.places
-  }
-}
-
-test "a hint leaves a layer that isn't in its way" {
-  // The Big sister is loose, and the Little sister stands on her ground.
-  puzzle = two_sisters
-  saddle = Mountain(puzzle.layers).arranged([valley_place, puzzle.answer[1], none, none, none])
-    else panic("the Saddle doesn't stand")
-  crowded = moved(saddle, 3, puzzle.answer[2]) else panic("the Little sister doesn't fit")
-  before = moved(crowded, 4, puzzle.answer[3]) else panic("the Bonnet doesn't fit")
-  (_, after) = hinted(before, puzzle.answer) else panic("there's no hint")
-  expect after.places[2..] == [puzzle.answer[2], none, puzzle.answer[3]]
-}
-
-fn is_in_way(mountain: Mountain, other: Int, index: Int, goal: Place) -> Bool {
-  there = mountain.places[other] else return false
-  (own, theirs) = (Rim(mountain.layers[index], goal.pose), Rim(mountain.layers[other], there.pose))
-  there.level == goal.level
-    and not pile_on(mountain, index).has(other)
-    and (own.touches(theirs) or own.holds(theirs.corners[0]) or theirs.holds(own.corners[0]))
-}
-
-test "on any stack, a hint carries its pile, and takes off just what's in its way" (seed: u32) {
-  puzzle = puzzles[seed % puzzles.size]
-  var before = drawn_stack(puzzle, seed)
-  while hinted(before, puzzle.answer) is some((index, after)) {
-    pile = pile_on(before, index)
-    var cleared = List<Int>()
-    for other in 1..before.places.size {
-      if not is_in_way(before, other, index, puzzle.answer[index]) { continue }
-      cleared.append(pile_on(before, other))
-    }
-
-    for other, was in before.places {
-      if pile.has(other) {
-        expect after.places[other] is not none
-        expect other == index
-          or (seat(after, index, other) - seat(before, index, other)).length() < hair
-      } else {
-        expect after.places[other] == if cleared.has(other) { none } else { was }
-      }
-    }
-
-    before = after
   }
 }

@@ -1,8 +1,8 @@
 // A box of layers, with the postcards that were sent from that mountain.
 import ./grid { Point }
+import ./hints
 import ./layer { Building, Landmark, Layer }
 import ./mountain { Mountain, Place }
-import ./moves
 import ./outline { Outline }
 import ./postcard { Postcard, Sighting, is_won }
 
@@ -30,7 +30,7 @@ pub fn Puzzle.lookouts(self) -> List<Landmark> {
 // The mountain as the answer has it, or none if that doesn't stand.
 pub fn Puzzle.solved(self) -> Mountain? {
   claim if result is some(built) {
-    built.layers == @layers and built.places == moves.as_places(@answer)
+    built.layers == @layers and built.places == hints.as_places(@answer)
   }
 
   if @layers.is_empty() { return none }
@@ -39,7 +39,7 @@ pub fn Puzzle.solved(self) -> Mountain? {
 
 // Whether the answer stands, wins, and is listed as hints need it to be.
 pub fn Puzzle.can_be_won(self) -> Bool {
-  claim if result { moves.is_answer(@layers, @answer) }
+  claim if result { hints.is_answer(@layers, @answer) }
   claim if result { @solved() is some(built) and is_won(built, @postcards) }
 
   built = @solved() else return false
