@@ -121,10 +121,19 @@ pub fn refuse(reason: Str) {
   if not catch_up() { @notice = reason }
 }
 
-// Makes a move, or says why it can't be made.
-pub fn play(after: read Mountain?, refusal: Str = "") {
-  next = after else return refuse(refusal)
-  go_to(@board.restacked(next) else panic("a move of a pinned layer is refused before this"))
+pub fn clear_notice() {
+  if not catch_up() { @notice = none }
+}
+
+// Moves a layer, or says why it can't be moved. `move` may change only that layer's pile, and isn't
+// tried if there's a pin in that.
+pub fn play(index: Int, move: fn(Int) -> Mountain?, refusal: Str = "") {
+  if @board.holder(index) is some(pinned) {
+    return refuse("The {@puzzle.layers[pinned].name} is pinned.")
+  }
+
+  next = move(index) else return refuse(refusal)
+  go_to(@board.restacked(next) else panic("the move disturbed a layer outside its pile"))
 }
 
 pub fn select(index: Int?) {
@@ -137,22 +146,17 @@ pub fn choose(index: Int) {
   select(index)
   if @mountain.places[index] is not none { return }
   play(
-    moves.stacked(@mountain, index),
+    index,
+    loose => moves.stacked(@mountain, loose),
     refusal: "There's no room for that. Move a smaller layer, or take it off.",
   )
 }
 
 fn ask_for_layer() { refuse("Press a layer first, to select it.") }
 
-// What to tell someone who tries to move this layer, if a pin holds it.
-pub fn pin_refusal(index: Int) -> Text? {
-  "The {@puzzle.layers[try @board.holder(index)].name} is pinned."
-}
-
 fn move_selected(move: fn(Int) -> Mountain?, refusal: Str = "") {
   index = @selected else return ask_for_layer()
-  if pin_refusal(index) is some(reason) { return refuse(reason) }
-  play(move(index), refusal: refusal)
+  play(index, move, refusal: refusal)
 }
 
 pub fn turn(way: Int) {

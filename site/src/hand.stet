@@ -13,11 +13,19 @@ const tap_slack = 5.0     // A press that moves fewer pixels than this is a tap.
 const nudge_reach = 20.0  // A drag that's within this many pixels of where it began is a nudge.
 const spin_per_pixel = 0.008
 
-// A carried layer's pivot is `offset` pixels from the pointer. The table may be spun by a `pinned`
-// layer.
-type Grip = carry(layer: Int, offset: Vector) | swivel(layer: Int) | spin(pinned: Int?)
+// A carried layer's pivot is `offset` pixels from the pointer.
+type Grip = carry(offset: Vector) | swivel | spin
+
+// What has become of a drag so far.
+type Outcome =
+  | unmoved  // It's still only a press.
+  | spun
+  | settled  // The layer rests where the preview has it.
+  | lifted   // The carried layer is off the mountain.
+  | stuck    // The knob points where the layer doesn't fit, and the layer hasn't turned at all.
 
 type Drag {
+  layer: Int,  // The layer that was pressed. The sky counts as the valley floor.
   grip: Grip,
   pointer_id: Int,
   version: Int,
@@ -25,10 +33,10 @@ type Drag {
   preview: Mountain,
   start: Vector,
   pixel: Vector,
-  has_moved: Bool = false,
+  outcome: Outcome = :unmoved,
 }
   // The preview is what's played if the drag ends here. Only a long carry changes a support.
-  claim if @grip is not :carry(_, _) or is_nudge(@start, @pixel) {
+  claim if @grip is not :carry(_) or is_nudge(@start, @pixel) {
     moves.has_same_supports(@before, @preview)
   }
 
@@ -55,8 +63,8 @@ pub live shows_win = game.is_won and @shown.places == game.mountain.places
 pub live airborne: List<Piece> = if @drag is some(it) { pile_in_air(it) } else { [] }
 
 fn pile_in_air(held: Drag) -> List<Piece> {
-  :carry(layer, offset) = held.grip else return []
-  if not held.has_moved or held.preview.places[layer] is not none { return [] }
+  (:carry(offset), :lifted) = (held.grip, held.outcome) else return []
+  layer = held.layer
   bottom = Piece(layer, held.before.places[layer] else valley_place)
   var pile = pieces_of(held.before).filter(piece => held.before.carries(layer, piece.layer))
   if pile.is_empty() { pile.push(bottom) }
@@ -72,33 +80,28 @@ fn pixel_of(event: PointerEvent) -> Vector {
   Vector(event.client_x - canvas.x, event.client_y - canvas.y)
 }
 
-fn grip_at(pixel: Vector) -> Grip {
+// The layer that a press at this pixel is on, and what a drag from there would do.
+fn grip_at(pixel: Vector) -> (Int, Grip) {
   (camera, mountain) = (viewpoint.framing, game.mountain)
   has_knob = not game.is_selected_pinned
   if has_knob and game.selected is some(index) and mountain.places[index] is some(place) {
     knob = aim.knob_pixel(camera, mountain.layers[index], Piece(index, place))
-    if (pixel - knob).length() < aim.knob_radius + tap_slack { return :swivel(index) }
+    if (pixel - knob).length() < aim.knob_radius + tap_slack { return (index, :swivel) }
   }
 
   index = aim.held_at(camera, mountain, pixel) else valley
-  if game.board.pins[index] { return :spin(index) }
-  place = mountain.places[index] else return :spin(none)
-  if index == valley { :spin(none) } else { :carry(index, aim.pivot_pixel(camera, place) - pixel) }
+  if index == valley or game.board.pins[index] { return (index, :spin) }
+  place = mountain.places[index] else return (valley, :spin)
+  (index, :carry(aim.pivot_pixel(camera, place) - pixel))
 }
 
-fn pin_refusal(grip: Grip) -> Text? {
-  match grip {
-    :carry(layer, _) | :swivel(layer) => game.pin_refusal(layer)
-    :spin(_) => none
-  }
-}
-
-fn begin(event: PointerEvent, grip: Grip) {
+fn begin(event: PointerEvent, layer: Int, grip: Grip) {
   is_second_finger = @drag is some(other) and other.pointer_id != event.id
   if event.button != 0 or is_second_finger { return }
   @ignores_click = false
   (before, pixel) = (game.mountain, pixel_of(event))
   @pressed = Drag {
+    layer,
     grip,
     pointer_id: event.id,
     version: game.version,
@@ -108,13 +111,16 @@ fn begin(event: PointerEvent, grip: Grip) {
     pixel,
   }
 
-  if grip is :carry(layer, _) { game.select(layer) }
+  if grip is :carry(_) { game.select(layer) }
 }
 
-pub fn press_model(event: PointerEvent) { begin(event, grip_at(pixel_of(event))) }
+pub fn press_model(event: PointerEvent) {
+  (layer, grip) = grip_at(pixel_of(event))
+  begin(event, layer, grip)
+}
 
 pub fn press_shelf(event: PointerEvent, layer: Int) {
-  begin(event, :carry(layer, Vector(0.0, 0.0)))
+  begin(event, layer, :carry(Vector(0.0, 0.0)))
 }
 
 // A press on the shelf doesn't become a drag until it reaches the model.
@@ -126,33 +132,45 @@ pub fn move(event: PointerEvent) {
   held = @drag else return
   pixel = pixel_of(event)
   if held.pointer_id != event.id { return }
-  if not held.has_moved and not starts_drag(held.pixel, pixel) { return }
-  if held.grip is :spin(_) { viewpoint.spin((pixel.x - held.pixel.x) * spin_per_pixel) }
-  @pressed = Drag {
-    ..held,
-    pixel,
-    has_moved: true,
-    preview: preview_at(held, pixel) else held.preview,
-  }
-
+  if held.outcome == :unmoved and not starts_drag(held.pixel, pixel) { return }
+  if held.grip is :spin { viewpoint.spin((pixel.x - held.pixel.x) * spin_per_pixel) }
+  (preview, outcome) = dragged_to(held, pixel)
+  @pressed = Drag { ..held, pixel, preview, outcome }
   @ignores_click = true
 }
 
-fn preview_at(held: Drag, pixel: Vector) -> Mountain? {
-  if pin_refusal(held.grip) is not none { return held.before }
-  (camera, before) = (viewpoint.framing, held.before)
+fn dragged_to(held: Drag, pixel: Vector) -> (Mountain, Outcome) {
   match held.grip {
-    :carry(layer, offset) if is_nudge(held.start, pixel) =>
-      aim.nudged(camera, before, layer, pixel + offset)
-    :carry(layer, _) if is_off_stage(pixel) => moves.taken_off(before, layer)
-    :carry(layer, offset) =>
-      aim.landing(camera, before, layer, pixel + offset) else moves.taken_off(before, layer)
-    :swivel(layer) => {
-      turn = aim.turn_toward(camera, before.layers[layer], try before.places[layer], pixel)
-      moves.turned_to(before, layer, turn)
-    }
-    :spin(_) => none
+    :spin => (held.before, :spun)
+
+    // A pile with a pin in it stays where it is, and the game says why when it's let go.
+    _ if game.board.holder(held.layer) is not none => (held.before, :settled)
+    :carry(offset) => carried_to(held, pixel, offset)
+    :swivel => swiveled_to(held, pixel)
   }
+}
+
+fn carried_to(held: Drag, pixel: Vector, offset: Vector) -> (Mountain, Outcome) {
+  (camera, before, layer) = (viewpoint.framing, held.before, held.layer)
+  landed = if is_nudge(held.start, pixel) {
+    some(aim.nudged(camera, before, layer, pixel + offset))
+  } else if is_off_stage(pixel) {
+    none
+  } else {
+    aim.landing(camera, before, layer, pixel + offset)
+  }
+
+  preview = landed else moves.taken_off(before, layer) else panic("the valley is never carried")
+  (preview, if preview.places[layer] is none { :lifted } else { :settled })
+}
+
+// Where the layer doesn't fit, it keeps the last turn that did.
+fn swiveled_to(held: Drag, pixel: Vector) -> (Mountain, Outcome) {
+  (before, layer) = (held.before, held.layer)
+  place = before.places[layer] else panic("a loose layer has no knob")
+  turn = aim.turn_toward(viewpoint.framing, before.layers[layer], place, pixel)
+  if moves.turned_to(before, layer, turn) is some(turned) { return (turned, :settled) }
+  (held.preview, if held.preview.places == before.places { :stuck } else { :settled })
 }
 
 fn is_off_stage(pixel: Vector) -> Bool {
@@ -168,32 +186,24 @@ pub fn release(event: PointerEvent) {
 }
 
 fn finish(held: Drag) {
-  if not held.has_moved {
-    tap(held)
-  } else if pin_refusal(held.grip) is some(reason) {
-    game.refuse(reason)
-  } else if is_stuck_swivel(held) {
-    game.refuse(game.no_room_to_turn)
-  } else if @airborne.is_empty() or is_off_stage(held.pixel) {
-    game.play(held.preview)
-  } else {
-    game.refuse("A layer has to rest wholly on the one beneath, clear of any building.")
+  match held.outcome {
+    :unmoved => tap(held)
+    :spun => game.clear_notice()
+    :stuck => game.refuse(game.no_room_to_turn)
+    :lifted if not is_off_stage(held.pixel) =>
+      game.refuse("A layer has to rest wholly on the one beneath, clear of any building.")
+    :lifted | :settled => game.play(held.layer, _ => held.preview)
   }
 }
 
-// Whether the knob points where the layer doesn't fit, and the layer hasn't turned at all.
-fn is_stuck_swivel(held: Drag) -> Bool {
-  held.grip is :swivel(_)
-    and held.preview.places == held.before.places
-    and preview_at(held, held.pixel) is none
-}
-
 fn tap(held: Drag) {
-  if held.grip is :swivel(_) { return game.turn(-1) }
-  if held.grip is :spin(some(layer)) { game.select(layer) }
+  if held.grip is :swivel { return game.turn(-1) }
+
+  // A layer that can be carried was selected as soon as it was pressed.
+  if held.grip is :spin and held.layer != valley { game.select(held.layer) }
   if aim.building_at(viewpoint.framing, held.before, held.pixel) is some((landmark, _)) {
     viewpoint.look_from(landmark)
-  } else if held.grip == :spin(none) {
+  } else if held.layer == valley {
     game.select(none)
   }
 }
