@@ -57,18 +57,9 @@ dialog h2 { font: 700 1.5rem var(--font-heading) }
   .share, .question { order: -1 }
   .signpost small, .commands button:not(.icon) svg { display: none }
   .signpost, .share, .commands button { padding-inline: 0.4rem; font-size: 0.8rem }
-  .desk > main { display: flex; flex-direction: column; gap: 0.75rem }
+  .desk > main { --column-gap: 0.75rem; display: flex; flex-direction: column; gap: var(--column-gap) }
   .scenery { display: contents }
   .lookout, .post { order: 1 }
-
-  /* The picture has a row of buttons above it, and the tools below. */
-  .desk > main {
-    --button-height: 2rem;
-    --controls-height: calc(2 * var(--button-height) + 2.95rem);
-    --usual-height: clamp(14.75rem, min(105vw, 80svh) - 4.25rem, 31.75rem);
-    --picture-height: var(--usual-height);
-    --stage-height: calc(var(--picture-height) + var(--controls-height));
-  }
 }
 
 /* Here a far mountain's name would take the header onto another row. */
@@ -76,36 +67,78 @@ dialog h2 { font: 700 1.5rem var(--font-heading) }
   .far-name { display: none }
 }
 
-@media (max-width: 900px) and (pointer: coarse) {
-  .desk > main { --button-height: 2.75rem }
+/* The rest of this file sizes and places the stage, which holds the model's picture and its buttons.
+   These are the heights that it allows for. If you make a part taller, change just its line here. */
+.desk > main {
+  --camera-height: 2.7rem;          /* Walk round and From above, with their margins. */
+  --tools-height: 4.25rem;          /* The tools and one line of notice, with their margins. */
+  --notice-line-height: 1rem;       /* A notice's second line. */
+  --banner-height: 5.25rem;         /* A win's banner. */
+  --narrow-banner-height: 7.75rem;  /* The banner under 360 wide, where its words take more lines. */
+  --sentences-height: 7rem;         /* The four sentences of the longest postcard. */
+  --skyline-height: 12.5rem;        /* The smallest skyline, with its bar of names. */
+  --touch-extra: 0rem;              /* How much taller a row of buttons is for a finger. */
 }
 
-/* The stage and the banner stay at the top, and the skyline and the postcards scroll under them. */
+@media (pointer: coarse) {
+  .desk > main { --touch-extra: 0.75rem }
+}
+
+/* In one column, the picture has the camera's buttons above it, where they can't hide a tall
+   stack's cloud, and the tools below it. */
+@media (max-width: 900px) {
+  .desk > main {
+    /* Together, the picture and the tools are about square, and leave a fifth of the screen free.
+       They're kept from 19rem to 36rem tall. */
+    --full-picture: calc(clamp(19rem, min(105vw, 80svh), 36rem) - var(--tools-height));
+    --controls-height: calc(var(--camera-height) + var(--tools-height) + 2 * var(--touch-extra));
+    --full-stage: calc(var(--full-picture) + var(--controls-height));
+  }
+
+  .desk > main .stage { flex: none; height: var(--full-stage) }
+  #model { top: calc(var(--camera-height) + var(--touch-extra)); height: var(--full-picture) }
+}
+
+/* Held upright, the stage and the banner stay at the top, and the rest scrolls under them. */
 @media (max-width: 900px) and (orientation: portrait) {
   .desk > main {
-    /* The stage shrinks to leave room for a skyline, or for the banner and a postcard's sentences.
-       Only a screen that's too short for the smallest stage loses the top of it. */
-    --stage-room: calc(100svh - clamp(13.25rem, 36svh, 15rem));
-    --stage-height: clamp(20rem, var(--stage-room), var(--usual-height) + var(--controls-height));
-    --stage-bottom: min(var(--stage-height), var(--stage-room));
+    /* Below the stage there has to be room for a skyline, or for the banner and a postcard's
+       sentences. A taller screen gives 36% of its height, until a whole postcard fits. */
+    --least-below: calc(var(--column-gap) + max(var(--skyline-height), var(--banner-height) + var(--sentences-height)));
+    --whole-postcard-below: 15rem;
+    --stage-room: calc(100svh - clamp(var(--least-below), 36svh, var(--whole-postcard-below)));
 
-    /* A model that has shrunk fills its picture, so a notice's second line needs its own 1rem. */
-    --picture-height: min(var(--usual-height), max(20rem, var(--stage-room)) - var(--controls-height) - 1rem);
-    --covered: calc(var(--stage-bottom) + 0.75rem);
+    /* The stage shrinks to that room, down to a least size. Any more is lost off the screen's top. */
+    --least-stage: 20rem;
+    --stage-limit: max(var(--least-stage), var(--stage-room));
+    --stage-height: min(var(--full-stage), var(--stage-limit));
+
+    /* These are measured from the top of the screen, once the page is scrolled. */
+    --stage-bottom: min(var(--stage-height), var(--stage-room));
+    --below-stage: calc(var(--stage-bottom) + var(--column-gap));
     overflow-anchor: none;
   }
 
-  .desk > main:has(.victory) { --covered: calc(var(--stage-bottom) + 6rem) }
-  .desk .stage, .victory { position: sticky; z-index: 1 }
-  .desk .stage { top: calc(var(--stage-bottom) - var(--stage-height)); box-shadow: 0 0 0 1px var(--rule), 0 0 0 0.75rem var(--desk) }
-  .victory { top: calc(var(--stage-bottom) + 0.75rem) }
-  .lookout, .lookout *, .stamp { scroll-margin-block: var(--covered) 0.25rem }
+  .desk > main .stage {
+    position: sticky;
+    top: calc(var(--stage-bottom) - var(--stage-height));
+    z-index: 1;
+    height: var(--stage-height);
+    box-shadow: 0 0 0 1px var(--rule), 0 0 0 var(--column-gap) var(--desk);
+  }
+
+  /* A model that has shrunk fills its picture, so a notice's second line needs its own room. */
+  #model { height: min(var(--full-picture), var(--stage-limit) - var(--controls-height) - var(--notice-line-height)) }
+  .victory { position: sticky; top: var(--below-stage); z-index: 1 }
+
+  /* Whatever is scrolled into sight stops below the stage, and below any banner. */
+  .lookout, .lookout *, .stamp { scroll-margin-block: var(--below-stage) 0.25rem }
+  main:has(.victory) :is(.lookout, .lookout *, .stamp) { scroll-margin-top: calc(var(--below-stage) + var(--banner-height)) }
 
   /* Otherwise a short page would scroll back when the banner goes, and move the model. */
   .post { min-height: calc(100lvh - var(--stage-bottom)) }
 }
 
-/* Here the banner's words take more lines. */
 @media (max-width: 359px) and (orientation: portrait) {
-  .desk > main:has(.victory) { --covered: calc(var(--stage-bottom) + 8.5rem) }
+  main:has(.victory) :is(.lookout, .lookout *, .stamp) { scroll-margin-top: calc(var(--below-stage) + var(--narrow-banner-height)) }
 }

@@ -1,3 +1,4 @@
+/* On a phone, style.css allows --skyline-height for this. */
 .lookout { overflow: hidden; border-radius: 1rem; background: var(--paper); box-shadow: 0 0 0 1px var(--rule); container-type: inline-size }
 
 .bar { display: flex; align-items: center; gap: 0.75rem; padding: 0 0.5rem 0 0.9rem }

@@ -1,3 +1,4 @@
+/* On a phone, style.css sets the size and the place of the stage and its canvas. */
 .stage {
   position: relative;
   flex: 1;
@@ -23,16 +24,10 @@
 .won::before { opacity: 1 }
 
 /* The canvas stops short of the tools, so that they never cover the model. */
-canvas { position: absolute; width: 100%; height: calc(100% - 4.25rem); touch-action: none; user-select: none; cursor: grab }
+canvas { position: absolute; width: 100%; height: calc(100% - var(--tools-height)); touch-action: none; user-select: none; cursor: grab }
 canvas:active { cursor: grabbing }
 
+/* style.css allows --camera-height for these. */
 .camera { position: absolute; top: 0.6rem; right: 0.6rem; display: flex; gap: 0.4rem }
 .camera button { border-color: transparent; background: rgb(255 250 240 / 0.8); font-size: 0.82rem }
 .camera button[aria-pressed="true"] { background: var(--ink); color: var(--paper) }
-
-@media (max-width: 900px) {
-  .stage { flex: none; height: var(--stage-height) }
-
-  /* Here the buttons would reach the middle of the sky, and hide a tall stack's cloud. */
-  canvas { top: calc(var(--button-height) + 0.7rem); height: var(--picture-height) }
-}

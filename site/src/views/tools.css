@@ -1,3 +1,4 @@
+/* style.css allows --tools-height for these. */
 .tools {
   position: absolute;
   inset: auto 0.5rem 0.6rem;

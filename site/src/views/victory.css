@@ -1,3 +1,4 @@
+/* On a phone, style.css allows --banner-height for this. */
 .victory {
   display: flex;
   align-items: center;
