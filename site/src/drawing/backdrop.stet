@@ -1,4 +1,4 @@
-// What's behind and under the mountain: some far ranges, and a wooden plinth with a compass on it.
+// What's behind and under the mountain: a misty horizon, and a wooden plinth with a compass on it.
 import browser
 import math { tau }
 import ../rules/vector { Vector }
@@ -11,17 +11,17 @@ pub const compass_points = ["E", "N", "W", "S"]
 
 const smallest_compass = 100.0  // A radius, in pixels.
 
-pub fn draw_ranges(pen: Pen, size: Vector) {
-  for range in [0.0, 1.0, 2.0] {
+pub fn draw_horizon(pen: Pen, size: Vector) {
+  for row in [0.0, 1.0, 2.0] {
     var ridge: List<Vector> = [size, Vector(0.0, size.y)]
     for step in 0..=120 {
       x = size.x * F64(step) / 120.0
-      along = x / (130.0 + 50.0 * range) + 2.3 * range
+      along = x / (130.0 + 50.0 * row) + 2.3 * row
       crag = along.sin().abs() + 0.45 * (2.7 * along + 1.0).sin().abs() + 0.08 * (9.0 * along).sin()
-      ridge.push(Vector(x, size.y * (0.24 + 0.13 * range + 0.11 * crag)))
+      ridge.push(Vector(x, size.y * (0.24 + 0.13 * row + 0.11 * crag)))
     }
 
-    mist = pen.create_linear_gradient(0, size.y * 0.25, 0, size.y * (0.7 + 0.15 * range))
+    mist = pen.create_linear_gradient(0, size.y * 0.25, 0, size.y * (0.7 + 0.15 * row))
     mist.add_color_stop(0, "rgb(84 112 148 / 0.24)")
     mist.add_color_stop(1, "rgb(84 112 148 / 0)")
     brush.path(pen, ridge)

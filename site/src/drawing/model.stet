@@ -22,7 +22,7 @@ type Part = wall(Wall) | strand(Strand) | storey(landmark: Landmark, rise: Int)
 
 pub fn draw(canvas: HTMLCanvasElement, scene: Scene) {
   pen = brush.fresh_pen(canvas, scene.size) else return
-  backdrop.draw_ranges(pen, scene.size)
+  backdrop.draw_horizon(pen, scene.size)
   backdrop.draw_plinth(pen, scene.camera, plinth_radius(scene.layers))
   highest = scene.pieces.map(piece => piece.level).max() else 0
   for level in 0..=highest + 2 { draw_level(pen, scene, level) }
@@ -43,7 +43,7 @@ pub fn draw(canvas: HTMLCanvasElement, scene: Scene) {
   draw_knob(pen, scene)
 }
 
-// As on a real model, the cloud is held up by a pin.
+// As on a real model, the cloud is held up by a wire.
 fn draw_cloud(pen: Pen, scene: Scene) {
   foot = scene.camera.project(scene.cloud.ground, scene.cloud.height - F64(Landmark.cloud.height))
   slabs.patch(pen, scene.camera, foot, 42.0, "rgb(50 70 110 / 0.16)")

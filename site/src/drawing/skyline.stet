@@ -36,7 +36,7 @@ pub fn draw(canvas: HTMLCanvasElement, mountain: Mountain, panorama: Panorama) {
   size = Vector(F64(canvas.client_width), F64(canvas.client_height))
   pen = brush.fresh_pen(canvas, size) else return
   frame = frame_for(panorama, size, window.device_pixel_ratio)
-  backdrop.draw_ranges(pen, size)
+  backdrop.draw_horizon(pen, size)
   for cliff in panorama.cliffs { draw_cliff(pen, frame, mountain, cliff) }
   for sight in panorama.sights { draw_sight(pen, frame, panorama, sight) }
   draw_names(pen, frame, panorama.sights)

@@ -1,4 +1,4 @@
-// What the ticket asks of each far mountain, for the tests here and in slow/.
+// What README.md asks of each far mountain, for the tests here and in slow/.
 import ../rules/atlas { area }
 import ../rules/layer { yard_radius }
 import ../rules/mountain { valley_place }

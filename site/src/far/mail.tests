@@ -1,7 +1,7 @@
 import ../rules/atlas { cloven_horn, corkscrew_peak, echo_pass, old_king }
 import ../rules/stacks { answer_of }
 
-// The ticket's rules for a set of postcards.
+// README.md's rules for a far mountain's postcards.
 pub fn expect_fair(cards: [Postcard], buildings: [Landmark]) {
   expect Set.of(cards.map(card => card.viewer)).size == cards.size
   expect Set.of(cards.map(card => card.sender)).size == cards.size

@@ -10,9 +10,10 @@ pub data Puzzle {
   title: Text,
   layers: List<Layer>,  // From large to small, starting with the valley floor.
   postcards: List<Postcard>,
-  answer: List<Place>,  // One way to win, which is only used for hints.
+  answer: List<Place>,  // One way to win. Hints lead to it, and the chooser's portraits draw it.
   // How far above the plinth's middle any stack can be drawn, from the side, in the model's units.
-  // drawing/camera.tests works it out.
+  // For the eight it's found by a search, which drawing/camera.tests repeats. A far mountain's is a
+  // simpler bound, from `camera.ample_headroom`.
   headroom: Int,
 }
 
