@@ -1,9 +1,20 @@
-// The page's plainest uses. README.md says where the other page tests are.
+// The page's plainest uses, and random play.
 import test_tabs { css, open_tab }
 import ./player { camera_of, color_at, pixel_at, supports }
 import ./rules/atlas { molehill }
 
 with test_tabs
+
+test "the example in README.md wins The Molehill without Hint" {
+  tab = open_tab("/")
+  tab.click("Meadow")
+  tab.click("Summit")
+  expect supports(tab) == ["on Valley floor", "on Meadow"]
+  expect tab.texts(css(".sighting.disagrees")) == ["The red hut cannot see the blue hut."]
+  tab.click("Meadow")
+  tab.click("Turn left")
+  expect tab.is_visible("The Molehill, whole again")
+}
 
 test "pressing a loose layer stacks it, and the shelf says where it is" {
   tab = open_tab("/")
