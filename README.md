@@ -13,7 +13,7 @@ Open the address that it prints, which is http://127.0.0.1:8080. A first visit s
 1. Press **Meadow** on the shelf of layers. It goes onto the valley floor.
 2. Press **Summit**, which goes onto the Meadow. One of the postcard's sentences isn't true yet: "The red hut cannot see the blue hut."
 3. Press **Meadow** again, to select it.
-4. Press **Turn left**. The blue hut swings out of sight, and a banner says "The Molehill, whole again".
+4. Press **Turn left**. The blue hut swings out of the red hut's sight, and a banner says "The Molehill, whole again".
 
 There's more that you can do, and **How to play** lists a key for every move.
 
